@@ -1,0 +1,92 @@
+// What follows a message's stamp: the sender, the words, and the app's own markers.
+import ./messages { Message }
+import ./minutes { Minute }
+
+// An iPhone puts this invisible mark before the words that the app wrote.
+const app_mark = "\u{200e}"
+
+const direction_marks: List<Text> = [app_mark, "\u{200f}", "\u{202a}", "\u{202c}"]
+
+const notice_words: List<Text> = [
+  " added ", " removed ", " left", " joined ", " changed ", " created ",
+]
+
+const omitted_kinds: List<Text> = [
+  "image", "video", "audio", "sticker", "GIF", "document", "Contact card",
+]
+
+// `folder` is where the export was dropped, and is empty or ends with a slash. Returns none for the
+// note about encryption, which belongs to the phone and not to the chat.
+pub fn read(time: Minute, body: Str, folder: Str) -> Message? {
+  (name, said) = split_sender(body)
+  if name is none or (said.starts_with(app_mark) and not has_attachment(said)) {
+    if said.contains("end-to-end encrypt") { return none }
+    if name is none or notice_words.any(word => said.contains(word)) {
+      return Message { time, sender: "", kind: :notice, text: clean(said) }
+    }
+  }
+
+  sender = clean(name else "")
+  (file, caption) = split_attachment(said)
+    else return Message { time, sender, text: as_others_saw(clean(said)) }
+  files: List<Text> = if file is some(named) { ["{folder}{clean(named)}"] } else { [] }
+  Message { time, sender, kind: :attachment, text: clean(caption), files }
+}
+
+fn split_sender(body: Str) -> (Str?, Str) {
+  (first_line, _) = body.cut('\n')
+  colon = first_line.find_bytes(": ") else {
+    // An empty message may have lost the space after its colon.
+    name = first_line.strip_suffix(":") else return (none, body)
+    return (name, body[first_line.size..])
+  }
+
+  // A notice has a colon only where it quotes the group's title.
+  name = body[..colon]
+  if name.contains(" changed the ") or name.contains(" created group ") { return (none, body) }
+  (name, body[colon + 2..])
+}
+
+fn has_attachment(said: Str) -> Bool { split_attachment(said) is not none }
+
+// Returns the file's name, unless it was left out of the export, and the caption.
+fn split_attachment(said: Str) -> (Str?, Str)? {
+  (first_line, below) = said.cut('\n')
+  if first_line.trim_end().strip_suffix(" (file attached)") is some(name) {
+    return (name, below else "")
+  }
+
+  if first_line.trim_end() == "<Media omitted>" { return (none, below else "") }
+
+  text = without_edit_note(said)
+  if text.strip_suffix(">") is some(open)
+      and open.cut_text("<attached: ") is (caption, some(name)) {
+    return (name, caption)
+  }
+
+  for kind in omitted_kinds {
+    if text == "{kind} omitted" { return (none, "") }
+    if text.strip_suffix("{app_mark}{kind} omitted") is some(caption) { return (none, caption) }
+  }
+
+  none
+}
+
+fn without_edit_note(text: Str) -> Str {
+  text.trim().trim_suffix("<This message was edited>").trim_suffix(app_mark).trim()
+}
+
+// Leaves out what one phone adds to a text and another doesn't.
+fn clean(text: Str) -> Text {
+  var cleaned = copy without_edit_note(text)
+  for mark in direction_marks {
+    if cleaned.contains(mark) { cleaned = cleaned.replace(mark, "") }
+  }
+
+  cleaned.trim()
+}
+
+fn as_others_saw(text: Str) -> Str {
+  is_deleted = text.trim_suffix(".") is "You deleted this message" | "This message was deleted"
+  if is_deleted { "This message was deleted" } else { text }
+}

@@ -1,0 +1,25 @@
+fn describe(body: Str) -> Text {
+  message = read(0, body, "trip/") else return "nothing"
+  "{message.kind.name}|{message.sender}|{message.text}|{message.files.join(",")}"
+}
+
+test describe {
+  "Ann: note: two\nlines"                        => "words|Ann|note: two\nlines|"
+  "Ann:"                                         => "words|Ann||"
+  "\u{202a}+44 7700 900123\u{202c}: hi"          => "words|+44 7700 900123|hi|"
+  "Ann: tea \u{200e}<This message was edited>"   => "words|Ann|tea|"
+  "Ann: \u{200e}You deleted this message."       => "words|Ann|This message was deleted|"
+  "Ann: I added salt"                            => "words|Ann|I added salt|"
+  "Ann: is this end-to-end encrypted?"           => "words|Ann|is this end-to-end encrypted?|"
+  "Ann: why was the image omitted"               => "words|Ann|why was the image omitted|"
+  "Ann: IMG-1.jpg (file attached)\nthe beach"    => "attachment|Ann|the beach|trip/IMG-1.jpg"
+  "Ann: we left \u{200e}<attached: 07-PHOTO.jpg>" => "attachment|Ann|we left|trip/07-PHOTO.jpg"
+  "Ann: \u{200e}<attached: what I added last.pdf>" => "attachment|Ann||trip/what I added last.pdf"
+  "Ann: <Media omitted>"                         => "attachment|Ann||"
+  "Ann: the beach \u{200e}image omitted"         => "attachment|Ann|the beach|"
+  "Ann added Bob"                                => "notice||Ann added Bob|"
+  "Family: \u{200e}Ann added Bob"                => "notice||Ann added Bob|"
+  "Ann changed the subject to \"Re: us\""        => "notice||Ann changed the subject to \"Re: us\"|"
+  "Messages and calls are end-to-end encrypted." => "nothing"
+  "Family: \u{200e}Messages and calls are end-to-end encrypted." => "nothing"
+}
