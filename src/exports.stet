@@ -1,0 +1,108 @@
+// Reads a whole export. It has no message numbers, so a message runs from one stamp to the next.
+import ./bodies
+import ./messages { Message }
+import ./minutes
+import ./stamps { DateOrder, Stamp }
+
+pub type Messages = List<Message> where it.size > 0
+
+pub data Export {
+  name: Text,  // The path in the drop folder.
+  messages: Messages,
+  // The same messages with days and months swapped, if all the dates make sense that way too.
+  other_reading: Messages? = none,
+}
+
+// A line that begins with a stamp. `start` and `body` are offsets in the export.
+data Heading { stamp: Stamp, start: Size, body: Size }
+
+// Leaves out what changes when a file passes through an editor or another system.
+pub fn plain_text(contents: [u8]) -> Text? {
+  text = try contents.utf8()
+  text.trim_prefix("\u{feff}").trim_start().replace("\r\n", "\n")
+}
+
+// Tells an export by its first bytes, so that its name doesn't matter.
+pub fn begins_like_export(head: [u8]) -> Bool {
+  stamps.split(head.utf8_lossy().trim_prefix("\u{feff}").trim_start()) is not none
+}
+
+// Takes the text from `plain_text`. Returns none if it isn't an export, or has no messages.
+pub fn parse(name: Str, text: Str) -> Export? {
+  (first, _) = try stamps.split(text)
+  headings = find_headings(text, first.style)
+  orders = likely_orders(headings, first)
+  folder = if name.find_last('/') is some(slash) { name[..slash + 1] } else { "" }
+
+  messages = try read_messages(text, headings, try orders.first(), folder)
+  other_reading = if orders.get(1) is some(order) {
+    read_messages(text, headings, order, folder)
+  } else {
+    none
+  }
+
+  Export { name, messages, other_reading }
+}
+
+fn find_headings(text: Str, style: stamps.Style) -> List<Heading> {
+  var headings = List<Heading>(), start = 0
+  for line in text.split('\n') {
+    if stamps.split(line) is some((stamp, rest)) and stamp.style == style {
+      headings.push(Heading { stamp, start, body: start + line.size - rest.size })
+    }
+
+    start += line.size + 1
+  }
+
+  headings
+}
+
+// Returns the orders that make sense of the most dates, with the likelier first.
+fn likely_orders(headings: [Heading], first: Stamp) -> List<DateOrder> {
+  is_american = first.is_twelve_hour and first.style.separator == '/'
+  var orders: List<DateOrder> = if is_american {
+    [:month_first, :day_first]
+  } else {
+    [:day_first, :month_first]
+  }
+
+  orders.retain(order => first.minute(order) is not none)
+  [one, other] = orders else return orders
+
+  (one_times, other_times) = (times(headings, one), times(headings, other))
+  if one_times == other_times or one_times.size > other_times.size { return [one] }
+  if one_times.size < other_times.size { return [other] }
+
+  // The wrong order turns days into months, so its dates jump about.
+  if distance_traveled(other_times) < distance_traveled(one_times) {
+    [other, one]
+  } else {
+    [one, other]
+  }
+}
+
+fn times(headings: [Heading], order: DateOrder) -> List<minutes.Minute> {
+  headings.filter_map(heading => heading.stamp.minute(order))
+}
+
+fn distance_traveled(times: [minutes.Minute]) -> Int {
+  var distance = 0
+  for at in 1..times.size { distance += (times[at] - times[at - 1]).abs() }
+  distance
+}
+
+// A line whose date doesn't exist in this order stays a part of the message above it.
+fn read_messages(text: Str, headings: [Heading], order: DateOrder, folder: Str) -> Messages? {
+  var messages = List<Message>(), end = text.size
+  for _, heading in reverse headings {
+    time = heading.stamp.minute(order) else continue
+    if bodies.read(time, text[heading.body..end], folder) is some(message) {
+      messages.push(message)
+    }
+
+    end = heading.start
+  }
+
+  messages.reverse()
+  Messages.of(messages)
+}
