@@ -13,3 +13,15 @@ pub data Message {
   // an export that was made without media has none.
   files: List<Text> = [],
 }
+
+// The text without its @mentions' names, which each phone writes with its own nicknames.
+pub fn Message.wording(self) -> Text {
+  var wording = "", rest: Str = @text
+  while rest.cut_text("@\u{2068}") is (before, some(mention))
+    and mention.cut_text("\u{2069}") is (_, some(after)) {
+    wording.add("{before}@")
+    rest = after
+  }
+
+  wording + rest
+}
