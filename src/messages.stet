@@ -18,10 +18,23 @@ pub data Message {
 pub fn Message.wording(self) -> Text {
   var wording = "", rest: Str = @text
   while rest.cut_text("@\u{2068}") is (before, some(mention))
-    and mention.cut_text("\u{2069}") is (_, some(after)) {
+      and mention.cut_text("\u{2069}") is (_, some(after)) {
     wording.add("{before}@")
     rest = after
   }
 
   wording + rest
+}
+
+// Whether these could be two phones' copies of one message, apart from their times and senders.
+pub fn Message.says_the_same_as(self, other: Message) -> Bool {
+  if @kind != other.kind { return false }
+  if @text == other.text { return true }
+  match @kind {
+    :words => @wording() == other.wording()
+    // An export without media may leave the caption out too.
+    :attachment => @text.is_empty() or other.text.is_empty() or @wording() == other.wording()
+    // Each phone words a notice for its owner, as in "You added Bob".
+    :notice => true
+  }
 }

@@ -1,5 +1,6 @@
 // A short way to write messages in tests: "10 Ann hi" is Ann's "hi" at minute 10, and commas go
-// between messages. "#" is a photo that was left out, "#a.jpg" one with a name, and "-" sends a notice.
+// between messages. "#" is a photo that was left out, "#a.jpg" one with a name, and "-" sends a
+// notice.
 import ./messages { Message }
 
 pub fn chat(script: Str) -> List<Message> { script.split_text(", ").map(line => message(line)) }
@@ -21,6 +22,7 @@ fn line(message: Message) -> Text {
   match message.kind {
     :words => "{message.time} {message.sender} {message.text}"
     :notice => "{message.time} - {message.text}"
-    :attachment => "{message.time} {message.sender} #{message.files.join("+")} {message.text}".trim()
+    :attachment =>
+      "{message.time} {message.sender} #{message.files.join("+")} {message.text}".trim()
   }
 }

@@ -1,0 +1,51 @@
+// Works out who is who, from the names that two exports put on the same messages. Spelling says
+// little, since "Mum" is somebody else on each generation's phone.
+
+pub type Nicknames {
+  shared_messages: Map<(Text, Text), Int> = Map(),  // By the incoming name and the base name.
+  best_for_incoming: Map<Text, Match> = Map(),
+  best_for_base: Map<Text, Match> = Map(),
+}
+
+data Match { name: Text, shared_messages: Int }
+
+pub fn Nicknames.new() -> Nicknames { Nicknames {} }
+
+// Records that one message bears both names.
+pub fn Nicknames.learn(edit self, incoming: Str, base: Str) {
+  edit count = @shared_messages.get_or_insert((incoming, base), 0)
+  count += 1
+  keep_best(edit @best_for_incoming, incoming, Match { name: base, shared_messages: count })
+  keep_best(edit @best_for_base, base, Match { name: incoming, shared_messages: count })
+}
+
+fn keep_best(edit best: Map<Text, Match>, name: Str, take candidate: Match) {
+  if candidate.shared_messages > (best.get(name)?.shared_messages else 0) { best[name] = candidate }
+}
+
+// One name can match several, as when only one phone knows both of somebody's numbers.
+pub fn Nicknames.are_same(self, incoming: Str, base: Str) -> Bool {
+  match (@best_for_incoming.get(incoming), @best_for_base.get(base)) {
+    (none, none) => incoming == base
+    (for_incoming, for_base) => for_incoming?.name == base or for_base?.name == incoming
+  }
+}
+
+// False only if both are known, and as different people.
+pub fn Nicknames.may_be_same(self, incoming: Str, base: Str) -> Bool {
+  @are_same(incoming, base) or not @best_for_incoming.has(incoming) or not @best_for_base.has(base)
+}
+
+// Someone who was silent in the overlap keeps their nickname. If the base uses it for another
+// person, the export's name is added to tell them apart.
+pub fn Nicknames.in_base(self, incoming: Str, export: Str) -> Text {
+  if @best_for_incoming.get(incoming) is some(best) { return best.name }
+  if @best_for_base.has(incoming) { "{incoming} (in {export})" } else { incoming }
+}
+
+// Lists each incoming name that the base spells differently, with that spelling.
+pub fn Nicknames.differences(self) -> List<(Text, Text)> {
+  @best_for_incoming
+    .map((name, best) => (name, best.name))
+    .filter(((name, in_base)) => name != in_base)
+}
