@@ -1,5 +1,6 @@
 // Finds the evidence that two lists of messages overlap: runs of distinctive messages that both
 // have, with the same clock shift throughout.
+import diff
 import ./messages { Message }
 import ./minutes { hour }
 
@@ -24,7 +25,8 @@ pub fn find(base: [Message], incoming: [Message]) -> List<Run> {
   var runs = List<Run>(), current = List<Anchor>()
   for anchor in find_anchors(base, incoming) {
     if current.first() is some(first) and (anchor.shift - first.shift).abs() > tolerance {
-      add_run(edit runs, replace(edit current, []))
+      add_run(edit runs, current)
+      current.clear()
     }
 
     current.push(anchor)
@@ -36,8 +38,8 @@ pub fn find(base: [Message], incoming: [Message]) -> List<Run> {
 
 // Two runs that come in opposite orders can't both be right. The longer stays, and in a tie
 // neither.
-fn add_run(edit runs: List<Run>, take candidate: List<Anchor>) {
-  anchors = Anchors.of(candidate) else return
+fn add_run(edit runs: List<Run>, candidate: [Anchor]) {
+  anchors = Anchors.of(in_order(candidate)) else return
   while runs.last() is some(earlier) and anchors[anchors.size - 1].base < earlier.anchors[0].base {
     rival_size = earlier.anchors.size
     if rival_size <= anchors.size { _ = runs.pop() }
@@ -46,6 +48,14 @@ fn add_run(edit runs: List<Run>, take candidate: List<Anchor>) {
 
   median_shift = anchors.map(anchor => anchor.shift).sorted()[anchors.size / 2]
   runs.push(Run { anchors, shift: median_shift })
+}
+
+// An "ok" just before the overlap and another just after it look like one message that's out of
+// order. So a run only keeps the anchors that come in the same order in both lists.
+fn in_order(anchors: [Anchor]) -> List<Anchor> {
+  positions = anchors.map(anchor => anchor.base)
+  diff.items(positions, positions.sorted())
+    .filter_map(change => if change is :same(at, _) { anchors[at] } else { none })
 }
 
 // Returns the distinctive messages that both lists have, in the incoming order.

@@ -55,3 +55,7 @@ test "of two runs that contradict each other, only a longer one is kept" {
   expect shifts("{three}, {later}, 525 A g", "{later}, 525 A g, 900 A a, 910 B b, 930 A c") == [0]
   expect shifts("{three}, 35 A g, {later}", "{later}, 900 A a, 910 B b, 930 A c, 935 A g") == [-900]
 }
+
+test "a message that's out of order doesn't count toward a run" {
+  expect shifts("0 A ok, 0 A a, 1 B b", "0 A a, 1 B b, 1 A ok") == []
+}

@@ -1,0 +1,240 @@
+// Lines up two lists of messages. Runs of distinctive messages show where they overlap, and the
+// other messages are paired from there.
+import ./messages { Message }
+import ./minutes { hour }
+import ./nicknames { Nicknames }
+import ./pairings { Pairing }
+import ./runs { Anchor, Run, tolerance }
+
+pub data Alignment {
+  pairing: Pairing,
+  shifts: List<Int>,  // What puts each incoming message on the base's clock.
+  nicknames: Nicknames,
+}
+
+// Returns none if there's too little overlap to be sure.
+pub fn align(base: [Message], incoming: [Message]) -> Alignment? {
+  found = runs.find(base, incoming)
+  var aligner = Aligner {
+    pairing: Pairing.new(base, incoming),
+    shifts: List<Int?>.filled(incoming.size, none),
+    nicknames: Nicknames.new(),
+  }
+
+  aligner.pair_anchors(found)
+  if aligner.pairing.size() < runs.min_run_size { return none }
+
+  for i in 1..incoming.size { aligner.extend(from: i - 1, step: 1) }
+  for i in reverse 1..incoming.size { aligner.extend(from: i, step: -1) }
+  aligner.pair_by_time(:same_sender)
+  aligner.pair_by_time(:possible_sender)
+  aligner.pair_delayed()
+  aligner.learn_other_names()
+
+  pairs = aligner.pairs()
+  shifts = List.filled_by(incoming.size, i => aligner.shifts_around(pairs, i).0)
+  if not mostly_agree(aligner.pairing, shifts) { return none }
+  Alignment { pairing: aligner.pairing, shifts, nicknames: aligner.nicknames }
+}
+
+type Aligner {
+  pairing: Pairing,
+  shifts: List<Int?>,  // For each incoming message that has a partner.
+  nicknames: Nicknames,
+}
+
+type Strictness = same_sender | possible_sender
+
+fn Aligner.fits(self, i: Int, b: Int, strictness: Strictness) -> Bool {
+  if not @pairing.can_pair(i, b) { return false }
+  (name, base_name) = (@pairing.incoming[i].sender, @pairing.base[b].sender)
+  match strictness {
+    :same_sender => @nicknames.are_same(name, base_name)
+    :possible_sender => @nicknames.may_be_same(name, base_name)
+  }
+}
+
+fn Aligner.is_on_time(self, i: Int, b: Int, shift: Int) -> Bool {
+  (@pairing.incoming[i].time + shift - @pairing.base[b].time).abs() <= tolerance
+}
+
+fn Aligner.pair(edit self, i: Int, b: Int, shift: Int) {
+  @pairing.pair(i, b)
+  @shifts[i] = shift
+}
+
+// When several people say "Happy birthday!" at once, phones can show them in different orders.
+fn Aligner.is_in_chorus(self, i: Int) -> Bool {
+  message = @pairing.incoming[i]
+  [i - 1, i + 1].any(beside => {
+    @pairing.incoming.get(beside) is some(other)
+      and other.sender != message.sender
+      and other.says_the_same_as(message)
+      and (other.time - message.time).abs() <= tolerance
+  })
+}
+
+fn Aligner.pair_anchors(edit self, found: [Run]) {
+  for run in found {
+    for anchor in run.anchors {
+      @nicknames.learn(@pairing.incoming[anchor.incoming].sender, @pairing.base[anchor.base].sender)
+    }
+  }
+
+  for run in found {
+    for anchor in run.anchors {
+      if @fits(anchor.incoming, anchor.base, :same_sender) {
+        @pair(anchor.incoming, anchor.base, run.shift)
+      }
+    }
+  }
+}
+
+// Pairs the messages next to a pair, so that lookalikes such as a burst of photos stay in step.
+fn Aligner.extend(edit self, from: Int, step: Int) {
+  (some(partner), some(shift)) = (@pairing.base_of[from], @shifts[from]) else return
+  (i, b) = (from + step, partner + step)
+  if not @fits(i, b, :possible_sender) or not @is_on_time(i, b, shift) { return }
+  if @fits(i, b, :same_sender) or not @is_in_chorus(i) { @pair(i, b, shift) }
+}
+
+// Pairs the messages that are out of step, because a phone deleted some or has them in another
+// order.
+fn Aligner.pair_by_time(edit self, strictness: Strictness) {
+  base = @pairing.base
+  var unpaired = Map<Text, List<Size>>()
+  for b, message in base {
+    if @pairing.incoming_of[b] is none { unpaired.get_or_insert(search_key(message), []).push(b) }
+  }
+
+  for _, edit positions in unpaired { positions.sort_by_int(b => base[b].time) }
+
+  pairs = @pairs()
+  for i, message in @pairing.incoming {
+    if @pairing.base_of[i] is not none { continue }
+    candidates = unpaired.get(search_key(message)) else continue
+    for search in @searches(pairs, i) {
+      if @first_fit(i, candidates, search, strictness) is some(b) {
+        @pair(i, b, search.shift)
+        break
+      }
+    }
+  }
+}
+
+fn search_key(message: Message) -> Text {
+  if message.kind is :words { message.wording() } else { "" }
+}
+
+// Where to look for a partner: at this shift, and strictly between these positions in the base.
+data Search { shift: Int, after: Int, before: Int }
+
+fn Aligner.searches(self, pairs: Pairs, i: Int) -> [Search; 4] {
+  next = pairs.partition_point(pair => pair.incoming < i)
+  (near_shift, far_shift) = @shifts_around(pairs, i)
+  gap = Search {
+    shift: near_shift,
+    after: pairs.get(next - 1)?.base else -1,
+    before: pairs.get(next)?.base else @pairing.base.size,
+  }
+
+  // Phones may disagree about the order, but a message from before the overlap is never one from
+  // after it.
+  wide = Search {
+    shift: near_shift,
+    after: if next == pairs.size { pairs[0].base } else { -1 },
+    before: if next == 0 { pairs[pairs.size - 1].base } else { @pairing.base.size },
+  }
+
+  [
+    wide,
+    Search { ..wide, shift: far_shift },
+    // Summer time may begin or end too near the edge of the overlap to make a run of its own.
+    Search { ..gap, shift: near_shift + hour },
+    Search { ..gap, shift: near_shift - hour },
+  ]
+}
+
+// `candidates` are in order of time.
+fn Aligner.first_fit(
+  self,
+  i: Int,
+  candidates: [Size],
+  search: Search,
+  strictness: Strictness,
+) -> Size? {
+  earliest = @pairing.incoming[i].time + search.shift - tolerance
+  for b in candidates[candidates.partition_point(at => @pairing.base[at].time < earliest)..] {
+    if not @is_on_time(i, b, search.shift) { break }
+    if search.after < b < search.before and @fits(i, b, strictness) { return b }
+  }
+
+  none
+}
+
+// A message that was sent without a signal has an earlier time on its sender's phone. It's still
+// the same message if the ones on both sides of it are.
+fn Aligner.pair_delayed(edit self) {
+  for i in 1..@shifts.size - 1 {
+    (some(before), some(shift)) = (@pairing.base_of[i - 1], @shifts[i - 1]) else continue
+    if @pairing.base_of[i + 1] == before + 2 and @fits(i, before + 1, :possible_sender) {
+      @pair(i, before + 1, shift)
+    }
+  }
+}
+
+// Some people only ever send photos or say "ok".
+fn Aligner.learn_other_names(edit self) {
+  for i, message in @pairing.incoming {
+    if @pairing.base_of[i] is some(b) and message.kind is not :notice and not @is_in_chorus(i) {
+      @nicknames.learn(message.sender, @pairing.base[b].sender)
+    }
+  }
+}
+
+// The pairs so far, in the incoming order.
+type Pairs = List<Anchor> where it.size > 0
+
+fn Aligner.pairs(self) -> Pairs {
+  var pairs = List<Anchor>()
+  for incoming, partner in @pairing.base_of {
+    if (partner, @shifts[incoming]) is (some(base), some(shift)) {
+      pairs.push(Anchor { incoming, base, shift })
+    }
+  }
+
+  Pairs.of(pairs) else panic("the anchors are paired first")
+}
+
+// Returns the shifts of the pairs on either side of an incoming message, with the nearer first.
+fn Aligner.shifts_around(self, pairs: Pairs, i: Int) -> (Int, Int) {
+  next = pairs.partition_point(pair => pair.incoming < i)
+  (before, after) = (pairs[max(next - 1, 0)], pairs[min(next, pairs.size - 1)])
+  incoming = @pairing.incoming
+  since = (incoming[i].time - incoming[before.incoming].time).abs()
+  until = (incoming[after.incoming].time - incoming[i].time).abs()
+  if since < until { (before.shift, after.shift) } else { (after.shift, before.shift) }
+}
+
+// A run may be a coincidence. If so, the two lists have different things to say in the rest of the
+// period that they would share. One of them alone may lack a lot, if its owner deleted messages.
+fn mostly_agree(pairing: Pairing, shifts: [Int]) -> Bool {
+  var base_times = List<Int>(), incoming_times = List<Int>(), shared = 0
+  for message in pairing.base {
+    if message.kind is not :notice { base_times.push(message.time) }
+  }
+
+  for i, message in pairing.incoming {
+    if message.kind is :notice { continue }
+    incoming_times.push(message.time + shifts[i])
+    if pairing.base_of[i] is not none { shared += 1 }
+  }
+
+  2 * shared
+    > min(count_during(base_times, incoming_times), count_during(incoming_times, base_times))
+}
+
+fn count_during(times: [Int], period: [Int]) -> Size {
+  (some(start), some(end)) = (period.min(), period.max()) else return 0
+  times.count(time => start <= time <= end)
+}

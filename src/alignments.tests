@@ -1,0 +1,61 @@
+import ./samples { chat }
+
+// Shows each incoming message's partner, or a dash if it's new.
+fn partners(base: Str, incoming: Str) -> Text {
+  (base_messages, incoming_messages) = (chat(base), chat(incoming))
+  alignment = align(base_messages, incoming_messages) else return "not aligned"
+  alignment.pairing.base_of.map(partner => if partner is some(b) { "{b}" } else { "-" }).join(" ")
+}
+
+const three = "0 A a, 10 B b, 30 A c"
+
+test "too little overlap isn't aligned" {
+  expect partners(three, "10 B b, 30 A c, 40 A d") == "not aligned"
+}
+
+test "repeated messages pair one to one, from where they touch the run" {
+  expect partners("{three}, 31 A ok", "{three}, 31 A ok, 31 A ok") == "0 1 2 3 -"
+  expect partners("-1 A #, -1 A #, -1 A #, {three}", "-1 A #c.jpg, {three}") == "2 3 4 5"
+}
+
+test "the same words at another time, or from another person, are new" {
+  expect partners("{three}, 31 A ok", "{three}, 40 A ok") == "0 1 2 -"
+  expect partners("{three}, 31 A ok", "{three}, 31 B ok") == "0 1 2 -"
+  expect partners("{three}, 31 A d, 32 B e", "{three}, 31 B d, 32 B e") == "0 1 2 - 4"
+}
+
+test "messages pair across a deletion" {
+  expect partners("{three}, 31 B oops, 32 A ok, 33 A ok", "{three}, 32 A ok, 33 A ok")
+    == "0 1 2 4 5"
+}
+
+test "a chorus in another order pairs by sender" {
+  expect partners("{three}, 31 A yay, 31 Gran yay", "{three}, 31 Jo yay, 31 A yay") == "0 1 2 4 3"
+}
+
+test "a delayed message pairs by its neighbors" {
+  expect partners("{three}, 50 B late, 51 A d", "{three}, 35 B late, 51 A d") == "0 1 2 3 4"
+}
+
+test "new messages take the shift of the nearest pair, across summer time" {
+  (base, incoming) = (chat("{three}, 900 B d"), chat("-5 B y, {three}, 35 B z, 960 B d, 970 A e"))
+  expect align(base, incoming)?.shifts == [0, 0, 0, 0, 0, -60, -60]
+}
+
+test "a run amid disagreement is a coincidence" {
+  monday = "{three}, 40 A d, 50 B e, 60 A f, 70 A g"
+  tuesday = "1440 A a, 1450 B b, 1470 A c, 1480 A p, 1490 B q, 1500 A r, 1510 A s"
+  expect partners(monday, tuesday) == "not aligned"
+}
+
+test "someone who only sent a photo is recognized" {
+  (base, incoming) = (chat("{three}, 31 Gran #"), chat("{three}, 31 Jo #a.jpg"))
+  expect align(base, incoming)?.nicknames.differences() == [("Jo", "Gran")]
+}
+
+test "a message from before the overlap isn't taken for one from after it" {
+  quick = "0 A a, 0 B b, 1 A c"
+  expect partners("0 A ok, 0 A #, {quick}", "{quick}, 1 A ok, 1 A #") == "2 3 4 - -"
+  expect partners("{quick}, 1 A ok, 1 A #", "0 A ok, 0 A #, {quick}") == "- - 0 1 2"
+  expect partners("-20 A ok, {three}", "{three}, 40 A ok") == "1 2 3 -"
+}
