@@ -1,17 +1,15 @@
 // Reads a whole export. It has no message numbers, so a message runs from one stamp to the next.
 import ./bodies
-import ./messages { Message }
+import ./messages { Message, Messages }
 import ./minutes
 import ./stamps { DateOrder, Stamp }
 
-pub type Messages = List<Message> where it.size > 0
+// There's a second reading, with days and months swapped, if all the dates make sense both ways.
+// The likelier one comes first.
+pub type Readings = List<Messages> where it.size > 0
 
-pub data Export {
-  name: Text,  // The path in the drop folder.
-  messages: Messages,
-  // The same messages with days and months swapped, if all the dates make sense that way too.
-  other_reading: Messages? = none,
-}
+// The name is the export's path in the drop folder.
+pub data Export { name: Text, readings: Readings }
 
 // A line that begins with a stamp. `start` and `body` are offsets in the export.
 data Heading { stamp: Stamp, start: Size, body: Size }
@@ -34,14 +32,8 @@ pub fn parse(name: Str, text: Str) -> Export? {
   orders = likely_orders(headings, first)
   folder = if name.find_last('/') is some(slash) { name[..slash + 1] } else { "" }
 
-  messages = try read_messages(text, headings, try orders.first(), folder)
-  other_reading = if orders.get(1) is some(order) {
-    read_messages(text, headings, order, folder)
-  } else {
-    none
-  }
-
-  Export { name, messages, other_reading }
+  readings = orders.filter_map(order => read_messages(text, headings, order, folder))
+  Export { name, readings: try Readings.of(readings) }
 }
 
 fn find_headings(text: Str, style: stamps.Style) -> List<Heading> {

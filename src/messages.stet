@@ -14,6 +14,9 @@ pub data Message {
   files: List<Text> = [],
 }
 
+// A list in which somebody says something.
+pub type Messages = List<Message> where it.any(message => message.kind is not :notice)
+
 // The text without its @mentions' names, which each phone writes with its own nicknames.
 pub fn Message.wording(self) -> Text {
   var wording = "", rest: Str = @text

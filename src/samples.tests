@@ -1,7 +1,9 @@
 // A short way to write messages in tests: "10 Ann hi" is Ann's "hi" at minute 10, and commas go
 // between messages. "#" is a photo that was left out, "#a.jpg" one with a name, and "-" sends a
 // notice.
-import ./messages { Message }
+import ./exports { Export }
+import ./histories { History }
+import ./messages { Message, Messages }
 
 pub fn chat(script: Str) -> List<Message> { script.split_text(", ").map(line => message(line)) }
 
@@ -25,4 +27,16 @@ fn line(message: Message) -> Text {
     :attachment =>
       "{message.time} {message.sender} #{message.files.join("+")} {message.text}".trim()
   }
+}
+
+// Adds the scripts in order, as the exports 0.txt, 1.txt and so on. " or " goes between two
+// readings.
+pub fn history_of(scripts: [Str]) -> History {
+  var history = History.new()
+  for number, text in scripts {
+    readings = text.split_text(" or ").map(reading => Messages(chat(reading)))
+    history.add(Export { name: "{number}.txt", readings })
+  }
+
+  history
 }

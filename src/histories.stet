@@ -1,0 +1,83 @@
+// The history: the exports so far, joined wherever they overlap enough.
+import ./alignments { Alignment }
+import ./exports { Export, Readings }
+import ./messages { Message, Messages }
+import ./splicing
+
+pub type History { pub readonly stretches: List<Stretch> = [], export_count: Int = 0 }
+
+// Exports that are on one clock. It's the clock of the first of them to arrive, whose name and
+// place in the order of arrival the stretch has.
+pub data Stretch { name: Text, arrival: Int, readings: Readings, joins: List<Join> = [] }
+
+// How an export was joined to an earlier one.
+pub data Join {
+  export: Text,
+  onto: Text,
+  shared: Size,
+  added: Int,
+  shifts: List<Int>,
+  nicknames: List<(Text, Text)>,
+}
+
+pub fn History.new() -> History { History {} }
+
+pub fn Stretch.messages(self) -> [Message] { @readings[0] }
+
+// An export that overlaps several stretches makes them one.
+pub fn History.add(edit self, take export: Export) {
+  var stretch = Stretch {
+    name: export.name,
+    arrival: @export_count,
+    readings: take export.readings,
+  }
+
+  @export_count += 1
+  while @find_overlap(stretch) is some((at, joined)) {
+    @stretches.remove(at)
+    stretch = joined
+  }
+
+  @stretches.push(stretch)
+}
+
+fn History.find_overlap(self, stretch: Stretch) -> (Size, Stretch)? {
+  for at, other in @stretches {
+    joined = if other.arrival < stretch.arrival {
+      join(other, stretch)
+    } else {
+      join(stretch, other)
+    }
+
+    if joined is some(found) { return (at, found) }
+  }
+
+  none
+}
+
+// Only the readings that line up are kept, so an export with clear dates settles those of another.
+fn join(older: Stretch, newer: Stretch) -> Stretch? {
+  var readings = List<Messages>(), joins = older.joins + newer.joins
+  for base in older.readings {
+    for incoming in newer.readings {
+      alignment = alignments.align(base, incoming) else continue
+      if readings.is_empty() { joins.push(summarize(alignment, newer.name, older.name)) }
+      readings.push(splicing.splice(alignment, newer.name))
+      break
+    }
+  }
+
+  Stretch { name: older.name, arrival: older.arrival, readings: try Readings.of(readings), joins }
+}
+
+fn summarize(alignment: Alignment, export: Str, onto: Str) -> Join {
+  shared = alignment.pairing.size()
+  Join {
+    export,
+    onto,
+    shared,
+    added: alignment.pairing.incoming.size - shared,
+    shifts: Set.of(alignment.shifts).keys(),
+    nicknames: alignment.nicknames.differences(),
+  }
+}

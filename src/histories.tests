@@ -1,0 +1,96 @@
+import random
+import ./samples { history_of, script }
+
+fn stretches(scripts: [Str]) -> List<Text> {
+  history_of(scripts).stretches.map(stretch => script(stretch.messages()))
+}
+
+const early = "0 A a, 10 B b, 30 A c"
+const late = "560 X x, 570 Y y, 590 X z"
+
+test "too little overlap leaves a separate stretch, with its own times" {
+  expect stretches([early, "70 Y b, 90 X c, 99 X d"]) == [early, "70 Y b, 90 X c, 99 X d"]
+}
+
+test "an export that bridges two stretches puts them on the first one's clock" {
+  bridge = "5 P a, 15 Q b, 35 P c, 200 Q m, 505 P x, 515 Q y, 535 P z"
+  history = history_of([early, "{late}, 600 Y end", bridge])
+  [stretch] = history.stretches else panic("they're joined")
+  expect script(stretch.messages()) == "{early}, 195 B m, 500 A x, 510 B y, 530 A z, 540 B end"
+  expect stretch.joins.map(join => "{join.export} {join.shared} {join.added} {join.shifts}")
+    == ["2.txt 3 4 [-5]", "1.txt 3 1 [-60]"]
+}
+
+test "an export with clear dates settles earlier ones' unclear dates" {
+  unclear = "40000 A a, 40010 B b, 40030 A c or {early}"
+  history = history_of([unclear, unclear, "{early}, 40 A d"])
+  [stretch] = history.stretches else panic("they're joined")
+  expect stretch.readings.map(reading => script(reading)) == ["{early}, 40 A d"]
+}
+
+// A true chat with many lookalikes. Every fourth message is distinctive, and each person has one in
+// any twelve in a row.
+fn true_chat(edit rng: random.Rng, size: Int) -> List<Message> {
+  var chat = List<Message>(), time = 0
+  for at in 0..size {
+    time += [0, 0, 0, 1, 2, 60, 1440][rng.below(7)]
+    chat.push(
+      if at % 4 == 0 {
+        Message { time, sender: "{at % 3}", text: "news {at}" }
+      } else if rng.below(2) == 0 {
+        Message { time, sender: "{rng.below(3)}", text: "ok" }
+      } else {
+        Message { time, sender: "{rng.below(3)}", kind: :attachment, text: "" }
+      }
+    )
+  }
+
+  chat
+}
+
+fn on_phone(chat: [Message], phone: Int, shift: Int) -> Messages {
+  chat.map(message => Message {
+    ..message,
+    time: message.time + shift,
+    sender: "{message.sender}@{phone}",
+  })
+}
+
+test "overlapping exports in any order give back the true chat" (seed: u64) {
+  var rng = random.new(seed)
+  chat = true_chat(edit rng, 136)
+  shifts = List.filled_by(4, _ => rng.below(1500) - 750)
+  var phones = [0, 1, 2, 3], history = History.new()
+  rng.shuffle(edit phones)
+  for phone in phones {
+    part = chat[max(30 * phone - rng.below(30), 0)..min(30 * phone + 46 + rng.below(30), chat.size)]
+    history.add(Export { name: "{phone}", readings: [on_phone(part, phone, shifts[phone])] })
+  }
+
+  expect history.stretches.map(stretch => script(stretch.messages()))
+    == [script(on_phone(chat, phones[0], shifts[phones[0]]))]
+}
+
+test "whatever each phone deleted, no export's messages are lost" (seed: u64) {
+  var rng = random.new(seed), history = History.new(), parts = List<List<Message>>()
+  chat = true_chat(edit rng, 60)
+  for phone in 0..4 {
+    start = rng.below(40)
+    parts.push(
+      [chat[start]]
+        + chat[start + 1..start + 1 + rng.below(60 - start)].filter(_ => rng.below(5) > 0)
+    )
+    history.add(Export {
+      name: "{phone}",
+      readings: [on_phone(parts[phone], phone, rng.below(600))],
+    })
+  }
+
+  kept = history.stretches.flat_map(stretch => copy stretch.messages())
+  for part in parts {
+    for message in part {
+      expect kept.count(other => other.text == message.text)
+        >= part.count(other => other.text == message.text)
+    }
+  }
+}
