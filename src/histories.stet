@@ -2,6 +2,7 @@
 import ./alignments { Alignment }
 import ./exports { Export, Readings }
 import ./messages { Message, Messages }
+import ./minutes
 import ./splicing
 
 pub type History { pub readonly stretches: List<Stretch> = [], export_count: Int = 0 }
@@ -80,4 +81,15 @@ fn summarize(alignment: Alignment, export: Str, onto: Str) -> Join {
     shifts: Set.of(alignment.shifts).keys(),
     nicknames: alignment.nicknames.differences(),
   }
+}
+
+pub fn Join.description(self) -> Text {
+  clock = if @shifts == [0] {
+    "Their clocks agree."
+  } else {
+    "Its times were moved {@shifts.map(minutes.shift_text).join(" or ")}."
+  }
+
+  names = @nicknames.map(((name, in_base)) => " Its {name} is {in_base}.").join("")
+  "{@export} shares {@shared.with_noun("message", "messages")} with {@onto}, and adds {@added}. {clock}{names}"
 }

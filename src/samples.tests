@@ -40,3 +40,11 @@ pub fn history_of(scripts: [Str]) -> History {
 
   history
 }
+
+// The lines that a reader sees below the page's heading and its links to years.
+pub fn visible_lines(html: Str) -> List<Text> {
+  body = html.cut_text("</nav>").1 else panic("the page has links to years")
+  body.lines()
+    .map(line => line.split('<').map(piece => piece.cut('>').1 else piece).join(""))
+    .filter(line => not line.is_empty())
+}

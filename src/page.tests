@@ -1,0 +1,41 @@
+import ./samples { history_of, visible_lines }
+
+fn shown(scripts: [Str]) -> List<Text> { visible_lines(render(history_of(scripts)).text()) }
+
+test "a joined stretch shows how it was joined, and its messages day by day" {
+  expect shown(["0 A a, 10 B b, 30 A c", "60 X a, 70 B b, 90 X c, 1500 X # look, 1501 - X left"])
+    == [
+      "1 January 1970 to 2 January 1970",
+      "Times and names are as in 0.txt.",
+      "1.txt shares 3 messages with 0.txt, and adds 2. Its times were moved 1 h back. Its X is A.",
+      "1 January 1970",
+      "00:00 A a",
+      "00:10 B b",
+      "00:30 A c",
+      "2 January 1970",
+      "00:00 A (attachment left out of the export) look",
+      "00:01 X left",
+    ]
+}
+
+fn breaks(scripts: [Str]) -> List<Text> {
+  shown(scripts).filter(line => line.contains("own clock")).map(line => copy line.cut('.').0)
+}
+
+test "stretches are in order of time, with each gap marked once" {
+  expect breaks(["2000 A c", "0 A a, 10 A b", "2000 B d"]) == [
+    "No export covers the time between 1 January 1970 at 00:10 and 2 January 1970 at 09:20",
+    "This next part has too little in common with the above to be lined up with it",
+  ]
+}
+
+test "a quiet month inside an export isn't a gap" { expect breaks(["0 A a, 50000 A b"]) == [] }
+
+test "unclear dates are pointed out" {
+  expect shown(["0 A a or 50000 A a"]).any(line => line.contains("swapped"))
+}
+
+test "what people write can't become markup" {
+  html = render(history_of(["0 <u>A <script>x, 1 - <u>, 2 A #<u>.jpg"])).into_text()
+  expect not html.contains("<script") and not html.contains("<u>")
+}
