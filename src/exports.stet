@@ -17,12 +17,18 @@ data Heading { stamp: Stamp, start: Size, body: Size }
 // Leaves out what changes when a file passes through an editor or another system.
 pub fn plain_text(contents: [u8]) -> Text? {
   text = try contents.utf8()
-  text.trim_prefix("\u{feff}").trim_start().replace("\r\n", "\n")
+  text.trim_prefix("\u{feff}").trim_start().trim_suffix("\r").replace("\r\n", "\n")
 }
 
 // Tells an export by its first bytes, so that its name doesn't matter.
 pub fn begins_like_export(head: [u8]) -> Bool {
   stamps.split(head.utf8_lossy().trim_prefix("\u{feff}").trim_start()) is not none
+}
+
+// Whether `text` has all of `part`, which may be an earlier export from the same phone or a copy
+// that was cut short.
+pub fn includes(text: Str, part: Str) -> Bool {
+  text.starts_with(part) or text.trim_end() == part.trim_end()
 }
 
 // Takes the text from `plain_text`. Returns none if it isn't an export, or has no messages.

@@ -1,0 +1,115 @@
+// The history folder. It keeps a copy of each export, and everything else follows from those:
+//
+//     catalog.json    which copies count, in order of arrival
+//     exports/        the copies, each named by its SHA-256
+//     index.html      the page
+//
+// A copy is saved first, then the catalog, then the page, and each appears whole or not at all. So
+// after a crash the catalog never names a missing copy, and the page can be made again.
+import codec
+import file_changes
+import io
+import json { Json }
+import sha256
+import ./exports
+import ./histories { History }
+import ./page
+
+data Catalog { exports: List<KeptExport> = [] }
+data KeptExport { name: Text, sha256: Text }
+
+Catalog is Json { is_saved = true }
+
+// The history folder isn't as this program left it.
+pub data Damaged { file: Text }
+
+Damaged is Shown {
+  fn text(self) -> LogLine {
+    "the history's {@file} is damaged, so restore it from a backup"
+  }
+}
+
+pub type Archive {
+  folder: Path,
+  lock: io.Lock,
+  catalog: Catalog,
+  pub readonly history: History = History.new(),
+  is_page_stale: Bool = true,
+}
+
+pub type Outcome = added | part_of(export: Text) | not_utf8 | no_messages
+
+// Fails with `busy` if another watcher has the folder.
+pub fn Archive.open(folder: Path) -> Archive {
+  io.make_folders("{folder}/exports")
+  lock = io.lock("{folder}/", 0s)
+  _ = file_changes.remove_temps("{folder}/exports")
+
+  var archive = Archive { folder, lock, catalog: read_catalog(folder) }
+  archive.rebuild()
+  archive
+}
+
+fn read_catalog(folder: Path) -> Catalog {
+  saved = io.read("{folder}/catalog.json") catch io.Error { reason: :missing, .. } {
+    return Catalog {}
+  }
+
+  json.decode_saved<Catalog>(saved) catch _ { fail Damaged { file: "catalog.json" } }
+}
+
+fn Archive.rebuild(edit self) {
+  @history = History.new()
+  for kept in @catalog.exports {
+    export = exports.parse(kept.name, read_copy(@folder, kept)) else fail damaged(kept)
+    @history.add(export)
+  }
+}
+
+fn read_copy(folder: Path, kept: KeptExport) -> Text {
+  contents = io.read("{folder}/exports/{kept.sha256}.txt")
+  if digest(contents) != kept.sha256 { fail damaged(kept) }
+  exports.plain_text(contents) else fail damaged(kept)
+}
+
+fn damaged(kept: KeptExport) -> Damaged { Damaged { file: "exports/{kept.sha256}.txt" } }
+
+fn digest(contents: [u8]) -> Text { codec.hex(sha256.sha256(contents)) }
+
+// An export that continues an earlier one takes its place, since that one's last message may have
+// been cut short.
+pub fn Archive.add_export(edit self, name: Str, contents: [u8]) -> Outcome {
+  kept = KeptExport { name, sha256: digest(contents) }
+  if @catalog.exports.first_where(other => other.sha256 == kept.sha256) is some(same) {
+    return :part_of(same.name)
+  }
+
+  text = exports.plain_text(contents) else return :not_utf8
+  var continued: Size? = none
+  for at, other in @catalog.exports {
+    other_text = read_copy(@folder, other)
+    if exports.includes(other_text, text) { return :part_of(other.name) }
+    if exports.includes(text, other_text) { continued = at }
+  }
+
+  export = exports.parse(name, text) else return :no_messages
+  io.save("{@folder}/exports/{kept.sha256}.txt", contents)
+  if continued is some(at) {
+    @catalog.exports[at] = kept
+    @rebuild()
+  } else {
+    @catalog.exports.push(kept)
+    @history.add(export)
+  }
+
+  @is_page_stale = true
+  :added
+}
+
+// Makes what has been added last, and shows it.
+pub fn Archive.publish(edit self) {
+  if not @is_page_stale { return }
+  io.save("{@folder}/catalog.json", json.encode(@catalog))
+  io.save("{@folder}/index.html", page.render(@history).text())
+  @is_page_stale = false
+}
