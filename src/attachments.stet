@@ -1,0 +1,86 @@
+// Connects photos and other files to the messages that name them. Each phone numbers its own files,
+// so two phones can give one name to different photos.
+import ./histories { History }
+import ./messages { Message }
+
+// A file from the drop folder that the history has a copy of.
+pub data Attachment { path: Text, sha256: Text }
+
+// The files for one message. It's uncertain if the name fits several files or several messages.
+pub data Found { files: List<Attachment>, is_certain: Bool }
+
+pub type Index {
+  by_name: Map<Text, List<Attachment>> = Map(),
+  // How many messages expect a file at each path, and with each name.
+  path_mentions: Map<Text, Int> = Map(),
+  name_mentions: Map<Text, Int> = Map(),
+}
+
+const picture_extensions: List<Text> = ["jpg", "jpeg", "png", "gif", "webp"]
+
+pub fn file_name(path: Str) -> Str { path.cut_last('/').1 else path }
+
+fn Attachment.extension(self) -> Text {
+  extension = file_name(@path).cut_last('.').1 else ""
+  is_usual =
+    1 <= extension.size <= 8 and extension.bytes.all(byte => byte.is_letter() or byte.is_digit())
+  if is_usual { extension.lower_ascii() } else { "bin" }
+}
+
+// A browser needs the extension to know what the copy is.
+pub fn Attachment.copy_name(self) -> Text { "{@sha256}.{@extension()}" }
+
+pub fn Attachment.is_picture(self) -> Bool { picture_extensions.has(@extension()) }
+
+pub fn Index.new(history: History, attachments: [Attachment]) -> Index {
+  var index = Index {}
+  for attachment in attachments {
+    index.by_name.get_or_insert(file_name(attachment.path), []).push(attachment)
+  }
+
+  for stretch in history.stretches {
+    for message in stretch.messages() {
+      for at, path in message.files {
+        index.path_mentions.increment(path)
+        name = file_name(path)
+        if not message.files[..at].any(other => file_name(other) == name) {
+          index.name_mentions.increment(name)
+        }
+      }
+    }
+  }
+
+  index
+}
+
+// Whether any message could be waiting for the file at this path.
+pub fn Index.is_mentioned(self, path: Str) -> Bool { @name_mentions.has(file_name(path)) }
+
+// Prefers a file that's beside the message's own export. Otherwise any with the right name will do,
+// unless it's beside another export that names it.
+pub fn Index.find(self, message: Message) -> Found? {
+  options = message.files.filter_map(path => @beside_export(path))
+    + message.files.filter_map(path => @elsewhere(path))
+  options.first_where(found => found.is_certain) else options.first()
+}
+
+fn Index.beside_export(self, path: Str) -> Found? {
+  named = try @by_name.get(file_name(path))
+  found(named.filter(file => file.path == path), @path_mentions.get(path) == 1)
+}
+
+fn Index.elsewhere(self, path: Str) -> Found? {
+  named = try @by_name.get(file_name(path))
+  found(
+    named.filter(file => not @path_mentions.has(file.path)),
+    @name_mentions.get(file_name(path)) == 1,
+  )
+}
+
+fn found(take files: List<Attachment>, has_one_message: Bool) -> Found? {
+  if files.is_empty() { return none }
+  files.sort_by(file => file.sha256[..])
+  files.dedup_by(file => file.sha256[..])
+  is_certain = has_one_message and files.size == 1
+  Found { files, is_certain }
+}

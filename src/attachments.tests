@@ -1,0 +1,45 @@
+import ./samples { history_of }
+
+// `files` has a path and its contents for each file, as in "a.jpg=sea b.jpg=dog". The answer has
+// what each message shows, with a question mark if that's uncertain.
+fn shown(exports: [Str], files: Str) -> Text {
+  history = history_of(exports)
+  attachments =
+    files.words().map(file => Attachment { path: file.cut('=').0, sha256: file.cut('=').1 else "" })
+  index = Index.new(history, attachments)
+  history.stretches
+    .flat_map(stretch => stretch.messages().filter(message => message.kind is :attachment))
+    .map(message => describe(index.find(message)))
+    .join(" ")
+}
+
+fn describe(result: Found?) -> Text {
+  its = result else return "waiting"
+  its.files.map(file => file.sha256).join("+") + if its.is_certain { "" } else { "?" }
+}
+
+test "a file is found by its name, in any folder" {
+  expect shown(["0 A #ann/1.jpg, 1 A #ann/2.jpg"], "photos/1.jpg=sea more/1.jpg=sea")
+    == "sea waiting"
+}
+
+test "either phone's name for a photo will do, and it's shown once" {
+  exports = ["0 A a, 1 A b, 2 A c, 3 A #ann/1.jpg", "0 A a, 1 A b, 2 A c, 3 A #bob/7.jpg"]
+  expect shown(exports, each("7.jpg=sea", "1.jpg=sea 7.jpg=small")) == "sea"
+}
+
+test "two phones' photos of one name go to their own messages" {
+  exports = ["0 A #ann/1.jpg", "9 B #bob/1.jpg"]
+  expect shown(exports, "bob/1.jpg=dog") == "waiting dog"
+  expect shown(exports, "bob/1.jpg=dog ann/1.jpg=sea") == "sea dog"
+}
+
+test "a name that fits several messages or files is marked as uncertain" {
+  expect shown(["0 A #ann/1.jpg", "9 B #bob/1.jpg"], "1.jpg=dog") == "dog? dog?"
+  expect shown(["0 A #1.jpg"], "1.jpg=sea 1.jpg=dog") == "dog+sea?"
+}
+
+test "a copy's name takes only a plain extension" {
+  names = ["a/B.JPG", "a.b/c", "a.j g"].map(path => Attachment { path, sha256: "00" }.copy_name())
+  expect names == ["00.jpg", "00.bin", "00.bin"]
+}
