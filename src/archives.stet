@@ -2,6 +2,7 @@
 //
 //     catalog.json    which copies count, in order of arrival
 //     exports/        the copies, each named by its SHA-256
+//     media/          copies of the files that messages name, named in the same way
 //     index.html      the page
 //
 // A copy is saved first, then the catalog, then the page, and each appears whole or not at all. So
@@ -11,12 +12,23 @@ import file_changes
 import io
 import json { Json }
 import sha256
+import system
+import ./attachments { Attachment }
+import ./dropped
 import ./exports
 import ./histories { History }
 import ./page
 
-data Catalog { exports: List<KeptExport> = [] }
+data Catalog {
+  exports: List<KeptExport> = [],
+  // By the path in the drop folder, where one file may have replaced another.
+  media: Map<Text, List<KeptFile>> = Map(),
+}
+
 data KeptExport { name: Text, sha256: Text }
+
+// The size and time tell a later run that it needn't read the file again.
+data KeptFile { sha256: Text, size: Int, modified: system.FileTime }
 
 Catalog is Json { is_saved = true }
 
@@ -41,9 +53,12 @@ pub type Outcome = added | part_of(export: Text) | not_utf8 | no_messages
 
 // Fails with `busy` if another watcher has the folder.
 pub fn Archive.open(folder: Path) -> Archive {
-  io.make_folders("{folder}/exports")
+  io.make_folders(folder)
   lock = io.lock("{folder}/", 0s)
-  _ = file_changes.remove_temps("{folder}/exports")
+  for copies in ["exports", "media"] {
+    io.make_folders("{folder}/{copies}")
+    _ = file_changes.remove_temps("{folder}/{copies}")
+  }
 
   var archive = Archive { folder, lock, catalog: read_catalog(folder) }
   archive.rebuild()
@@ -106,10 +121,47 @@ pub fn Archive.add_export(edit self, name: Str, contents: [u8]) -> Outcome {
   :added
 }
 
+// Returns the files that a message names, and that there's no copy of yet.
+pub fn Archive.wanted(self, files: [io.Entry]) -> List<io.Entry> {
+  index = attachments.Index.new(@history, [])
+  files.filter(file => index.is_mentioned(file.name) and not @has_copy(file))
+}
+
+fn Archive.has_copy(self, file: io.Entry) -> Bool {
+  versions = @catalog.media.get(file.name) else return false
+  versions.any(kept => kept.size == file.stat.size and kept.modified == file.stat.modified)
+}
+
+// Earlier files at the same path are kept too, unless they were only the start of this one.
+pub fn Archive.add_attachment(edit self, file: dropped.File) {
+  kept = KeptFile { sha256: file.sha256(), size: file.stat.size, modified: file.stat.modified }
+  var versions = List<KeptFile>()
+  for earlier in @catalog.media.get(file.path) else [] {
+    if file.sha256(earlier.size) != earlier.sha256 { versions.push(earlier) }
+  }
+
+  copy_name = Attachment { path: file.path, sha256: kept.sha256 }.copy_name()
+  io.save_with(
+    "{@folder}/media/{copy_name}",
+    add => file.each_piece(kept.size, piece => add(piece)),
+  )
+  @catalog.media[file.path] = versions + [kept]
+  @is_page_stale = true
+}
+
+fn Catalog.attachments(self) -> List<Attachment> {
+  var all = List<Attachment>()
+  for path, versions in @media {
+    for kept in versions { all.push(Attachment { path, sha256: kept.sha256 }) }
+  }
+
+  all
+}
+
 // Makes what has been added last, and shows it.
 pub fn Archive.publish(edit self) {
   if not @is_page_stale { return }
   io.save("{@folder}/catalog.json", json.encode(@catalog))
-  io.save("{@folder}/index.html", page.render(@history).text())
+  io.save("{@folder}/index.html", page.render(@history, @catalog.attachments()).text())
   @is_page_stale = false
 }

@@ -5,6 +5,7 @@ import cli
 import error
 import io
 import ./archives { Archive }
+import ./dropped
 import ./exports
 
 // Splices the chat exports that are saved in DROP into one history, HISTORY/index.html.
@@ -22,12 +23,15 @@ fn run(drop_path: Path, history_path: Path) {
     fail error.other("another watcher is using that history")
   }
 
-  for entry in drop.walk(enter: _ => true) {
-    if entry.stat.kind is not :file { continue }
-    contents = drop.read(entry.name)
-    if exports.begins_like_export(contents) { _ = archive.add_export(entry.name, contents) }
+  files = dropped.list(drop, (_, failure) => Log.line("{failure}"))
+  for entry in files {
+    file = dropped.File.open(drop, entry)
+    if exports.begins_like_export(file.read(4096)) {
+      _ = archive.add_export(file.path, file.read())
+    }
   }
 
+  for entry in archive.wanted(files) { archive.add_attachment(dropped.File.open(drop, entry)) }
   archive.publish()
 }
 

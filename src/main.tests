@@ -123,3 +123,61 @@ test "the drop folder has to exist, apart from the history" with scenarios {
     expect run_command("drop").exit_code == 2
   })
 }
+
+const with_photo = "13/03/2021, 18:40 - Dad: IMG-1.jpg (file attached)\n"
+
+// Returns the contents of each picture on the page.
+fn pictures() -> List<Text> {
+  page()
+    .split_text("<img src='")[1..]
+    .map(rest => read_file("history/{rest.cut('\'').0}") else "missing")
+}
+
+test "a photo meets its message, whichever arrives first" with scenarios {
+  with_ann(() => {
+    var arrivals = [("drop/new.txt", with_photo), ("drop/photos/IMG-1.jpg", "the sea")]
+    if each(false, true) { arrivals.reverse() }
+    for (path, contents) in arrivals {
+      expect pictures() == []
+      write_file(path, contents)
+      run_once()
+    }
+
+    remove_file("drop/photos/IMG-1.jpg")
+    run_once()
+    expect pictures() == ["the sea"]
+  })
+}
+
+test "a photo replaces the start of itself, but not another photo" with scenarios {
+  with_ann(() => {
+    write_file("drop/new.txt", with_photo)
+    for contents in ["", "the s", "the sea", "a dog"] {
+      write_file("drop/IMG-1.jpg", contents)
+      run_once()
+    }
+
+    expect pictures().sorted() == ["a dog", "the sea"] and page().contains("uncertain")
+  })
+}
+
+test "whatever fails, the page never shows a missing or partial photo" with scenarios {
+  with_ann(() => {
+    write_file("drop/new.txt", with_photo)
+    run_once()
+    write_file("drop/IMG-1.jpg", "the sea")
+    _ = simulate(() => run_command(once))
+    power_loss()
+    expect pictures().all(picture => picture == "the sea")
+    run_once()
+    expect pictures() == ["the sea"]
+  })
+}
+
+test "hidden and unfinished files are left alone" with scenarios {
+  with_ann(() => {
+    for name in [".bob.txt", "bob.txt.part", ".trash/bob.txt"] { write_file("drop/{name}", bob) }
+    run_once()
+    expect said().size == 4
+  })
+}

@@ -1,5 +1,6 @@
 // The history as one web page.
 import markup
+import ./attachments { Attachment }
 import ./coverage { Period }
 import ./histories { History, Stretch }
 import ./messages { Message }
@@ -8,10 +9,10 @@ import ./minutes { Minute, clock_text, date_text }
 const style: Html = embed "style.html"
 const color_count = 8  // The style has classes c0 to c7.
 
-pub fn render(history: History) -> Html {
+pub fn render(history: History, files: [Attachment]) -> Html {
   stretches = history.stretches.sorted_by(stretch => coverage.period_of(stretch.messages()).start)
   periods = stretches.map(stretch => coverage.period_of(stretch.messages()))
-  var writer = Writer {}
+  var writer = Writer { index: attachments.Index.new(history, files) }
   for at, stretch in stretches {
     if at > 0 { writer.body.add(break_before(periods, at)) }
     writer.add_stretch(stretch, periods[at])
@@ -43,6 +44,7 @@ fn break_before(periods: [Period], at: Size) -> Html {
 fn moment_text(minute: Minute) -> Text { "{date_text(minute)} at {clock_text(minute)}" }
 
 type Writer {
+  index: attachments.Index,
   body: Html = "",
   years: Set<Int> = Set(),
   colors: Map<Text, Int> = Map(),  // By sender.
@@ -79,11 +81,24 @@ fn Writer.line(edit self, message: Message) -> Html {
 
   next_color = @colors.size % color_count
   color = @colors.get_or_insert(message.sender, next_color)
-  attached: Html = if message.kind is :attachment { attachment(message) } else { "" }
+  attached: Html = if message.kind is :attachment { @attached(message) } else { "" }
   "<p>{clock} <b class='c{color}'>{message.sender}</b> {attached}{message.text}</p>\n"
 }
 
-fn attachment(message: Message) -> Html {
+fn Writer.attached(self, message: Message) -> Html {
   path = message.files.first() else return "<i>(attachment left out of the export)</i> "
-  "<i>(waiting for {path})</i> "
+  found = @index.find(message) else return "<i>(waiting for {attachments.file_name(path)})</i> "
+  doubt: Html = if found.is_certain {
+    ""
+  } else {
+    "<i>(uncertain: several files or messages have this name)</i> "
+  }
+
+  "{doubt}{found.files.map(file => link(file))}"
+}
+
+fn link(file: Attachment) -> Html {
+  (name, copy_name) = (attachments.file_name(file.path), file.copy_name())
+  if not file.is_picture() { return "<a href='media/{copy_name}'>{name}</a> " }
+  "<a href='media/{copy_name}'><img src='media/{copy_name}' alt='{name}' loading='lazy'></a>"
 }

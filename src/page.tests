@@ -1,6 +1,6 @@
 import ./samples { history_of, visible_lines }
 
-fn shown(scripts: [Str]) -> List<Text> { visible_lines(render(history_of(scripts)).text()) }
+fn shown(scripts: [Str]) -> List<Text> { visible_lines(render(history_of(scripts), []).text()) }
 
 test "a joined stretch shows how it was joined, and its messages day by day" {
   expect shown(["0 A a, 10 B b, 30 A c", "60 X a, 70 B b, 90 X c, 1500 X # look, 1501 - X left"])
@@ -36,6 +36,14 @@ test "unclear dates are pointed out" {
 }
 
 test "what people write can't become markup" {
-  html = render(history_of(["0 <u>A <script>x, 1 - <u>, 2 A #<u>.jpg"])).into_text()
+  html = render(history_of(["0 <u>A <script>x, 1 - <u>, 2 A #<u>.jpg"]), []).into_text()
   expect not html.contains("<script") and not html.contains("<u>")
+}
+
+test "a picture is shown, another file is linked, and a missing one is awaited" {
+  files = [Attachment { path: "a.jpg", sha256: "11" }, Attachment { path: "<b>.pdf", sha256: "22" }]
+  html = render(history_of(["0 A #a.jpg, 1 A #<b>.pdf, 2 A #ann/c.jpg"]), files).into_text()
+  expect html.contains("<img src='media/11.jpg'")
+    and html.contains("<a href='media/22.pdf'>&lt;b&gt;.pdf</a>")
+  expect html.contains("(waiting for c.jpg)") and not html.contains("uncertain")
 }

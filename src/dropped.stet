@@ -1,0 +1,61 @@
+// Reads the drop folder. Other people fill it, so no link is followed, and any file may change or
+// vanish while it's read.
+import codec
+import io
+import sha256
+import system
+
+// This is a problem with one dropped file. Any other failure is a problem with the history.
+pub data Unreadable { cause: io.Error }
+
+// Sync tools and browsers write under such names, and rename the file when it's complete.
+const temporary_endings: List<Text> = [".part", ".partial", ".crdownload", ".tmp", "~"]
+
+fn is_ignored(path: Str) -> Bool {
+  path.starts_with(".")
+    or path.contains("/.")
+    or temporary_endings.any(ending => path.ends_with(ending))
+}
+
+// Lists the regular files at any depth. `on_failure` gets each subfolder that can't be read.
+pub fn list(drop: io.Folder, on_failure: fn(Str, io.Error)) -> List<io.Entry> {
+  drop
+    .walk(
+      enter: path => not is_ignored(path),
+      on_failure: (path, failure) => on_failure(path, failure),
+    )
+    .filter(entry => entry.stat.kind is :file and not is_ignored(entry.name))
+}
+
+// One version of a file. A read fails unless the file is still as it was listed.
+pub type File { pub readonly path: Text, pub readonly stat: io.Stat, file: io.File }
+
+pub fn File.open(drop: io.Folder, entry: io.Entry) -> File {
+  file = drop.open(entry.name) catch cause { fail Unreadable { cause } }
+  File { path: entry.name, stat: entry.stat, file }
+}
+
+// Passes on the first `size` bytes, or all of a shorter file.
+pub fn File.each_piece<E>(self, size: Int, handle: fn([u8]) fails E) {
+  var at: Size = 0
+  while at < size {
+    wanted = size - at
+    piece = (@file.next_at(edit at) catch cause { fail Unreadable { cause } }) else break
+    handle(piece.first_items(wanted))
+  }
+
+  stat_now = @file.stat() catch cause { fail Unreadable { cause } }
+  if stat_now != @stat { fail Unreadable { cause: @file.error(:changed) } }
+}
+
+pub fn File.read(self, size: Int = system.no_limit) -> List<u8> {
+  var contents = List<u8>()
+  @each_piece(size, piece => contents.extend(piece))
+  contents
+}
+
+pub fn File.sha256(self, size: Int = system.no_limit) -> Text {
+  var hash = sha256.Sha256.new()
+  @each_piece(size, piece => hash.add(piece))
+  codec.hex(hash.digest())
+}
