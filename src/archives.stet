@@ -16,7 +16,7 @@ import system
 import ./attachments { Attachment }
 import ./dropped
 import ./exports
-import ./histories { History }
+import ./histories { History, Join }
 import ./page
 
 data Catalog {
@@ -49,7 +49,12 @@ pub type Archive {
   is_page_stale: Bool = true,
 }
 
-pub type Outcome = added | part_of(export: Text) | not_utf8 | no_messages
+pub type Outcome =
+  | added(List<Join>)
+  | continues(export: Text)
+  | part_of(export: Text)
+  | not_utf8
+  | no_messages
 
 // Fails with `busy` if another watcher has the folder.
 pub fn Archive.open(folder: Path) -> Archive {
@@ -77,7 +82,7 @@ fn Archive.rebuild(edit self) {
   @history = History.new()
   for kept in @catalog.exports {
     export = exports.parse(kept.name, read_copy(@folder, kept)) else fail damaged(kept)
-    @history.add(export)
+    _ = @history.add(export)
   }
 }
 
@@ -109,16 +114,15 @@ pub fn Archive.add_export(edit self, name: Str, contents: [u8]) -> Outcome {
 
   export = exports.parse(name, text) else return :no_messages
   io.save("{@folder}/exports/{kept.sha256}.txt", contents)
-  if continued is some(at) {
-    @catalog.exports[at] = kept
-    @rebuild()
-  } else {
+  @is_page_stale = true
+  at = continued else {
     @catalog.exports.push(kept)
-    @history.add(export)
+    return :added(@history.add(export))
   }
 
-  @is_page_stale = true
-  :added
+  earlier = replace(edit @catalog.exports[at], kept)
+  @rebuild()
+  :continues(earlier.name)
 }
 
 // Returns the files that a message names, and that there's no copy of yet.

@@ -27,6 +27,12 @@ pub fn list(drop: io.Folder, on_failure: fn(Str, io.Error)) -> List<io.Entry> {
     .filter(entry => entry.stat.kind is :file and not is_ignored(entry.name))
 }
 
+// Linux can only tell for a file on a local disk that's this user's own. For the rest, the wait for
+// it to settle has to do.
+pub fn is_being_written(drop: io.Folder, entry: io.Entry) -> Bool {
+  (drop.is_open_for_writing(entry.name) catch cause { fail Unreadable { cause } }) == true
+}
+
 // One version of a file. A read fails unless the file is still as it was listed.
 pub type File { pub readonly path: Text, pub readonly stat: io.Stat, file: io.File }
 

@@ -25,8 +25,8 @@ pub fn History.new() -> History { History {} }
 
 pub fn Stretch.messages(self) -> [Message] { @readings[0] }
 
-// An export that overlaps several stretches makes them one.
-pub fn History.add(edit self, take export: Export) {
+// An export that overlaps several stretches makes them one. Returns the joins that it led to.
+pub fn History.add(edit self, take export: Export) -> List<Join> {
   var stretch = Stretch {
     name: export.name,
     arrival: @export_count,
@@ -34,12 +34,15 @@ pub fn History.add(edit self, take export: Export) {
   }
 
   @export_count += 1
+  var joins = List<Join>()
   while @find_overlap(stretch) is some((at, joined)) {
+    joins.push(joined.joins[joined.joins.size - 1])
     @stretches.remove(at)
     stretch = joined
   }
 
   @stretches.push(stretch)
+  joins
 }
 
 fn History.find_overlap(self, stretch: Stretch) -> (Size, Stretch)? {

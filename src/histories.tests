@@ -64,7 +64,7 @@ test "overlapping exports in any order give back the true chat" (seed: u64) {
   rng.shuffle(edit phones)
   for phone in phones {
     part = chat[max(30 * phone - rng.below(30), 0)..min(30 * phone + 46 + rng.below(30), chat.size)]
-    history.add(Export { name: "{phone}", readings: [on_phone(part, phone, shifts[phone])] })
+    _ = history.add(Export { name: "{phone}", readings: [on_phone(part, phone, shifts[phone])] })
   }
 
   expect history.stretches.map(stretch => script(stretch.messages()))
@@ -80,7 +80,7 @@ test "whatever each phone deleted, no export's messages are lost" (seed: u64) {
       [chat[start]]
         + chat[start + 1..start + 1 + rng.below(60 - start)].filter(_ => rng.below(5) > 0)
     )
-    history.add(Export {
+    _ = history.add(Export {
       name: "{phone}",
       readings: [on_phone(parts[phone], phone, rng.below(600))],
     })

@@ -1,45 +1,47 @@
-// family-chat DROP HISTORY
+// family-chat DROP HISTORY [--once] [--settle DURATION]
 //
-// Splices the chat exports in DROP into one history, which is HISTORY/index.html.
+// A signal simply ends the program, since the history is safe to leave at any point.
 import cli
 import error
+import file_watch
 import io
 import ./archives { Archive }
-import ./dropped
-import ./exports
+import ./watcher { Watcher }
 
 // Splices the chat exports that are saved in DROP into one history, HISTORY/index.html.
-data Options { drop: cli.File, history: cli.File }
+data Options {
+  drop: cli.File,
+  history: cli.File,
+  once: Bool,             // take the files that are there now, and exit
+  settle: Duration = 5s,  // how long a file has to stay the same before it's read
+}
 
-Options is cli.Cli { drop as "DROP", history as "HISTORY" }
+Options is cli.Cli {
+  drop as "DROP", history as "HISTORY", settle as "--settle DURATION"
+}
 
-fn run(drop_path: Path, history_path: Path) {
-  drop = io.Folder.open_to_read(drop_path)
+fn run(options: Options) -> u8 {
+  (drop_path, history_path) = (options.drop.path(), options.history.path())
+  _ = io.Folder.open_to_read(drop_path)  // A mistyped name shouldn't leave a new history behind.
   if io.is_within(history_path, drop_path) or io.is_within(drop_path, history_path) {
     fail error.other("neither folder may be inside the other")
   }
 
-  var archive = Archive.open(history_path) catch io.Error { reason: :busy, .. } {
+  archive = Archive.open(history_path) catch io.Error { reason: :busy, .. } {
     fail error.other("another watcher is using that history")
   }
 
-  files = dropped.list(drop, (_, failure) => Log.line("{failure}"))
-  for entry in files {
-    file = dropped.File.open(drop, entry)
-    if exports.begins_like_export(file.read(4096)) {
-      _ = archive.add_export(file.path, file.read())
-    }
+  var watcher = Watcher.new(drop_path, archive, options.settle)
+  if options.once {
+    return if watcher.run_once() { 0 } else { 1 }
   }
 
-  for entry in archive.wanted(files) { archive.add_attachment(dropped.File.open(drop, entry)) }
-  archive.publish()
+  var changes = file_watch.watch_tree(drop_path, [])
+  watcher.run(edit changes)
+  0
 }
 
 fn main() -> u8 {
   options = cli.read<Options>("family-chat") catch e { return cli.report(e) }
-  run(options.drop.path(), options.history.path()) catch e {
-    return io.report(1, "family-chat: {e}")
-  }
-
-  0
+  run(options) catch e { io.report(1, "family-chat: {e}") }
 }

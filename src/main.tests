@@ -1,6 +1,7 @@
 // These tests run the real main on a simulated machine.
+import tasks
 import server/scenarios {
-  CommandResult, power_loss, read_file, remove_file, run_command, write_file,
+  CommandResult, power_loss, read_file, remove_file, start_command, wait, run_command, write_file,
 }
 import ./samples { visible_lines }
 
@@ -32,7 +33,7 @@ const joined: List<Text> = [
   "18:31 Ann Six",
 ]
 
-const once = "drop history"
+const once = "drop history --once"
 
 fn with_ann(scene: fn()) {
   scenarios.run(main, autostart: false, files: [("drop/ann.txt", ann)], scene)
@@ -179,5 +180,65 @@ test "hidden and unfinished files are left alone" with scenarios {
     for name in [".bob.txt", "bob.txt.part", ".trash/bob.txt"] { write_file("drop/{name}", bob) }
     run_once()
     expect said().size == 4
+  })
+}
+
+test "the watcher takes each file as it settles, and says what it did" with scenarios {
+  with_ann(() => {
+    watcher = start_command("drop history")
+    wait(10s)
+    expect said().size == 4
+
+    // A file that keeps growing is left alone.
+    for size in [50, 90, 130, bob.size] {
+      write_file("drop/bob.txt", bob[..size])
+      wait(4s)
+      expect said().size == 4
+    }
+
+    wait(2s)
+    expect said() == joined
+    for (name, contents) in [
+      ("IMG-1.jpg", "the sea"),
+      ("again.txt", bob),
+      ("new.txt", with_photo),
+    ] {
+      write_file("drop/{name}", contents)
+      wait(10s)
+    }
+
+    expect pictures() == ["the sea"]
+    expect watcher.stderr().lines() == [
+      "ann.txt: kept as a stretch of its own",
+      "bob.txt shares 3 messages with ann.txt, and adds 2. Its times were moved 5 h forward. Its Grandpa is Dad. Its Auntie is Ann.",
+      "again.txt: adds nothing to bob.txt",
+      "new.txt: kept as a stretch of its own",
+      "IMG-1.jpg: attached",
+    ]
+    watcher.signal(:term)
+  })
+}
+
+test "of two watchers that start together, just one gets the history" with scenarios {
+  with_ann(() => {
+    watchers = simulate(only: [], () => {
+      started = tasks.map_index(2, _ => start_command("drop history"))
+      wait(1m)
+      started
+    })
+
+    [refused] = watchers.filter(watcher => watcher.exit_code() is not none) else panic("one ends")
+    expect refused.exit_code() == 1 and refused.stderr().contains("another watcher")
+    expect said().size == 4
+  })
+}
+
+test "a bad file is reported, and doesn't stop the others" with scenarios {
+  with_ann(() => {
+    write_file("drop/a.txt", concat([bob, [0xff]]))
+    write_file("drop/b.zip", "PK")
+    result = run_command(once)
+    expect result.exit_code == 1 and said().size == 4
+    expect result.stderr.contains("a.txt: left out") and result.stderr.contains("b.zip: if this")
   })
 }

@@ -35,7 +35,7 @@ pub fn history_of(scripts: [Str]) -> History {
   var history = History.new()
   for number, text in scripts {
     readings = text.split_text(" or ").map(reading => Messages(chat(reading)))
-    history.add(Export { name: "{number}.txt", readings })
+    _ = history.add(Export { name: "{number}.txt", readings })
   }
 
   history
