@@ -131,7 +131,7 @@ pub fn Archive.wanted(self, files: [io.Entry]) -> List<io.Entry> {
   files.filter(file => index.is_mentioned(file.name) and not @has_copy(file))
 }
 
-fn Archive.has_copy(self, file: io.Entry) -> Bool {
+pub fn Archive.has_copy(self, file: io.Entry) -> Bool {
   versions = @catalog.media.get(file.name) else return false
   versions.any(kept => kept.size == file.stat.size and kept.modified == file.stat.modified)
 }

@@ -94,5 +94,5 @@ pub fn Join.description(self) -> Text {
   }
 
   names = @nicknames.map(((name, in_base)) => " Its {name} is {in_base}.").join("")
-  "{@export} shares {@shared.with_noun("message", "messages")} with {@onto}, and adds {@added}. {clock}{names}"
+  "{@export} shares {@shared.with_noun("message", "messages")} with {@onto}, and adds {@added.with_commas()}. {clock}{names}"
 }

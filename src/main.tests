@@ -213,7 +213,7 @@ test "the watcher takes each file as it settles, and says what it did" with scen
       "bob.txt shares 3 messages with ann.txt, and adds 2. Its times were moved 5 h forward. Its Grandpa is Dad. Its Auntie is Ann.",
       "again.txt: adds nothing to bob.txt",
       "new.txt: kept as a stretch of its own",
-      "IMG-1.jpg: attached",
+      "1 attachment connected",
     ]
     watcher.signal(:term)
   })

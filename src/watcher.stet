@@ -71,11 +71,14 @@ fn Watcher.look(edit self) {
   for entry in due { @take_in(drop, entry, :export) }
 
   // A new export may name a photo that settled long ago.
-  if not due.is_empty() {
-    for entry in @archive.wanted(@tracker.settled()) { @take_in(drop, entry, :attachment) }
-  }
-
+  wanted = if due.is_empty() { [] } else { @archive.wanted(@tracker.settled()) }
+  for entry in wanted { @take_in(drop, entry, :attachment) }
   @archive.publish()
+
+  copied = wanted.count(entry => @archive.has_copy(entry))
+  if copied > 0 {
+    say("{copied.with_noun("attachment", "attachments")} connected")
+  }
 }
 
 type Role = export | attachment
@@ -91,10 +94,7 @@ fn Watcher.take_in(edit self, drop: io.Folder, entry: io.Entry, role: Role) {
     file = dropped.File.open(drop, entry)
     match role {
       :export => @try_as_export(file)
-      :attachment => {
-        @archive.add_attachment(file)
-        say("{file.path}: attached")
-      }
+      :attachment => @archive.add_attachment(file)
     }
   } catch Unreadable(failure) {
     if failure.cause.reason is not :changed | :missing { @report(failure.cause.unquoted()) }
