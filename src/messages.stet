@@ -18,8 +18,10 @@ pub data Message {
 pub type Messages = List<Message> where it.any(message => message.kind is not :notice)
 
 // The text without its @mentions' names, which each phone writes with its own nicknames.
-pub fn Message.wording(self) -> Text {
-  var wording = "", rest: Str = @text
+pub fn Message.wording(self) -> Text { without_mentions(@text) }
+
+fn without_mentions(text: Str) -> Text {
+  var wording = "", rest = text
   while rest.cut_text("@\u{2068}") is (before, some(mention))
       and mention.cut_text("\u{2069}") is (_, some(after)) {
     wording.add("{before}@")
@@ -40,4 +42,12 @@ pub fn Message.says_the_same_as(self, other: Message) -> Bool {
     // Each phone words a notice for its owner, as in "You added Bob".
     :notice => true
   }
+}
+
+pub spec fn says(message: Message, wording: Text) -> Bool {
+  message.kind is :words and message.wording() == wording
+}
+
+pub spec fn times_said(messages: [Message], wording: Text) -> Int {
+  messages.count(message => says(message, wording))
 }

@@ -1,6 +1,6 @@
 // Records which incoming messages the base already has. Other modules propose pairs, and this one
 // refuses any that would let a message vanish.
-import ./messages { Message }
+import ./messages { Message, says, times_said }
 
 pub type Pairing {
   pub readonly base: [Message],
@@ -21,6 +21,10 @@ pub type Pairing {
     if partner is some(b) {
       b < @base.size and i < @incoming.size and @base[b].says_the_same_as(@incoming[i])
     }
+  }
+  // So each side has as many paired messages with any one wording.
+  claim every wording: Text {
+    times_paired(@incoming, @base_of, wording) == times_paired(@base, @incoming_of, wording)
   }
 
 pub fn Pairing.new(base: [Message], incoming: [Message]) -> Pairing {
@@ -44,8 +48,62 @@ pub fn Pairing.can_pair(self, i: Int, b: Int) -> Bool {
 pub fn Pairing.pair(edit self, i: Int, b: Int) {
   require @can_pair(i, b)
 
+  spec before = self
   @base_of[i] = b
   @incoming_of[b] = i
+  prove every wording: Text {
+    times_paired(@incoming, @base_of, wording) == times_paired(@base, @incoming_of, wording)
+  } by {
+    one_more_paired(@incoming, before.base_of, @base_of, i, wording)
+    one_more_paired(@base, before.incoming_of, @incoming_of, b, wording)
+  }
 }
 
 pub fn Pairing.size(self) -> Size { @base_of.count(partner => partner is not none) }
+
+pub spec fn times_paired(messages: [Message], partners: [Size?], wording: Text) -> Int {
+  range_list(0, messages.size)
+    .count(at => partners.get(at) is some(some(_)) and says(messages[at], wording))
+}
+
+// How many of the first `count` messages have this wording and no partner.
+pub spec fn times_unpaired(
+  messages: [Message],
+  partners: [Size?],
+  wording: Text,
+  count: Int,
+) -> Int {
+  range_list(0, min(count, messages.size))
+    .count(at => partners.get(at) is not some(some(_)) and says(messages[at], wording))
+}
+
+proof fn one_more_paired(
+  messages: [Message],
+  before: [Size?],
+  after: [Size?],
+  at: Int,
+  wording: Text,
+) {
+  require before.size == messages.size, after.size == messages.size, 0 <= at < messages.size
+  require before[at] is none, after[at] is not none
+  require every other in 0..messages.size { other == at or before[other] == after[other] }
+  claim times_paired(messages, after, wording)
+    == times_paired(messages, before, wording) + Int(says(messages[at], wording))
+
+  count_differs_at(
+    range_list(0, messages.size),
+    at,
+    k => before.get(k) is some(some(_)) and says(messages[k], wording),
+    k => after.get(k) is some(some(_)) and says(messages[k], wording),
+  )
+}
+
+pub proof fn paired_or_not(messages: [Message], partners: [Size?], wording: Text) {
+  claim times_said(messages, wording)
+    == times_paired(messages, partners, wording)
+      + times_unpaired(messages, partners, wording, messages.size)
+
+  if messages.size > 0 {
+    paired_or_not(messages[..messages.size - 1], partners, wording)
+  }
+}
