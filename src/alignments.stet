@@ -14,6 +14,10 @@ pub data Alignment {
 
 // Returns none if there's too little overlap to be sure.
 pub fn align(base: [Message], incoming: [Message]) -> Alignment? {
+  claim if result is some(alignment) {
+    alignment.pairing.base == base and alignment.pairing.incoming == incoming
+  }
+
   found = runs.find(base, incoming)
   var aligner = Aligner {
     pairing: Pairing.new(base, incoming),
@@ -59,6 +63,7 @@ fn Aligner.is_on_time(self, i: Int, b: Int, shift: Int) -> Bool {
 }
 
 fn Aligner.pair(edit self, i: Int, b: Int, shift: Int) {
+  // allow(slow-guard): The check reads the two messages' texts once more.
   @pairing.pair(i, b)
   @shifts[i] = shift
 }

@@ -27,6 +27,13 @@ pub fn Stretch.messages(self) -> [Message] { @readings[0] }
 
 // An export that overlaps several stretches makes them one. Returns the joins that it led to.
 pub fn History.add(edit self, take export: Export) -> List<Join> {
+  // An export that isn't joined is kept just as it was read, and changes no other stretch.
+  claim if result.is_empty() {
+    @stretches.size == old @stretches.size + 1
+      and @stretches[..@stretches.size - 1] == old @stretches
+      and @stretches[@stretches.size - 1].readings == old export.readings
+  }
+
   var stretch = Stretch {
     name: export.name,
     arrival: @export_count,
@@ -66,6 +73,8 @@ fn join(older: Stretch, newer: Stretch) -> Stretch? {
     for incoming in newer.readings {
       alignment = alignments.align(base, incoming) else continue
       if readings.is_empty() { joins.push(summarize(alignment, newer.name, older.name)) }
+
+      // allow(slow-guard): The check stops at the first message that isn't a notice.
       readings.push(splicing.splice(alignment, newer.name))
       break
     }
