@@ -21,7 +21,7 @@ pub fn read(time: Minute, body: Str, folder: Str) -> Message? {
   (name, said) = split_sender(body)
   if name is none or (said.starts_with(app_mark) and not has_attachment(said)) {
     if said.contains("end-to-end encrypt") { return none }
-    if name is none or notice_words.any(word => said.contains(word)) {
+    if name is none or sounds_like_notice(said) {
       return Message { time, sender: "", kind: :notice, text: clean(said) }
     }
   }
@@ -47,10 +47,15 @@ fn split_sender(body: Str) -> (Str?, Str) {
   (name, body[colon + 2..])
 }
 
+// An iPhone puts a sender on its notices, and also marks locations and polls as the app's words.
+fn sounds_like_notice(said: Str) -> Bool {
+  not said.trim().contains("\n") and notice_words.any(word => said.contains(word))
+}
+
 fn has_attachment(said: Str) -> Bool { split_attachment(said) is not none }
 
 // Returns the file's name, unless it was left out of the export, and the caption.
-fn split_attachment(said: Str) -> (Str?, Str)? {
+fn split_attachment(said: Str) -> (Str?, Text)? {
   (first_line, below) = said.cut('\n')
   if first_line.trim_end().strip_suffix(" (file attached)") is some(name) {
     return (name, below else "")
@@ -59,9 +64,8 @@ fn split_attachment(said: Str) -> (Str?, Str)? {
   if first_line.trim_end() == "<Media omitted>" { return (none, below else "") }
 
   text = without_edit_note(said)
-  if text.strip_suffix(">") is some(open)
-      and open.cut_text("<attached: ") is (caption, some(name)) {
-    return (name, caption)
+  if text.cut_text("<attached: ") is (before, some(rest)) and rest.cut('>') is (name, some(after)) {
+    return (name, before + after)
   }
 
   for kind in omitted_kinds {

@@ -22,4 +22,6 @@ test describe {
   "Ann changed the subject to \"Re: us\""        => "notice||Ann changed the subject to \"Re: us\"|"
   "Messages and calls are end-to-end encrypted." => "nothing"
   "Family: \u{200e}Messages and calls are end-to-end encrypted." => "nothing"
+  "Ann: \u{200e}<attached: 07-PHOTO.jpg>\nthe beach" => "attachment|Ann|the beach|trip/07-PHOTO.jpg"
+  "Ann: \u{200e}POLL:\nWho left a hat?"          => "words|Ann|POLL:\nWho left a hat?|"
 }
