@@ -37,7 +37,7 @@ pub data Damaged { file: Text }
 
 Damaged is Shown {
   fn text(self) -> LogLine {
-    "the history's {@file} is damaged, so restore it from a backup"
+    "the history's {@file} is missing or damaged, so restore it from a backup"
   }
 }
 
@@ -72,6 +72,8 @@ pub fn Archive.open(folder: Path) -> Archive {
 
 fn read_catalog(folder: Path) -> Catalog {
   saved = io.read("{folder}/catalog.json") catch io.Error { reason: :missing, .. } {
+    // The catalog is saved first, so a page without one mustn't be replaced by an empty history.
+    if io.exists("{folder}/index.html") { fail Damaged { file: "catalog.json" } }
     return Catalog {}
   }
 

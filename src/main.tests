@@ -103,11 +103,16 @@ test "whatever fails, the page is the old one or the new one, and the next run f
   })
 }
 
-test "a damaged catalog stops the work, and the page stays" with scenarios {
+test "a damaged or missing catalog stops the work, and the page stays" with scenarios {
   with_ann(() => {
     run_once()
     before = page()
-    write_file("history/catalog.json", "\{")
+    if each(true, false) {
+      write_file("history/catalog.json", "\{")
+    } else {
+      remove_file("history/catalog.json")
+    }
+
     result = run_command(once)
     expect result.exit_code == 1 and result.stderr.contains("damaged") and page() == before
   })
