@@ -3,10 +3,13 @@
 ## Open questions
 - **Which app's exports?** SPEC.md names none. The program reads WhatsApp's text exports, from
   Android and iPhone, since they fit its description: nicknames, local times and no message numbers.
+  It knows the English markers, such as "(file attached)". Other languages' are shown as plain words.
 - **How little overlap is too little?** It takes a run of three distinctive messages whose times all
   differ by the same amount. With fewer, the shared messages show in both stretches.
 - **Whose clock and nicknames does the history use?** Exports don't name their time zone, so each
-  stretch uses those of its first export to arrive.
+  stretch uses those of its first export to arrive. Of files that settle together, that's the oldest.
+- **Can a period inside one export be uncovered?** An export is taken to cover all the time from its
+  first message to its last, since a quiet month looks the same as one that the phone missed.
 
 ## Rules that must always hold
 1. Nothing that anyone said is lost. If I sent the same words twice, they're there twice.
@@ -17,3 +20,27 @@
 5. A period between exports that none of them covers is marked, and a covered one never is.
 6. A photo ends up with its message, whichever arrives first.
 7. The files that we drop in are never changed, and a crash or a half-copied file can't spoil the history.
+
+## Other rules
+- A message is distinctive if it's text, and its export doesn't repeat it within 52 hours.
+- A clock shift can be any number of minutes up to 26 hours, and can change along an overlap, as with
+  summer time. Outside the overlap the nearest known shift is used, so times there may be an hour out.
+- Two phones may disagree about a message's time by two minutes, or by more if its neighbors match.
+- Exports aren't joined, even with a run, if most of what each has in their shared period differs.
+- A separate stretch is joined later, if another export supplies the overlap.
+- An export that begins with the whole text of an earlier one takes its place, and one that's only the
+  start of an earlier one adds nothing. That's how a half-copied file is mended.
+- If dates make sense with either the day or the month first, the reading that lines up with another
+  export wins. Until then the one with closer dates is shown, and the page says that it's unclear.
+- Times are shown to the minute. A line with a year outside 1970 to 2999 doesn't begin a message.
+- Someone who is silent in an overlap keeps that export's nickname. If the history uses it for somebody
+  else, the export's name is added, as in "Mum (in bob.txt)".
+- A message that was edited or deleted between two exports is shown in both versions.
+- Notices such as "Mum added Bob" keep their first wording. The note about encryption is left out.
+- A photo is found by its file name, preferably beside its export. If the name fits several messages or
+  several different files, all are shown and marked as uncertain. A file that no message names isn't copied.
+- Links, names that begin with a dot, and names that end in .part, .partial, .crdownload, .tmp or ~ are
+  ignored. An export that isn't UTF-8 is reported and left out.
+- The drop folder is also listed once a minute, for network disks, and unreadable files are tried again.
+- The watcher stops if the history can't be written or is damaged, or if the drop folder goes away.
+- Neither folder may be inside the other, and only one watcher can use a history at a time.
