@@ -11,20 +11,30 @@ pub data Unreadable { cause: io.Error }
 // Sync tools and browsers write under such names, and rename the file when it's complete.
 const temporary_endings: List<Text> = [".part", ".partial", ".crdownload", ".tmp", "~"]
 
-fn is_ignored(path: Str) -> Bool {
-  path.starts_with(".")
-    or path.contains("/.")
-    or temporary_endings.any(ending => path.ends_with(ending))
+fn is_ignored(name: Str) -> Bool {
+  name.starts_with(".") or temporary_endings.any(ending => name.ends_with(ending))
 }
 
-// Lists the regular files at any depth. `on_failure` gets each subfolder that can't be read.
-pub fn list(drop: io.Folder, on_failure: fn(Str, io.Error)) -> List<io.Entry> {
-  drop
-    .walk(
-      enter: path => not is_ignored(path),
-      on_failure: (path, failure) => on_failure(path, failure),
-    )
-    .filter(entry => entry.stat.kind is :file and not is_ignored(entry.name))
+pub data Listing { files: List<io.Entry> = [], failures: List<io.Error> = [] }
+
+// Lists the regular files at any depth. Each name is looked up by itself, since one bad entry would
+// make `Folder.walk` give up on its whole folder.
+pub fn list(drop: io.Folder) -> Listing {
+  var listing = Listing {}, paths = drop.list_names()
+  while paths.pop() is some(path) {
+    if is_ignored(path.cut_last('/').1 else path) { continue }
+    {
+      stat = drop.stat(path) else continue
+      if stat.kind is :file { listing.files.push(io.Entry { name: path, stat }) }
+      if stat.kind is :folder {
+        paths.append(drop.list_names(path).map(name => "{path}/{name}"))
+      }
+    } catch failure {
+      if failure.reason is not :missing { listing.failures.push(failure) }
+    }
+  }
+
+  listing
 }
 
 // Linux can only tell for a file on a local disk that's this user's own. For the rest, the wait for

@@ -1,7 +1,11 @@
 // These tests run the real main on a simulated machine.
+import codec
+import sha256
+import sim
 import tasks
 import server/scenarios {
-  CommandResult, power_loss, read_file, remove_file, start_command, wait, run_command, write_file,
+  CommandResult, main_host, power_loss, read_file, remove_file, start_command, wait, run_command,
+  write_file,
 }
 import ./samples { visible_lines }
 
@@ -245,5 +249,56 @@ test "a bad file is reported, and doesn't stop the others" with scenarios {
     result = run_command(once)
     expect result.exit_code == 1 and said().size == 4
     expect result.stderr.contains("a.txt: left out") and result.stderr.contains("b.zip: if this")
+  })
+}
+
+test "a photo that's rewritten at any moment is copied under its own hash or not at all"
+    with scenarios {
+  with_ann(() => {
+    write_file("drop/new.txt", with_photo)
+    run_once()
+    write_file("drop/IMG-1.jpg", "the sea")
+    operation = each(1..=250)
+    (_, rewrite) = sim.pause_at_file_operation(
+      operation,
+      1m,
+      () => run_command(once),
+      _ => write_file("drop/IMG-1.jpg", "a large dog"),
+    )
+    if operation == 250 { expect rewrite is none }  // So no operation was left out.
+
+    for picture in pictures() {
+      expect picture is "the sea" | "a large dog"
+      expect page().contains(codec.hex(sha256.sha256(picture)))
+    }
+  })
+}
+
+test "a file that can't be read is reported once, and taken when it can be" with scenarios {
+  with_ann(() => {
+    write_file("drop/bob/chat.txt", bob)
+    locked = each("drop/bob", "drop/bob/chat.txt")
+    main_host().edit_disk(disk => { disk.denied = [locked] })
+    watcher = start_command("drop history")
+    wait(5m)
+    expect said().size == 4 and watcher.stderr().count("denied") == 1
+
+    main_host().edit_disk(disk => { disk.denied = [] })
+    wait(2m)
+    expect said() == joined
+  })
+}
+
+test "a damaged copy of an export stops the work" with scenarios {
+  with_ann(() => {
+    run_once()
+    write_file(
+      "history/exports/{codec.hex(sha256.sha256(ann))}.txt",
+      ann.replace("chairs", "chains"),
+    )
+    result = run_command(once)
+    expect result.exit_code == 1
+      and result.stderr.contains("damaged")
+      and not page().contains("chains")
   })
 }

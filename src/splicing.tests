@@ -37,3 +37,8 @@ test "a notice keeps its first wording" {
   expect spliced("{three}, 31 - You added Bob", "{three}, 31 - Mum added you")
     == "{three}, 31 - You added Bob"
 }
+
+test "a caption isn't lost to a copy without one" {
+  expect spliced("{three}, 31 A #a.jpg the beach", "{three}, 31 A #")
+    == "{three}, 31 A #a.jpg the beach"
+}

@@ -62,11 +62,10 @@ fn Watcher.look(edit self) {
     fail folder_gone()
   }
 
-  var failures = List<Text>()
-  listing = dropped.list(drop, (_, failure) => failures.push(failure.unquoted()))
-  for failure in failures { @report(failure) }
+  listing = dropped.list(drop)
+  for failure in listing.failures { @report(failure.unquoted()) }
 
-  @tracker.observe(listing, Clock.monotonic())
+  @tracker.observe(listing.files, Clock.monotonic())
   due = @tracker.take_due(Clock.monotonic())
   for entry in due { @take_in(drop, entry, :export) }
 
