@@ -24,9 +24,10 @@ reload the page a few seconds later.
 NOTES.md has the finer rules.
 
 ## What's proved
-- Where two exports overlap, a message is paired with at most one other, which says the same.
+- Where two exports overlap, a message is paired with at most one other, so two never become one.
 - When two exports are spliced, any text message that either has several times is there at least that
-  many times. The result has exactly as many more messages as were left unpaired.
+  many times. The names in @mentions aren't compared, and leaving them out is only tested.
+- A splice makes the history longer by exactly the number of incoming messages that have no partner.
 - An export that isn't joined is kept exactly as it was read, times included, and changes no other
   stretch.
 - The gap that's worked out before a stretch includes no minute that a stretch covers, and every
@@ -38,7 +39,7 @@ the order of messages, where a stretch begins and ends, photos, the page, and th
 nothing the second time. Generated chats are cut into overlapping exports and have to come back whole,
 as does a decade of 200,000 messages from six phones (test/decade.py). A simulated machine tries kills,
 power cuts and a failing disk, and test/run.sh uses real files, events and signals. The exports in the
-tests are made up, and none came from a real phone.
+tests are made up, and none came from a real phone. The page's text is tested, but not how it looks.
 
 At run time, the limits in package.stet let it only read the drop folder, and only write in the history.
 
