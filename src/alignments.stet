@@ -1,7 +1,7 @@
 // Lines up two lists of messages. Runs of distinctive messages show where they overlap, and the
 // other messages are paired from there.
 import ./messages { Message }
-import ./minutes { hour }
+import ./minutes { day, hour }
 import ./nicknames { Nicknames }
 import ./pairings { Pairing }
 import ./runs { Anchor, Run, tolerance }
@@ -18,8 +18,10 @@ pub fn align(base: [Message], incoming: [Message]) -> Alignment? {
     alignment.pairing.base == base and alignment.pairing.incoming == incoming
   }
 
-  found = runs.find(base, incoming)
+  anchors = runs.find_anchors(base, incoming)
+  found = runs.find(anchors)
   var aligner = Aligner {
+    anchors,
     pairing: Pairing.new(base, incoming),
     shifts: List<Int?>.filled(incoming.size, none),
     nicknames: Nicknames.new(),
@@ -28,8 +30,12 @@ pub fn align(base: [Message], incoming: [Message]) -> Alignment? {
   aligner.pair_anchors(found)
   if aligner.pairing.size() < runs.min_run_size { return none }
 
-  for i in 1..incoming.size { aligner.extend(from: i - 1, step: 1) }
-  for i in reverse 1..incoming.size { aligner.extend(from: i, step: -1) }
+  // Exact copies go first, since the lookalike that's in step may be one that a phone deleted.
+  for is_exact in [true, false] {
+    for i in 1..incoming.size { aligner.extend(from: i - 1, step: 1, is_exact) }
+    for i in reverse 1..incoming.size { aligner.extend(from: i, step: -1, is_exact) }
+  }
+
   aligner.pair_by_time(:same_sender)
   aligner.pair_by_time(:possible_sender)
   aligner.pair_delayed()
@@ -42,6 +48,7 @@ pub fn align(base: [Message], incoming: [Message]) -> Alignment? {
 }
 
 type Aligner {
+  anchors: List<Anchor>,  // Including those that are in no run.
   pairing: Pairing,
   shifts: List<Int?>,  // For each incoming message that has a partner.
   nicknames: Nicknames,
@@ -96,10 +103,12 @@ fn Aligner.pair_anchors(edit self, found: [Run]) {
 }
 
 // Pairs the messages next to a pair, so that lookalikes such as a burst of photos stay in step.
-fn Aligner.extend(edit self, from: Int, step: Int) {
+fn Aligner.extend(edit self, from: Int, step: Int, is_exact: Bool) {
   (some(partner), some(shift)) = (@pairing.base_of[from], @shifts[from]) else return
   (i, b) = (from + step, partner + step)
   if not @fits(i, b, :possible_sender) or not @is_on_time(i, b, shift) { return }
+  (message, other) = (@pairing.incoming[i], @pairing.base[b])
+  if is_exact and (message.time + shift != other.time or message.text != other.text) { return }
   if @fits(i, b, :same_sender) or not @is_in_chorus(i) { @pair(i, b, shift) }
 }
 
@@ -114,14 +123,20 @@ fn Aligner.pair_by_time(edit self, strictness: Strictness) {
 
   for _, edit positions in unpaired { positions.sort_by_int(b => base[b].time) }
 
-  pairs = @pairs()
-  for i, message in @pairing.incoming {
-    if @pairing.base_of[i] is not none { continue }
-    candidates = unpaired.get(search_key(message)) else continue
-    for search in @searches(pairs, i) {
-      if @first_fit(i, candidates, search, strictness) is some(b) {
-        @pair(i, b, search.shift)
-        break
+  for reach in Reach.all {
+    // Either list may go on beyond the other, so this works outward from the first pair.
+    pairs = @pairs()
+    first = pairs[0].incoming
+    for turn in 0..@pairing.incoming.size {
+      i = if turn < first { first - 1 - turn } else { turn }
+      if @pairing.base_of[i] is not none { continue }
+      if reach is :across_summer_time and not @has_room_for_summer_time(pairs, i) { continue }
+      candidates = unpaired.get(search_key(@pairing.incoming[i])) else continue
+      for search in @searches(pairs, i, reach) {
+        if @find_fit(i, candidates, search, strictness) is some(b) {
+          @pair(i, b, search.shift)
+          break
+        }
       }
     }
   }
@@ -131,37 +146,51 @@ fn search_key(message: Message) -> Text {
   if message.kind is :words { message.wording() } else { "" }
 }
 
-// Where to look for a partner: at this shift, and strictly between these positions in the base.
-data Search { shift: Int, after: Int, before: Int }
+// Every message gets a try at each of these before any gets the next.
+type Reach = in_order | out_of_order | across_summer_time
 
-fn Aligner.searches(self, pairs: Pairs, i: Int) -> [Search; 4] {
+// Where to look for a partner: at this shift, and strictly between these positions in the base.
+data Search { reach: Reach, shift: Int, after: Int, before: Int, is_latest_first: Bool }
+
+fn Aligner.searches(self, pairs: Pairs, i: Int, reach: Reach) -> [Search; 2] {
   next = pairs.partition_point(pair => pair.incoming < i)
   (near_shift, far_shift) = @shifts_around(pairs, i)
   gap = Search {
+    reach,
     shift: near_shift,
     after: pairs.get(next - 1)?.base else -1,
     before: pairs.get(next)?.base else @pairing.base.size,
+    is_latest_first: next == 0,
   }
 
   // Phones may disagree about the order, but a message from before the overlap is never one from
   // after it.
   wide = Search {
-    shift: near_shift,
+    ..gap,
     after: if next == pairs.size { pairs[0].base } else { -1 },
     before: if next == 0 { pairs[pairs.size - 1].base } else { @pairing.base.size },
   }
 
-  [
-    wide,
-    Search { ..wide, shift: far_shift },
+  match reach {
+    :in_order => [gap, Search { ..gap, shift: far_shift }]
+    :out_of_order => [wide, Search { ..wide, shift: far_shift }]
     // Summer time may begin or end too near the edge of the overlap to make a run of its own.
-    Search { ..gap, shift: near_shift + hour },
-    Search { ..gap, shift: near_shift - hour },
-  ]
+    :across_summer_time => [
+      Search { ..gap, shift: near_shift + hour },
+      Search { ..gap, shift: near_shift - hour },
+    ]
+  }
+}
+
+// Two countries' clocks are never out of step for much less than a week.
+fn Aligner.has_room_for_summer_time(self, pairs: Pairs, i: Int) -> Bool {
+  next = pairs.partition_point(pair => pair.incoming < i)
+  (some(before), some(after)) = (pairs.get(next - 1), pairs.get(next)) else return true
+  @pairing.incoming[after.incoming].time - @pairing.incoming[before.incoming].time > 6 * day
 }
 
 // `candidates` are in order of time.
-fn Aligner.first_fit(
+fn Aligner.find_fit(
   self,
   i: Int,
   candidates: [Size],
@@ -169,12 +198,23 @@ fn Aligner.first_fit(
   strictness: Strictness,
 ) -> Size? {
   earliest = @pairing.incoming[i].time + search.shift - tolerance
+  var found: Size? = none
   for b in candidates[candidates.partition_point(at => @pairing.base[at].time < earliest)..] {
     if not @is_on_time(i, b, search.shift) { break }
-    if search.after < b < search.before and @fits(i, b, strictness) { return b }
+    if not (search.after < b < search.before and @fits(i, b, strictness)) { continue }
+    if search.reach is :across_summer_time and not @can_move_clock(i, b) { continue }
+    found = b
+    if not search.is_latest_first { break }
   }
 
-  none
+  found
+}
+
+// Any "ok" or photo may have a lookalike an hour away, so it has to be in step with a pair too.
+fn Aligner.can_move_clock(self, i: Int, b: Int) -> Bool {
+  anchor = @anchors.get(@anchors.partition_point(other => other.incoming < i))
+  (anchor?.incoming == i and anchor?.base == b)
+    or [-1, 1].any(step => @pairing.base_of.get(i + step) is some(some(at)) and at == b + step)
 }
 
 // A message that was sent without a signal has an earlier time on its sender's phone. It's still

@@ -59,3 +59,37 @@ test "a message from before the overlap isn't taken for one from after it" {
   expect partners("{quick}, 1 A ok, 1 A #", "0 A ok, 0 A #, {quick}") == "- - 0 1 2"
   expect partners("-20 A ok, {three}", "{three}, 40 A ok") == "1 2 3 -"
 }
+
+test "a lookalike an hour away doesn't pass for summer time" {
+  expect partners("{three}, 31 A #", "{three}, 35 B d, 91 A #, 95 B e") == "0 1 2 - - -"
+  expect partners("-1 A #, {three}", "-61 A #, -5 B z, {three}") == "- - 1 2 3"
+}
+
+test "summer time can come and go between two pairs in a week, but not in an evening" {
+  expect partners("{three}, 31 A #, 35 B no, 10000 B d", "{three}, 91 A #, 10000 B d")
+    == "0 1 2 3 5"
+  expect partners("{three}, 31 A #, 35 B no, 100 B d", "{three}, 91 A #, 100 B d") == "0 1 2 - 5"
+}
+
+test "summer time can begin among the overlap's last lookalikes, or after a deletion" {
+  expect partners("{three}, 31 A #, 40 B #", "{three}, 91 A #, 100 B #") == "0 1 2 3 4"
+  expect partners("-9 A #, -1 B #, {three}", "-69 A #, -61 B #, {three}") == "0 1 2 3 4"
+  expect partners("{three}, 31 B oops, 40 A d", "{three}, 100 A d") == "0 1 2 4"
+}
+
+test "where an export begins amid lookalikes, they pair from the overlap outward" {
+  expect partners("-3 A #, -2 A #, {three}", "-2 A #, -1 B oops, {three}") == "1 - 2 3 4"
+  expect partners("-2 A #, {three}", "-3 A #, -2 A #, -1 B oops, {three}") == "- 0 - 1 2 3"
+}
+
+test "a lookalike in its own place is preferred to one out of order" {
+  expect partners(
+    "0 A a, 0 B oops, 1 A ok, 1 B no, 10 B b, 30 A c",
+    "0 A ok, 0 A a, 1 A ok, 10 B b, 30 A c",
+  ) == "- 0 2 4 5"
+}
+
+test "if one of two photos was deleted, the other pairs by its exact time or caption" {
+  expect partners("{three}, 31 A # sea, 31 A #, 40 B d", "{three}, 31 A #, 40 B d") == "0 1 2 4 5"
+  expect partners("{three}, 31 A #, 32 A #, 40 B d", "{three}, 32 A #, 40 B d") == "0 1 2 4 5"
+}

@@ -7,7 +7,8 @@ pub type Nicknames {
   best_for_base: Map<Text, Match> = Map(),
 }
 
-data Match { name: Text, shared_messages: Int }
+// It's tied if another name has as many shared messages.
+data Match { name: Text, shared_messages: Int, is_tied: Bool = false }
 
 pub fn Nicknames.new() -> Nicknames { Nicknames {} }
 
@@ -20,14 +21,20 @@ pub fn Nicknames.learn(edit self, incoming: Str, base: Str) {
 }
 
 fn keep_best(edit best: Map<Text, Match>, name: Str, take candidate: Match) {
-  if candidate.shared_messages > (best.get(name)?.shared_messages else 0) { best[name] = candidate }
+  edit so_far = best.get_or_insert(name, Match { name: "", shared_messages: 0 })
+  if candidate.shared_messages == so_far.shared_messages { so_far.is_tied = true }
+  if candidate.shared_messages > so_far.shared_messages { so_far = candidate }
+}
+
+fn is_clearly(best: read Match?, name: Str) -> Bool {
+  best is some(its) and its.name == name and not its.is_tied
 }
 
 // One name can match several, as when only one phone knows both of somebody's numbers.
 pub fn Nicknames.are_same(self, incoming: Str, base: Str) -> Bool {
   match (@best_for_incoming.get(incoming), @best_for_base.get(base)) {
     (none, none) => incoming == base
-    (for_incoming, for_base) => for_incoming?.name == base or for_base?.name == incoming
+    (for_incoming, for_base) => is_clearly(for_incoming, base) or is_clearly(for_base, incoming)
   }
 }
 

@@ -27,3 +27,8 @@ test "an old number and a new one can both be one person" {
   nicknames = learned([("Bob", "+44"), ("Bob", "Rob"), ("Bob", "Rob")])
   expect nicknames.are_same("Bob", "+44") and nicknames.are_same("Bob", "Rob")
 }
+
+test "one chance match doesn't make two people one" {
+  nicknames = learned([("Rob", "Ann"), ("Rob", "Bob"), ("Annie", "Ann"), ("Rob", "Bob")])
+  expect not nicknames.may_be_same("Rob", "Ann") and nicknames.are_same("Annie", "Ann")
+}

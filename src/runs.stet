@@ -16,15 +16,22 @@ pub const min_run_size = 3
 // The positions of one message in both lists, and what to add to its incoming time.
 pub data Anchor { incoming: Size, base: Size, shift: Int }
 
+fn Anchor.agrees_with(self, other: Anchor) -> Bool { (@shift - other.shift).abs() <= tolerance }
+
 type Anchors = List<Anchor> where it.size >= min_run_size
 
 // An overlap has several runs if its shift changes, as when only one country goes on summer time.
 pub data Run { anchors: Anchors, shift: Int }
 
-pub fn find(base: [Message], incoming: [Message]) -> List<Run> {
+pub fn find(anchors: [Anchor]) -> List<Run> {
   var runs = List<Run>(), current = List<Anchor>()
-  for anchor in find_anchors(base, incoming) {
-    if current.first() is some(first) and (anchor.shift - first.shift).abs() > tolerance {
+  for at, anchor in anchors {
+    if current.first() is some(first) and not anchor.agrees_with(first) {
+      // A rare "ok" can match another by chance, and shouldn't cut a run in two.
+      if anchors[at + 1..].first_items(min_run_size - 1).any(next => next.agrees_with(first)) {
+        continue
+      }
+
       add_run(edit runs, current)
       current.clear()
     }
@@ -59,7 +66,7 @@ fn in_order(anchors: [Anchor]) -> List<Anchor> {
 }
 
 // Returns the distinctive messages that both lists have, in the incoming order.
-fn find_anchors(base: [Message], incoming: [Message]) -> List<Anchor> {
+pub fn find_anchors(base: [Message], incoming: [Message]) -> List<Anchor> {
   in_base = distinctive(base)
   var anchors = List<Anchor>()
   for wording, positions in distinctive(incoming) {

@@ -1,7 +1,7 @@
 import ./samples { chat }
 
 fn shifts(base: Str, incoming: Str) -> List<Int> {
-  find(chat(base), chat(incoming)).map(run => run.shift)
+  find(find_anchors(chat(base), chat(incoming))).map(run => run.shift)
 }
 
 const three = "0 A a, 10 B b, 30 A c"
@@ -58,4 +58,8 @@ test "of two runs that contradict each other, only a longer one is kept" {
 
 test "a message that's out of order doesn't count toward a run" {
   expect shifts("0 A ok, 0 A a, 1 B b", "0 A a, 1 B b, 1 A ok") == []
+}
+
+test "a chance match doesn't cut a run in two" {
+  expect shifts("-900 A ok, {three}", "0 A a, 5 A ok, 10 B b, 30 A c") == [0]
 }
