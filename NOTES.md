@@ -36,8 +36,9 @@
 - A separate stretch is joined later, if another export supplies the overlap.
 - An export that begins with the whole text of an earlier one takes its place, and one that's only the
   start of an earlier one adds nothing. That's how a half-copied file is mended.
-- If dates make sense with either the day or the month first, the reading that lines up with another
-  export wins. Until then the one with closer dates is shown, and the page says that it's unclear.
+- If dates make sense with either the day or the month first, the reading that shares the most messages
+  with another export wins. Until then the one with closer dates is shown, the page says that it's unclear,
+  and words that the stretch repeats at all aren't distinctive. A stretch keeps at most eight readings.
 - Times are shown to the minute. A line with a year outside 1970 to 2999 doesn't begin a message.
 - Someone who is silent in an overlap keeps that export's nickname. If the history uses it for somebody
   else, the export's name is added, as in "Mum (in bob.txt)".

@@ -12,13 +12,13 @@ pub data Alignment {
   nicknames: Nicknames,
 }
 
-// Returns none if there's too little overlap to be sure.
-pub fn align(base: [Message], incoming: [Message]) -> Alignment? {
+// Returns none if there's too little overlap to be sure. A `doubtful` wording is no evidence.
+pub fn align(base: [Message], incoming: [Message], doubtful: Set<Text> = Set()) -> Alignment? {
   claim if result is some(alignment) {
     alignment.pairing.base == base and alignment.pairing.incoming == incoming
   }
 
-  anchors = runs.find_anchors(base, incoming)
+  anchors = runs.find_anchors(base, incoming, doubtful)
   found = runs.find(anchors)
   var aligner = Aligner {
     anchors,

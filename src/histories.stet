@@ -5,6 +5,9 @@ import ./messages { Message, Messages }
 import ./minutes
 import ./splicing
 
+// Each export that only overlaps on a day such as 3/3 could double a stretch's readings.
+const max_readings = 8
+
 pub type History { pub readonly stretches: List<Stretch> = [], export_count: Int = 0 }
 
 // Exports that are on one clock. It's the clock of the first of them to arrive, whose name and
@@ -66,21 +69,41 @@ fn History.find_overlap(self, stretch: Stretch) -> (Size, Stretch)? {
   none
 }
 
-// Only the readings that line up are kept, so an export with clear dates settles those of another.
+// Only the readings that share the most messages are kept, so an export with clear dates settles
+// those of another. A wrong reading can share some too, since 3/3 is the same day either way.
 fn join(older: Stretch, newer: Stretch) -> Stretch? {
-  var readings = List<Messages>(), joins = older.joins + newer.joins
+  doubtful = older.doubtful_wordings().union(newer.doubtful_wordings())
+  var readings = List<Messages>(), best: Join? = none
   for base in older.readings {
     for incoming in newer.readings {
-      alignment = alignments.align(base, incoming) else continue
-      if readings.is_empty() { joins.push(summarize(alignment, newer.name, older.name)) }
+      alignment = alignments.align(base, incoming, doubtful) else continue
+      shared = alignment.pairing.size()
+      if shared > (best?.shared else -1) {
+        best = summarize(alignment, newer.name, older.name)
+        readings.clear()
+      }
 
-      // allow(slow-guard): The check stops at the first message that isn't a notice.
-      readings.push(splicing.splice(alignment, newer.name))
-      break
+      if shared == best?.shared and readings.size < max_readings {
+        // allow(slow-guard): The check stops at the first message that isn't a notice.
+        readings.push_unique(splicing.splice(alignment, newer.name))
+      }
     }
   }
 
+  joins = older.joins + newer.joins + [try best]
   Stretch { name: older.name, arrival: older.arrival, readings: try Readings.of(readings), joins }
+}
+
+// A wrong reading can put months between one day's "ok" and the next's, so that they look
+// distinctive. It would then line up where the true one doesn't, and win.
+fn Stretch.doubtful_wordings(self) -> Set<Text> {
+  if @readings.size == 1 { return Set() }
+  var uses = Map<Text, Int>()
+  for message in @messages() {
+    if message.kind is :words { uses.increment(message.wording()) }
+  }
+
+  Set.of(uses.filter((_, count) => count > 1).keys())
 }
 
 fn summarize(alignment: Alignment, export: Str, onto: Str) -> Join {

@@ -28,6 +28,33 @@ test "an export with clear dates settles earlier ones' unclear dates" {
   expect stretch.readings.map(reading => script(reading)) == ["{early}, 40 A d"]
 }
 
+fn readings(scripts: [Str]) -> List<Text> {
+  history_of(scripts).stretches
+    .map(stretch => stretch.readings.map(its => script(its)).join(" or "))
+}
+
+test "the reading that shares more wins, though another lines up too" {
+  (wrong, right) = ("{early}, 40000 A d", "{early}, 1500 A d")
+  expect readings([right, "{wrong} or {right}"]) == [right]
+  expect readings(["{wrong} or {right}", right]) == [right]
+}
+
+test "an overlap that's the same in both readings leaves the dates unclear" {
+  unclear = "{early}, 1500 A d or {early}, 40000 A d"
+  expect readings([early, unclear]) == [unclear]
+}
+
+test "a wrong reading can't win by making a daily greeting look distinctive" {
+  unclear = "0 A hi, 1500 A hi, 2900 A hi or 0 A hi, 40000 A hi, 80000 A hi"
+  expect readings([unclear, unclear]) == [unclear, unclear]
+}
+
+test "a stretch's readings don't multiply without end" {
+  scripts = List.filled_by(6, n => "{early}, {100 + n} A x{n} or {early}, {40000 + 9 * n} A x{n}")
+  [stretch] = history_of(scripts.map(its => its[..])).stretches else panic("they're joined")
+  expect stretch.readings.size == 8
+}
+
 // A true chat with many lookalikes. Every fourth message is distinctive, and each person has one in
 // any twelve in a row.
 fn true_chat(edit rng: random.Rng, size: Int) -> List<Message> {

@@ -33,7 +33,7 @@ pub fn true_chat(edit rng: random.Rng, size: Int, start: Minute, pauses: [Int]) 
 
 pub fn Said.is_photo(self) -> Bool { @sort is :photo | :captioned_photo }
 
-fn Said.text(self) -> Text {
+pub fn Said.text(self) -> Text {
   match @sort {
     :news | :remark | :captioned_photo => "{@sort.name} {@id}"
     :ok => "ok"
@@ -56,6 +56,8 @@ fn Phone.file_name(self, photo: Said) -> Text {
   "IMG-{@saw.count(other => other.is_photo() and other.id < photo.id)}.jpg"
 }
 
+pub fn Phone.export_name(self) -> Text { "{@number}/chat.txt" }
+
 pub fn Phone.export_text(self) -> Text { @saw.map(said => @export_line(said)).join("") }
 
 fn Phone.export_line(self, said: Said) -> Text {
@@ -77,15 +79,19 @@ fn Phone.photos(self) -> List<Attachment> {
     .map(photo => Attachment { path: "{@number}/{@file_name(photo)}", sha256: "{photo.id}" })
 }
 
-// Drops in each phone's export and photos, in this order.
-pub fn page_of(phones: [Phone]) -> Text {
+// Drops in each phone's export, in this order.
+pub fn history_from(phones: [Phone]) -> History {
   var history = History.new()
   for phone in phones {
-    export = exports.parse("{phone.number}/chat.txt", phone.export_text())
+    export = exports.parse(phone.export_name(), phone.export_text())
     _ = history.add(export else panic("it's an export"))
   }
 
-  page.render(history, phones.flat_map(phone => phone.photos())).into_text()
+  history
+}
+
+pub fn page_of(phones: [Phone]) -> Text {
+  page.render(history_from(phones), phones.flat_map(phone => phone.photos())).into_text()
 }
 
 // How a message should look on a page that has the first phone's clock and names.

@@ -66,10 +66,11 @@ fn in_order(anchors: [Anchor]) -> List<Anchor> {
 }
 
 // Returns the distinctive messages that both lists have, in the incoming order.
-pub fn find_anchors(base: [Message], incoming: [Message]) -> List<Anchor> {
+pub fn find_anchors(base: [Message], incoming: [Message], doubtful: Set<Text>) -> List<Anchor> {
   in_base = distinctive(base)
   var anchors = List<Anchor>()
   for wording, positions in distinctive(incoming) {
+    if doubtful.has(wording) { continue }
     candidates = in_base.get(wording) else continue
     for position in positions {
       time = incoming[position].time

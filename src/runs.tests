@@ -1,7 +1,7 @@
 import ./samples { chat }
 
 fn shifts(base: Str, incoming: Str) -> List<Int> {
-  find(find_anchors(chat(base), chat(incoming))).map(run => run.shift)
+  find(find_anchors(chat(base), chat(incoming), Set())).map(run => run.shift)
 }
 
 const three = "0 A a, 10 B b, 30 A c"
