@@ -25,7 +25,13 @@ data Catalog {
   media: Map<Text, List<KeptFile>> = Map(),
 }
 
-data KeptExport { name: Text, sha256: Text }
+// `stands_for` has the hashes of the other files that this one replaced, or that added nothing to
+// it.
+data KeptExport { name: Text, sha256: Text, stands_for: List<Text> = [] }
+
+spec fn Catalog.has_taken(self, hash: Text) -> Bool {
+  any kept in @exports { kept.sha256 == hash or kept.stands_for.has(hash) }
+}
 
 // The size and time tell a later run that it needn't read the file again.
 data KeptFile { sha256: Text, size: Int, modified: system.FileTime }
@@ -48,6 +54,12 @@ pub type Archive {
   pub readonly history: History = History.new(),
   is_page_stale: Bool = true,
 }
+  // An export that has been taken is never forgotten.
+  claim every method {
+    every hash: Text {
+      if (old @catalog).has_taken(hash) { @catalog.has_taken(hash) }
+    }
+  }
 
 pub type Outcome =
   | added(List<Join>)
@@ -101,28 +113,86 @@ fn digest(contents: [u8]) -> Text { codec.hex(sha256.sha256(contents)) }
 // An export that continues an earlier one takes its place, since that one's last message may have
 // been cut short.
 pub fn Archive.add_export(edit self, name: Str, contents: [u8]) -> Outcome {
-  kept = KeptExport { name, sha256: digest(contents) }
-  if @catalog.exports.first_where(other => other.sha256 == kept.sha256) is some(same) {
+  // Under any name, an export that has been taken before changes nothing and saves nothing.
+  claim if (old @catalog).has_taken(digest(contents)) {
+    succeeds and result is :part_of(_) and identical(self, old self) and io.save never called
+  }
+
+  // Whatever isn't refused has been taken.
+  claim if succeeds and result is not :not_utf8 | :no_messages {
+    @catalog.has_taken(digest(contents))
+  }
+
+  // It adds nothing just when it was taken before, or a copy that's kept has all of its text.
+  claim if succeeds and result is not :added(_) | :continues(_) {
+    identical(@history, old @history)
+  }
+
+  claim if succeeds and exports.plain_text(contents) is some(text) {
+    if result is :part_of(_) {
+      (old @catalog).has_taken(digest(contents))
+        or any read_copy(_, _) returned kept_text { exports.includes(kept_text, text) }
+    } else {
+      every kept in old @catalog.exports {
+        any read_copy(_, other) returned kept_text {
+          other == kept and not exports.includes(kept_text, text)
+        }
+      }
+    }
+  }
+
+  // A copy only gives up its place to an export that has all of its text.
+  claim every at, kept in old @catalog.exports {
+    at < @catalog.exports.size
+      and (@catalog.exports[at].sha256 == kept.sha256
+        or (exports.plain_text(contents) is some(text)
+          and any read_copy(_, other) returned kept_text {
+            other == kept and exports.includes(text, kept_text)
+          }))
+  }
+
+  hash = digest(contents)
+  if @catalog.exports.first_where(kept => kept.sha256 == hash or kept.stands_for.has(hash))
+      is some(same) {
     return :part_of(same.name)
   }
 
   text = exports.plain_text(contents) else return :not_utf8
   var continued: Size? = none
-  for at, other in @catalog.exports {
-    other_text = read_copy(@folder, other)
-    if exports.includes(other_text, text) { return :part_of(other.name) }
+  for at in 0..@catalog.exports.size {
+    invariant identical(self, old self)
+    invariant every kept in @catalog.exports[..at] {
+      any read_copy(_, other) returned kept_text {
+        other == kept and not exports.includes(kept_text, text)
+      }
+    }
+
+    invariant if continued is some(shorter) {
+      shorter < at and any read_copy(_, other) returned kept_text {
+        other == @catalog.exports[shorter] and exports.includes(text, kept_text)
+      }
+    }
+
+    other_text = read_copy(@folder, @catalog.exports[at])
+    if exports.includes(other_text, text) {
+      @catalog.exports[at].stands_for.push(hash)
+      @is_page_stale = true
+      return :part_of(@catalog.exports[at].name)
+    }
+
     if exports.includes(text, other_text) { continued = at }
   }
 
   export = exports.parse(name, text) else return :no_messages
-  io.save("{@folder}/exports/{kept.sha256}.txt", contents)
+  io.save("{@folder}/exports/{hash}.txt", contents)
   @is_page_stale = true
   at = continued else {
-    @catalog.exports.push(kept)
+    @catalog.exports.push(KeptExport { name, sha256: hash })
     return :added(@history.add(export))
   }
 
-  earlier = replace(edit @catalog.exports[at], kept)
+  stands_for = @catalog.exports[at].stands_for + [@catalog.exports[at].sha256]
+  earlier = replace(edit @catalog.exports[at], KeptExport { name, sha256: hash, stands_for })
   @rebuild()
   :continues(earlier.name)
 }

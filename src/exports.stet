@@ -26,9 +26,13 @@ pub fn begins_like_export(head: [u8]) -> Bool {
 }
 
 // Whether `text` has all of `part`, which may be an earlier export from the same phone or a copy
-// that was cut short.
+// that was cut short. Blank lines at its end don't count.
 pub fn includes(text: Str, part: Str) -> Bool {
-  text.starts_with(part) or text.trim_end() == part.trim_end()
+  claim if text.starts_with(part) { result }
+  claim if result { text.starts_with(part.trim_end()) }
+
+  text.starts_with(part)
+    or (text.strip_prefix(part.trim_end()) is some(rest) and rest.cut('\n').0.is_blank())
 }
 
 // Takes the text from `plain_text`. Returns none if it isn't an export, or has no messages.

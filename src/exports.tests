@@ -49,6 +49,17 @@ test "a date with the year first has one reading" {
   expect read(stamped(["2021-03-04"])).readings.size == 1
 }
 
+test includes {
+  "a: ok\nb: hi\n", "a: ok\n"   => true
+  "a: ok\nb: hi\n", "a: ok\n\n" => true
+  "a: ok", "a: ok \n"           => true
+  "a: okay\n", "a: ok"          => true
+  "a: okay\n", "a: ok\n"        => false
+  "a: ok then\n", "a: ok\n"     => false
+  "a: ok\n", "a: ok\na: ok\n"   => false
+  "b: hi\na: ok\n", "a: ok\n"   => false
+}
+
 test "other files aren't exports" {
   for text in ["", "shopping list", "31/31/21, 10:00 - Ann: hi"] { expect parse("a", text) is none }
   expect parse("a", "13/03/21, 10:00 - Ann added Bob") is none

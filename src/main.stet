@@ -6,7 +6,11 @@ import error
 import file_watch
 import io
 import ./archives { Archive }
+import ./histories
 import ./watcher { Watcher }
+
+// A dropped file only reaches the history by `add_export`, which knows what has been taken before.
+claim never uses histories.History.add except [Archive.add_export, Archive.open]
 
 // Splices the chat exports that are saved in DROP into one history, HISTORY/index.html.
 data Options {

@@ -76,6 +76,48 @@ test "the same export adds nothing, under any name, even if it's too short to al
   })
 }
 
+// These are too short to align, so one that's taken twice shows twice.
+table Version | text: Str {
+  cut_short   | "20/04/2021, 10:00 - Ann: ok"
+  whole       | "20/04/2021, 10:00 - Ann: ok\n"
+  resaved     | "\u{feff}20/04/2021, 10:00 - Ann: ok\r\n\r\n"
+  continued   | "20/04/2021, 10:00 - Ann: ok\n20/04/2021, 10:01 - Dad: ok\n"
+  edited      | "20/04/2021, 10:00 - Ann: okay\n"
+}
+
+type Versions = List<Version> where it.size <= 5
+
+// The earlier files stay, so each run meets them again too.
+fn check_repeats(versions: [Version]) {
+  with_ann(() => {
+    run_once()
+    for number, version in versions {
+      write_file("drop/{number}.txt", version.text)
+      run_once()
+    }
+
+    before = page()
+    for number, version in versions { write_file("drop/again/{number}", version.text) }
+    run_once()
+    expect page() == before
+    expect said().count(line => line == "10:00 Ann ok") <= 1
+  })
+}
+
+test "an export adds nothing again, whatever has continued it since" (versions: Versions)
+    with scenarios {
+  check_repeats(versions)
+}
+
+test "a resaved export adds nothing, though the first copy has been continued" with scenarios {
+  check_repeats(each([Version.whole, :resaved, :continued], [Version.whole, :continued, :resaved]))
+}
+
+test "an export that added nothing stays that way, when the copy that had it is replaced"
+    with scenarios {
+  check_repeats([:cut_short, :whole, :edited])
+}
+
 test "a copy that was cut short leaves no trace once it's whole" with scenarios {
   with_ann(() => {
     write_file("drop/bob.txt", bob[..each(45, 65, bob.size - 2)])
