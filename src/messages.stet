@@ -21,6 +21,8 @@ pub type Messages = List<Message> where it.any(message => message.kind is not :n
 pub fn Message.wording(self) -> Text { without_mentions(@text) }
 
 fn without_mentions(text: Str) -> Text {
+  claim if not text.contains("@\u{2068}") { result == text }
+
   var wording = "", rest = text
   while rest.cut_text("@\u{2068}") is (before, some(mention))
       and mention.cut_text("\u{2069}") is (_, some(after)) {
