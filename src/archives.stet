@@ -70,6 +70,10 @@ pub type Outcome =
 
 // Fails with `busy` if another watcher has the folder.
 pub fn Archive.open(folder: Path) -> Archive {
+  claim if succeeds {
+    every kept in result.catalog.exports { is_read_into(result.history, kept) }
+  }
+
   io.make_folders(folder)
   lock = io.lock("{folder}/", 0s)
   for copies in ["exports", "media"] {
@@ -93,10 +97,25 @@ fn read_catalog(folder: Path) -> Catalog {
 }
 
 fn Archive.rebuild(edit self) {
+  claim if succeeds {
+    every kept in @catalog.exports { is_read_into(@history, kept) }
+  }
+
   @history = History.new()
-  for kept in @catalog.exports {
+  for at, kept in @catalog.exports {
+    invariant every earlier in @catalog.exports[..at] { is_read_into(@history, earlier) }
+
     export = exports.parse(kept.name, read_copy(@folder, kept)) else fail damaged(kept)
     _ = @history.add(export)
+  }
+}
+
+// Whether the history has all the messages that were read from this copy.
+spec fn is_read_into(history: History, kept: KeptExport) -> Bool {
+  any read_copy(_, copied) returned text {
+    copied == kept
+      and exports.parse(kept.name, text) is some(export)
+      and history.has_all_of(export.readings)
   }
 }
 
@@ -139,6 +158,20 @@ pub fn Archive.add_export(edit self, name: Str, contents: [u8]) -> Outcome {
         }
       }
     }
+  }
+
+  // Otherwise the history now has all of its messages.
+  claim if succeeds and result is :added(_) {
+    exports.plain_text(contents) is some(text)
+      and exports.parse(name, text) is some(export)
+      and @history.has_all_of(export.readings)
+      and every readings: exports.Readings {
+        if (old @history).has_all_of(readings) { @history.has_all_of(readings) }
+      }
+  }
+
+  claim if succeeds and result is :continues(_) {
+    every kept in @catalog.exports { is_read_into(@history, kept) }
   }
 
   // A copy only gives up its place to an export that has all of its text.

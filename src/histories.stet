@@ -1,6 +1,7 @@
 // The history: the exports so far, joined wherever they overlap enough.
 import ./alignments { Alignment }
 import ./exports { Export, Readings }
+import ./keeping { keeps_itself, keeps_through }
 import ./messages { Message, Messages }
 import ./minutes
 import ./splicing
@@ -9,6 +10,13 @@ import ./splicing
 const max_readings = 8
 
 pub type History { pub readonly stretches: List<Stretch> = [], export_count: Int = 0 }
+  claim every stretch in @stretches { stretch.arrival < @export_count }
+  // Once the history has all of an export's messages, it always does.
+  claim every method {
+    every readings: Readings {
+      if (old self).has_all_of(readings) { @has_all_of(readings) }
+    }
+  }
 
 // Exports that are on one clock. It's the clock of the first of them to arrive, whose name and
 // place in the order of arrival the stretch has.
@@ -28,6 +36,24 @@ pub fn History.new() -> History { History {} }
 
 pub fn Stretch.messages(self) -> [Message] { @readings[0] }
 
+pub spec fn History.has_all_of(self, readings: [Messages]) -> Bool {
+  any stretch in @stretches { stretch.has_all_of(readings) }
+}
+
+// However the stretch is read, it has each message of one of these readings.
+pub spec fn Stretch.has_all_of(self, readings: [Messages]) -> Bool {
+  every own in @readings {
+    any reading in readings { keeping.has_all_of(own, reading) }
+  }
+}
+
+// It also has the earlier stretch's name, and its messages' order, times and senders.
+spec fn Stretch.extends(self, earlier: Stretch) -> Bool {
+  @name == earlier.name and @arrival == earlier.arrival and every own in @readings {
+    any reading in earlier.readings { keeping.extends(own, reading) }
+  }
+}
+
 // An export that overlaps several stretches makes them one. Returns the joins that it led to.
 pub fn History.add(edit self, take export: Export) -> List<Join> {
   // An export that isn't joined is kept just as it was read, and changes no other stretch.
@@ -35,6 +61,25 @@ pub fn History.add(edit self, take export: Export) -> List<Join> {
     @stretches.size == old @stretches.size + 1
       and @stretches[..@stretches.size - 1] == old @stretches
       and @stretches[@stretches.size - 1].readings == old export.readings
+  }
+
+  // The last stretch has all of the export, and all of each stretch that isn't left as it was.
+  claim @stretches.last() is some(last)
+    and last.has_all_of(old export.readings)
+    and every earlier in old @stretches {
+      @stretches.has(earlier) or last.has_all_of(earlier.readings)
+    }
+
+  // Each join makes two stretches one.
+  claim @stretches.size == old @stretches.size + 1 - result.size
+
+  // The stretch that came first keeps its clock and its names.
+  claim if not result.is_empty() {
+    @stretches.last() is some(last)
+      and (any earlier in old @stretches { last.extends(earlier) })
+      and every earlier in old @stretches {
+        @stretches.has(earlier) or last.arrival <= earlier.arrival
+      }
   }
 
   var stretch = Stretch {
@@ -45,10 +90,47 @@ pub fn History.add(edit self, take export: Export) -> List<Join> {
 
   @export_count += 1
   var joins = List<Join>()
+  proof stretch_keeps_itself(stretch)
   while @find_overlap(stretch) is some((at, joined)) {
+    invariant @stretches.size == old @stretches.size - joins.size
+    invariant stretch.arrival < @export_count and @export_count == old @export_count + 1
+    invariant every other in @stretches { (old @stretches).has(other) }
+    invariant stretch.has_all_of(old export.readings)
+    invariant every earlier in old @stretches {
+      @stretches.has(earlier)
+        or (stretch.has_all_of(earlier.readings) and stretch.arrival <= earlier.arrival)
+    }
+
+    invariant if joins.is_empty() {
+      @stretches == old @stretches
+        and stretch.readings == old export.readings
+        and stretch.arrival == old @export_count
+    } else {
+      any earlier in old @stretches { stretch.extends(earlier) }
+    }
+
+    proof stretch_keeps_through(joined, stretch, old export.readings)
+    prove every earlier in old @stretches {
+      (if stretch.has_all_of(earlier.readings) { joined.has_all_of(earlier.readings) })
+        and if joined.extends(stretch) and stretch.extends(earlier) { joined.extends(earlier) }
+    } by {
+      stretch_keeps_through(joined, stretch, earlier.readings)
+      stretch_extends_through(joined, stretch, earlier)
+    }
+
     joins.push(joined.joins[joined.joins.size - 1])
     @stretches.remove(at)
     stretch = joined
+  }
+
+  prove every earlier in old @stretches {
+    every readings: Readings {
+      if stretch.has_all_of(earlier.readings) and earlier.has_all_of(readings) {
+        stretch.has_all_of(readings)
+      }
+    }
+  } by {
+    stretch_keeps_through(stretch, earlier, readings)
   }
 
   @stretches.push(stretch)
@@ -56,6 +138,13 @@ pub fn History.add(edit self, take export: Export) -> List<Join> {
 }
 
 fn History.find_overlap(self, stretch: Stretch) -> (Size, Stretch)? {
+  claim if result is some((at, joined)) {
+    @stretches.get(at) is some(other)
+      and joined.has_all_of(other.readings)
+      and joined.has_all_of(stretch.readings)
+      and joined.extends(if other.arrival < stretch.arrival { other } else { stretch })
+  }
+
   for at, other in @stretches {
     joined = if other.arrival < stretch.arrival {
       join(other, stretch)
@@ -72,10 +161,26 @@ fn History.find_overlap(self, stretch: Stretch) -> (Size, Stretch)? {
 // Only the readings that share the most messages are kept, so an export with clear dates settles
 // those of another. A wrong reading can share some too, since 3/3 is the same day either way.
 fn join(older: Stretch, newer: Stretch) -> Stretch? {
+  claim if result is some(joined) {
+    joined.extends(older)
+      and joined.has_all_of(older.readings)
+      and joined.has_all_of(newer.readings)
+  }
+
   doubtful = older.doubtful_wordings().union(newer.doubtful_wordings())
   var readings = List<Messages>(), best: Join? = none
   for base in older.readings {
+    invariant every own in readings {
+      (any reading in older.readings { keeping.extends(own, reading) })
+        and any reading in newer.readings { keeping.has_all_of(own, reading) }
+    }
+
     for incoming in newer.readings {
+      invariant every own in readings {
+        (any reading in older.readings { keeping.extends(own, reading) })
+          and any reading in newer.readings { keeping.has_all_of(own, reading) }
+      }
+
       alignment = alignments.align(base, incoming, doubtful) else continue
       shared = alignment.pairing.size()
       if shared > (best?.shared else -1) {
@@ -127,4 +232,38 @@ pub fn Join.description(self) -> Text {
 
   names = @nicknames.map(((name, in_base)) => " Its {name} is {in_base}.").join("")
   "{@export} shares {@shared.with_noun("message", "messages")} with {@onto}, and adds {@added.with_commas()}. {clock}{names}"
+}
+
+proof fn stretch_keeps_itself(stretch: Stretch) {
+  claim stretch.has_all_of(stretch.readings)
+
+  prove every own in stretch.readings { keeping.has_all_of(own, own) } by { keeps_itself(own) }
+}
+
+proof fn stretch_keeps_through(last: Stretch, middle: Stretch, first: [Messages]) {
+  claim if last.has_all_of(middle.readings) and middle.has_all_of(first) { last.has_all_of(first) }
+
+  prove every a in last.readings {
+    every b in middle.readings {
+      every c in first {
+        if keeping.has_all_of(a, b) and keeping.has_all_of(b, c) { keeping.has_all_of(a, c) }
+      }
+    }
+  } by {
+    keeps_through(a, b, c)
+  }
+}
+
+proof fn stretch_extends_through(last: Stretch, middle: Stretch, first: Stretch) {
+  claim if last.extends(middle) and middle.extends(first) { last.extends(first) }
+
+  prove every a in last.readings {
+    every b in middle.readings {
+      every c in first.readings {
+        if keeping.extends(a, b) and keeping.extends(b, c) { keeping.extends(a, c) }
+      }
+    }
+  } by {
+    keeps_through(a, b, c)
+  }
 }

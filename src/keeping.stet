@@ -42,3 +42,49 @@ pub spec fn extends_at(whole: [Message], part: [Message], places: [Int]) -> Bool
       every earlier in 0..i { places[earlier] < places[i] }
     }
 }
+
+pub proof fn keeps_itself(messages: [Message]) {
+  claim has_all_of(messages, messages) and extends(messages, messages)
+
+  spec places = Places { list: range_list(0, messages.size) }
+  prove extends_at(messages, messages, places.list)
+}
+
+// What one join kept is still there after the next.
+pub proof fn keeps_through(last: [Message], middle: [Message], first: [Message]) {
+  claim if has_all_of(last, middle) and has_all_of(middle, first) { has_all_of(last, first) }
+  claim if extends(last, middle) and extends(middle, first) { extends(last, first) }
+
+  prove every outer: Places {
+    every inner: Places {
+      if has_all_at(last, middle, outer.list) and has_all_at(middle, first, inner.list) {
+        has_all_of(last, first)
+          and if extends_at(last, middle, outer.list) and extends_at(middle, first, inner.list) {
+            extends(last, first)
+          }
+      }
+    }
+  } by {
+    compose(last, middle, first, outer, inner)
+  }
+}
+
+proof fn compose(
+  last: [Message],
+  middle: [Message],
+  first: [Message],
+  outer: Places,
+  inner: Places,
+) {
+  require has_all_at(last, middle, outer.list), has_all_at(middle, first, inner.list)
+  claim has_all_of(last, first)
+  claim if extends_at(last, middle, outer.list) and extends_at(middle, first, inner.list) {
+    extends(last, first)
+  }
+
+  spec places = Places { list: inner.list.map(at => outer.list.get(at) else 0) }
+  prove has_all_at(last, first, places.list)
+  prove if extends_at(last, middle, outer.list) and extends_at(middle, first, inner.list) {
+    extends_at(last, first, places.list)
+  }
+}
