@@ -1,16 +1,22 @@
 // Lines up two lists of messages. Runs of distinctive messages show where they overlap, and the
 // other messages are paired from there.
+import ./evidence { is_founded, is_hours_from_measured, is_measured, overlap }
 import ./messages { Message }
 import ./minutes { day, hour }
 import ./nicknames { Nicknames }
 import ./pairings { Pairing }
 import ./runs { Anchor, Run, tolerance }
 
-pub data Alignment {
-  pairing: Pairing,
-  shifts: List<Int>,  // What puts each incoming message on the base's clock.
-  nicknames: Nicknames,
+pub type Alignment {
+  pub readonly pairing: Pairing,
+  pub readonly shifts: List<Int>,  // What puts each incoming message on the base's clock.
+  pub readonly nicknames: Nicknames,
 }
+  // Lists are only aligned if they share a run of three distinctive messages.
+  claim overlap(@pairing.base, @pairing.incoming)
+  // No shift is guessed.
+  claim @shifts.size == @pairing.incoming.size
+  claim every shift in @shifts { is_founded(@pairing.base, @pairing.incoming, shift) }
 
 // Returns none if there's too little overlap to be sure. A `doubtful` wording is no evidence.
 pub fn align(base: [Message], incoming: [Message], doubtful: Set<Text> = Set()) -> Alignment? {
@@ -20,6 +26,10 @@ pub fn align(base: [Message], incoming: [Message], doubtful: Set<Text> = Set()) 
 
   anchors = runs.find_anchors(base, incoming, doubtful)
   found = runs.find(anchors)
+  prove every run in found { is_measured(base, incoming, run.shift) } by {
+    runs.run_is_measured(run, anchors, base, incoming)
+  }
+
   var aligner = Aligner {
     anchors,
     pairing: Pairing.new(base, incoming),
@@ -53,6 +63,13 @@ type Aligner {
   shifts: List<Int?>,  // For each incoming message that has a partner.
   nicknames: Nicknames,
 }
+  claim @shifts.size == @pairing.incoming.size
+  claim every slot in @shifts {
+    if slot is some(shift) { is_founded(@pairing.base, @pairing.incoming, shift) }
+  }
+  claim every method {
+    @pairing.base == old @pairing.base and @pairing.incoming == old @pairing.incoming
+  }
 
 type Strictness = same_sender | possible_sender
 
@@ -70,6 +87,8 @@ fn Aligner.is_on_time(self, i: Int, b: Int, shift: Int) -> Bool {
 }
 
 fn Aligner.pair(edit self, i: Int, b: Int, shift: Int) {
+  proved require is_founded(@pairing.base, @pairing.incoming, shift)
+
   // allow(slow-guard): The check reads the two messages' texts once more.
   @pairing.pair(i, b)
   @shifts[i] = shift
@@ -87,6 +106,8 @@ fn Aligner.is_in_chorus(self, i: Int) -> Bool {
 }
 
 fn Aligner.pair_anchors(edit self, found: [Run]) {
+  proved require every run in found { is_measured(@pairing.base, @pairing.incoming, run.shift) }
+
   for run in found {
     for anchor in run.anchors {
       @nicknames.learn(@pairing.incoming[anchor.incoming].sender, @pairing.base[anchor.base].sender)
@@ -153,6 +174,11 @@ type Reach = in_order | out_of_order | across_summer_time
 data Search { reach: Reach, shift: Int, after: Int, before: Int, is_latest_first: Bool }
 
 fn Aligner.searches(self, pairs: Pairs, i: Int, reach: Reach) -> [Search; 2] {
+  proved require @are_founded(pairs)
+  claim every search in result {
+    is_hours_from_measured(@pairing.base, @pairing.incoming, search.shift)
+  }
+
   next = pairs.partition_point(pair => pair.incoming < i)
   (near_shift, far_shift) = @shifts_around(pairs, i)
   gap = Search {
@@ -197,6 +223,8 @@ fn Aligner.find_fit(
   search: Search,
   strictness: Strictness,
 ) -> Size? {
+  claim if result is some(b) { @fits(i, b, strictness) and @is_on_time(i, b, search.shift) }
+
   earliest = @pairing.incoming[i].time + search.shift - tolerance
   var found: Size? = none
   for b in candidates[candidates.partition_point(at => @pairing.base[at].time < earliest)..] {
@@ -240,7 +268,13 @@ fn Aligner.learn_other_names(edit self) {
 // The pairs so far, in the incoming order.
 type Pairs = List<Anchor> where it.size > 0
 
+spec fn Aligner.are_founded(self, pairs: [Anchor]) -> Bool {
+  every pair in pairs { is_founded(@pairing.base, @pairing.incoming, pair.shift) }
+}
+
 fn Aligner.pairs(self) -> Pairs {
+  claim @are_founded(result)
+
   var pairs = List<Anchor>()
   for incoming, partner in @pairing.base_of {
     if (partner, @shifts[incoming]) is (some(base), some(shift)) {
@@ -253,6 +287,9 @@ fn Aligner.pairs(self) -> Pairs {
 
 // Returns the shifts of the pairs on either side of an incoming message, with the nearer first.
 fn Aligner.shifts_around(self, pairs: Pairs, i: Int) -> (Int, Int) {
+  claim (any pair in pairs { pair.shift == result.0 })
+    and any pair in pairs { pair.shift == result.1 }
+
   next = pairs.partition_point(pair => pair.incoming < i)
   (before, after) = (pairs[max(next - 1, 0)], pairs[min(next, pairs.size - 1)])
   incoming = @pairing.incoming

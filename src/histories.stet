@@ -1,5 +1,6 @@
 // The history: the exports so far, joined wherever they overlap enough.
 import ./alignments { Alignment }
+import ./evidence
 import ./exports { Export, Readings }
 import ./keeping { keeps_itself, keeps_through }
 import ./messages { Message, Messages }
@@ -54,6 +55,12 @@ spec fn Stretch.extends(self, earlier: Stretch) -> Bool {
   }
 }
 
+spec fn may_join(older: [Messages], newer: [Messages]) -> Bool {
+  any base in older {
+    any incoming in newer { evidence.overlap(base, incoming) }
+  }
+}
+
 // An export that overlaps several stretches makes them one. Returns the joins that it led to.
 pub fn History.add(edit self, take export: Export) -> List<Join> {
   // An export that isn't joined is kept just as it was read, and changes no other stretch.
@@ -69,6 +76,10 @@ pub fn History.add(edit self, take export: Export) -> List<Join> {
     and every earlier in old @stretches {
       @stretches.has(earlier) or last.has_all_of(earlier.readings)
     }
+
+  // It's only joined if it shares a run of three distinctive messages with a stretch.
+  claim result.is_empty()
+    or any earlier in old @stretches { may_join(earlier.readings, old export.readings) }
 
   // Each join makes two stretches one.
   claim @stretches.size == old @stretches.size + 1 - result.size
@@ -95,6 +106,8 @@ pub fn History.add(edit self, take export: Export) -> List<Join> {
     invariant @stretches.size == old @stretches.size - joins.size
     invariant stretch.arrival < @export_count and @export_count == old @export_count + 1
     invariant every other in @stretches { (old @stretches).has(other) }
+    invariant joins.is_empty()
+      or any earlier in old @stretches { may_join(earlier.readings, old export.readings) }
     invariant stretch.has_all_of(old export.readings)
     invariant every earlier in old @stretches {
       @stretches.has(earlier)
@@ -142,7 +155,11 @@ fn History.find_overlap(self, stretch: Stretch) -> (Size, Stretch)? {
     @stretches.get(at) is some(other)
       and joined.has_all_of(other.readings)
       and joined.has_all_of(stretch.readings)
-      and joined.extends(if other.arrival < stretch.arrival { other } else { stretch })
+      and if other.arrival < stretch.arrival {
+        joined.extends(other) and may_join(other.readings, stretch.readings)
+      } else {
+        joined.extends(stretch) and may_join(stretch.readings, other.readings)
+      }
   }
 
   for at, other in @stretches {
@@ -167,15 +184,19 @@ fn join(older: Stretch, newer: Stretch) -> Stretch? {
       and joined.has_all_of(newer.readings)
   }
 
+  claim result is none or may_join(older.readings, newer.readings)
+
   doubtful = older.doubtful_wordings().union(newer.doubtful_wordings())
   var readings = List<Messages>(), best: Join? = none
   for base in older.readings {
+    invariant best is none or may_join(older.readings, newer.readings)
     invariant every own in readings {
       (any reading in older.readings { keeping.extends(own, reading) })
         and any reading in newer.readings { keeping.has_all_of(own, reading) }
     }
 
     for incoming in newer.readings {
+      invariant best is none or may_join(older.readings, newer.readings)
       invariant every own in readings {
         (any reading in older.readings { keeping.extends(own, reading) })
           and any reading in newer.readings { keeping.has_all_of(own, reading) }
