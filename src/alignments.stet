@@ -24,6 +24,14 @@ pub fn align(base: [Message], incoming: [Message], doubtful: Set<Text> = Set()) 
     alignment.pairing.base == base and alignment.pairing.incoming == incoming
   }
 
+  // No message is paired with one from somebody whom the runs show to be another person.
+  claim if result is some(alignment) {
+    senders_may_match(
+      alignment.pairing,
+      names_in(runs.find(runs.find_anchors(base, incoming, doubtful)), base, incoming),
+    )
+  }
+
   anchors = runs.find_anchors(base, incoming, doubtful)
   found = runs.find(anchors)
   prove every run in found { is_measured(base, incoming, run.shift) } by {
@@ -34,7 +42,7 @@ pub fn align(base: [Message], incoming: [Message], doubtful: Set<Text> = Set()) 
     anchors,
     pairing: Pairing.new(base, incoming),
     shifts: List<Int?>.filled(incoming.size, none),
-    nicknames: Nicknames.new(),
+    nicknames: names_in(found, base, incoming),
   }
 
   aligner.pair_anchors(found)
@@ -49,12 +57,30 @@ pub fn align(base: [Message], incoming: [Message], doubtful: Set<Text> = Set()) 
   aligner.pair_by_time(:same_sender)
   aligner.pair_by_time(:possible_sender)
   aligner.pair_delayed()
-  aligner.learn_other_names()
 
   pairs = aligner.pairs()
   shifts = List.filled_by(incoming.size, i => aligner.shifts_around(pairs, i).0)
   if not mostly_agree(aligner.pairing, shifts) { return none }
-  Alignment { pairing: aligner.pairing, shifts, nicknames: aligner.nicknames }
+  Alignment { pairing: aligner.pairing, shifts, nicknames: aligner.with_other_names() }
+}
+
+fn names_in(found: [Run], base: [Message], incoming: [Message]) -> Nicknames {
+  var nicknames = Nicknames.new()
+  for run in found {
+    for anchor in run.anchors {
+      nicknames.learn(incoming[anchor.incoming].sender, base[anchor.base].sender)
+    }
+  }
+
+  nicknames
+}
+
+spec fn senders_may_match(pairing: Pairing, nicknames: Nicknames) -> Bool {
+  every i, partner in pairing.base_of {
+    if partner is some(b) {
+      nicknames.may_be_same(pairing.incoming[i].sender, pairing.base[b].sender)
+    }
+  }
 }
 
 type Aligner {
@@ -67,8 +93,11 @@ type Aligner {
   claim every slot in @shifts {
     if slot is some(shift) { is_founded(@pairing.base, @pairing.incoming, shift) }
   }
+  claim senders_may_match(@pairing, @nicknames)
   claim every method {
-    @pairing.base == old @pairing.base and @pairing.incoming == old @pairing.incoming
+    @pairing.base == old @pairing.base
+      and @pairing.incoming == old @pairing.incoming
+      and identical(@nicknames, old @nicknames)
   }
 
 type Strictness = same_sender | possible_sender
@@ -88,6 +117,7 @@ fn Aligner.is_on_time(self, i: Int, b: Int, shift: Int) -> Bool {
 
 fn Aligner.pair(edit self, i: Int, b: Int, shift: Int) {
   proved require is_founded(@pairing.base, @pairing.incoming, shift)
+  proved require @fits(i, b, :possible_sender)
 
   // allow(slow-guard): The check reads the two messages' texts once more.
   @pairing.pair(i, b)
@@ -107,12 +137,6 @@ fn Aligner.is_in_chorus(self, i: Int) -> Bool {
 
 fn Aligner.pair_anchors(edit self, found: [Run]) {
   proved require every run in found { is_measured(@pairing.base, @pairing.incoming, run.shift) }
-
-  for run in found {
-    for anchor in run.anchors {
-      @nicknames.learn(@pairing.incoming[anchor.incoming].sender, @pairing.base[anchor.base].sender)
-    }
-  }
 
   for run in found {
     for anchor in run.anchors {
@@ -257,12 +281,15 @@ fn Aligner.pair_delayed(edit self) {
 }
 
 // Some people only ever send photos or say "ok".
-fn Aligner.learn_other_names(edit self) {
+fn Aligner.with_other_names(self) -> Nicknames {
+  var nicknames = @nicknames
   for i, message in @pairing.incoming {
     if @pairing.base_of[i] is some(b) and message.kind is not :notice and not @is_in_chorus(i) {
-      @nicknames.learn(message.sender, @pairing.base[b].sender)
+      nicknames.learn(message.sender, @pairing.base[b].sender)
     }
   }
+
+  nicknames
 }
 
 // The pairs so far, in the incoming order.

@@ -186,9 +186,17 @@ fn join(older: Stretch, newer: Stretch) -> Stretch? {
 
   claim result is none or may_join(older.readings, newer.readings)
 
+  // So a splice's claims about the newer stretch's times and senders hold here too.
+  claim if result is some(joined) {
+    every own in joined.readings {
+      is_splice(own, older, newer, older.doubtful_wordings().union(newer.doubtful_wordings()))
+    }
+  }
+
   doubtful = older.doubtful_wordings().union(newer.doubtful_wordings())
   var readings = List<Messages>(), best: Join? = none
   for base in older.readings {
+    invariant every own in readings { is_splice(own, older, newer, doubtful) }
     invariant best is none or may_join(older.readings, newer.readings)
     invariant every own in readings {
       (any reading in older.readings { keeping.extends(own, reading) })
@@ -196,6 +204,7 @@ fn join(older: Stretch, newer: Stretch) -> Stretch? {
     }
 
     for incoming in newer.readings {
+      invariant every own in readings { is_splice(own, older, newer, doubtful) }
       invariant best is none or may_join(older.readings, newer.readings)
       invariant every own in readings {
         (any reading in older.readings { keeping.extends(own, reading) })
@@ -218,6 +227,15 @@ fn join(older: Stretch, newer: Stretch) -> Stretch? {
 
   joins = older.joins + newer.joins + [try best]
   Stretch { name: older.name, arrival: older.arrival, readings: try Readings.of(readings), joins }
+}
+
+spec fn is_splice(own: [Message], older: Stretch, newer: Stretch, doubtful: Set<Text>) -> Bool {
+  any base in older.readings {
+    any incoming in newer.readings {
+      alignments.align(base, incoming, doubtful) is some(alignment)
+        and own == splicing.splice(alignment, newer.name)
+    }
+  }
 }
 
 // A wrong reading can put months between one day's "ok" and the next's, so that they look
