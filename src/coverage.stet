@@ -1,12 +1,35 @@
 // Which periods the exports cover, and which they don't.
-import ./messages { Messages }
+import ./messages { Message, Messages }
 import ./minutes { Minute }
 
 pub data Period { start: Minute, end: Minute } where start <= end
 
+spec fn is_spoken(message: Message) -> Bool { message.kind is :words | :attachment }
+
 // An export covers the time from its first message to its last. Notices don't count, since a
 // newcomer's export begins with one from the day that the group was created.
 pub fn period_of(messages: Messages) -> Period {
+  claim every first in 0..messages.size {
+    every last in first..messages.size {
+      if is_spoken(messages[first])
+          and is_spoken(messages[last])
+          and not messages[..first].any(is_spoken)
+          and not messages[last + 1..].any(is_spoken) {
+        result.start == min(messages[first].time, messages[last].time)
+          and result.end == max(messages[first].time, messages[last].time)
+      }
+    }
+  }
+
+  // So unless its clock goes back, it covers all that's said in it.
+  claim if every at, message in messages {
+    every earlier in messages[..at] { earlier.time <= message.time }
+  } {
+    every message in messages {
+      not is_spoken(message) or result.start <= message.time <= result.end
+    }
+  }
+
   first = messages.first_where(message => message.kind is not :notice) else panic("somebody speaks")
   last = messages.last_where(message => message.kind is not :notice) else panic("somebody speaks")
   Period { start: min(first.time, last.time), end: max(first.time, last.time) }
@@ -22,6 +45,10 @@ pub fn gap_before(periods: [Period], at: Size) -> Period? {
     every period in periods { period.end <= gap.start or gap.end <= period.start }
   }
 
+  claim if result is some(gap) {
+    gap.end == periods[at].start and any period in periods { period.end == gap.start }
+  }
+
   // If anything is covered before this period starts, every uncovered minute since then is marked.
   claim every minute: Int {
     if minute < periods[at].start
@@ -34,4 +61,59 @@ pub fn gap_before(periods: [Period], at: Size) -> Period? {
   start = periods[at].start
   covered_until = try periods.filter(period => period.start < start).map(period => period.end).max()
   if covered_until < start { Period { start: covered_until, end: start } } else { none }
+}
+
+// Whether some periods end before this minute and all the others start after it, with one of each.
+pub spec fn is_uncovered(periods: [Period], minute: Int) -> Bool {
+  (any period in periods { period.end < minute })
+    and (any period in periods { minute < period.start })
+    and every period in periods { period.end < minute or minute < period.start }
+}
+
+pub spec fn marks(gap: Period?, minute: Int) -> Bool {
+  gap is some(its) and its.start < minute < its.end
+}
+
+// Returns the gap to mark above each period, if any. Of periods that start together, the first has
+// it.
+pub fn gaps_to_mark(periods: [Period]) -> List<Period?> {
+  proved require every at, period in periods {
+    every earlier in periods[..at] { earlier.start <= period.start }
+  }
+
+  // A gap is marked just above the period that ends it, and never above the first.
+  claim result.size == periods.size
+  claim every at, gap in result {
+    if gap is some(its) { at > 0 and its.end == periods[at].start }
+  }
+
+  // Each uncovered minute is marked, just once, and no other is.
+  claim every minute: Int {
+    is_uncovered(periods, minute) == any gap in result { marks(gap, minute) }
+  }
+
+  claim every minute: Int {
+    every at, gap in result {
+      every earlier in result[..at] { not (marks(gap, minute) and marks(earlier, minute)) }
+    }
+  }
+
+  gaps = List<Period?>.filled_by(periods.size, at => {
+    if at > 0 and periods[at - 1].start < periods[at].start {
+      gap_before(periods, at)
+    } else {
+      none
+    }
+  })
+
+  prove every minute: Int {
+    if is_uncovered(periods, minute) {
+      any gap in gaps { marks(gap, minute) }
+    }
+  } by {
+    spec next = periods.find_where(period => minute < period.start) else 0
+    prove marks(gaps[next], minute)
+  }
+
+  gaps
 }

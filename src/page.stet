@@ -1,7 +1,7 @@
 // The history as one web page.
 import markup
 import ./attachments { Attachment }
-import ./coverage { Period }
+import ./coverage { Period, is_uncovered, marks }
 import ./histories { History, Stretch }
 import ./messages { Message }
 import ./minutes { Minute, clock_text, date_text }
@@ -9,12 +9,40 @@ import ./minutes { Minute, clock_text, date_text }
 const style: Html = embed "style.html"
 const color_count = 8  // The style has classes c0 to c7.
 
+const overlap_notice: Html = "<aside>This next part has too little in common with the above to be lined up with it. It keeps its own clock, and may repeat some messages.</aside>\n"
+
 pub fn render(history: History, files: [Attachment]) -> Html {
-  stretches = history.stretches.sorted_by(stretch => coverage.period_of(stretch.messages()).start)
-  periods = stretches.map(stretch => coverage.period_of(stretch.messages()))
+  // Each uncovered minute between two stretches is in a gap that the page names.
+  claim every minute: Int {
+    if is_uncovered(periods_of(by_start(history)), minute) {
+      any gap: Period {
+        marks(gap, minute) and result.text().contains(gap_notice(gap).text())
+      }
+    }
+  }
+
+  // No other minute is.
+  claim before gap_notice(gap) {
+    every minute: Int {
+      if marks(gap, minute) { is_uncovered(periods_of(by_start(history)), minute) }
+    }
+  }
+
+  stretches = by_start(history)
+  periods = periods_of(stretches)
+  gaps = coverage.gaps_to_mark(periods)
   var writer = Writer { index: attachments.Index.new(history, files) }
   for at, stretch in stretches {
-    if at > 0 { writer.body.add(break_before(periods, at)) }
+    invariant every earlier in gaps[..at] {
+      if earlier is some(gap) { writer.body.text().contains(gap_notice(gap).text()) }
+    }
+
+    if gaps[at] is some(gap) {
+      writer.body.add(gap_notice(gap))
+    } else if at > 0 {
+      writer.body.add(overlap_notice)
+    }
+
     writer.add_stretch(stretch, periods[at])
   }
 
@@ -33,12 +61,21 @@ pub fn render(history: History, files: [Attachment]) -> Html {
 
 fn year_link(year: Int) -> Html { "<a href='#y{year}'>{year}</a> " }
 
-fn break_before(periods: [Period], at: Size) -> Html {
-  if coverage.gap_before(periods, at) is some(gap) and periods[at - 1].start < gap.end {
-    "<aside>No export covers the time between {moment_text(gap.start)} and {moment_text(gap.end)}. Each side keeps its own clock.</aside>\n"
-  } else {
-    "<aside>This next part has too little in common with the above to be lined up with it. It keeps its own clock, and may repeat some messages.</aside>\n"
-  }
+fn by_start(history: History) -> List<Stretch> {
+  claim is_permutation(result, history.stretches)
+
+  history.stretches.sorted_by(stretch => coverage.period_of(stretch.messages()).start)
+}
+
+fn periods_of(stretches: [Stretch]) -> List<Period> {
+  claim result.size == stretches.size
+  claim every at, stretch in stretches { result[at] == coverage.period_of(stretch.readings[0]) }
+
+  stretches.map(stretch => coverage.period_of(stretch.messages()))
+}
+
+fn gap_notice(gap: Period) -> Html {
+  "<aside>No export covers the time between {moment_text(gap.start)} and {moment_text(gap.end)}. Each side keeps its own clock.</aside>\n"
 }
 
 fn moment_text(minute: Minute) -> Text { "{date_text(minute)} at {clock_text(minute)}" }
@@ -51,6 +88,8 @@ type Writer {
 }
 
 fn Writer.add_stretch(edit self, stretch: Stretch, period: Period) {
+  claim @body.text().starts_with((old @body).text())
+
   (from, to) = (date_text(period.start), date_text(period.end))
   title = if from == to { from } else { "{from} to {to}" }
   @body.add("<h2>{title}</h2>\n<p class='about'>Times and names are as in {stretch.name}.</p>\n")

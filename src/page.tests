@@ -47,3 +47,26 @@ test "a picture is shown, another file is linked, and a missing one is awaited" 
     and html.contains("<a href='media/22.pdf'>&lt;b&gt;.pdf</a>")
   expect html.contains("(waiting for c.jpg)") and not html.contains("uncertain")
 }
+
+type Span { start: Place, size: Place }
+type Place = Int where 0 <= it <= 20
+type Spans = List<Span> where it.size <= 5
+
+// The claims are about stretches, and this is about the exports that they're joined from.
+test "just the holes between exports are marked, whichever of them are joined" (spans: Spans) {
+  // Message n is sent at minute 10n.
+  parts = spans.map(span => List.filled_by(span.size % 7 + 1, n => span.start + n))
+  scripts = parts.map(part => part.map(n => "{10 * n} A m{n}").join(", "))
+  sent = Set.of(parts.flat_map(part => copy part)).keys().sorted()
+  var holes = List<Text>()
+  for at in 1..sent.size {
+    (from, to) = (sent[at - 1], sent[at])
+    if not parts.any(part => part.has(from) and part.has(to)) {
+      holes.push(
+        "No export covers the time between {moment_text(10 * from)} and {moment_text(10 * to)}"
+      )
+    }
+  }
+
+  expect breaks(scripts.map(its => its[..])).filter(line => line.starts_with("No export")) == holes
+}
