@@ -174,6 +174,8 @@ pub fn Archive.add_export(edit self, name: Str, contents: [u8]) -> Outcome {
     every kept in @catalog.exports { is_read_into(@history, kept) }
   }
 
+  claim if succeeds and result is :added(_) | :continues(_) { @is_page_stale }
+
   // A copy only gives up its place to an export that has all of its text.
   claim every at, kept in old @catalog.exports {
     at < @catalog.exports.size
@@ -269,6 +271,12 @@ fn Catalog.attachments(self) -> List<Attachment> {
 
 // Makes what has been added last, and shows it.
 pub fn Archive.publish(edit self) {
+  claim if succeeds and old @is_page_stale {
+    any io.save(_, saved, _) returned _ {
+      saved == page.render(@history, @catalog.attachments()).text().bytes
+    }
+  }
+
   if not @is_page_stale { return }
   io.save("{@folder}/catalog.json", json.encode(@catalog))
   io.save("{@folder}/index.html", page.render(@history, @catalog.attachments()).text())

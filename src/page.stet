@@ -1,4 +1,6 @@
 // The history as one web page.
+part showing
+
 import markup
 import ./attachments { Attachment }
 import ./coverage { Period, is_uncovered, marks }
@@ -12,6 +14,9 @@ const color_count = 8  // The style has classes c0 to c7.
 const overlap_notice: Html = "<aside>This next part has too little in common with the above to be lined up with it. It keeps its own clock, and may repeat some messages.</aside>\n"
 
 pub fn render(history: History, files: [Attachment]) -> Html {
+  // It has every message of every stretch, in order, each with its own line.
+  claim shows(result.text(), by_start(history).flat_map(stretch => stretch.readings[0]))
+
   // Each uncovered minute between two stretches is in a gap that the page names.
   claim every minute: Int {
     if is_uncovered(periods_of(by_start(history)), minute) {
@@ -31,32 +36,48 @@ pub fn render(history: History, files: [Attachment]) -> Html {
   stretches = by_start(history)
   periods = periods_of(stretches)
   gaps = coverage.gaps_to_mark(periods)
-  var writer = Writer { index: attachments.Index.new(history, files) }
+  var writer = Writer { index: attachments.Index.new(history, files) }, body: Html = ""
   for at, stretch in stretches {
+    invariant shows(body.text(), stretches[..at].flat_map(done => done.readings[0]))
     invariant every earlier in gaps[..at] {
-      if earlier is some(gap) { writer.body.text().contains(gap_notice(gap).text()) }
+      if earlier is some(gap) { body.text().contains(gap_notice(gap).text()) }
     }
 
-    if gaps[at] is some(gap) {
-      writer.body.add(gap_notice(gap))
+    notice: Html = if gaps[at] is some(gap) {
+      gap_notice(gap)
     } else if at > 0 {
-      writer.body.add(overlap_notice)
+      overlap_notice
+    } else {
+      ""
     }
 
-    writer.add_stretch(stretch, periods[at])
+    section = writer.section(stretch, periods[at])
+    proof shows_next(
+      body.text(),
+      stretches[..at].flat_map(done => done.readings[0]),
+      notice.text(),
+      section.text(),
+      stretch.readings[0],
+      [],
+    )
+    body.add(notice)
+    body.add(section)
   }
 
-  if stretches.is_empty() { writer.body.add("<p>No export has been dropped in yet.</p>") }
+  spec all = stretches.flat_map(done => done.readings[0])
   years = writer.years.keys().sorted().map(year => year_link(year))
-  """
+  head: Html = """
     <!doctype html>
     <meta charset="utf-8">
     <meta name="viewport" content="width=device-width">
     <title>One Long Family Chat</title>
     {style}<h1>One Long Family Chat</h1>
     <nav>{years}</nav>
-    {writer.body}
+
     """
+  foot: Html = if stretches.is_empty() { "<p>No export has been dropped in yet.</p>" } else { "" }
+  proof shows_next([], [], head.text(), body.text(), all, foot.text())
+  "{head}{body}{foot}"
 }
 
 fn year_link(year: Int) -> Html { "<a href='#y{year}'>{year}</a> " }
@@ -82,46 +103,77 @@ fn moment_text(minute: Minute) -> Text { "{date_text(minute)} at {clock_text(min
 
 type Writer {
   index: attachments.Index,
-  body: Html = "",
   years: Set<Int> = Set(),
   colors: Map<Text, Int> = Map(),  // By sender.
 }
 
-fn Writer.add_stretch(edit self, stretch: Stretch, period: Period) {
-  claim @body.text().starts_with((old @body).text())
+fn Writer.section(edit self, stretch: Stretch, period: Period) -> Html {
+  claim shows(result.text(), stretch.readings[0])
 
-  (from, to) = (date_text(period.start), date_text(period.end))
-  title = if from == to { from } else { "{from} to {to}" }
-  @body.add("<h2>{title}</h2>\n<p class='about'>Times and names are as in {stretch.name}.</p>\n")
-  if stretch.readings.size > 1 {
-    @body.add("<p class='about'>These dates also make sense with days and months swapped.</p>\n")
+  var html = heading(stretch, period)
+  days = stretch.messages().chunks_by(message => message.time.floor_div(minutes.day))
+  for at, day in days {
+    invariant shows(html.text(), days[..at].flat_map(done => done))
+
+    article = @article(day)
+    proof shows_both(html.text(), days[..at].flat_map(done => done), article.text(), day)
+    html.add(article)
   }
 
-  for join in stretch.joins { @body.add("<p class='about'>{join.description()}</p>\n") }
-  for day in stretch.messages().chunks_by(message => message.time.floor_div(minutes.day)) {
-    @add_day(day)
-  }
+  html
 }
 
-fn Writer.add_day(edit self, day: [Message]) {
+fn heading(stretch: Stretch, period: Period) -> Html {
+  (from, to) = (date_text(period.start), date_text(period.end))
+  title = if from == to { from } else { "{from} to {to}" }
+  var html: Html =
+    "<h2>{title}</h2>\n<p class='about'>Times and names are as in {stretch.name}.</p>\n"
+  if stretch.readings.size > 1 {
+    html.add("<p class='about'>These dates also make sense with days and months swapped.</p>\n")
+  }
+
+  for join in stretch.joins { html.add("<p class='about'>{join.description()}</p>\n") }
+  html
+}
+
+fn Writer.article(edit self, day: [Message]) -> Html {
+  claim shows(result.text(), day)
+
+  var html: Html = ""
   year = Int(minutes.date(day[0].time).year)
   if not @years.has(year) {
     @years.add(year)
-    @body.add("<a id='y{year}'></a>")
+    html.add("<a id='y{year}'></a>")
   }
 
-  lines = day.map(message => @line(message))
-  @body.add("<article><h3>{date_text(day[0].time)}</h3>\n{lines}</article>\n")
+  html.add("<article><h3>{date_text(day[0].time)}</h3>\n")
+  for at, message in day {
+    invariant shows(html.text(), day[..at])
+
+    line = @line(message)
+    proof shows_one(line.text(), message)
+    proof shows_both(html.text(), day[..at], line.text(), [message])
+    html.add(line)
+  }
+
+  end: Html = "</article>\n"
+  proof shows_both(html.text(), day, end.text(), [])
+  html.add(end)
+  html
 }
 
+fn escaped(text: Str) -> Html { "{text}" }
+
 fn Writer.line(edit self, message: Message) -> Html {
-  clock: Html = "<time>{clock_text(message.time)}</time>"
-  if message.kind is :notice { return "<p>{clock} <i>{message.text}</i></p>\n" }
+  claim is_line(result.text(), message)
+
+  (clock, words) = (escaped(clock_text(message.time)), escaped(message.text))
+  if message.kind is :notice { return "<p><time>{clock}</time> <i>{words}</i></p>\n" }
 
   next_color = @colors.size % color_count
   color = @colors.get_or_insert(message.sender, next_color)
   attached: Html = if message.kind is :attachment { @attached(message) } else { "" }
-  "<p>{clock} <b class='c{color}'>{message.sender}</b> {attached}{message.text}</p>\n"
+  "<p><time>{clock}</time> <b class='c{color}'>{escaped(message.sender)}</b> {attached}{words}</p>\n"
 }
 
 fn Writer.attached(self, message: Message) -> Html {
