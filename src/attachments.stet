@@ -15,6 +15,22 @@ pub type Index {
   path_mentions: Map<Text, Int> = Map(),
   name_mentions: Map<Text, Int> = Map(),
 }
+  claim every name, files in @by_name {
+    every file in files { file_name(file.path) == name }
+  }
+
+pub spec fn Index.has(self, file: Attachment) -> Bool {
+  @by_name.get(file_name(file.path)) is some(named) and named.has(file)
+}
+
+// Whether some message expects a file at just this path.
+pub spec fn Index.is_expected(self, path: Text) -> Bool { @path_mentions.has(path) }
+
+spec fn Index.expects_all(self, messages: [Message]) -> Bool {
+  every message in messages {
+    every path in message.files { @is_expected(path) }
+  }
+}
 
 const picture_extensions: List<Text> = ["jpg", "jpeg", "png", "gif", "webp"]
 
@@ -33,6 +49,9 @@ pub fn Attachment.copy_name(self) -> Text { "{@sha256}.{@extension()}" }
 pub fn Attachment.is_picture(self) -> Bool { picture_extensions.has(@extension()) }
 
 pub fn Index.new(history: History, attachments: [Attachment]) -> Index {
+  claim every file in attachments { result.has(file) }
+  claim every stretch in history.stretches { result.expects_all(stretch.readings[0]) }
+
   var index = Index {}
   for attachment in attachments {
     index.by_name.get_or_insert(file_name(attachment.path), []).push(attachment)
@@ -59,17 +78,44 @@ pub fn Index.is_mentioned(self, path: Str) -> Bool { @name_mentions.has(file_nam
 // Prefers a file that's beside the message's own export. Otherwise any with the right name will do,
 // unless it's beside another export that names it.
 pub fn Index.find(self, message: Message) -> Found? {
+  // A file that's beside the message's export is never left waiting.
+  claim every file: Attachment {
+    if @has(file) and message.files.has(file.path) { result is not none }
+  }
+
+  // A file is only shown if the message names it, and never if it's just another message's.
+  claim if result is some(its) {
+    every file in its.files {
+      (any path in message.files { file_name(path) == file_name(file.path) })
+        and (message.files.has(file.path) or not @is_expected(file.path))
+    }
+  }
+
   options = message.files.filter_map(path => @beside_export(path))
     + message.files.filter_map(path => @elsewhere(path))
   options.first_where(found => found.is_certain) else options.first()
 }
 
 fn Index.beside_export(self, path: Str) -> Found? {
+  claim every file: Attachment {
+    if @has(file) and file.path == path { result is not none }
+  }
+
+  claim if result is some(its) {
+    every file in its.files { file.path == path }
+  }
+
   named = try @by_name.get(file_name(path))
   found(named.filter(file => file.path == path), @path_mentions.get(path) == 1)
 }
 
 fn Index.elsewhere(self, path: Str) -> Found? {
+  claim if result is some(its) {
+    every file in its.files {
+      file_name(file.path) == file_name(path) and not @is_expected(file.path)
+    }
+  }
+
   named = try @by_name.get(file_name(path))
   found(
     named.filter(file => not @path_mentions.has(file.path)),
@@ -78,6 +124,11 @@ fn Index.elsewhere(self, path: Str) -> Found? {
 }
 
 fn found(take files: List<Attachment>, has_one_message: Bool) -> Found? {
+  claim (result is none) == (old files).is_empty()
+  claim if result is some(its) {
+    not its.files.is_empty() and every file in its.files { (old files).has(file) }
+  }
+
   if files.is_empty() { return none }
   files.sort_by(file => file.sha256[..])
   files.dedup_by(file => file.sha256[..])
