@@ -120,7 +120,7 @@ test "an export that added nothing stays that way, when the copy that had it is 
 
 test "a copy that was cut short leaves no trace once it's whole" with scenarios {
   with_ann(() => {
-    write_file("drop/bob.txt", bob[..each(45, 65, bob.size - 2)])
+    write_file("drop/bob.txt", bob[..each(0..bob.size)])
     run_once()
     write_file("drop/bob.txt", bob)
     write_file("drop/stalled.txt", ann[..ann.size - 4])
