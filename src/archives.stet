@@ -102,9 +102,7 @@ fn Archive.rebuild(edit self) {
   }
 
   @history = History.new()
-  for at, kept in @catalog.exports {
-    invariant every earlier in @catalog.exports[..at] { is_read_into(@history, earlier) }
-
+  for kept in @catalog.exports {
     export = exports.parse(kept.name, read_copy(@folder, kept)) else fail damaged(kept)
     _ = @history.add(export)
   }
@@ -195,7 +193,6 @@ pub fn Archive.add_export(edit self, name: Str, contents: [u8]) -> Outcome {
   text = exports.plain_text(contents) else return :not_utf8
   var continued: Size? = none
   for at in 0..@catalog.exports.size {
-    invariant identical(self, old self)
     invariant every kept in @catalog.exports[..at] {
       any read_copy(_, other) returned kept_text {
         other == kept and not exports.includes(kept_text, text)

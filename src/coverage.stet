@@ -110,9 +110,6 @@ pub fn gaps_to_mark(periods: [Period]) -> List<Period?> {
     if is_uncovered(periods, minute) {
       any gap in gaps { marks(gap, minute) }
     }
-  } by {
-    spec next = periods.find_where(period => minute < period.start) else 0
-    prove marks(gaps[next], minute)
   }
 
   gaps

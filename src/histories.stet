@@ -103,16 +103,12 @@ pub fn History.add(edit self, take export: Export) -> List<Join> {
   var joins = List<Join>()
   proof stretch_keeps_itself(stretch)
   while @find_overlap(stretch) is some((at, joined)) {
-    invariant @stretches.size == old @stretches.size - joins.size
-    invariant stretch.arrival < @export_count and @export_count == old @export_count + 1
-    invariant every other in @stretches { (old @stretches).has(other) }
-    invariant joins.is_empty()
-      or any earlier in old @stretches { may_join(earlier.readings, old export.readings) }
-    invariant stretch.has_all_of(old export.readings)
-    invariant every earlier in old @stretches {
-      @stretches.has(earlier)
-        or (stretch.has_all_of(earlier.readings) and stretch.arrival <= earlier.arrival)
+    // The growing stretch has all of the export, and of each stretch that has been removed.
+    invariant stretch.has_all_of(old export.readings) and every earlier in old @stretches {
+      @stretches.has(earlier) or stretch.has_all_of(earlier.readings)
     }
+
+    invariant every other in @stretches { (old @stretches).has(other) }
 
     invariant if joins.is_empty() {
       @stretches == old @stretches
@@ -127,23 +123,12 @@ pub fn History.add(edit self, take export: Export) -> List<Join> {
       (if stretch.has_all_of(earlier.readings) { joined.has_all_of(earlier.readings) })
         and if joined.extends(stretch) and stretch.extends(earlier) { joined.extends(earlier) }
     } by {
-      stretch_keeps_through(joined, stretch, earlier.readings)
       stretch_extends_through(joined, stretch, earlier)
     }
 
     joins.push(joined.joins[joined.joins.size - 1])
     @stretches.remove(at)
     stretch = joined
-  }
-
-  prove every earlier in old @stretches {
-    every readings: Readings {
-      if stretch.has_all_of(earlier.readings) and earlier.has_all_of(readings) {
-        stretch.has_all_of(readings)
-      }
-    }
-  } by {
-    stretch_keeps_through(stretch, earlier, readings)
   }
 
   @stretches.push(stretch)
@@ -196,20 +181,9 @@ fn join(older: Stretch, newer: Stretch) -> Stretch? {
   doubtful = older.doubtful_wordings().union(newer.doubtful_wordings())
   var readings = List<Messages>(), best: Join? = none
   for base in older.readings {
-    invariant every own in readings { is_splice(own, older, newer, doubtful) }
-    invariant best is none or may_join(older.readings, newer.readings)
-    invariant every own in readings {
-      (any reading in older.readings { keeping.extends(own, reading) })
-        and any reading in newer.readings { keeping.has_all_of(own, reading) }
-    }
-
     for incoming in newer.readings {
       invariant every own in readings { is_splice(own, older, newer, doubtful) }
       invariant best is none or may_join(older.readings, newer.readings)
-      invariant every own in readings {
-        (any reading in older.readings { keeping.extends(own, reading) })
-          and any reading in newer.readings { keeping.has_all_of(own, reading) }
-      }
 
       alignment = alignments.align(base, incoming, doubtful) else continue
       shared = alignment.pairing.size()

@@ -38,7 +38,6 @@ pub fn render(history: History, files: [Attachment]) -> Html {
   gaps = coverage.gaps_to_mark(periods)
   var writer = Writer { index: attachments.Index.new(history, files) }, body: Html = ""
   for at, stretch in stretches {
-    invariant shows(body.text(), stretches[..at].flat_map(done => done.readings[0]))
     invariant every earlier in gaps[..at] {
       if earlier is some(gap) { body.text().contains(gap_notice(gap).text()) }
     }
@@ -113,8 +112,6 @@ fn Writer.section(edit self, stretch: Stretch, period: Period) -> Html {
   var html = heading(stretch, period)
   days = stretch.messages().chunks_by(message => message.time.floor_div(minutes.day))
   for at, day in days {
-    invariant shows(html.text(), days[..at].flat_map(done => done))
-
     article = @article(day)
     proof shows_both(html.text(), days[..at].flat_map(done => done), article.text(), day)
     html.add(article)
@@ -148,8 +145,6 @@ fn Writer.article(edit self, day: [Message]) -> Html {
 
   html.add("<article><h3>{date_text(day[0].time)}</h3>\n")
   for at, message in day {
-    invariant shows(html.text(), day[..at])
-
     line = @line(message)
     proof shows_one(line.text(), message)
     proof shows_both(html.text(), day[..at], line.text(), [message])

@@ -57,7 +57,6 @@ pub proof fn run_is_measured(run: Run, anchors: [Anchor], base: [Message], incom
       has_run(base, incoming, near) and (run.shift - near).abs() <= 2
     }
   } by {
-    prove every anchor in run.anchors { matches_near(base, incoming, anchor.incoming, near) }
     prove run.anchors[0].incoming < run.anchors[1].incoming < run.anchors[2].incoming
   }
 }
@@ -69,7 +68,6 @@ pub fn find(anchors: [Anchor]) -> List<Run> {
   var runs = List<Run>(), current = List<Anchor>()
   for at, anchor in anchors {
     invariant every run in runs { run.is_among(anchors) }
-    invariant are_in_order(current)
     invariant every earlier in current {
       anchors[..at].has(earlier) and (earlier.shift - current[0].shift).abs() <= 2
     }
@@ -100,8 +98,6 @@ fn add_run(edit runs: List<Run>, candidate: [Anchor]) {
 
   anchors = Anchors.of(in_order(candidate)) else return
   while runs.last() is some(earlier) and anchors[anchors.size - 1].base < earlier.anchors[0].base {
-    invariant every run in runs { (old runs).has(run) }
-
     rival_size = earlier.anchors.size
     if rival_size <= anchors.size { _ = runs.pop() }
     if rival_size >= anchors.size { return }
@@ -137,17 +133,9 @@ pub fn find_anchors(base: [Message], incoming: [Message], doubtful: Set<Text>) -
   in_base = distinctive(base)
   var anchors = List<Anchor?>.filled(incoming.size, none)
   for wording, positions in distinctive(incoming) {
-    invariant anchors.size == incoming.size
-    invariant every i, slot in anchors {
-      if slot is some(anchor) {
-        anchor.incoming == i and is_match(base, anchor.base, incoming, i, anchor.shift)
-      }
-    }
-
     if doubtful.has(wording) { continue }
     candidates = in_base.get(wording) else continue
     for position in positions {
-      invariant anchors.size == incoming.size
       invariant every i, slot in anchors {
         if slot is some(anchor) {
           anchor.incoming == i and is_match(base, anchor.base, incoming, i, anchor.shift)
@@ -209,12 +197,6 @@ fn far_apart(messages: [Message], positions: [Size]) -> List<Size> {
   by_time = positions.sorted_by(at => messages[at].time)
   var kept = List<Size>()
   for index, at in by_time {
-    invariant every one in kept {
-      positions.has(one) and every other in positions {
-        other == one or (messages[other].time - messages[one].time).abs() > 52 * 60
-      }
-    }
-
     is_crowded = [index - 1, index + 1].any(beside => {
       by_time.get(beside) is some(other)
         and (messages[other].time - messages[at].time).abs() <= 2 * max_shift

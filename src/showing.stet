@@ -22,8 +22,6 @@ spec fn is_line(text: [u8], message: Message) -> Bool {
 proof fn shows_one(line: [u8], message: Message) {
   require is_line(line, message)
   claim shows(line, [message])
-
-  prove shows(line[..0], [message][..0]) and is_line(line[0..line.size], message)
 }
 
 proof fn shows_both(one: [u8], its: [Message], other: [u8], others: [Message]) {
@@ -41,15 +39,7 @@ proof fn shows_both(one: [u8], its: [Message], other: [u8], others: [Message]) {
       }
     } by {
       shows_both(one, its, other[..start], rest)
-      prove (one + other)[..one.size + start] == one + other[..start]
       prove (one + other)[one.size + start..one.size + end] == other[start..end]
-      prove (its + others)[..(its + others).size - 1] == its + rest
-    }
-  } else {
-    prove every start in 0..=one.size {
-      every end in start..=one.size {
-        (one + other)[..start] == one[..start] and (one + other)[start..end] == one[start..end]
-      }
     }
   }
 }
@@ -66,7 +56,5 @@ proof fn shows_next(
   require shows(one, its), shows(other, others)
   claim shows(one + before + other + after, its + others)
 
-  shows_both(one, its, before, [])
   shows_both(one + before, its, other, others)
-  shows_both(one + before + other, its + others, after, [])
 }
