@@ -149,6 +149,23 @@ test "whatever fails, the page is the old one or the new one, and the next run f
   })
 }
 
+test "whatever fails while a half-copied export is mended, neither copy is taken twice"
+    with scenarios {
+  with_ann(() => {
+    write_file("drop/half.txt", bob[..65])
+    run_once()
+    before = page()
+    write_file("drop/bob.txt", bob)
+    _ = simulate(() => run_command(once))
+    power_loss()
+    expect page() == before or said() == joined
+
+    write_file("drop/half again.txt", bob[..65])
+    run_once()
+    expect said() == joined and page().count(" shares ") == 1
+  })
+}
+
 test "a damaged or missing catalog stops the work, and the page stays" with scenarios {
   with_ann(() => {
     run_once()
