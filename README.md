@@ -24,24 +24,67 @@ reload the page a few seconds later.
 NOTES.md has the finer rules.
 
 ## What's proved
-- Where two exports overlap, a message is paired with at most one other, so two never become one.
-- When two exports are spliced, any text message that either has several times is there at least that
-  many times. The names in @mentions aren't compared, and leaving them out is only tested.
-- A splice makes the history longer by exactly the number of incoming messages that have no partner.
-- An export that isn't joined is kept exactly as it was read, times included, and changes no other
-  stretch.
-- The gap that's worked out before a stretch includes no minute that a stretch covers, and every
-  uncovered minute since the last one that is.
+The proofs begin once an export has been read into messages. Reading it is only tested.
+
+**Nothing is lost.**
+- The history has each message of each export that it keeps, with its words, or its caption and its files'
+  names, however many joins follow. Two messages of one export never become one. The names in @mentions
+  aren't compared, and a notice may be replaced by another export's notice.
+- The page that's saved has the time, sender and words or caption of every message in the history, in
+  order. That it shows nothing else, and that the watcher saves it after each export, is only tested.
+- An export is only passed over as a repeat if it was taken before, or a copy that's kept begins with its
+  whole text. A copy is only replaced by an export that begins with the copy's whole text. That the longer
+  text reads as the same messages and more is only tested.
+
+**The same export adds nothing.**
+- Once a file has been taken, the same bytes under any name change nothing, whatever has been taken since.
+  Nor does the history change for an export whose text is a kept copy's, or the start of one. That this
+  survives a restart, and that line endings are ignored, is only tested.
+
+**No shift is guessed.**
+- Exports are only joined if they share three distinctive messages whose times differ by the same amount,
+  give or take two minutes, and by at most 26 hours and 2 minutes. That they are joined when they do is
+  only tested.
+- Each shift is the exact difference between the two times of a distinctive message, within two minutes of
+  such a run. Or else it's whole hours from one that is, and puts a message within two minutes of one
+  that says the same in the other export. Which of those shifts each message gets is only tested.
+- An export that isn't joined is kept exactly as it was read, times included, and changes no other stretch.
+
+**A join keeps times, names and order.**
+- The stretch that came first keeps its messages' order, times and senders.
+- A message is paired with at most one other, which says the same, and never with one from somebody who
+  was found to be another person. Finding who is who, and which lookalikes pair, is only tested.
+- Just the messages that have no partner are added, in their own order, with their shift and the
+  history's nickname for their sender. Where they go among the others is only tested.
+
+**Gaps.**
+- A stretch covers the time from its first message to its last, not counting notices. The page marks every
+  minute between stretches that none covers, and no other. That a joined stretch covers just what its
+  exports did is only tested.
+
+**Photos.**
+- A message is only given a file whose name it has, and never one that only another message expects at
+  that very path. A copied file that's beside the message's export is always enough for it to get one.
+  Choosing among several, copying them and putting them on the page are only tested.
 
 ## What's only tested
-Reading the formats, deciding whether exports line up and which messages pair, clock shifts, nicknames,
-the order of messages, where a stretch begins and ends, photos, the page, and that an export adds
-nothing the second time. Generated chats are cut into overlapping exports and have to come back whole,
-as does a decade of 200,000 messages from six phones (test/decade.py). A simulated machine tries kills,
-power cuts and a failing disk, and test/run.sh uses real files, events and signals. The exports in the
-tests are made up, and none came from a real phone. The page's text is tested, but not how it looks.
+Apart from the above: the choice between days and months, how times are written, the wait for a file to
+settle, and crashes.
+- Generated chats are cut into overlapping exports, and the page is compared with the truth: each message
+  once, in order, with its time, sender and photo. Their phones delete messages (src/deletions.tests), or
+  write dates that read both ways (src/unclear_dates.tests). Deletions that NOTES.md says can't be told
+  from one message are only checked for keeping each export's words.
+- A decade of 200,000 messages from six phones has to come back whole (test/decade.py).
+- A simulated machine tries kills, power cuts and a failing disk, and test/run.sh uses real files, events
+  and signals.
 
-At run time, the limits in package.stet let it only read the drop folder, and only write in the history.
+The exports in the tests are made up, and none came from a real phone. The page's text is tested, but not
+how it looks.
+
+## What's checked at run time
+The limits in package.stet let it only read the drop folder, and only write in the history. Each copy of an
+export is checked against its hash when it's read. Indexes and sums that aren't proved are guarded, so a
+bug there would stop the program.
 
 ## The code
 | In src/ | What it does |
@@ -51,3 +94,4 @@ At run time, the limits in package.stet let it only read the drop folder, and on
 | splicing, histories, coverage | Join them into stretches, and find the gaps |
 | attachments, page | Connect photos, and write the page |
 | dropped, settling, watcher, archives | Watch the drop folder, and keep the history folder |
+| keeping, evidence, showing | Define the claims' terms, and never run |
