@@ -12,7 +12,8 @@
   first message to its last, since a quiet month looks the same as one that the phone missed.
 - **Which of two lookalikes did a phone delete?** If someone sends two photos or says "ok" twice within
   two minutes, or between the same neighbors, no export says. If each phone kept a different one they
-  become one message, and if one phone kept both, a photo may land on the wrong one of them.
+  become one message, and if one phone kept both, a photo may land on the wrong one of them. At an
+  overlap's edge, a deleted message's lookalike an hour later can also still pass for summer time.
 
 ## Rules that must always hold
 1. Nothing that anyone said is lost. If I sent the same words twice, they're there twice.
@@ -26,9 +27,10 @@
 
 ## Other rules
 - A message is distinctive if it's text, and its export doesn't repeat it within 52 hours.
+- One or two chance matches at another shift don't end a run.
 - A clock shift can be any number of minutes up to 26 hours, and can change along an overlap, as with
   summer time. Outside the overlap the nearest known shift is used, so times there may be an hour out.
-- Without a run of its own, a shift only changes by an hour, at the overlap's edge or in a quiet week.
+- Without a run of its own, a shift only changes by an hour at a time, at the overlap's edge or in a quiet week.
   That takes a distinctive message, or one that's next to a shared message in both exports.
 - Two phones may disagree about a message's time by two minutes, or by more if its neighbors match.
 - Messages of one minute that came from different exports stay in the order in which they were first joined.

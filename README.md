@@ -29,12 +29,12 @@ The proofs begin once an export has been read into messages. Reading it is only 
 **Nothing is lost.**
 - The history has each message of each export that it keeps, with its words, or its caption and its files'
   names, however many joins follow. Two messages of one export never become one. The names in @mentions
-  aren't compared, and a notice may be replaced by another export's notice.
+  aren't compared, and leaving them out is only tested. A notice may give way to another export's notice.
 - The page that's saved has the time, sender and words or caption of every message in the history, in
   order. That it shows nothing else, and that the watcher saves it after each export, is only tested.
 - An export is only passed over as a repeat if it was taken before, or a copy that's kept begins with its
-  whole text. A copy is only replaced by an export that begins with the copy's whole text. That the longer
-  text reads as the same messages and more is only tested.
+  whole text. A copy is only replaced by an export that begins with the copy's whole text. Blank space at
+  the end doesn't count. That the longer text reads as the same messages and more is only tested.
 
 **The same export adds nothing.**
 - Once a file has been taken, the same bytes under any name change nothing, whatever has been taken since.
@@ -52,8 +52,8 @@ The proofs begin once an export has been read into messages. Reading it is only 
 
 **A join keeps times, names and order.**
 - The stretch that came first keeps its messages' order, times and senders.
-- A message is paired with at most one other, which says the same, and never with one from somebody who
-  was found to be another person. Finding who is who, and which lookalikes pair, is only tested.
+- A message is paired with at most one other, which says the same, and never with one from somebody whom
+  the runs show to be another person. Finding who is who, and which lookalikes pair, is only tested.
 - Just the messages that have no partner are added, in their own order, with their shift and the
   history's nickname for their sender. Where they go among the others is only tested.
 
