@@ -121,3 +121,11 @@ test "whatever each phone deleted, no export's messages are lost" (seed: u64) {
     }
   }
 }
+
+test "two phones' Mums stay two people, and an export that has both adds nothing" {
+  expect stretches([
+    "-20 Mum g, -10 Sarah s, {early}",
+    "{early}, 40 Mum t",
+    "-20 Gran g, -10 Sarah s, {early}, 40 Sarah t",
+  ]) == ["-20 Mum g, -10 Sarah s, {early}, 40 Mum (in 1.txt) t"]
+}
