@@ -129,3 +129,33 @@ test "two phones' Mums stay two people, and an export that has both adds nothing
     "-20 Gran g, -10 Sarah s, {early}, 40 Sarah t",
   ]) == ["-20 Mum g, -10 Sarah s, {early}, 40 Mum (in 1.txt) t"]
 }
+
+// Every phone has the same six nicknames, for different people.
+fn with_shuffled_names(edit rng: random.Rng, chat: [Message]) -> Messages {
+  var names = [0, 1, 2, 3, 4, 5]
+  rng.shuffle(edit names)
+  chat.map(message => Message {
+    ..message,
+    sender: "{names[message.sender.to_int() else panic("it's a number")]}",
+  })
+}
+
+test "whoever is silent in the overlaps, each message is there once and no name is two people" (
+  seed: u64,
+) {
+  var rng = random.new(seed), history = History.new()
+  chat = List.filled_by(40, at => Message { time: 9 * at, sender: "{rng.below(6)}", text: "m{at}" })
+  var spans = [(0, 13 + rng.below(5)), (10, 28 + rng.below(5)), (25, 40), (0, 40)]
+  rng.shuffle(edit spans)
+  for (start, end) in spans {
+    readings = [with_shuffled_names(edit rng, chat[start..end])]
+    _ = history.add(Export { name: "chat.txt", readings })
+  }
+
+  [stretch] = history.stretches else panic("they're joined")
+  expect stretch.messages().map(message => message.text) == chat.map(message => message.text)
+  var person_called = Map<Text, Text>()
+  for at, message in stretch.messages() {
+    expect person_called.get_or_insert(message.sender, chat[at].sender) == chat[at].sender
+  }
+}
