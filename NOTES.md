@@ -43,8 +43,8 @@
   with another export wins. Until then the one with closer dates is shown, the page says that it's unclear,
   and words that the stretch repeats at all aren't distinctive. A stretch keeps at most eight readings.
 - Times are shown to the minute. A line with a year outside 1970 to 2999 doesn't begin a message.
-- Someone who is silent in an overlap keeps that export's nickname. If the history uses it for somebody
-  else, the export's name is added, as in "Mum (in bob.txt)".
+- Someone who is silent in an overlap keeps that export's nickname. If the history already uses it, that
+  may be for somebody else, so the export's name is added, as in "Mum (in bob.txt)".
 - A message that was edited or deleted between two exports is shown in both versions.
 - Notices such as "Mum added Bob" keep their first wording. The note about encryption is left out.
 - A photo is found by its file name, preferably beside its export. If the name fits several messages or

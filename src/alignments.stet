@@ -65,7 +65,12 @@ pub fn align(base: [Message], incoming: [Message], doubtful: Set<Text> = Set()) 
 }
 
 fn names_in(found: [Run], base: [Message], incoming: [Message]) -> Nicknames {
-  var nicknames = Nicknames.new()
+  var base_names = Set<Text>()
+  for message in base {
+    if message.kind is not :notice { base_names.add(message.sender) }
+  }
+
+  var nicknames = Nicknames.new(base_names)
   for run in found {
     for anchor in run.anchors {
       nicknames.learn(incoming[anchor.incoming].sender, base[anchor.base].sender)

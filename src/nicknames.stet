@@ -2,6 +2,7 @@
 // little, since "Mum" is somebody else on each generation's phone.
 
 pub type Nicknames {
+  base_names: Set<Text>,  // Including those of people who are silent in the overlap.
   shared_messages: Map<(Text, Text), Int> = Map(),  // By the incoming name and the base name.
   best_for_incoming: Map<Text, Match> = Map(),
   best_for_base: Map<Text, Match> = Map(),
@@ -10,7 +11,7 @@ pub type Nicknames {
 // It's tied if another name has as many shared messages.
 data Match { name: Text, shared_messages: Int, is_tied: Bool = false }
 
-pub fn Nicknames.new() -> Nicknames { Nicknames {} }
+pub fn Nicknames.new(take base_names: Set<Text>) -> Nicknames { Nicknames { base_names } }
 
 // Records that one message bears both names.
 pub fn Nicknames.learn(edit self, incoming: Str, base: Str) {
@@ -43,11 +44,15 @@ pub fn Nicknames.may_be_same(self, incoming: Str, base: Str) -> Bool {
   @are_same(incoming, base) or not @best_for_incoming.has(incoming) or not @best_for_base.has(base)
 }
 
-// Someone who was silent in the overlap keeps their nickname. If the base uses it for another
-// person, the export's name is added to tell them apart.
+// Someone who was silent in the overlap keeps their nickname. If the base uses it too, that may be
+// for another person, so the export's name is added to tell them apart.
 pub fn Nicknames.in_base(self, incoming: Str, export: Str) -> Text {
   if @best_for_incoming.get(incoming) is some(best) { return best.name }
-  if @best_for_base.has(incoming) { "{incoming} (in {export})" } else { incoming }
+
+  // Several exports may have had one name, since a file can be overwritten.
+  var name = copy incoming
+  while @base_names.has(name) { name.add(" (in {export})") }
+  name
 }
 
 // Lists each incoming name that the base spells differently, with that spelling.

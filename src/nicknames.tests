@@ -1,5 +1,5 @@
 fn learned(pairs: [(Str, Str)]) -> Nicknames {
-  var nicknames = Nicknames.new()
+  var nicknames = Nicknames.new(Set.of(pairs.map(((_, base)) => copy base)))
   for (incoming, base) in pairs { nicknames.learn(incoming, base) }
   nicknames
 }
