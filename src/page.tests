@@ -70,3 +70,15 @@ test "just the holes between exports are marked, whichever of them are joined" (
 
   expect breaks(scripts.map(its => its[..])).filter(line => line.starts_with("No export")) == holes
 }
+
+// An iPhone's copied messages look just like its export's, and keep their old dates.
+test "old messages that are pasted into a later export don't join it to theirs" {
+  old_ones = "0 A a, 10 B b, 30 A c"
+  expect breaks([old_ones, "5000 A remember, {old_ones}, 5010 B yes"])
+    == ["No export covers the time between 1 January 1970 at 00:30 and 4 January 1970 at 11:20"]
+}
+
+test "an export that ends with a pasted message still covers its own" {
+  expect breaks(["0 A a, 3000 B b, 9000 A look, 10 Plumber Friday", "5000 A c"])
+    == ["This next part has too little in common with the above to be lined up with it"]
+}
