@@ -52,23 +52,31 @@ type Span { start: Place, size: Place }
 type Place = Int where 0 <= it <= 20
 type Spans = List<Span> where it.size <= 5
 
+fn marked_gaps(scripts: [Text]) -> List<Text> {
+  breaks(scripts.map(its => its[..])).filter(line => line.starts_with("No export"))
+}
+
+// Each part lists an export's messages by number, and they were sent `pause` minutes apart.
+fn holes(parts: [List<Int>], pause: Int) -> List<Text> {
+  sent = Set.of(parts.flat_map(part => copy part)).keys().sorted()
+  var found = List<Text>()
+  for at in 1..sent.size {
+    (from, to) = (sent[at - 1], sent[at])
+    if not parts.any(part => part.has(from) and part.has(to)) {
+      (start, end) = (moment_text(pause * from), moment_text(pause * to))
+      found.push("No export covers the time between {start} and {end}")
+    }
+  }
+
+  found
+}
+
 // The claims are about stretches, and this is about the exports that they're joined from.
 test "just the holes between exports are marked, whichever of them are joined" (spans: Spans) {
   // Message n is sent at minute 10n.
   parts = spans.map(span => List.filled_by(span.size % 7 + 1, n => span.start + n))
   scripts = parts.map(part => part.map(n => "{10 * n} A m{n}").join(", "))
-  sent = Set.of(parts.flat_map(part => copy part)).keys().sorted()
-  var holes = List<Text>()
-  for at in 1..sent.size {
-    (from, to) = (sent[at - 1], sent[at])
-    if not parts.any(part => part.has(from) and part.has(to)) {
-      holes.push(
-        "No export covers the time between {moment_text(10 * from)} and {moment_text(10 * to)}"
-      )
-    }
-  }
-
-  expect breaks(scripts.map(its => its[..])).filter(line => line.starts_with("No export")) == holes
+  expect marked_gaps(scripts) == holes(parts, 10)
 }
 
 // An iPhone's copied messages look just like its export's, and keep their old dates.
@@ -81,4 +89,25 @@ test "old messages that are pasted into a later export don't join it to theirs" 
 test "an export that ends with a pasted message still covers its own" {
   expect breaks(["0 A a, 3000 B b, 9000 A look, 10 Plumber Friday", "5000 A c"])
     == ["This next part has too little in common with the above to be lined up with it"]
+}
+
+// After one of an export's messages, somebody pastes some of the chat's earlier ones.
+type Quoting { span: Span, after: Place, quoted: Span }
+type Quotings = List<Quoting> where it.size <= 4
+
+test "whatever is pasted into them, just the holes between exports are marked" (
+  quotings: Quotings,
+) {
+  pause = 2 * minutes.day
+  var parts = List<List<Int>>(), scripts = List<Text>()
+  for Quoting { span, after, quoted } in quotings {
+    part = List.filled_by(span.size % 7 + 1, n => span.start + n)
+    at = after % part.size
+    pasted = List.filled_by(quoted.size % 7, n => quoted.start + n).filter(n => n < part[at])
+    lines = part[..at + 1] + pasted + part[at + 1..]
+    scripts.push(lines.map(n => "{pause * n} A m{n}").join(", "))
+    parts.push(part)
+  }
+
+  expect marked_gaps(scripts) == holes(parts, pause)
 }
