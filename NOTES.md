@@ -27,6 +27,9 @@
 
 ## Other rules
 - A message is distinctive if it's text, and its export doesn't repeat it within 52 hours.
+- A message that's dated more than a day before its export's first one was pasted. It counts toward no run,
+  and only pairs by its neighbors.
+- If an export's times go back, it covers up to the end of its longest sequence that's in order of time.
 - One or two chance matches at another shift don't end a run.
 - A clock shift can be any number of minutes up to 26 hours, and can change along an overlap, as with
   summer time. Outside the overlap the nearest known shift is used, so times there may be an hour out.

@@ -1,5 +1,6 @@
 // Lines up two lists of messages. Runs of distinctive messages show where they overlap, and the
 // other messages are paired from there.
+import ./coverage { is_pasted }
 import ./evidence { is_founded, is_hours_from_measured, is_measured, overlap }
 import ./messages { Message }
 import ./minutes { day, hour }
@@ -259,6 +260,9 @@ fn Aligner.find_fit(
   for b in candidates[candidates.partition_point(at => @pairing.base[at].time < earliest)..] {
     if not @is_on_time(i, b, search.shift) { break }
     if not (search.after < b < search.before and @fits(i, b, strictness)) { continue }
+
+    // A pasted line isn't the message that it quotes, so it only pairs by its neighbors.
+    if is_pasted(@pairing.incoming, i) or is_pasted(@pairing.base, b) { continue }
     if search.reach is :across_summer_time and not @can_move_clock(i, b) { continue }
     found = b
     if not search.is_latest_first { break }

@@ -1,38 +1,74 @@
 // Which periods the exports cover, and which they don't.
 import ./messages { Message, Messages }
-import ./minutes { Minute }
+import ./minutes { Minute, day }
 
 pub data Period { start: Minute, end: Minute } where start <= end
 
 spec fn is_spoken(message: Message) -> Bool { message.kind is :words | :attachment }
 
+spec fn is_in_order(messages: [Message]) -> Bool {
+  every at, message in messages {
+    every earlier in messages[..at] { earlier.time <= message.time }
+  }
+}
+
 // An export covers the time from its first message to its last. Notices don't count, since a
 // newcomer's export begins with one from the day that the group was created.
 pub fn period_of(messages: Messages) -> Period {
-  claim every first in 0..messages.size {
-    every last in first..messages.size {
-      if is_spoken(messages[first])
-          and is_spoken(messages[last])
-          and not messages[..first].any(is_spoken)
-          and not messages[last + 1..].any(is_spoken) {
-        result.start == min(messages[first].time, messages[last].time)
-          and result.end == max(messages[first].time, messages[last].time)
-      }
-    }
+  claim every first, message in messages {
+    if is_spoken(message) and not messages[..first].any(is_spoken) { result.start == message.time }
   }
 
-  // So unless its clock goes back, it covers all that's said in it.
-  claim if every at, message in messages {
-    every earlier in messages[..at] { earlier.time <= message.time }
-  } {
+  // It ends at some message's time, and never before the last one's.
+  claim any message in messages { is_spoken(message) and message.time == result.end }
+  claim every last, message in messages {
+    if is_spoken(message) and not messages[last + 1..].any(is_spoken) { message.time <= result.end }
+  }
+
+  // Unless its clock goes back, it covers all that's said in it.
+  claim if is_in_order(messages) {
     every message in messages {
       not is_spoken(message) or result.start <= message.time <= result.end
     }
   }
 
-  first = messages.first_where(message => message.kind is not :notice) else panic("somebody speaks")
-  last = messages.last_where(message => message.kind is not :notice) else panic("somebody speaks")
-  Period { start: min(first.time, last.time), end: max(first.time, last.time) }
+  // A pasted line can have any date, so neither the last time nor the latest will do. This finds
+  // where the longest sequence of messages that are in order of time ends.
+  start = start_of(messages) else panic("somebody speaks")
+  var end = start
+  var earliest_ends: List<Minute> = [start]  // For a sequence of each length.
+  for at, message in messages {
+    invariant start <= end and earliest_ends.last() is some(latest) and latest <= end
+    invariant any spoken in messages { is_spoken(spoken) and spoken.time == end }
+    invariant every last, done in messages[..at] {
+      if is_spoken(done) and not messages[last + 1..at].any(is_spoken) { done.time <= end }
+    }
+
+    invariant if is_in_order(messages) {
+      (every done in messages[..at] { not is_spoken(done) or start <= done.time <= end })
+        and every ahead in messages[at..] { not is_spoken(ahead) or end <= ahead.time }
+    }
+
+    if message.kind is :notice or message.time < start { continue }
+    if message.time >= earliest_ends[earliest_ends.size - 1] {
+      earliest_ends.push(message.time)
+      end = message.time
+    } else {
+      earliest_ends[earliest_ends.partition_point(time => time <= message.time)] = message.time
+    }
+  }
+
+  Period { start, end }
+}
+
+fn start_of(messages: [Message]) -> Minute? {
+  messages.first_where(message => message.kind is not :notice)?.time
+}
+
+// Whether a message is dated more than a day before its export began. An iPhone's copied messages
+// look just like lines of its export, and keep their dates when they're pasted.
+pub fn is_pasted(messages: [Message], at: Int) -> Bool {
+  start_of(messages) is some(start) and messages[at].time < start - day
 }
 
 // Returns the uncovered time that ends where `periods[at]` starts, if there is any. Its two ends

@@ -18,3 +18,9 @@ test "a notice doesn't extend an export's period" {
   expect period_of(chat("0 - Ann created the group, 500 A a, 510 B b"))
     == Period { start: 500, end: 510 }
 }
+
+test "a line with a date far in the past or the future doesn't move an export's period" {
+  stray = each("-9000 P x", "505 P x", "900000 P x")
+  expect period_of(chat("500 A a, 510 B b, {stray}, 520 A c, 530 B d"))
+    == Period { start: 500, end: 530 }
+}

@@ -159,3 +159,8 @@ test "whoever is silent in the overlaps, each message is there once and no name 
     expect person_called.get_or_insert(message.sender, chat[at].sender) == chat[at].sender
   }
 }
+
+test "a pasted line doesn't take the place of the message that it quotes" {
+  expect stretches(["-9 A look, -5000 B old, {early}", "-5000 B old, -9 A look, {early}"])
+    == ["-5000 B old, -9 A look, -5000 B old, {early}"]
+}

@@ -1,6 +1,7 @@
 // Finds the evidence that two lists of messages overlap: runs of distinctive messages that both
 // have, with the same clock shift throughout.
 import diff
+import ./coverage { is_pasted }
 import ./evidence { has_run, is_distinctive, is_match, is_measured, matches_near }
 import ./messages { Message, says }
 import ./minutes { hour }
@@ -145,6 +146,7 @@ pub fn find_anchors(base: [Message], incoming: [Message], doubtful: Set<Text>) -
       time = incoming[position].time
       nearest = candidates.partition_point(at => base[at].time < time - max_shift)
       if candidates.get(nearest) is some(at) and base[at].time <= time + max_shift {
+        if is_pasted(incoming, position) or is_pasted(base, at) { continue }
         anchors[position] = Anchor { incoming: position, base: at, shift: base[at].time - time }
       }
     }
