@@ -93,3 +93,16 @@ test "if one of two photos was deleted, the other pairs by its exact time or cap
   expect partners("{three}, 31 A # sea, 31 A #, 40 B d", "{three}, 31 A #, 40 B d") == "0 1 2 4 5"
   expect partners("{three}, 31 A #, 32 A #, 40 B d", "{three}, 32 A #, 40 B d") == "0 1 2 4 5"
 }
+
+test "two delayed messages in a row pair by their neighbors" {
+  expect partners(
+    "{three}, 50 B late, 50 B later, 51 A d",
+    "{three}, 35 B late, 36 B later, 51 A d",
+  ) == "0 1 2 3 4 5"
+}
+
+test "delayed messages at the end of an overlap don't move the rest of the export" {
+  base = chat("{three}, 110 B p, 110 B q, 110 B r")
+  incoming = chat("{three}, 35 B p, 36 B q, 36 B r, 120 A d")
+  expect align(base, incoming)?.shifts.last() == 0
+}
