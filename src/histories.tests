@@ -164,3 +164,28 @@ test "a pasted line doesn't take the place of the message that it quotes" {
   expect stretches(["-9 A look, -5000 B old, {early}", "-5000 B old, -9 A look, {early}"])
     == ["-5000 B old, -9 A look, -5000 B old, {early}"]
 }
+
+test "a burst that one phone dates differently is there once, and moves no other message" (
+  seed: u64,
+) {
+  var rng = random.new(seed)
+  (size, before, after) = (1 + rng.below(5), 6 + rng.below(4), rng.below(3))
+  chat = List.filled_by(before + size + 6, at => {
+    // The burst is all in one minute.
+    time = 30 * if before <= at < before + size { before } else { at }
+    Message { time, sender: "{at % 2}", text: "m{at}" }
+  })
+
+  // NOTES.md takes about an hour for summer time.
+  delay = if rng.below(2) == 0 { 3 + rng.below(55) } else { 63 + rng.below(600) }
+  var delayed = copy chat
+  for edit message in delayed[before..before + size] { message.time -= delay }
+
+  // A burst that's too short for a run needs a shared neighbor on both sides.
+  end = before + size + if size < 3 { after + 1 } else { after }
+  var history = History.new()
+  _ = history.add(Export { name: "0", readings: [on_phone(chat[..end], 0, 0)] })
+  _ = history.add(Export { name: "1", readings: [on_phone(delayed, 1, rng.below(600))] })
+  expect history.stretches.map(stretch => script(stretch.messages()))
+    == [script(on_phone(chat, 0, 0))]
+}
