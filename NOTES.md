@@ -35,7 +35,10 @@
   summer time. Outside the overlap the nearest known shift is used, so times there may be an hour out.
 - Without a run of its own, a shift only changes by an hour at a time, at the overlap's edge or in a quiet week.
   That takes a distinctive message, or one that's next to a shared message in both exports.
-- Two phones may disagree about a message's time by two minutes, or by more if its neighbors match.
+- Two phones may disagree about a message's time by two minutes, or by up to three weeks if it's one of
+  some messages in a row whose neighbors on both sides match.
+- A run that lasts under a day, and is neither the largest nor the longest, only passes its shift on to new
+  messages if that's the same as a main run's, or an hour from it. Otherwise it's taken to have been delayed.
 - Messages of one minute that came from different exports stay in the order in which they were first joined.
 - Exports aren't joined, even with a run, if most of what each has in their shared period differs.
 - A separate stretch is joined later, if another export supplies the overlap.

@@ -8,6 +8,8 @@ import ./nicknames { Nicknames }
 import ./pairings { Pairing }
 import ./runs { Anchor, Run, tolerance }
 
+const max_delay = 21 * day
+
 pub type Alignment {
   pub readonly pairing: Pairing,
   pub readonly shifts: List<Int>,  // What puts each incoming message on the base's clock.
@@ -41,6 +43,7 @@ pub fn align(base: [Message], incoming: [Message], doubtful: Set<Text> = Set()) 
 
   var aligner = Aligner {
     anchors,
+    stray_shifts: runs.stray_shifts(found, incoming),
     pairing: Pairing.new(base, incoming),
     shifts: List<Int?>.filled(incoming.size, none),
     nicknames: names_in(found, base, incoming),
@@ -91,6 +94,7 @@ spec fn senders_may_match(pairing: Pairing, nicknames: Nicknames) -> Bool {
 
 type Aligner {
   anchors: List<Anchor>,  // Including those that are in no run.
+  stray_shifts: List<Int>,
   pairing: Pairing,
   shifts: List<Int?>,  // For each incoming message that has a partner.
   nicknames: Nicknames,
@@ -278,15 +282,29 @@ fn Aligner.can_move_clock(self, i: Int, b: Int) -> Bool {
     or [-1, 1].any(step => @pairing.base_of.get(i + step) is some(some(at)) and at == b + step)
 }
 
-// A message that was sent without a signal has an earlier time on its sender's phone. It's still
-// the same message if the ones on both sides of it are.
+// Messages that were sent without a signal have earlier times on their sender's phone. They're
+// still the same messages if the ones on both sides of them are.
 fn Aligner.pair_delayed(edit self) {
-  for i in 1..@shifts.size - 1 {
+  for i in 1..@shifts.size {
     (some(before), some(shift)) = (@pairing.base_of[i - 1], @shifts[i - 1]) else continue
-    if @pairing.base_of[i + 1] == before + 2 and @fits(i, before + 1, :possible_sender) {
-      @pair(i, before + 1, shift)
+    var size = 0
+    while @may_be_delayed(i + size, before + 1 + size, shift) { size += 1 }
+    if not (@pairing.base_of.get(i + size) is some(some(after)) and after == before + 1 + size) {
+      continue
+    }
+
+    for step in 0..size {
+      if @may_be_delayed(i + step, before + 1 + step, shift) {
+        @pair(i + step, before + 1 + step, shift)
+      }
     }
   }
+}
+
+// Swapping a date's day and month moves it by four weeks or more, and mustn't pass for a delay.
+fn Aligner.may_be_delayed(self, i: Int, b: Int, shift: Int) -> Bool {
+  @fits(i, b, :possible_sender)
+    and (@pairing.incoming[i].time + shift - @pairing.base[b].time).abs() <= max_delay
 }
 
 // Some people only ever send photos or say "ok".
@@ -301,7 +319,7 @@ fn Aligner.with_other_names(self) -> Nicknames {
   nicknames
 }
 
-// The pairs so far, in the incoming order.
+// The pairs so far that show how the clocks differ, in the incoming order.
 type Pairs = List<Anchor> where it.size > 0
 
 spec fn Aligner.are_founded(self, pairs: [Anchor]) -> Bool {
@@ -318,7 +336,8 @@ fn Aligner.pairs(self) -> Pairs {
     }
   }
 
-  Pairs.of(pairs) else panic("the anchors are paired first")
+  on_clock = pairs.filter(pair => not @stray_shifts.has(pair.shift))
+  Pairs.of(on_clock) else Pairs.of(pairs) else panic("the anchors are paired first")
 }
 
 // Returns the shifts of the pairs on either side of an incoming message, with the nearer first.

@@ -106,3 +106,10 @@ test "delayed messages at the end of an overlap don't move the rest of the expor
   incoming = chat("{three}, 35 B p, 36 B q, 36 B r, 120 A d")
   expect align(base, incoming)?.shifts.last() == 0
 }
+
+test "the messages after a delayed run pair at the clock's own shift" {
+  expect partners(
+    "{three}, 110 B p, 110 B q, 110 B r, 120 A d",
+    "{three}, 35 B p, 36 B q, 36 B r, 120 A d",
+  ) == "0 1 2 3 4 5 6"
+}

@@ -189,3 +189,9 @@ test "a burst that one phone dates differently is there once, and moves no other
   expect history.stretches.map(stretch => script(stretch.messages()))
     == [script(on_phone(chat, 0, 0))]
 }
+
+test "a wrong reading can't tie by passing for a delay" {
+  right = "{early}, 1500 A d, 1510 B e, 90000 A f"
+  wrong = "{early}, 44000 A d, 44010 B e, 90000 A f"
+  expect readings(["{wrong} or {right}", right]) == [right]
+}

@@ -4,7 +4,7 @@ import diff
 import ./coverage { is_pasted }
 import ./evidence { has_run, is_distinctive, is_match, is_measured, matches_near }
 import ./messages { Message, says }
-import ./minutes { hour }
+import ./minutes { day, hour }
 
 // How far two phones may disagree about one message's time, once the shift is allowed for.
 pub const tolerance = 2
@@ -125,6 +125,27 @@ fn in_order(anchors: [Anchor]) -> List<Anchor> {
   }
 
   kept.filter_map(slot => slot)
+}
+
+// A burst of messages that was sent without a signal, or pasted, can make a run whose shift is no
+// clock's. Returns the shifts of the brief runs that don't fit any of the main ones.
+pub fn stray_shifts(runs: [Run], incoming: [Message]) -> List<Int> {
+  largest = runs.max_by(run => (run.anchors.size, run.duration(incoming))) else return []
+  longest = runs.map(run => run.duration(incoming)).max() else panic("there's a run")
+  main_shifts = [largest.shift]
+    + runs.filter(run => run.duration(incoming) >= min(longest, day)).map(run => run.shift)
+  runs
+    .map(run => run.shift)
+    .filter(shift => not main_shifts.any(main => is_same_clock(shift, main)))
+}
+
+fn Run.duration(self, incoming: [Message]) -> Int {
+  incoming[@anchors[@anchors.size - 1].incoming].time - incoming[@anchors[0].incoming].time
+}
+
+// They may differ by summer time.
+fn is_same_clock(shift: Int, other: Int) -> Bool {
+  [-hour, 0, hour].any(change => (shift - other - change).abs() <= tolerance)
 }
 
 // Returns the distinctive messages that both lists have, in the incoming order.
