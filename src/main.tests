@@ -361,3 +361,39 @@ test "a damaged copy of an export stops the work" with scenarios {
       and not page().contains("chains")
   })
 }
+
+// A copy to a network disk may set the file's size first, so the part that it hasn't reached is
+// zeros.
+fn cut_short(whole: Str, size: Int, is_padded: Bool) -> Text {
+  whole[..size] + if is_padded { "\u{0}".repeat(whole.size - size) } else { "" }
+}
+
+test "an export that stalled at its full size leaves no trace once it's whole" with scenarios {
+  with_ann(() => {
+    write_file("drop/bob.txt", cut_short(bob, 65, is_padded: true))
+    run_once()
+    write_file("drop/bob.txt", bob)
+    run_once()
+    expect said() == joined
+  })
+}
+
+fn check_photo_copies(copies: [Text], whole: Str) {
+  with_ann(() => {
+    write_file("drop/new.txt", with_photo)
+    for contents in copies {
+      write_file("drop/IMG-1.jpg", contents)
+      run_once()
+    }
+
+    expect pictures() == [whole] and not page().contains("uncertain")
+  })
+}
+
+test "a photo that stalled at its full size leaves no trace once it's whole" with scenarios {
+  check_photo_copies([cut_short("the sea", 3, is_padded: true), "the sea"], "the sea")
+}
+
+test "a second copy of a photo that's never finished changes nothing" with scenarios {
+  check_photo_copies(["the sea", "the"], "the sea")
+}
