@@ -397,3 +397,31 @@ test "a photo that stalled at its full size leaves no trace once it's whole" wit
 test "a second copy of a photo that's never finished changes nothing" with scenarios {
   check_photo_copies(["the sea", "the"], "the sea")
 }
+
+type Stall { size: u8, is_padded: Bool }
+type Stalls = List<Stall> where it.size <= 2
+
+fn copies_of(whole: Str, before: [Stall], after: [Stall]) -> List<Text> {
+  before.map(stall => stall.of(whole)) + [copy whole] + after.map(stall => stall.of(whole))
+}
+
+fn Stall.of(self, whole: Str) -> Text { cut_short(whole, Int(@size) % whole.size, @is_padded) }
+
+test "however its copies stall, an export is there just once" (before: Stalls, after: Stalls)
+    with scenarios {
+  with_ann(() => {
+    run_once()
+    for contents in copies_of(bob, before, after) {
+      write_file("drop/bob.txt", contents)
+      run_once()
+    }
+
+    expect said() == joined
+  })
+}
+
+test "however its copies stall, just the whole photo is shown" (before: Stalls, after: Stalls)
+    with scenarios {
+  whole = "the\u{0}sea\u{0}"
+  check_photo_copies(copies_of(whole, before, after), whole)
+}
