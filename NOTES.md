@@ -45,6 +45,8 @@
 - An export that begins with the whole text of an earlier one takes its place, and one that's only the
   start of an earlier one adds nothing. That's how a half-copied file is mended. Line endings, and blank
   lines at either end, aren't compared.
+- A file that's whole up to some point and zeros from there counts as half-copied. A half-copied photo gives
+  way to the whole one at the same path, whichever comes first.
 - If dates make sense with either the day or the month first, the reading that shares the most messages
   with another export wins. Until then the one with closer dates is shown, the page says that it's unclear,
   and words that the stretch repeats at all aren't distinctive. A stretch keeps at most eight readings.

@@ -33,7 +33,7 @@ spec fn Catalog.has_taken(self, hash: Text) -> Bool {
   any kept in @exports { kept.sha256 == hash or kept.stands_for.has(hash) }
 }
 
-// The size and time tell a later run that it needn't read the file again.
+// The size and time are the dropped file's, and tell a later run that it needn't read it again.
 data KeptFile { sha256: Text, size: Int, modified: system.FileTime }
 
 Catalog is Json { is_saved = true }
@@ -240,21 +240,44 @@ pub fn Archive.has_copy(self, file: io.Entry) -> Bool {
   versions.any(kept => kept.size == file.stat.size and kept.modified == file.stat.modified)
 }
 
-// Earlier files at the same path are kept too, unless they were only the start of this one.
+// Earlier files at the same path are kept too. But if one is just the start of another, only the
+// whole one counts, whichever came first.
 pub fn Archive.add_attachment(edit self, file: dropped.File) {
-  kept = KeptFile { sha256: file.sha256(), size: file.stat.size, modified: file.stat.modified }
+  var kept = KeptFile { sha256: file.sha256(), size: file.stat.size, modified: file.stat.modified }
+  io.save_with(@media_path(file.path, kept), add => file.each_piece(kept.size, piece => add(piece)))
+
   var versions = List<KeptFile>()
   for earlier in @catalog.media.get(file.path) else [] {
-    if file.sha256(earlier.size) != earlier.sha256 { versions.push(earlier) }
+    (earlier_copy, new_copy) = (@media_path(file.path, earlier), @media_path(file.path, kept))
+    if is_start_of(new_copy, earlier_copy) {
+      kept.sha256 = earlier.sha256
+    } else if not is_start_of(earlier_copy, new_copy) {
+      versions.push(earlier)
+    }
   }
 
-  copy_name = Attachment { path: file.path, sha256: kept.sha256 }.copy_name()
-  io.save_with(
-    "{@folder}/media/{copy_name}",
-    add => file.each_piece(kept.size, piece => add(piece)),
-  )
   @catalog.media[file.path] = versions + [kept]
   @is_page_stale = true
+}
+
+fn Archive.media_path(self, path: Str, kept: KeptFile) -> Path {
+  "{@folder}/media/{Attachment { path, sha256: kept.sha256 }.copy_name()}"
+}
+
+// Whether `part` is `whole` up to some point, and has nothing but zeros after that.
+fn is_start_of(part_path: Path, whole_path: Path) -> Bool {
+  if not io.exists(part_path) or not io.exists(whole_path) { return false }
+  (part, whole) = (io.open(part_path), io.open(whole_path))
+  var at: Size = 0, has_stopped = false
+  while part.next_at(edit at) is some(piece) {
+    original = whole.read_exact(at - piece.size, piece.size) else return false
+    for index, byte in piece {
+      if byte != original[index] { has_stopped = true }
+      if has_stopped and byte != 0 { return false }
+    }
+  }
+
+  true
 }
 
 fn Catalog.attachments(self) -> List<Attachment> {

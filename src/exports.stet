@@ -14,9 +14,10 @@ pub data Export { name: Text, readings: Readings }
 // A line that begins with a stamp. `start` and `body` are offsets in the export.
 data Heading { stamp: Stamp, start: Size, body: Size }
 
-// Leaves out what changes when a file passes through an editor or another system.
+// Leaves out what changes when a file passes through an editor or another system, and the zeros
+// that stand for the rest of a half-copied one.
 pub fn plain_text(contents: [u8]) -> Text? {
-  text = try contents.utf8()
+  text = (try contents.utf8()).trim_end_chars("\u{0}")
   text.trim_prefix("\u{feff}").trim_start().trim_suffix("\r").replace("\r\n", "\n")
 }
 
