@@ -425,3 +425,19 @@ test "however its copies stall, just the whole photo is shown" (before: Stalls, 
   whole = "the\u{0}sea\u{0}"
   check_photo_copies(copies_of(whole, before, after), whole)
 }
+
+const bobs_photo = "20/09/2021, 10:00 - Bob: IMG-1.jpg (file attached)\n"
+
+test "a photo stays with its message when the export is continued in another folder"
+    with scenarios {
+  with_ann(() => {
+    write_file("drop/dad/chat.txt", with_photo)
+    write_file("drop/dad/IMG-1.jpg", "the sea")
+    write_file("drop/bob.txt", bobs_photo)
+    write_file("drop/IMG-1.jpg", "a dog")
+    run_once()
+    write_file("drop/dad.txt", "{with_photo}14/03/2021, 10:00 - Dad: Home again\n")
+    run_once()
+    expect pictures() == ["the sea", "a dog"]
+  })
+}
