@@ -441,3 +441,32 @@ test "a photo stays with its message when the export is continued in another fol
     expect pictures() == ["the sea", "a dog"]
   })
 }
+
+type Folder = own | second | third | bobs
+type Folders = List<Folder> where it.size <= 3
+
+// Bob's phone uses the same name for another photo, which may not have come yet.
+test "wherever an export is continued, each photo stays with its own message" (
+  folders: Folders,
+  has_bobs: Bool,
+) with scenarios {
+  with_ann(() => {
+    var chat = copy with_photo
+    write_file("drop/own/chat.txt", chat)
+    write_file("drop/own/IMG-1.jpg", "the sea")
+    write_file("drop/bobs/bob.txt", bobs_photo)
+    if has_bobs { write_file("drop/bobs/IMG-1.jpg", "a dog") }
+    run_once()
+    before = pictures()
+    for number, folder in folders {
+      chat.add("14/03/2021, 10:0{number} - Dad: Home again\n")
+      write_file("drop/{folder.name}/chat.txt", chat)
+      run_once()
+      expect pictures() == before
+    }
+
+    // A restart reads the same from the history alone.
+    run_once()
+    expect pictures() == before and before.first() == "the sea"
+  })
+}
