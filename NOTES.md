@@ -57,6 +57,7 @@
 - Notices such as "Mum added Bob" keep their first wording. The note about encryption is left out.
 - A photo is found by its file name, preferably beside its export. If the name fits several messages or
   several different files, all are shown and marked as uncertain. A file that no message names isn't copied.
+- When an export takes an earlier one's place, the earlier one's messages look in both folders for their photos.
 - Links, names that begin with a dot, and names that end in .part, .partial, .crdownload, .tmp or ~ are
   ignored. An export that isn't UTF-8 is reported and left out.
 - The drop folder is also listed once a minute, for network disks, and unreadable files are tried again.

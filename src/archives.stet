@@ -26,8 +26,13 @@ data Catalog {
 }
 
 // `stands_for` has the hashes of the other files that this one replaced, or that added nothing to
-// it.
-data KeptExport { name: Text, sha256: Text, stands_for: List<Text> = [] }
+// it. `continues` has those that it replaced, with the latest first.
+data KeptExport {
+  name: Text,
+  sha256: Text,
+  stands_for: List<Text> = [],
+  continues: List<exports.Earlier> = [],
+}
 
 spec fn Catalog.has_taken(self, hash: Text) -> Bool {
   any kept in @exports { kept.sha256 == hash or kept.stands_for.has(hash) }
@@ -103,7 +108,8 @@ fn Archive.rebuild(edit self) {
 
   @history = History.new()
   for kept in @catalog.exports {
-    export = exports.parse(kept.name, read_copy(@folder, kept)) else fail damaged(kept)
+    export =
+      exports.parse(kept.name, read_copy(@folder, kept), kept.continues) else fail damaged(kept)
     _ = @history.add(export)
   }
 }
@@ -112,7 +118,7 @@ fn Archive.rebuild(edit self) {
 spec fn is_read_into(history: History, kept: KeptExport) -> Bool {
   any read_copy(_, copied) returned text {
     copied == kept
-      and exports.parse(kept.name, text) is some(export)
+      and exports.parse(kept.name, text, kept.continues) is some(export)
       and history.has_all_of(export.readings)
   }
 }
@@ -191,7 +197,7 @@ pub fn Archive.add_export(edit self, name: Str, contents: [u8]) -> Outcome {
   }
 
   text = exports.plain_text(contents) else return :not_utf8
-  var continued: Size? = none
+  var continued: (Size, exports.Earlier)? = none
   for at in 0..@catalog.exports.size {
     invariant every kept in @catalog.exports[..at] {
       any read_copy(_, other) returned kept_text {
@@ -199,7 +205,7 @@ pub fn Archive.add_export(edit self, name: Str, contents: [u8]) -> Outcome {
       }
     }
 
-    invariant if continued is some(shorter) {
+    invariant if continued is some((shorter, _)) {
       shorter < at and any read_copy(_, other) returned kept_text {
         other == @catalog.exports[shorter] and exports.includes(text, kept_text)
       }
@@ -212,19 +218,22 @@ pub fn Archive.add_export(edit self, name: Str, contents: [u8]) -> Outcome {
       return :part_of(@catalog.exports[at].name)
     }
 
-    if exports.includes(text, other_text) { continued = at }
+    if exports.includes(text, other_text) {
+      continued = (at, exports.Earlier { name: @catalog.exports[at].name, size: other_text.size })
+    }
   }
 
   export = exports.parse(name, text) else return :no_messages
   io.save("{@folder}/exports/{hash}.txt", contents)
   @is_page_stale = true
-  at = continued else {
+  (at, earlier) = continued else {
     @catalog.exports.push(KeptExport { name, sha256: hash })
     return :added(@history.add(export))
   }
 
   stands_for = @catalog.exports[at].stands_for + [@catalog.exports[at].sha256]
-  earlier = replace(edit @catalog.exports[at], KeptExport { name, sha256: hash, stands_for })
+  continues = [copy earlier] + @catalog.exports[at].continues
+  @catalog.exports[at] = KeptExport { name, sha256: hash, stands_for, continues }
   @rebuild()
   :continues(earlier.name)
 }

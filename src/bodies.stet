@@ -15,9 +15,9 @@ const omitted_kinds: List<Text> = [
   "image", "video", "audio", "sticker", "GIF", "document", "Contact card",
 ]
 
-// `folder` is where the export was dropped, and is empty or ends with a slash. Returns none for the
-// note about encryption, which belongs to the phone and not to the chat.
-pub fn read(time: Minute, body: Str, folder: Str) -> Message? {
+// `folders` are where the message was dropped, and each is empty or ends with a slash. Returns none
+// for the note about encryption, which belongs to the phone and not to the chat.
+pub fn read(time: Minute, body: Str, folders: [Str]) -> Message? {
   (name, said) = split_sender(body)
   if name is none or (said.starts_with(app_mark) and not has_attachment(said)) {
     if said.contains("end-to-end encrypt") { return none }
@@ -29,7 +29,11 @@ pub fn read(time: Minute, body: Str, folder: Str) -> Message? {
   sender = clean(name else "")
   (file, caption) = split_attachment(said)
     else return Message { time, sender, text: as_others_saw(clean(said)) }
-  files: List<Text> = if file is some(named) { ["{folder}{clean(named)}"] } else { [] }
+  var files = List<Text>()
+  if file is some(named) {
+    for folder in folders { files.push_unique("{folder}{clean(named)}") }
+  }
+
   Message { time, sender, kind: :attachment, text: clean(caption), files }
 }
 

@@ -1,5 +1,5 @@
 fn describe(body: Str) -> Text {
-  message = read(0, body, "trip/") else return "nothing"
+  message = read(0, body, ["trip/"]) else return "nothing"
   "{message.kind.name}|{message.sender}|{message.text}|{message.files.join(",")}"
 }
 

@@ -11,6 +11,10 @@ pub type Readings = List<Messages> where it.size > 0
 // The name is the export's path in the drop folder.
 pub data Export { name: Text, readings: Readings }
 
+// An earlier export that had the first `size` bytes of this one's text. Its messages' attachments
+// may still be in its folder.
+pub data Earlier { name: Text, size: Size }
+
 // A line that begins with a stamp. `start` and `body` are offsets in the export.
 data Heading { stamp: Stamp, start: Size, body: Size }
 
@@ -37,14 +41,16 @@ pub fn includes(text: Str, part: Str) -> Bool {
 }
 
 // Takes the text from `plain_text`. Returns none if it isn't an export, or has no messages.
-pub fn parse(name: Str, text: Str) -> Export? {
+pub fn parse(name: Str, text: Str, earlier: [Earlier] = []) -> Export? {
   (first, _) = try stamps.split(text)
   headings = find_headings(text, first.style)
   orders = likely_orders(headings, first)
-  folder = if name.find_last('/') is some(slash) { name[..slash + 1] } else { "" }
-
-  readings = orders.filter_map(order => read_messages(text, headings, order, folder))
+  readings = orders.filter_map(order => read_messages(text, headings, order, name, earlier))
   Export { name, readings: try Readings.of(readings) }
+}
+
+fn folder_of(name: Str) -> Str {
+  if name.find_last('/') is some(slash) { name[..slash + 1] } else { "" }
 }
 
 fn find_headings(text: Str, style: stamps.Style) -> List<Heading> {
@@ -95,11 +101,19 @@ fn distance_traveled(times: [minutes.Minute]) -> Int {
 }
 
 // A line whose date doesn't exist in this order stays a part of the message above it.
-fn read_messages(text: Str, headings: [Heading], order: DateOrder, folder: Str) -> Messages? {
+fn read_messages(
+  text: Str,
+  headings: [Heading],
+  order: DateOrder,
+  name: Str,
+  earlier: [Earlier],
+) -> Messages? {
   var messages = List<Message>(), end = text.size
   for _, heading in reverse headings {
     time = heading.stamp.minute(order) else continue
-    if bodies.read(time, text[heading.body..end], folder) is some(message) {
+    folders = [folder_of(name)]
+      + earlier.filter(other => heading.start < other.size).map(other => folder_of(other.name))
+    if bodies.read(time, text[heading.body..end], folders) is some(message) {
       messages.push(message)
     }
 
