@@ -43,3 +43,7 @@ test "a copy's name takes only a plain extension" {
   names = ["a/B.JPG", "a.b/c", "a.j g"].map(path => Attachment { path, sha256: "00" }.copy_name())
   expect names == ["00.jpg", "00.bin", "00.bin"]
 }
+
+test "two files beside an export aren't both passed over for a third of that name" {
+  expect shown(["0 A #ann/1.jpg"], "ann/1.jpg=sea ann/1.jpg=sky other/1.jpg=dog") == "sea+sky?"
+}
