@@ -83,6 +83,15 @@ pub fn Index.find(self, message: Message) -> Found? {
     if @has(file) and message.files.has(file.path) { result is not none }
   }
 
+  // Nor is another folder's file of that name shown in its place.
+  claim every file: Attachment {
+    if @has(file) and message.files.has(file.path) and result is some(its) {
+      every shown in its.files {
+        file_name(shown.path) != file_name(file.path) or message.files.has(shown.path)
+      }
+    }
+  }
+
   // A file is only shown if the message names it, and never if it's just another message's.
   claim if result is some(its) {
     every file in its.files {
