@@ -100,9 +100,14 @@ pub fn Index.find(self, message: Message) -> Found? {
     }
   }
 
+  awaited = message.files.filter(path => not @has_beside_export(message, file_name(path)))
   options = message.files.filter_map(path => @beside_export(path))
-    + message.files.filter_map(path => @elsewhere(path))
+    + awaited.filter_map(path => @elsewhere(path))
   options.first_where(found => found.is_certain) else options.first()
+}
+
+fn Index.has_beside_export(self, message: Message, name: Str) -> Bool {
+  message.files.any(path => file_name(path) == name and @beside_export(path) is not none)
 }
 
 fn Index.beside_export(self, path: Str) -> Found? {
