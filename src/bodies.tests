@@ -25,3 +25,12 @@ test describe {
   "Ann: \u{200e}<attached: 07-PHOTO.jpg>\nthe beach" => "attachment|Ann|the beach|trip/07-PHOTO.jpg"
   "Ann: \u{200e}POLL:\nWho left a hat?"          => "words|Ann|POLL:\nWho left a hat?|"
 }
+
+test "words that resemble the app's markers are kept" {
+  expect describe("Ann: Pay by 14/3 or lose it (file attached)")
+    == "words|Ann|Pay by 14/3 or lose it (file attached)|"
+  expect describe("Ann: it says <attached: this/that>")
+    == "words|Ann|it says <attached: this/that>|"
+  expect describe("Ann: \u{200e}POLL:\nMove to an end-to-end encrypted app?")
+    == "words|Ann|POLL:\nMove to an end-to-end encrypted app?|"
+}
