@@ -1,3 +1,5 @@
+import ./attachments { file_name }
+
 fn describe(body: Str) -> Text {
   message = read(0, body, ["trip/"]) else return "nothing"
   "{message.kind.name}|{message.sender}|{message.text}|{message.files.join(",")}"
@@ -33,4 +35,34 @@ test "words that resemble the app's markers are kept" {
     == "words|Ann|it says <attached: this/that>|"
   expect describe("Ann: \u{200e}POLL:\nMove to an end-to-end encrypted app?")
     == "words|Ann|POLL:\nMove to an end-to-end encrypted app?|"
+}
+
+table Marker | text: Str {
+  app_mark   | "\u{200e}"
+  new_line   | "\n"
+  slash      | "/"
+  colon      | ": "
+  attached   | " (file attached)"
+  opening    | "<attached: "
+  closing    | ">"
+  omitted    | "<Media omitted>"
+  no_image   | "\u{200e}image omitted"
+  edited     | "<This message was edited>"
+  added      | " added "
+  encrypted  | " end-to-end encrypted"
+}
+
+type Pieces = List<Marker?> where it.size <= 8
+
+// The page shows a message's text, and the last part of its file's path.
+test "whatever markers are among somebody's words, each word is still shown" (pieces: Pieces) {
+  var body = "Ann: ", words = List<Text>()
+  for at, piece in pieces {
+    if piece is none { words.push("w{at}") }
+    body.add(piece?.text else "w{at}")
+  }
+
+  message = read(0, body, ["trip/"])
+  shown = message.map(its => "{its.text} {file_name(its.files.first() else "")}") else ""
+  for word in words { expect shown.contains(word) }
 }
