@@ -20,7 +20,7 @@ const omitted_kinds: List<Text> = [
 pub fn read(time: Minute, body: Str, folders: [Str]) -> Message? {
   (name, said) = split_sender(body)
   if name is none or (said.starts_with(app_mark) and not has_attachment(said)) {
-    if said.contains("end-to-end encrypt") { return none }
+    if is_encryption_note(said) { return none }
     if name is none or sounds_like_notice(said) {
       return Message { time, sender: "", kind: :notice, text: clean(said) }
     }
@@ -51,6 +51,13 @@ fn split_sender(body: Str) -> (Str?, Str) {
   (name, body[colon + 2..])
 }
 
+// Its wording has varied, but it's always one line that begins like this.
+fn is_encryption_note(said: Str) -> Bool {
+  cleaned = clean(said)
+  note = cleaned.trim_prefix("\u{1f512}").trim()
+  note.starts_with("Messages ") and note.contains("end-to-end encrypt") and not note.contains("\n")
+}
+
 // An iPhone puts a sender on its notices, and also marks locations and polls as the app's words.
 fn sounds_like_notice(said: Str) -> Bool {
   not said.trim().contains("\n") and notice_words.any(word => said.contains(word))
@@ -61,14 +68,16 @@ fn has_attachment(said: Str) -> Bool { split_attachment(said) is not none }
 // Returns the file's name, unless it was left out of the export, and the caption.
 fn split_attachment(said: Str) -> (Str?, Text)? {
   (first_line, below) = said.cut('\n')
-  if first_line.trim_end().strip_suffix(" (file attached)") is some(name) {
+  if first_line.trim_end().strip_suffix(" (file attached)") is some(name) and is_file_name(name) {
     return (name, below else "")
   }
 
   if first_line.trim_end() == "<Media omitted>" { return (none, below else "") }
 
   text = without_edit_note(said)
-  if text.cut_text("<attached: ") is (before, some(rest)) and rest.cut('>') is (name, some(after)) {
+  if text.cut_text("<attached: ") is (before, some(rest))
+      and rest.cut('>') is (name, some(after))
+      and is_file_name(name) {
     return (name, before + after)
   }
 
@@ -79,6 +88,8 @@ fn split_attachment(said: Str) -> (Str?, Text)? {
 
   none
 }
+
+fn is_file_name(name: Str) -> Bool { not name.contains("/") }
 
 fn without_edit_note(text: Str) -> Str {
   text.trim().trim_suffix("<This message was edited>").trim_suffix(app_mark).trim()
