@@ -470,3 +470,18 @@ test "wherever an export is continued, each photo stays with its own message" (
     expect pictures() == before and before.first() == "the sea"
   })
 }
+
+test "an export that an editor saved as UTF-16 is reported as left out" with scenarios {
+  with_ann(() => {
+    is_big_endian = each(false, true)
+    var contents = List<u8>()
+    for unit in "\u{feff}{each(ann, bob)}".to_utf16() {
+      if is_big_endian { contents.put_be16(unit) } else { contents.put_le16(unit) }
+    }
+
+    write_file("drop/resaved", contents)
+    result = run_command(once)
+    expect result.exit_code == 1
+      and result.stderr.contains("resaved: left out, since it isn't UTF-8")
+  })
+}
