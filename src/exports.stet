@@ -27,7 +27,16 @@ pub fn plain_text(contents: [u8]) -> Text? {
 
 // Tells an export by its first bytes, so that its name doesn't matter.
 pub fn begins_like_export(head: [u8]) -> Bool {
-  stamps.split(head.utf8_lossy().trim_prefix("\u{feff}").trim_start()) is not none
+  stamps.split(decoded(head).trim_prefix("\u{feff}").trim_start()) is not none
+}
+
+// An export in UTF-16 isn't read, but it has to be recognized to be reported.
+fn decoded(head: [u8]) -> Text {
+  match head.be16(0) else 0 {
+    0xfeff => Text.from_utf16(head.chunks(2).filter_map(unit => unit.be16(0)))
+    0xfffe => Text.from_utf16(head.chunks(2).filter_map(unit => unit.le16(0)))
+    else => head.utf8_lossy()
+  }
 }
 
 // Whether `text` has all of `part`, which may be an earlier export from the same phone or a copy
