@@ -161,8 +161,12 @@ fn Aligner.pair_anchors(edit self, found: [Run]) {
 fn Aligner.extend(edit self, from: Int, step: Int, is_exact: Bool) {
   (some(partner), some(shift)) = (@pairing.base_of[from], @shifts[from]) else return
   (i, b) = (from + step, partner + step)
-  if not @fits(i, b, :possible_sender) or not @is_on_time(i, b, shift) { return }
+  if not @fits(i, b, :possible_sender) { return }
   (message, other) = (@pairing.incoming[i], @pairing.base[b])
+
+  // A pasted line's time is a part of its text, so it's the same on every phone.
+  is_same_paste = message.time == other.time and is_pasted(@pairing.incoming, i)
+  if not @is_on_time(i, b, shift) and not is_same_paste { return }
   if is_exact and (message.time + shift != other.time or message.text != other.text) { return }
   if @fits(i, b, :same_sender) or not @is_in_chorus(i) { @pair(i, b, shift) }
 }

@@ -113,3 +113,11 @@ test "the messages after a delayed run pair at the clock's own shift" {
     "{three}, 35 B p, 36 B q, 36 B r, 120 A d",
   ) == "0 1 2 3 4 5 6"
 }
+
+test "pasted lines at the end of an overlap pair, though they're on neither phone's clock" {
+  pasted = "-9000 P p, -8998 A q, -8990 P r"
+  (base, incoming) = ("{three}, {pasted}", "300 A a, 310 B b, 330 A c, {pasted}, 340 B d")
+  expect partners(base, incoming) == "0 1 2 3 4 5 -"
+  (base_messages, incoming_messages) = (chat(base), chat(incoming))
+  expect align(base_messages, incoming_messages)?.shifts.last() == -300
+}
