@@ -12,8 +12,28 @@
   first message to its last, since a quiet month looks the same as one that the phone missed.
 - **Which of two lookalikes did a phone delete?** If someone sends two photos or says "ok" twice within
   two minutes, or between the same neighbors, no export says. If each phone kept a different one they
-  become one message, and if one phone kept both, a photo may land on the wrong one of them. At an
-  overlap's edge, a deleted message's lookalike an hour later can also still pass for summer time.
+  become one message, which shows just one of the two photos. If one phone kept both, a photo may land on
+  the wrong one of them. At an overlap's edge, a deleted message's lookalike an hour later, or a message
+  that was delayed by an hour, can also pass for summer time and move the rest of its export.
+- **Is a pasted line a message?** Messages that are copied on an iPhone look just like lines of its export.
+  When they're pasted into the chat, they show as messages of their own, with their old dates and senders,
+  and once more if an Android export has the same paste. Folding them into the message above would also
+  swallow real messages that arrived late.
+- **Is a delayed message that others have overtaken one message or two?** It's shown twice, as are some
+  messages from a phone whose clock is over two minutes out. Pairing them might merge real repeats.
+- **Are two phones' "Mum"s one person, if neither speaks in the overlap?** They're kept apart, as "Mum" and
+  "Mum (in bob.txt)", so nobody is given another's words. Often they will be the same person.
+- **Should a later export correct what's already joined?** It doesn't. A nickname that went unmatched, a time
+  that's an hour out beyond an overlap, and the order of two messages in one minute all stay as they were.
+- **Are two notices within two minutes the same?** They're taken to be, since each phone words them its own
+  way. So "Ann added Carl" can be lost to another phone's "Your security code with Dad changed".
+- **Do photos count as beside an export that adds nothing?** No, so that a repeat changes nothing. They're
+  found by name alone, and another phone's file of that name, beside the kept export, is shown instead.
+- **Should another chat's export be taken?** Any export in the drop folder is, even one that somebody sent
+  as an attachment. It becomes a stretch of its own, and there's no way to take it out again.
+- **Should a photo's missing copy stop the watcher?** Copies in media/ aren't checked, so the page has a
+  broken picture until that's restored from a backup. A check would stop anyone from deleting large videos.
+- **Does any phone write a two-digit year first?** 21-03-13 is read as 21 March 2013, with no warning.
 
 ## Rules that must always hold
 1. Nothing that anyone said is lost. If I sent the same words twice, they're there twice.
@@ -58,8 +78,10 @@
 - A photo is found by its file name, preferably beside its export. If the name fits several messages or
   several different files, all are shown and marked as uncertain. A file that no message names isn't copied.
 - When an export takes an earlier one's place, the earlier one's messages look in both folders for their photos.
+- Words that end in "(file attached)" are taken for a file's name, unless they have a slash.
 - Links, names that begin with a dot, and names that end in .part, .partial, .crdownload, .tmp or ~ are
   ignored. An export that isn't UTF-8 is reported and left out.
 - The drop folder is also listed once a minute, for network disks, and unreadable files are tried again.
-- The watcher stops if the history can't be written or is damaged, or if the drop folder goes away.
+- The watcher stops if the history can't be written, if its catalog or a copy of an export is damaged, or if
+  the drop folder goes away.
 - Neither folder may be inside the other, and only one watcher can use a history at a time.

@@ -30,11 +30,11 @@ The proofs begin once an export has been read into messages. Reading it is only 
 - The history has each message of each export that it keeps, with its words, or its caption and its files'
   names, however many joins follow. Two messages of one export never become one. The names in @mentions
   aren't compared, and leaving them out is only tested. A notice may give way to another export's notice.
-- The page that's saved has the time, sender and words or caption of every message in the history, in
-  order. That it shows nothing else, and that the watcher saves it after each export, is only tested.
+- The page that's saved has the time of day, sender and words or caption of every message in the history,
+  in order. Its dates, that it shows nothing else, and that it's saved after each export are only tested.
 - An export is only passed over as a repeat if it was taken before, or a copy that's kept begins with its
-  whole text. A copy is only replaced by an export that begins with the copy's whole text. Blank space at
-  the end doesn't count. That the longer text reads as the same messages and more is only tested.
+  whole text. A copy is only replaced by an export that begins with the copy's whole text. Blank space or
+  zeros at the end don't count. That the longer text reads as the same messages and more is only tested.
 
 **The same export adds nothing.**
 - Once a file has been taken, the same bytes under any name change nothing, whatever has been taken since.
@@ -43,11 +43,12 @@ The proofs begin once an export has been read into messages. Reading it is only 
 
 **No shift is guessed.**
 - Exports are only joined if they share three distinctive messages whose times differ by the same amount,
-  give or take two minutes, and by at most 26 hours and 2 minutes. That they are joined when they do is
-  only tested.
+  give or take two minutes, and by at most 26 hours and 2 minutes. That they are then joined, unless
+  those messages were pasted or most others differ, is only tested.
 - Each shift is the exact difference between the two times of a distinctive message, within two minutes of
   such a run. Or else it's whole hours from one that is, and puts a message within two minutes of one
-  that says the same in the other export. Which of those shifts each message gets is only tested.
+  that says the same in the other export. Which of those shifts each message gets, and that a delay isn't
+  taken for one, is only tested.
 - An export that isn't joined is kept exactly as it was read, times included, and changes no other stretch.
 
 **A join keeps times, names and order.**
@@ -58,14 +59,16 @@ The proofs begin once an export has been read into messages. Reading it is only 
   history's nickname for their sender. Where they go among the others is only tested.
 
 **Gaps.**
-- A stretch covers the time from its first message to its last, not counting notices. The page marks every
-  minute between stretches that none covers, and no other. That a joined stretch covers just what its
-  exports did is only tested.
+- A stretch covers the time from its first message to its last, not counting notices. If its times go back,
+  it may end at a later message's time, and which one is only tested.
+- The page marks every minute between stretches that none covers, and no other. That a joined stretch covers
+  just what its exports did is only tested.
 
 **Photos.**
 - A message is only given a file whose name it has, and never one that only another message expects at
-  that very path. A copied file that's beside the message's export is always enough for it to get one.
-  Choosing among several, copying them and putting them on the page are only tested.
+  that very path. A copied file that's beside the message's export is always enough for it to get one, and
+  no other folder's file of that name is shown instead. Choosing among the rest, copying them and putting
+  them on the page are only tested.
 
 ## What's only tested
 Apart from the above: the choice between days and months, how times are written, the wait for a file to
@@ -74,6 +77,8 @@ settle, and crashes.
   once, in order, with its time, sender and photo. Their phones delete messages (src/deletions.tests), or
   write dates that read both ways (src/unclear_dates.tests). Deletions that NOTES.md says can't be told
   from one message are only checked for keeping each export's words.
+- Other generated cases have people who are silent in the overlaps, delayed and pasted messages, words that
+  resemble the app's markers, copies that stall, and exports that are continued in another folder.
 - A decade of 200,000 messages from six phones has to come back whole (test/decade.py).
 - A simulated machine tries kills, power cuts and a failing disk, and test/run.sh uses real files, events
   and signals.
