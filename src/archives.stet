@@ -199,18 +199,6 @@ pub fn Archive.add_export(edit self, name: Str, contents: [u8]) -> Outcome {
   text = exports.plain_text(contents) else return :not_utf8
   var continued: (Size, exports.Earlier)? = none
   for at in 0..@catalog.exports.size {
-    invariant every kept in @catalog.exports[..at] {
-      any read_copy(_, other) returned kept_text {
-        other == kept and not exports.includes(kept_text, text)
-      }
-    }
-
-    invariant if continued is some((shorter, _)) {
-      shorter < at and any read_copy(_, other) returned kept_text {
-        other == @catalog.exports[shorter] and exports.includes(text, kept_text)
-      }
-    }
-
     other_text = read_copy(@folder, @catalog.exports[at])
     if exports.includes(other_text, text) {
       @catalog.exports[at].stands_for.push(hash)

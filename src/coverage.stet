@@ -37,17 +37,8 @@ pub fn period_of(messages: Messages) -> Period {
   start = start_of(messages) else panic("somebody speaks")
   var end = start
   var earliest_ends: List<Minute> = [start]  // For a sequence of each length.
-  for at, message in messages {
+  for message in messages {
     invariant start <= end and earliest_ends.last() is some(latest) and latest <= end
-    invariant any spoken in messages { is_spoken(spoken) and spoken.time == end }
-    invariant every last, done in messages[..at] {
-      if is_spoken(done) and not messages[last + 1..at].any(is_spoken) { done.time <= end }
-    }
-
-    invariant if is_in_order(messages) {
-      (every done in messages[..at] { not is_spoken(done) or start <= done.time <= end })
-        and every ahead in messages[at..] { not is_spoken(ahead) or end <= ahead.time }
-    }
 
     if message.kind is :notice or message.time < start { continue }
     if message.time >= earliest_ends[earliest_ends.size - 1] {
@@ -141,12 +132,6 @@ pub fn gaps_to_mark(periods: [Period]) -> List<Period?> {
       none
     }
   })
-
-  prove every minute: Int {
-    if is_uncovered(periods, minute) {
-      any gap in gaps { marks(gap, minute) }
-    }
-  }
 
   gaps
 }

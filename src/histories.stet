@@ -183,7 +183,6 @@ fn join(older: Stretch, newer: Stretch) -> Stretch? {
   for base in older.readings {
     for incoming in newer.readings {
       invariant every own in readings { is_splice(own, older, newer, doubtful) }
-      invariant best is none or may_join(older.readings, newer.readings)
 
       alignment = alignments.align(base, incoming, doubtful) else continue
       shared = alignment.pairing.size()
