@@ -1,43 +1,14 @@
 # Notes
 
 ## Open questions
-- **Which app's exports?** SPEC.md names none. The program reads WhatsApp's text exports, from
-  Android and iPhone, since they fit its description: nicknames, local times and no message numbers.
-  It knows the English markers, such as "(file attached)". Other languages' are shown as plain words.
-- **How little overlap is too little?** It takes a run of three distinctive messages whose times all
-  differ by the same amount. With fewer, the shared messages show in both stretches.
-- **Whose clock and nicknames does the history use?** Exports don't name their time zone, so each
-  stretch uses those of its first export to arrive. Of files that settle together, that's the oldest.
-- **Can a period inside one export be uncovered?** An export is taken to cover all the time from its
-  first message to its last, since a quiet month looks the same as one that the phone missed.
-- **Which of two lookalikes did a phone delete?** If someone sends two photos or says "ok" twice within
-  two minutes, or between the same neighbors, no export says. If each phone kept a different one they
-  become one message, which shows just one of the two photos. If one phone kept both, a photo may land on
-  the wrong one of them. At an overlap's edge, a deleted message's lookalike an hour later, or a message
-  that was delayed by an hour, can also pass for summer time and move the rest of its export.
-- **Is a pasted line a message?** Messages that are copied on an iPhone look just like lines of its export.
-  When they're pasted into the chat, they show as messages of their own, with their old dates and senders,
-  and once more if an Android export has the same paste. Folding them into the message above would also
-  swallow real messages that arrived late.
 - **Is a delayed message that others have overtaken one message or two?** It's shown twice, as are some
   messages from a phone whose clock is over two minutes out. Pairing them might merge real repeats.
-- **Are two phones' "Mum"s one person, if neither speaks in the overlap?** They're kept apart, as "Mum" and
-  "Mum (in bob.txt)", so nobody is given another's words. Often they will be the same person.
-- **Should a later export correct what's already joined?** It doesn't. A nickname that went unmatched, a time
-  that's an hour out beyond an overlap, and the order of two messages in one minute all stay as they were.
 - **Are two notices within two minutes the same?** They're taken to be, since each phone words them its own
   way. So "Ann added Carl" can be lost to another phone's "Your security code with Dad changed".
-- **Do photos count as beside an export that adds nothing?** No, so that a repeat changes nothing. They're
-  found by name alone, and another phone's file of that name, beside the kept export, is shown instead.
-- **Should another chat's export be taken?** Any export in the drop folder is, even one that somebody sent
-  as an attachment. It becomes a stretch of its own, and there's no way to take it out again.
-- **Should a photo's missing copy stop the watcher?** Copies in media/ aren't checked, so the page has a
-  broken picture until that's restored from a backup. A check would stop anyone from deleting large videos.
-- **Does any phone write a two-digit year first?** 21-03-13 is read as 21 March 2013, with no warning.
 
 ## Rules that must always hold
 1. Nothing that anyone said is lost. If I sent the same words twice, they're there twice.
-2. Dropping in the same export again, under any name, adds nothing.
+2. Dropping in the same export again, under any name, changes nothing, not even where photos are looked for.
 3. Where exports overlap enough, each message is there once, in order, on one clock and under the
    right person's name.
 4. An export that can't be lined up keeps its own times, in a stretch of its own. No shift is guessed.
@@ -46,10 +17,18 @@
 7. The files that we drop in are never changed, and a crash or a half-copied file can't spoil the history.
 
 ## Other rules
+- Only WhatsApp's English markers, such as "(file attached)", are known. Other languages' are shown as plain words.
+- Joining takes a run of three distinctive messages whose times all differ by the same amount. With fewer, the
+  shared messages show in both stretches.
+- A stretch uses the clock and nicknames of its first export to arrive. Of files that settle together, that's
+  the oldest.
+- A later export corrects nothing that's already joined: not a nickname that went unmatched, a time that's an
+  hour out, or the order of two messages in one minute.
 - A message is distinctive if it's text, and its export doesn't repeat it within 52 hours.
 - A message that's dated more than a day before its export's first one was pasted. It counts toward no run,
   and only pairs by its neighbors.
-- If an export's times go back, it covers up to the end of its longest sequence that's in order of time.
+- An export covers all the time from its first message to its last, however quiet. If its times go back, it
+  covers up to the end of its longest sequence that's in order of time.
 - One or two chance matches at another shift don't end a run.
 - A clock shift can be any number of minutes up to 26 hours, and can change along an overlap, as with
   summer time. Outside the overlap the nearest known shift is used, so times there may be an hour out.
@@ -59,7 +38,6 @@
   some messages in a row whose neighbors on both sides match.
 - A run that lasts under a day, and is neither the largest nor the longest, only passes its shift on to new
   messages if that's the same as a main run's, or an hour from it. Otherwise it's taken to have been delayed.
-- Messages of one minute that came from different exports stay in the order in which they were first joined.
 - Exports aren't joined, even with a run, if most of what each has in their shared period differs.
 - A separate stretch is joined later, if another export supplies the overlap.
 - An export that begins with the whole text of an earlier one takes its place, and one that's only the
@@ -72,7 +50,8 @@
   and words that the stretch repeats at all aren't distinctive. A stretch keeps at most eight readings.
 - Times are shown to the minute. A line with a year outside 1970 to 2999 doesn't begin a message.
 - Someone who is silent in an overlap keeps that export's nickname. If the history already uses it, that
-  may be for somebody else, so the export's name is added, as in "Mum (in bob.txt)".
+  may be for somebody else, so the export's name is added, as in "Mum (in bob.txt)". So two phones'
+  silent "Gran"s stay apart.
 - A message that was edited or deleted between two exports is shown in both versions.
 - Notices such as "Mum added Bob" keep their first wording. The note about encryption is left out.
 - A photo is found by its file name, preferably beside its export. If the name fits several messages or

@@ -23,6 +23,29 @@ reload the page a few seconds later.
 
 NOTES.md has the finer rules.
 
+## Limits that you may meet
+- **Some things can still show twice:** a delayed message that others overtook, and some messages from a phone
+  whose clock is over two minutes out. So do a message that was edited between two exports, and the few that two
+  separate stretches share. For those stretches, drop in an export that overlaps both, and they're joined.
+- **Lookalikes can become one.** Somebody sends two photos, or says "ok" twice, within two minutes or between the
+  same neighbors. If each phone kept a different one, the page has just one of them. If one phone kept both, a
+  photo may land on the wrong one.
+- **A lookalike can be taken for summer time.** At an overlap's edge, a deleted message's lookalike an hour away,
+  or a message that was an hour late, can move the rest of its export by an hour. The page lists each export's
+  shifts. A later export doesn't correct it, so start a new history with an export that spans that time.
+- **Pasted lines show as messages of their own,** with their old dates and senders, if they were copied on an
+  iPhone. They show once more if an Android export has the same paste.
+- **Photos beside a repeated export** are found by name alone, and another phone's file of that name, beside the
+  export that was kept, is shown instead. Put photos beside the export that the page names.
+- **A missing copy in media/** isn't noticed, and leaves a broken picture. Restore it from a backup.
+- **Another chat's export** is taken like any other, even if it was sent as an attachment, and becomes a stretch
+  that can't be taken out. Keep it out of the drop folder, or start a new history without it.
+- **A two-digit year that comes first is misread,** with no warning: 21-03-13 is 21 March 2013. Set the phone to
+  another date format before you export.
+
+To start a new history, run the program with an empty history folder, and keep the old one. Its exports/ has the
+exports that are no longer in the drop folder.
+
 ## What's proved
 The proofs begin once an export has been read into messages. Reading it is only tested.
 

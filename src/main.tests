@@ -485,3 +485,16 @@ test "an export that an editor saved as UTF-16 is reported as left out" with sce
       and result.stderr.contains("resaved: left out, since it isn't UTF-8")
   })
 }
+
+test "a repeated export doesn't change where photos are looked for" with scenarios {
+  with_ann(() => {
+    write_file("drop/dad/chat.txt", with_photo)
+    write_file("drop/dad/IMG-1.jpg", "the sea")
+    run_once()
+    before = page()
+    write_file("drop/again/chat.txt", with_photo)
+    write_file("drop/again/IMG-1.jpg", "a dog")
+    run_once()
+    expect page() == before and pictures() == ["the sea"]
+  })
+}
