@@ -121,3 +121,19 @@ test "pasted lines at the end of an overlap pair, though they're on neither phon
   (base_messages, incoming_messages) = (chat(base), chat(incoming))
   expect align(base_messages, incoming_messages)?.shifts.last() == -300
 }
+
+test "a message between matching neighbors may be three weeks late, and no more" {
+  sent = "{three}, 40 B #, 50000 A d"
+  last_minute = 40 + 21 * 24 * 60
+  expect partners("{three}, {last_minute} B #, 50000 A d", sent) == "0 1 2 3 4"
+  expect partners("{three}, {last_minute + 1} B #, 50000 A d", sent) == "0 1 2 - 4"
+}
+
+test "a run is taken for a delay until it has lasted a day" {
+  clock = "{three}, 3000 A d"
+  for (span, shift) in [(24 * 60 - 1, 0), (24 * 60, 300)] {
+    base = chat("{clock}, 4300 B p, 4310 B q, {4300 + span} B r")
+    incoming = chat("{clock}, 4000 B p, 4010 B q, {4000 + span} B r, 9000 A e")
+    expect align(base, incoming)?.shifts.last() == shift
+  }
+}

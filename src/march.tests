@@ -1,0 +1,34 @@
+// Android exports from March 2021, for tests that go from an export's text to the page. A line such
+// as "13 18:00 Ann: hi" begins with its day, and the page is read back in the same form.
+import ./exports
+import ./histories { History }
+import ./page
+import ./phones { message_lines }
+
+pub const opening: List<Text> = [
+  "13 18:00 Ann: Who's coming to lunch?",
+  "13 18:05 Ann: Anybody there",
+  "13 18:06 Ann: Bring chairs please",
+]
+
+pub fn export_text(lines: [Text]) -> Text {
+  lines.map(line => "{line[..2]}/03/2021, {line[3..8]} - {line[9..]}\n").join("")
+}
+
+// The exports arrive in this order, as ann.txt, bob.txt and carl.txt.
+pub fn page_from(all: [List<Text>]) -> Text {
+  var history = History.new()
+  for at, lines in all {
+    export = exports.parse(["ann.txt", "bob.txt", "carl.txt"][at], export_text(lines))
+    _ = history.add(export else panic("it's an export"))
+  }
+
+  page.render(history, []).into_text()
+}
+
+pub fn lines_on(html: Str) -> List<Text> {
+  message_lines(html.replace("</b>", ":</b>"))
+    .map(line => line.replace(" March 2021", "").replace("&#39;", "'").replace("&quot;", "\""))
+}
+
+pub fn joined(all: [List<Text>]) -> List<Text> { lines_on(page_from(all)) }
