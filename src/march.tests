@@ -11,6 +11,14 @@ pub const opening: List<Text> = [
   "13 18:06 Ann: Bring chairs please",
 ]
 
+pub const closing: List<Text> = [
+  "15 19:00 Ann: See you all Sunday",
+  "15 19:05 Bob: I'll bring wine",
+  "15 19:06 Ann: Red please",
+]
+
+pub fn around(middle: [Str]) -> List<Text> { opening + middle.map(line => copy line) + closing }
+
 pub fn export_text(lines: [Text]) -> Text {
   lines.map(line => "{line[..2]}/03/2021, {line[3..8]} - {line[9..]}\n").join("")
 }
