@@ -195,3 +195,40 @@ test "a wrong reading can't tie by passing for a delay" {
   wrong = "{early}, 44000 A d, 44010 B e, 90000 A f"
   expect readings(["{wrong} or {right}", right]) == [right]
 }
+
+// Its sender's phone dates a message when it was typed, and the others when it arrived.
+fn as_seen_by(phone: Int, chat: [Message], delays: [Int]) -> List<Message> {
+  var seen = copy chat
+  for at, edit message in seen {
+    if message.sender != "{phone}" { message.time += delays[at] }
+  }
+
+  seen.sorted_by(message => message.time)
+}
+
+test "whatever overtakes a delayed message, the chat is as the first phone saw it" (seed: u64) {
+  var rng = random.new(seed), history = History.new(), phones = [0, 1, 2]
+  chat = List.filled_by(100, at => Message { time: 30 * at, sender: "{at % 3}", text: "m{at}" })
+
+  // Each is under a day late, and arrives in a minute of its own before the chat ends.
+  delays = List.filled_by(chat.size, at => {
+    if 5 <= at < 50 and at % 5 == 0 { 30 * rng.below([3, 47][rng.below(2)]) + at / 2 } else { 0 }
+  })
+
+  // One phone may have deleted a message that was on time, which another then brings back.
+  deleted_by = List.filled_by(chat.size, at => {
+    if 5 <= at < 97 and delays[at] == 0 { rng.below(12) } else { -1 }
+  })
+
+  shifts = List.filled_by(3, _ => rng.below(1500) - 750)
+  rng.shuffle(edit phones)
+  for phone in phones {
+    kept = as_seen_by(phone, chat, delays)
+      .filter(message => deleted_by[message.text[1..].to_int() else panic("it's one")] != phone)
+    _ = history.add(Export { name: "{phone}", readings: [on_phone(kept, phone, shifts[phone])] })
+  }
+
+  first = phones[0]
+  expect history.stretches.map(stretch => script(stretch.messages()))
+    == [script(on_phone(as_seen_by(first, chat, delays), first, shifts[first]))]
+}
