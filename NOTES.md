@@ -1,13 +1,14 @@
 # Notes
 
 ## Open questions
-- **Is a delayed message that others have overtaken one message or two?** It's shown twice, as are some
-  messages from a phone whose clock is over two minutes out. Pairing them might merge real repeats.
+- **Is all of an overlap's first and last minute covered by both exports?** If one export has "ok" just before
+  the other begins, and the other has it just after the first ends, the times fit the rule for overtaken
+  messages. But the order puts both outside the overlap, so they stay two, by rule 1.
 - **Are two notices within two minutes the same?** They're taken to be, since each phone words them its own
   way. So "Ann added Carl" can be lost to another phone's "Your security code with Dad changed".
 
 ## Rules that must always hold
-1. Nothing that anyone said is lost. If I sent the same words twice, they're there twice.
+1. Nothing that anyone said is lost. Words that one export has twice are there twice.
 2. Dropping in the same export again, under any name, changes nothing, not even where photos are looked for.
 3. Where exports overlap enough, each message is there once, in order, on one clock and under the
    right person's name.
@@ -36,6 +37,11 @@
   That takes a distinctive message, or one that's next to a shared message in both exports.
 - Two phones may disagree about a message's time by two minutes, or by up to three weeks if it's one of
   some messages in a row whose neighbors on both sides match.
+- Two messages that are still apart after that are one overtaken message if they have the same words, each is
+  distinctive, their senders aren't known to be different people, and on the history's clock they're at most
+  24 hours apart and both in the period that both exports cover. Exports that are already joined count as one.
+- An overtaken message keeps the time and place that the earlier stretch gives it. It never joins two exports,
+  changes a shift or decides how dates are read. It only shows who its sender is if both names are unmatched.
 - A run that lasts under a day, and is neither the largest nor the longest, only passes its shift on to new
   messages if that's the same as a main run's, or an hour from it. Otherwise it's taken to have been delayed.
 - Exports aren't joined, even with a run, if most of what each has in their shared period differs.

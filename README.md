@@ -24,12 +24,14 @@ reload the page a few seconds later.
 NOTES.md has the finer rules.
 
 ## Limits that you may meet
-- **Some things can still show twice:** a delayed message that others overtook, and some messages from a phone
-  whose clock is over two minutes out. So do a message that was edited between two exports, and the few that two
-  separate stretches share. For those stretches, drop in an export that overlaps both, and they're joined.
+- **Some things can still show twice:** a message that was sent without a signal and overtaken by others, if it's
+  a photo, has words that are repeated, was over 24 hours late, or crosses the start or end of an export. The same
+  goes for messages from a phone whose clock is over two minutes out. A message that was edited between two exports
+  shows in both versions. Separate stretches may share a few messages: drop in an export that overlaps both.
 - **Lookalikes can become one.** Somebody sends two photos, or says "ok" twice, within two minutes or between the
   same neighbors. If each phone kept a different one, the page has just one of them. If one phone kept both, a
-  photo may land on the wrong one.
+  photo may land on the wrong one. Words that were said twice in 24 hours also become one message, if each phone
+  kept just a different one.
 - **A lookalike can be taken for summer time.** At an overlap's edge, a deleted message's lookalike an hour away,
   or a message that was an hour late, can move the rest of its export by an hour. The page lists each export's
   shifts. A later export doesn't correct it, so start a new history with an export that spans that time.
@@ -78,6 +80,9 @@ The proofs begin once an export has been read into messages. Reading it is only 
 - The stretch that came first keeps its messages' order, times and senders.
 - A message is paired with at most one other, which says the same, and never with one from somebody whom
   the runs show to be another person. Finding who is who, and which lookalikes pair, is only tested.
+- Two messages are only taken for one that was overtaken if the same words are distinctive on both sides, at most
+  24 hours apart and in the period that both cover. That such messages are found, and that they join nothing
+  and change no shift, is only tested.
 - Just the messages that have no partner are added, in their own order, with their shift and the
   history's nickname for their sender. Where they go among the others is only tested.
 
@@ -100,7 +105,7 @@ settle, and crashes.
   once, in order, with its time, sender and photo. Their phones delete messages (src/deletions.tests), or
   write dates that read both ways (src/unclear_dates.tests). Deletions that NOTES.md says can't be told
   from one message are only checked for keeping each export's words.
-- Other generated cases have people who are silent in the overlaps, delayed and pasted messages, words that
+- Other generated cases have people who are silent in the overlaps, delayed, overtaken and pasted messages, words that
   resemble the app's markers, copies that stall, and exports that are continued in another folder.
 - A decade of 200,000 messages from six phones has to come back whole (test/decade.py).
 - A simulated machine tries kills, power cuts and a failing disk, and test/run.sh uses real files, events
@@ -118,7 +123,7 @@ bug there would stop the program.
 | In src/ | What it does |
 |-|-|
 | stamps, bodies, exports | Read an export into messages |
-| runs, nicknames, pairings, alignments | Line up two lists of messages |
+| runs, nicknames, pairings, overtaking, alignments | Line up two lists of messages |
 | splicing, histories, coverage | Join them into stretches, and find the gaps |
 | attachments, page | Connect photos, and write the page |
 | dropped, settling, watcher, archives | Watch the drop folder, and keep the history folder |

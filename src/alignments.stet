@@ -1,10 +1,11 @@
 // Lines up two lists of messages. Runs of distinctive messages show where they overlap, and the
 // other messages are paired from there.
-import ./coverage { is_pasted }
+import ./coverage { is_pasted, period_of }
 import ./evidence { is_founded, is_hours_from_measured, is_measured, overlap }
 import ./messages { Message }
 import ./minutes { day, hour }
 import ./nicknames { Nicknames }
+import ./overtaking
 import ./pairings { Pairing }
 import ./runs { Anchor, Run, tolerance }
 
@@ -14,6 +15,9 @@ pub type Alignment {
   pub readonly pairing: Pairing,
   pub readonly shifts: List<Int>,  // What puts each incoming message on the base's clock.
   pub readonly nicknames: Nicknames,
+  // The incoming messages that are only paired by their words. They're no evidence of an overlap, a
+  // shift or an order.
+  pub readonly overtaken: Set<Size>,
 }
   // Lists are only aligned if they share a run of three distinctive messages.
   claim overlap(@pairing.base, @pairing.incoming)
@@ -33,6 +37,11 @@ pub fn align(base: [Message], incoming: [Message], doubtful: Set<Text> = Set()) 
       alignment.pairing,
       names_in(runs.find(runs.find_anchors(base, incoming, doubtful)), base, incoming),
     )
+  }
+
+  // Words alone only make two messages one by the rule for overtaken ones.
+  claim if result is some(alignment) {
+    are_overtaken(alignment.pairing, alignment.shifts, alignment.overtaken)
   }
 
   anchors = runs.find_anchors(base, incoming, doubtful)
@@ -65,8 +74,15 @@ pub fn align(base: [Message], incoming: [Message], doubtful: Set<Text> = Set()) 
   pairs = aligner.pairs()
   shifts = List.filled_by(incoming.size, i => aligner.shifts_around(pairs, i).0)
   if not mostly_agree(aligner.pairing, shifts) { return none }
-  Alignment { pairing: aligner.pairing, shifts, nicknames: aligner.with_other_names() }
+
+  // This comes last, so that it can't join two lists or change a shift.
+  var nicknames = aligner.with_other_names()
+  overtaken = aligner.pair_overtaken(shifts, doubtful, edit nicknames)
+  Alignment { pairing: aligner.pairing, shifts, nicknames, overtaken }
 }
+
+// How many messages are paired by their times or their neighbors.
+pub fn Alignment.lined_up(self) -> Int { @pairing.size() - @overtaken.size }
 
 fn names_in(found: [Run], base: [Message], incoming: [Message]) -> Nicknames {
   var base_names = Set<Text>()
@@ -89,6 +105,13 @@ spec fn senders_may_match(pairing: Pairing, nicknames: Nicknames) -> Bool {
     if partner is some(b) {
       nicknames.may_be_same(pairing.incoming[i].sender, pairing.base[b].sender)
     }
+  }
+}
+
+spec fn are_overtaken(pairing: Pairing, shifts: [Int], positions: Set<Size>) -> Bool {
+  every i in positions {
+    pairing.base_of.get(i) is some(some(b))
+      and overtaking.may_be_one(pairing.base, b, moved(pairing.incoming, shifts), i)
   }
 }
 
@@ -309,6 +332,50 @@ fn Aligner.pair_delayed(edit self) {
 fn Aligner.may_be_delayed(self, i: Int, b: Int, shift: Int) -> Bool {
   @fits(i, b, :possible_sender)
     and (@pairing.incoming[i].time + shift - @pairing.base[b].time).abs() <= max_delay
+}
+
+// Returns the incoming messages that it paired. `known` has all that the other pairs show about who
+// is who.
+fn Aligner.pair_overtaken(
+  edit self,
+  shifts: [Int],
+  doubtful: Set<Text>,
+  edit known: Nicknames,
+) -> Set<Size> {
+  proved require shifts.size == @shifts.size
+  proved require every shift in shifts { is_founded(@pairing.base, @pairing.incoming, shift) }
+  claim are_overtaken(@pairing, shifts, result)
+
+  var paired = Set<Size>()
+  if not @has_words_left_over(shifts) { return paired }  // This only saves time.
+  for found in overtaking.find(@pairing.base, moved(@pairing.incoming, shifts), doubtful) {
+    (i, b) = (found.incoming, found.base)
+    (name, base_name) = (@pairing.incoming[i].sender, @pairing.base[b].sender)
+    if not @fits(i, b, :possible_sender) or not known.may_be_same(name, base_name) { continue }
+    if overtaking.are_outside_overlap(@pairing, i, b) { continue }
+    @pair(i, b, shifts[i])
+    paired.add(i)
+
+    // Two people may have said the same by chance, so this never gives a known name to another.
+    if known.knows_neither(name, base_name) { known.learn(name, base_name) }
+  }
+
+  paired
+}
+
+// Whether the base lacks some incoming words from the period that it covers.
+fn Aligner.has_words_left_over(self, shifts: [Int]) -> Bool {
+  period = period_of(@pairing.base)
+  for i, message in @pairing.incoming {
+    if message.kind is not :words or @pairing.base_of[i] is not none { continue }
+    if period.start <= message.time + shifts[i] <= period.end { return true }
+  }
+
+  false
+}
+
+fn moved(messages: [Message], shifts: [Int]) -> List<Message> {
+  List.filled_by(messages.size, i => Message { ..messages[i], time: messages[i].time + shifts[i] })
 }
 
 // Some people only ever send photos or say "ok".

@@ -137,3 +137,58 @@ test "a run is taken for a delay until it has lasted a day" {
     expect align(base, incoming)?.shifts.last() == shift
   }
 }
+
+const last = "900 A y, 910 B z"
+
+test "the same words aren't an overtaken message if they're from two people" {
+  expect partners("{three}, 50 A d, 60 B hi, {last}", "{three}, 40 A hi, 50 A d, {last}")
+    == "0 1 2 - 3 5 6"
+
+  // Only their photos show who these two are.
+  photos = "{three}, 31 C #, 35 D #"
+  expect partners("{photos}, 50 A d, 60 C hi, {last}", "{photos}, 40 D hi, 50 A d, {last}")
+    == "0 1 2 3 4 - 5 7 8"
+}
+
+test "both copies of an overtaken message have to be in the period that both lists cover" {
+  (early, late) = ("{three}, 40 B hi, 50 A d", "{three}, 50 A d, 70 B hi")
+  expect partners(late, "{early}, 70 A e") == "0 1 2 4 3 -"
+  expect partners(late, "{early}, 69 A e") == "0 1 2 - 3 -"
+  expect partners("{early}, 70 A e", late) == "0 1 2 4 3"
+  expect partners("{early}, 69 A e", late) == "0 1 2 4 -"
+
+  (before, during) = ("-9 B hi, {three}, 50 A d", "{three}, 40 B hi, 50 A d")
+  expect partners(before, "-9 A e, {during}") == "- 1 2 3 0 4"
+  expect partners(before, "-8 A e, {during}") == "- 1 2 3 - 4"
+  expect partners("-8 A e, {during}", before) == "- 1 2 3 5"
+}
+
+test "photos, and words that either list repeats, aren't taken to have been overtaken" {
+  expect partners("{three}, 50 A d, 70 B #, {last}", "{three}, 40 B #, 50 A d, {last}")
+    == "0 1 2 - 3 5 6"
+  (once, twice) =
+    ("{three}, 50 A d, 70 B hi, {last}", "{three}, 40 B hi, 50 A d, {last}, 3000 B hi")
+  expect partners(once, twice) == "0 1 2 - 3 5 6 -"
+  expect partners(twice, once) == "0 1 2 4 - 5 6"
+}
+
+test "overtaken messages don't make up for an overlap that mostly differs" {
+  base = "{three}, 100 A p, 200 A q, 300 A r, 400 A s, 500 A t"
+  expect partners(base, "{three}, 110 A s, 210 A r, 330 A q, 410 A p, 500 A u") == "not aligned"
+}
+
+test "an overtaken message doesn't pass its delay on to new messages" {
+  base = chat("{three}, 50 A d, 70 B hi, 200 A e")
+  incoming = chat("{three}, 40 B hi, 41 B new, 50 A d, 90 A newer")
+  alignment = align(base, incoming) else panic("they overlap")
+  expect alignment.overtaken.keys() == [3] and alignment.shifts.all(shift => shift == 0)
+}
+
+test "an overtaken message shows who a stranger is, but doesn't give them a known name" {
+  incoming = chat("{three}, 40 Jo hi, 50 A d, {last}")
+  for (sender, name) in [("Gran", "Gran"), ("B", "Jo")] {
+    base = chat("{three}, 50 A d, 70 {sender} hi, {last}")
+    alignment = align(base, incoming) else panic("they overlap")
+    expect alignment.overtaken.has(3) and alignment.nicknames.in_base("Jo", "b.txt") == name
+  }
+}

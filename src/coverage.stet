@@ -1,5 +1,5 @@
 // Which periods the exports cover, and which they don't.
-import ./messages { Message, Messages }
+import ./messages { Message }
 import ./minutes { Minute, day }
 
 pub data Period { start: Minute, end: Minute } where start <= end
@@ -14,7 +14,9 @@ spec fn is_in_order(messages: [Message]) -> Bool {
 
 // An export covers the time from its first message to its last. Notices don't count, since a
 // newcomer's export begins with one from the day that the group was created.
-pub fn period_of(messages: Messages) -> Period {
+pub fn period_of(messages: [Message]) -> Period {
+  require start_of(messages) is not none
+
   claim every first, message in messages {
     if is_spoken(message) and not messages[..first].any(is_spoken) { result.start == message.time }
   }

@@ -160,7 +160,7 @@ fn History.find_overlap(self, stretch: Stretch) -> (Size, Stretch)? {
   none
 }
 
-// Only the readings that share the most messages are kept, so an export with clear dates settles
+// Only the readings that line up the most messages are kept, so an export with clear dates settles
 // those of another. A wrong reading can share some too, since 3/3 is the same day either way.
 fn join(older: Stretch, newer: Stretch) -> Stretch? {
   claim if result is some(joined) {
@@ -179,19 +179,20 @@ fn join(older: Stretch, newer: Stretch) -> Stretch? {
   }
 
   doubtful = older.doubtful_wordings().union(newer.doubtful_wordings())
-  var readings = List<Messages>(), best: Join? = none
+  var readings = List<Messages>(), best: Join? = none, most = 0
   for base in older.readings {
     for incoming in newer.readings {
       invariant every own in readings { is_splice(own, older, newer, doubtful) }
 
       alignment = alignments.align(base, incoming, doubtful) else continue
-      shared = alignment.pairing.size()
-      if shared > (best?.shared else -1) {
+      lined_up = alignment.lined_up()
+      if lined_up > most {
+        most = lined_up
         best = summarize(alignment, newer.name, older.name)
         readings.clear()
       }
 
-      if shared == best?.shared and readings.size < max_readings {
+      if lined_up == most and readings.size < max_readings {
         // allow(slow-guard): The check stops at the first message that isn't a notice.
         readings.push_unique(splicing.splice(alignment, newer.name))
       }

@@ -232,3 +232,10 @@ test "whatever overtakes a delayed message, the chat is as the first phone saw i
   expect history.stretches.map(stretch => script(stretch.messages()))
     == [script(on_phone(as_seen_by(first, chat, delays), first, shifts[first]))]
 }
+
+test "a wrong reading can't win by making two months' words look like an overtaken message" {
+  other = "{early}, 50 B hi, 60 A d, 3000 A e"
+  (right, wrong) = ("{early}, 60 A d, 40000 B hi", "{early}, 60 A d, 1400 B hi")
+  [stretch] = history_of([other, "{right} or {wrong}"]).stretches else panic("they're joined")
+  expect script(stretch.messages()) == "{other}, 40000 B hi"
+}

@@ -44,6 +44,10 @@ pub fn Nicknames.may_be_same(self, incoming: Str, base: Str) -> Bool {
   @are_same(incoming, base) or not @best_for_incoming.has(incoming) or not @best_for_base.has(base)
 }
 
+pub fn Nicknames.knows_neither(self, incoming: Str, base: Str) -> Bool {
+  not @best_for_incoming.has(incoming) and not @best_for_base.has(base)
+}
+
 // Someone who was silent in the overlap keeps their nickname. If the base uses it too, that may be
 // for another person, so the export's name is added to tell them apart.
 pub fn Nicknames.in_base(self, incoming: Str, export: Str) -> Text {

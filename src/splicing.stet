@@ -162,12 +162,15 @@ spec fn are_placed(
 }
 
 // Whether base message `b` has to be placed by the time that incoming message `i` is. Their times
-// only decide if neither phone had both.
+// only decide if neither phone had both, and an overtaken message's two copies count as two.
 fn goes_first(alignment: Alignment, b: Size, i: Size) -> Bool {
   pairing = alignment.pairing
-  if pairing.base_of[i] is some(partner) { return b <= partner }
-  pairing.incoming_of[b] is none
-    and pairing.base[b].time <= pairing.incoming[i].time + alignment.shifts[i]
+  if pairing.base_of[i] is some(partner) and not alignment.overtaken.has(i) { return b <= partner }
+  if pairing.incoming_of[b] is some(partner) and not alignment.overtaken.has(partner) {
+    return false
+  }
+
+  pairing.base[b].time <= pairing.incoming[i].time + alignment.shifts[i]
 }
 
 // An attachment's other copy may have a caption or a file name that this one lacks.
