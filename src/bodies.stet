@@ -1,6 +1,7 @@
 // What follows a message's stamp: the sender, the words, and the app's own markers.
 import ./messages { Message }
 import ./minutes { Minute }
+import ./notices { event_in }
 
 // An iPhone puts this invisible mark before the words that the app wrote.
 const app_mark = "\u{200e}"
@@ -22,7 +23,8 @@ pub fn read(time: Minute, body: Str, folders: [Str]) -> Message? {
   if name is none or (said.starts_with(app_mark) and not has_attachment(said)) {
     if is_encryption_note(said) { return none }
     if name is none or sounds_like_notice(said) {
-      return Message { time, sender: "", kind: :notice, text: clean(said) }
+      text = clean(said)
+      return Message { time, sender: "", kind: :notice, text, event: event_in(text) }
     }
   }
 

@@ -2,13 +2,14 @@
 import ./messages { Message }
 
 // Whether `kept` has the same words as `message`, or its caption and all of its files' names. Each
-// phone words a notice for its owner, so any notice stands for another.
+// phone words a notice for its owner, so one stands for another of its kind, if it has a kind.
 pub spec fn keeps(kept: Message, message: Message) -> Bool {
   kept.kind == message.kind and match message.kind {
     :words => kept.wording() == message.wording()
     :attachment => (message.wording().is_empty() or kept.wording() == message.wording())
       and every file in message.files { kept.files.has(file) }
-    :notice => true
+    :notice => kept.event == message.event
+      and (message.event is not none or kept.wording() == message.wording())
   }
 }
 

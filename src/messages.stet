@@ -1,5 +1,6 @@
 // One message of the chat.
 import ./minutes { Minute }
+import ./notices { Event }
 
 // A notice, such as "Mum added Bob", is the app's own and has no sender.
 pub type Kind = words | attachment | notice
@@ -12,6 +13,7 @@ pub data Message {
   // Where the attachment would be in the drop folder. Each phone has its own name for the file, and
   // an export that was made without media has none.
   files: List<Text> = [],
+  event: Event? = none,  // What a notice reports, if it's of a known kind.
 }
 
 // A list in which somebody says something.

@@ -1,4 +1,4 @@
-import ./march { around, joined }
+import ./march { around, closing, joined, opening }
 
 const code_changed = "13 18:07 Your security code with Dad changed. Tap to learn more."
 const carl_added = "13 18:08 Ann added Carl"
@@ -11,4 +11,56 @@ test "a notice isn't lost to one of another kind" {
 test "two phones' wordings of one notice are one" {
   ann = around(["13 18:07 You added Carl"])
   expect joined([ann, around([carl_added])]) == ann
+}
+
+// Notices that have the same `kind` may be two phones' wordings of one event.
+table Sample  | kind: Str  | text: Str {
+  added       | "added"    | "Ann added Carl"
+  you_added   | "added"    | "You added Carl and Jo left wing"
+  were_added  | "added"    | "You were added"
+  removed     | "removed"  | "Ann removed Carl"
+  removed_you | "removed"  | "Ann removed you"
+  left        | "left"     | "Carl left"
+  you_left    | "left"     | "You left."
+  joined      | "joined"   | "Jo leftwich joined using this group's invite link"
+  you_joined  | "joined"   | "You joined using this group's invite link"
+  created     | "created"  | "Ann created group \"Who left the security code out\""
+  you_created | "created"  | "You created this group"
+  code        | "code"     | "Your security code with Dad changed. Tap to learn more."
+  dads_code   | "code"     | "Dad's security code changed."
+  subject     | "change"   | "Ann changed the subject to \"Carl added a security code here\""
+  icon        | "change"   | "You changed this group's icon"
+  admin       | "admin"    | "You're now an admin"
+  pinned      | "pinned"   | "Ann pinned a message"
+  you_pinned  | "I pinned" | "You pinned a message"
+}
+
+fn kinds_on_page(ann: [Sample], bob: [Sample]) -> List<Text> {
+  ann_lines = ann.map(sample => "13 18:07 {sample.text}")
+  bob_lines = bob.map(sample => "13 18:08 {sample.text}")
+  joined([opening + ann_lines + closing, opening + bob_lines + closing])
+    .filter_map(line => Sample.all.first_where(sample => sample.text == line[9..]))
+    .map(sample => copy sample.kind)
+}
+
+test "any two notices are one just if they're of one kind, or have the same words" {
+  for one in Sample.all {
+    for other in Sample.all {
+      expected = if one.kind == other.kind { one.kind } else { "{one.kind}, {other.kind}" }
+      expect kinds_on_page([one], [other]).join(", ") == expected
+    }
+  }
+}
+
+type Samples = List<Sample> where it.size <= 5
+
+test "whatever notices come together, each kind is there as often as in the export with more" (
+  ann: Samples,
+  bob: Samples,
+) {
+  shown = kinds_on_page(ann, bob)
+  for kind in Sample.all.map(sample => sample.kind) {
+    expect shown.count(its => its == kind)
+      == max(ann.count(sample => sample.kind == kind), bob.count(sample => sample.kind == kind))
+  }
 }

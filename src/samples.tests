@@ -4,6 +4,7 @@
 import ./exports { Export }
 import ./histories { History }
 import ./messages { Message, Messages }
+import ./notices { event_in }
 
 pub fn chat(script: Str) -> List<Message> { script.split_text(", ").map(line => message(line)) }
 
@@ -13,7 +14,9 @@ fn message(line: Str) -> Message {
   (digits, some(rest)) = line.cut(' ') else panic("a time comes first")
   (sender, some(text)) = rest.cut(' ') else panic("a sender comes next")
   time = digits.to_int() else panic("the time is a number")
-  if sender == "-" { return Message { time, sender: "", kind: :notice, text } }
+  if sender == "-" {
+    return Message { time, sender: "", kind: :notice, text, event: event_in(text) }
+  }
 
   (file, caption) = (text.strip_prefix("#") else return Message { time, sender, text }).cut(' ')
   files: List<Text> = if file.is_empty() { [] } else { [file] }

@@ -123,6 +123,7 @@ spec fn is_translation(placed: Message, alignment: Alignment, i: Int, export: St
     and placed.time == message.time + shift
     and placed.sender == alignment.nicknames.in_base(message.sender, export)
     and (placed.kind, placed.text, placed.files) == (message.kind, message.text, message.files)
+    and placed.event == message.event
 }
 
 spec fn is_completion(placed: Message, pairing: Pairing, b: Int) -> Bool {
