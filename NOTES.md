@@ -1,11 +1,11 @@
 # Notes
 
 ## Open questions
+- **Are "added", "removed", "left" and "joined" one kind of notice, or four?** They're taken as four. As one
+  kind, "Ann added Carl" could still be lost to another phone's "Dad left".
 - **Is all of an overlap's first and last minute covered by both exports?** If one export has "ok" just before
   the other begins, and the other has it just after the first ends, the times fit the rule for overtaken
   messages. But the order puts both outside the overlap, so they stay two, by rule 1.
-- **Are two notices within two minutes the same?** They're taken to be, since each phone words them its own
-  way. So "Ann added Carl" can be lost to another phone's "Your security code with Dad changed".
 
 ## Rules that must always hold
 1. Nothing that anyone said is lost. Words that one export has twice are there twice.
@@ -16,6 +16,7 @@
 5. A period between exports that none of them covers is marked, and a covered one never is.
 6. A photo ends up with its message, whichever arrives first.
 7. The files that we drop in are never changed, and a crash or a half-copied file can't spoil the history.
+8. No notice gives way to one of another kind.
 
 ## Other rules
 - Only WhatsApp's English markers, such as "(file attached)", are known. Other languages' are shown as plain words.
@@ -59,6 +60,10 @@
   may be for somebody else, so the export's name is added, as in "Mum (in bob.txt)". So two phones'
   silent "Gran"s stay apart.
 - A message that was edited or deleted between two exports is shown in both versions.
+- Two notices are only one if they report the same kind of event: somebody added, somebody removed, somebody
+  leaving, somebody joining, the group's creation, a security code, or any other change. The first of the words
+  "added", "removed", "left", "joined", "created", "security code" and "changed" gives the kind. A notice that has
+  none of them needs the same words. Their times have to match as any two messages' do.
 - Notices such as "Mum added Bob" keep their first wording. The note about encryption is left out.
 - A photo is found by its file name, preferably beside its export. If the name fits several messages or
   several different files, all are shown and marked as uncertain. A file that no message names isn't copied.

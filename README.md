@@ -27,11 +27,12 @@ NOTES.md has the finer rules.
 - **Some things can still show twice:** a message that was sent without a signal and overtaken by others, if it's
   a photo, has words that are repeated, was over 24 hours late, or crosses the start or end of an export. The same
   goes for messages from a phone whose clock is over two minutes out. A message that was edited between two exports
-  shows in both versions. Separate stretches may share a few messages: drop in an export that overlaps both.
+  shows in both versions. So does a notice of no known kind that two phones word differently, such as "You pinned
+  a message". Separate stretches may share a few messages: drop in an export that overlaps both.
 - **Lookalikes can become one.** Somebody sends two photos, or says "ok" twice, within two minutes or between the
   same neighbors. If each phone kept a different one, the page has just one of them. If one phone kept both, a
   photo may land on the wrong one. Words that were said twice in 24 hours also become one message, if each phone
-  kept just a different one.
+  kept just a different one, and so can two notices of one kind within two minutes.
 - **A lookalike can be taken for summer time.** At an overlap's edge, a deleted message's lookalike an hour away,
   or a message that was an hour late, can move the rest of its export by an hour. The page lists each export's
   shifts. A later export doesn't correct it, so start a new history with an export that spans that time.
@@ -54,7 +55,8 @@ The proofs begin once an export has been read into messages. Reading it is only 
 **Nothing is lost.**
 - The history has each message of each export that it keeps, with its words, or its caption and its files'
   names, however many joins follow. Two messages of one export never become one. The names in @mentions
-  aren't compared, and leaving them out is only tested. A notice may give way to another export's notice.
+  aren't compared, and leaving them out is only tested. A notice only gives way to one of the same kind,
+  or with the same words if it has no kind. Telling its kind is only tested.
 - The page that's saved has the time of day, sender and words or caption of every message in the history,
   in order. Its dates, that it shows nothing else, and that it's saved after each export are only tested.
 - An export is only passed over as a repeat if it was taken before, or a copy that's kept begins with its
@@ -122,7 +124,7 @@ bug there would stop the program.
 ## The code
 | In src/ | What it does |
 |-|-|
-| stamps, bodies, exports | Read an export into messages |
+| stamps, bodies, notices, exports | Read an export into messages |
 | runs, nicknames, pairings, overtaking, alignments | Line up two lists of messages |
 | splicing, histories, coverage | Join them into stretches, and find the gaps |
 | attachments, page | Connect photos, and write the page |

@@ -37,14 +37,14 @@ fn without_mentions(text: Str) -> Text {
 
 // Whether these could be two phones' copies of one message, apart from their times and senders.
 pub fn Message.says_the_same_as(self, other: Message) -> Bool {
-  if @kind != other.kind { return false }
+  if @kind != other.kind or @event != other.event { return false }
   if @text == other.text { return true }
   match @kind {
     :words => @wording() == other.wording()
     // An export without media may leave the caption out too.
     :attachment => @text.is_empty() or other.text.is_empty() or @wording() == other.wording()
     // Each phone words a notice for its owner, as in "You added Bob".
-    :notice => true
+    :notice => @event is not none or @wording() == other.wording()
   }
 }
 
