@@ -6,6 +6,8 @@
 - **Is all of an overlap's first and last minute covered by both exports?** If one export has "ok" just before
   the other begins, and the other has it just after the first ends, the times fit the rule for overtaken
   messages. But the order puts both outside the overlap, so they stay two, by rule 1.
+- **Are two different phone numbers "known to be different people"?** For an overtaken message they are, unless
+  shared messages show that they're one person. Otherwise one's "Happy birthday" could be lost to the other's.
 
 ## Rules that must always hold
 1. Nothing that anyone said is lost. Words that one export has twice are there twice.
@@ -56,7 +58,12 @@
   with another export wins. Until then the one with closer dates is shown, the page says that it's unclear,
   and words that the stretch repeats at all aren't distinctive. A stretch keeps at most eight readings.
 - Times are shown to the minute. A line with a year outside 1970 to 2999 doesn't begin a message.
-- Someone who is silent in an overlap keeps that export's nickname. If the history already uses it, that
+- A name that begins with a plus sign, and otherwise has only digits, spaces, hyphens and round brackets, is a
+  phone number. It needs a digit, and its spaces and hyphens may be the non-breaking ones. Within a stretch, even of
+  one export, the same digits are the same person, spelled as the stretch first had it.
+- If the stretch first had a number's messages under a nickname, it keeps that nickname in later exports, unless
+  their shared messages match it with another name.
+- Anyone else who is silent in an overlap keeps that export's nickname. If the history already uses it, that
   may be for somebody else, so the export's name is added, as in "Mum (in bob.txt)". So two phones'
   silent "Gran"s stay apart.
 - A message that was edited or deleted between two exports is shown in both versions.

@@ -81,7 +81,8 @@ The proofs begin once an export has been read into messages. Reading it is only 
 **A join keeps times, names and order.**
 - The stretch that came first keeps its messages' order, times and senders.
 - A message is paired with at most one other, which says the same, and never with one from somebody whom
-  the runs show to be another person. Finding who is who, and which lookalikes pair, is only tested.
+  the runs show to be another person. Finding who is who, by messages or by phone number, and which
+  lookalikes pair, is only tested.
 - Two messages are only taken for one that was overtaken if the same words are distinctive on both sides, at most
   24 hours apart and in the period that both cover. That such messages are found, and that they join nothing
   and change no shift, is only tested.
@@ -107,8 +108,9 @@ settle, and crashes.
   once, in order, with its time, sender and photo. Their phones delete messages (src/deletions.tests), or
   write dates that read both ways (src/unclear_dates.tests). Deletions that NOTES.md says can't be told
   from one message are only checked for keeping each export's words.
-- Other generated cases have people who are silent in the overlaps, delayed, overtaken and pasted messages, words that
-  resemble the app's markers, copies that stall, and exports that are continued in another folder.
+- Other generated cases have people who are silent in the overlaps, phone numbers in several spellings, notices of
+  every kind, delayed, overtaken and pasted messages, words that resemble the app's markers, copies that stall,
+  and exports that are continued in another folder.
 - A decade of 200,000 messages from six phones has to come back whole (test/decade.py).
 - A simulated machine tries kills, power cuts and a failing disk, and test/run.sh uses real files, events
   and signals.
@@ -125,7 +127,7 @@ bug there would stop the program.
 | In src/ | What it does |
 |-|-|
 | stamps, bodies, notices, exports | Read an export into messages |
-| runs, nicknames, pairings, overtaking, alignments | Line up two lists of messages |
+| runs, nicknames, phone_numbers, pairings, overtaking, alignments | Line up two lists of messages |
 | splicing, histories, coverage | Join them into stretches, and find the gaps |
 | attachments, page | Connect photos, and write the page |
 | dropped, settling, watcher, archives | Watch the drop folder, and keep the history folder |

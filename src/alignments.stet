@@ -26,7 +26,13 @@ pub type Alignment {
   claim every shift in @shifts { is_founded(@pairing.base, @pairing.incoming, shift) }
 
 // Returns none if there's too little overlap to be sure. A `doubtful` wording is no evidence.
-pub fn align(base: [Message], incoming: [Message], doubtful: Set<Text> = Set()) -> Alignment? {
+// `by_number` has the base's name for each incoming one that has the same phone number.
+pub fn align(
+  base: [Message],
+  incoming: [Message],
+  doubtful: Set<Text> = Set(),
+  by_number: Map<Text, Text> = Map(),
+) -> Alignment? {
   claim if result is some(alignment) {
     alignment.pairing.base == base and alignment.pairing.incoming == incoming
   }
@@ -35,7 +41,7 @@ pub fn align(base: [Message], incoming: [Message], doubtful: Set<Text> = Set()) 
   claim if result is some(alignment) {
     senders_may_match(
       alignment.pairing,
-      names_in(runs.find(runs.find_anchors(base, incoming, doubtful)), base, incoming),
+      names_in(runs.find(runs.find_anchors(base, incoming, doubtful)), base, incoming, by_number),
     )
   }
 
@@ -55,7 +61,7 @@ pub fn align(base: [Message], incoming: [Message], doubtful: Set<Text> = Set()) 
     stray_shifts: runs.stray_shifts(found, incoming),
     pairing: Pairing.new(base, incoming),
     shifts: List<Int?>.filled(incoming.size, none),
-    nicknames: names_in(found, base, incoming),
+    nicknames: names_in(found, base, incoming, by_number),
   }
 
   aligner.pair_anchors(found)
@@ -84,13 +90,18 @@ pub fn align(base: [Message], incoming: [Message], doubtful: Set<Text> = Set()) 
 // How many messages are paired by their times or their neighbors.
 pub fn Alignment.lined_up(self) -> Int { @pairing.size() - @overtaken.size }
 
-fn names_in(found: [Run], base: [Message], incoming: [Message]) -> Nicknames {
+fn names_in(
+  found: [Run],
+  base: [Message],
+  incoming: [Message],
+  by_number: Map<Text, Text>,
+) -> Nicknames {
   var base_names = Set<Text>()
   for message in base {
     if message.kind is not :notice { base_names.add(message.sender) }
   }
 
-  var nicknames = Nicknames.new(base_names)
+  var nicknames = Nicknames.new(base_names, by_number)
   for run in found {
     for anchor in run.anchors {
       nicknames.learn(incoming[anchor.incoming].sender, base[anchor.base].sender)
@@ -351,7 +362,7 @@ fn Aligner.pair_overtaken(
   for found in overtaking.find(@pairing.base, moved(@pairing.incoming, shifts), doubtful) {
     (i, b) = (found.incoming, found.base)
     (name, base_name) = (@pairing.incoming[i].sender, @pairing.base[b].sender)
-    if not @fits(i, b, :possible_sender) or not known.may_be_same(name, base_name) { continue }
+    if not @fits(i, b, :possible_sender) or known.are_different(name, base_name) { continue }
     if overtaking.are_outside_overlap(@pairing, i, b) { continue }
     @pair(i, b, shifts[i])
     paired.add(i)

@@ -2,6 +2,7 @@
 import ./bodies
 import ./messages { Message, Messages }
 import ./minutes
+import ./phone_numbers
 import ./stamps { DateOrder, Stamp }
 
 // There's a second reading, with days and months swapped, if all the dates make sense both ways.
@@ -130,5 +131,6 @@ fn read_messages(
   }
 
   messages.reverse()
+  phone_numbers.spell_alike(edit messages)
   Messages.of(messages)
 }

@@ -5,6 +5,7 @@ import ./exports { Export, Readings }
 import ./keeping { keeps_itself, keeps_through }
 import ./messages { Message, Messages }
 import ./minutes
+import ./phone_numbers { Owner }
 import ./splicing
 
 // Each export that only overlaps on a day such as 3/3 could double a stretch's readings.
@@ -21,7 +22,13 @@ pub type History { pub readonly stretches: List<Stretch> = [], export_count: Int
 
 // Exports that are on one clock. It's the clock of the first of them to arrive, whose name and
 // place in the order of arrival the stretch has.
-pub data Stretch { name: Text, arrival: Int, readings: Readings, joins: List<Join> = [] }
+pub data Stretch {
+  name: Text,
+  arrival: Int,
+  readings: Readings,
+  numbers: List<Owner>,
+  joins: List<Join> = [],
+}
 
 // How an export was joined to an earlier one.
 pub data Join {
@@ -96,6 +103,7 @@ pub fn History.add(edit self, take export: Export) -> List<Join> {
   var stretch = Stretch {
     name: export.name,
     arrival: @export_count,
+    numbers: phone_numbers.owners_in(export.readings[0]),
     readings: take export.readings,
   }
 
@@ -179,16 +187,18 @@ fn join(older: Stretch, newer: Stretch) -> Stretch? {
   }
 
   doubtful = older.doubtful_wordings().union(newer.doubtful_wordings())
-  var readings = List<Messages>(), best: Join? = none, most = 0
+  by_number = phone_numbers.in_common(older.numbers, newer.numbers)
+  var readings = List<Messages>(), numbers = List<Owner>(), best: Join? = none, most = 0
   for base in older.readings {
     for incoming in newer.readings {
       invariant every own in readings { is_splice(own, older, newer, doubtful) }
 
-      alignment = alignments.align(base, incoming, doubtful) else continue
+      alignment = alignments.align(base, incoming, doubtful, by_number) else continue
       lined_up = alignment.lined_up()
       if lined_up > most {
         most = lined_up
         best = summarize(alignment, newer.name, older.name)
+        numbers = joined_numbers(alignment, older, newer)
         readings.clear()
       }
 
@@ -200,14 +210,33 @@ fn join(older: Stretch, newer: Stretch) -> Stretch? {
   }
 
   joins = older.joins + newer.joins + [try best]
-  Stretch { name: older.name, arrival: older.arrival, readings: try Readings.of(readings), joins }
+  Stretch {
+    name: older.name,
+    arrival: older.arrival,
+    readings: try Readings.of(readings),
+    numbers,
+    joins,
+  }
+}
+
+fn joined_numbers(alignment: Alignment, older: Stretch, newer: Stretch) -> List<Owner> {
+  renamed = newer.numbers.map(owner => Owner {
+    ..owner,
+    name: alignment.nicknames.in_base(owner.name, newer.name),
+  })
+
+  phone_numbers.first_of_each(older.numbers + renamed)
 }
 
 spec fn is_splice(own: [Message], older: Stretch, newer: Stretch, doubtful: Set<Text>) -> Bool {
   any base in older.readings {
     any incoming in newer.readings {
-      alignments.align(base, incoming, doubtful) is some(alignment)
-        and own == splicing.splice(alignment, newer.name)
+      alignments.align(
+        base,
+        incoming,
+        doubtful,
+        phone_numbers.in_common(older.numbers, newer.numbers),
+      ) is some(alignment) and own == splicing.splice(alignment, newer.name)
     }
   }
 }

@@ -1,8 +1,12 @@
 // Works out who is who, from the names that two exports put on the same messages. Spelling says
 // little, since "Mum" is somebody else on each generation's phone.
+import ./phone_numbers { digits_of }
 
 pub type Nicknames {
   base_names: Set<Text>,  // Including those of people who are silent in the overlap.
+  // The base name for each incoming one that has the same phone number.
+  by_number: Map<Text, Text>,
+  found_by_number: Set<Text>,                       // Those base names.
   shared_messages: Map<(Text, Text), Int> = Map(),  // By the incoming name and the base name.
   best_for_incoming: Map<Text, Match> = Map(),
   best_for_base: Map<Text, Match> = Map(),
@@ -11,7 +15,9 @@ pub type Nicknames {
 // It's tied if another name has as many shared messages.
 data Match { name: Text, shared_messages: Int, is_tied: Bool = false }
 
-pub fn Nicknames.new(take base_names: Set<Text>) -> Nicknames { Nicknames { base_names } }
+pub fn Nicknames.new(take base_names: Set<Text>, by_number: Map<Text, Text> = Map()) -> Nicknames {
+  Nicknames { base_names, by_number, found_by_number: Set.of(by_number.values()) }
+}
 
 // Records that one message bears both names.
 pub fn Nicknames.learn(edit self, incoming: Str, base: Str) {
@@ -33,25 +39,48 @@ fn is_clearly(best: read Match?, name: Str) -> Bool {
 
 // One name can match several, as when only one phone knows both of somebody's numbers.
 pub fn Nicknames.are_same(self, incoming: Str, base: Str) -> Bool {
+  if @by_number.get(incoming) == base { return true }
   match (@best_for_incoming.get(incoming), @best_for_base.get(base)) {
     (none, none) => incoming == base
     (for_incoming, for_base) => is_clearly(for_incoming, base) or is_clearly(for_base, incoming)
   }
 }
 
+fn Nicknames.knows_incoming(self, name: Str) -> Bool {
+  @best_for_incoming.has(name) or @by_number.has(name)
+}
+
+fn Nicknames.knows_base(self, name: Str) -> Bool {
+  @best_for_base.has(name) or @found_by_number.has(name)
+}
+
 // False only if both are known, and as different people.
 pub fn Nicknames.may_be_same(self, incoming: Str, base: Str) -> Bool {
-  @are_same(incoming, base) or not @best_for_incoming.has(incoming) or not @best_for_base.has(base)
+  @are_same(incoming, base) or not @knows_incoming(incoming) or not @knows_base(base)
+}
+
+// Two numbers count as two people too, until shared messages show that they're one.
+pub fn Nicknames.are_different(self, incoming: Str, base: Str) -> Bool {
+  are_numbers = digits_of(incoming) is not none and digits_of(base) is not none
+  not @may_be_same(incoming, base) or (are_numbers and not @are_same(incoming, base))
 }
 
 pub fn Nicknames.knows_neither(self, incoming: Str, base: Str) -> Bool {
-  not @best_for_incoming.has(incoming) and not @best_for_base.has(base)
+  not @knows_incoming(incoming) and not @knows_base(base)
+}
+
+// A number that both sides show is certain. A nickname that an earlier overlap matched with it is
+// less so than this overlap's messages.
+fn Nicknames.matched(self, incoming: Str) -> Text? {
+  by_number = @by_number.get(incoming)
+  if by_number is some(name) and phone_numbers.are_same(incoming, name) { return name }
+  @best_for_incoming.get(incoming)?.name else by_number
 }
 
 // Someone who was silent in the overlap keeps their nickname. If the base uses it too, that may be
 // for another person, so the export's name is added to tell them apart.
 pub fn Nicknames.in_base(self, incoming: Str, export: Str) -> Text {
-  if @best_for_incoming.get(incoming) is some(best) { return best.name }
+  if @matched(incoming) is some(name) { return name }
 
   // Several exports may have had one name, since a file can be overwritten.
   var name = copy incoming
@@ -62,6 +91,6 @@ pub fn Nicknames.in_base(self, incoming: Str, export: Str) -> Text {
 // Lists each incoming name that the base spells differently, with that spelling.
 pub fn Nicknames.differences(self) -> List<(Text, Text)> {
   @best_for_incoming
-    .map((name, best) => (name, best.name))
+    .filter_map((name, _) => (name, try @matched(name)))
     .filter(((name, in_base)) => name != in_base)
 }

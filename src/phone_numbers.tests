@@ -1,5 +1,7 @@
 import random
-import ./march { joined, opening }
+import ./exports
+import ./histories { History }
+import ./march { around, export_text, joined, opening }
 
 test "a number that's silent in the overlap is one person, and a silent Gran isn't" {
   ann = ["12 10:00 +1 (555) 010-0199: Hello all", "12 10:01 Gran: Hello dear"] + opening
@@ -48,4 +50,62 @@ test "whoever is silent, and however it's spelled, each number is one person wit
       expect name == sender_of(all[0][first])
     }
   }
+}
+
+test digits_of {
+  "+44 (0) 7700-900123" => "4407700900123"
+  "44 7700 900123"      => none
+  "+44 7700 Dad"        => none
+  "+44 7700.900123"     => none
+  "++44"                => none
+  "+ (-)"               => none
+}
+
+fn senders(all: [List<Text>]) -> Text { joined(all).map(shown => sender_of(shown)).join(", ") }
+
+// Each of these sends one message, from minute `start` on.
+fn from(start: Int, names: [Str]) -> List<Text> {
+  List.filled_by(names.size, n => line(start + n, names[n]))
+}
+
+test "a number that an overlap matched with a nickname keeps it, though it's silent in the next" {
+  (ann, bob) = (from(0, ["Carl", "A", "A"]), from(0, ["+1 23", "A", "A", "A", "A", "A"]))
+  carl = from(3, ["A", "A", "A", "+123"])
+  expected = "Carl, A, A, A, A, A, Carl"
+  expect senders([ann, bob, carl]) == expected and senders([ann, carl, bob]) == expected
+}
+
+test "a later stretch's nickname for a number gives way to the earlier stretch's spelling" {
+  var history = History.new()
+  for lines in [
+    from(0, ["+1 23", "A", "A", "A"]),
+    from(4, ["A", "A", "A", "Carl"]),
+    from(5, ["A", "A", "+123"]),
+    from(1, ["A", "A", "A", "A", "A", "A"]),
+  ] {
+    _ = history.add(exports.parse("chat.txt", export_text(lines)) else panic("it's an export"))
+  }
+
+  [stretch] = history.stretches else panic("they're joined")
+  expect stretch.messages().map(message => message.sender).join(", ")
+    == "+1 23, A, A, A, A, A, A, +1 23"
+}
+
+test "a number that the stretch shows stays that number, though it also has a nickname there" {
+  ann = from(0, ["+1 23", "Carl", "A", "A"])
+  expect senders([ann, from(1, ["+123", "A", "A", "+123"])]) == "+1 23, Carl, A, A, +1 23"
+}
+
+test "two numbers in a chorus pair by their digits" {
+  ann = around(["13 18:07 +1 23: yay", "13 18:07 +4 56: yay", "13 18:08 +1 23: <Media omitted>"])
+  bob = around(["13 18:07 +456: yay", "13 18:07 +789: yay", "13 18:07 +123: yay"])
+  expect senders([ann, bob]).split_text(", ").filter(name => name.starts_with("+")).sorted()
+    == ["+1 23", "+1 23", "+4 56", "+789"]
+}
+
+test "the same words are an overtaken message from one number, but not from two" {
+  question = "13 18:20 Ann: Any news?"
+  ann = around([question, "13 18:40 +1 23: Late"])
+  expect joined([ann, around(["13 18:10 +123: Late", question])]) == ann
+  expect joined([ann, around(["13 18:10 +456: Late", question])]).size == ann.size + 1
 }
