@@ -106,8 +106,8 @@ Apart from the above: the choice between days and months, how times are written,
 settle, and crashes.
 - Generated chats are cut into overlapping exports, and the page is compared with the truth: each message
   once, in order, with its time, sender and photo. Their phones delete messages (src/deletions.tests), or
-  write dates that read both ways (src/unclear_dates.tests). Deletions that NOTES.md says can't be told
-  from one message are only checked for keeping each export's words.
+  write dates that read both ways (src/unclear_dates.tests). Deletions that make lookalikes one, as
+  the limits above say, are only checked for keeping each export's words.
 - Other generated cases have people who are silent in the overlaps, phone numbers in several spellings, notices of
   every kind, delayed, overtaken and pasted messages, words that resemble the app's markers, copies that stall,
   and exports that are continued in another folder.

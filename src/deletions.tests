@@ -11,7 +11,7 @@ fn clear_start() -> Int {
   minutes.of(time.Date.of(2021, 3, 14) else panic("it exists"), 0)
 }
 
-// If no export had both of these, NOTES.md would make them one message. They look alike, and are
+// If no export had both of these, they would be one, as README.md says. They look alike, and are
 // within two minutes or may have the same neighbors. A rare "ok" may also pass for summer time.
 fn are_twins(one: Said, other: Said, chat: [Said]) -> Bool {
   if one == other or one.person != other.person { return false }

@@ -7,6 +7,7 @@ import server/scenarios {
   CommandResult, main_host, power_loss, read_file, remove_file, start_command, wait, run_command,
   write_file,
 }
+import ./march { around, export_text, lines_on }
 import ./samples { visible_lines }
 
 // London, on Android.
@@ -496,5 +497,32 @@ test "a repeated export doesn't change where photos are looked for" with scenari
     write_file("drop/again/IMG-1.jpg", "a dog")
     run_once()
     expect page() == before and pictures() == ["the sea"]
+  })
+}
+
+// As the program wrote it when it still doubled late messages, lost notices and split numbers.
+fn write_old_history(exports: [(Str, Text)]) {
+  var entries = List<Text>()
+  for (name, text) in exports {
+    hash = codec.hex(sha256.sha256(text))
+    write_file("history/exports/{hash}.txt", text)
+    entries.push("\{\"name\":\"{name}\",\"sha256\":\"{hash}\",\"stands_for\":[],\"continues\":[]}")
+  }
+
+  write_file("history/catalog.json", "\{\"exports\":[{entries.join(",")}],\"media\":\{}}")
+  write_file("history/index.html", "</nav>The old page")
+}
+
+test "a history that already exists is corrected at the next start" with scenarios {
+  scenarios.run(main, autostart: false, files: [("drop/.empty", "")], () => {
+    (hello, question) = ("12 10:00 +1 23: Hello", "13 18:20 Ann: Any news Bob?")
+    (code, added) = ("13 18:07 Your security code with Dad changed.", "13 18:08 Ann added Carl")
+    late = "13 18:40 Bob: Train is late"
+    anns = [copy hello] + around([code, question, late])
+    bobs = around([added, "13 18:10 Bob: Train is late", question]) + ["16 10:00 +123: Bye"]
+    write_old_history([("ann.txt", export_text(anns)), ("bob.txt", export_text(bobs))])
+    run_once()
+    expect lines_on(page())
+      == [copy hello] + around([code, added, question, late]) + ["16 10:00 +1 23: Bye"]
   })
 }
