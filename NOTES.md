@@ -1,13 +1,7 @@
 # Notes
 
 ## Open questions
-- **Are "added", "removed", "left" and "joined" one kind of notice, or four?** They're taken as four. As one
-  kind, "Ann added Carl" could still be lost to another phone's "Dad left".
-- **Is all of an overlap's first and last minute covered by both exports?** If one export has "ok" just before
-  the other begins, and the other has it just after the first ends, the times fit the rule for overtaken
-  messages. But the order puts both outside the overlap, so they stay two, by rule 1.
-- **Are two different phone numbers "known to be different people"?** For an overtaken message they are, unless
-  shared messages show that they're one person. Otherwise one's "Happy birthday" could be lost to the other's.
+None.
 
 ## Rules that must always hold
 1. Nothing that anyone said is lost. Words that one export has twice are there twice.
@@ -19,6 +13,9 @@
 6. A photo ends up with its message, whichever arrives first.
 7. The files that we drop in are never changed, and a crash or a half-copied file can't spoil the history.
 8. No notice gives way to one of another kind.
+9. A zip gives the same history as its files would in a folder of their own, apart from zips inside it.
+10. No export or photo is taken out of a refused zip.
+11. No zip causes a write outside the history folder.
 
 ## Other rules
 - Only WhatsApp's English markers, such as "(file attached)", are known. Other languages' are shown as plain words.
@@ -43,6 +40,10 @@
 - Two messages that are still apart after that are one overtaken message if they have the same words, each is
   distinctive, their senders aren't known to be different people, and on the history's clock they're at most
   24 hours apart and both in the period that both exports cover. Exports that are already joined count as one.
+- If one export has some words just before the other begins, and the other has them just after the first ends, they
+  stay two messages, even within the overlap's first and last minutes. Their order puts both outside the overlap.
+- For an overtaken message, two different phone numbers are different people, unless shared messages show that
+  they're one person.
 - An overtaken message keeps the time and place that the earlier stretch gives it. It never joins two exports,
   changes a shift or decides how dates are read. It only shows who its sender is if both names are unmatched.
 - A run that lasts under a day, and is neither the largest nor the longest, only passes its shift on to new
@@ -67,10 +68,10 @@
   may be for somebody else, so the export's name is added, as in "Mum (in bob.txt)". So two phones'
   silent "Gran"s stay apart.
 - A message that was edited or deleted between two exports is shown in both versions.
-- Two notices are only one if they report the same kind of event: somebody added, somebody removed, somebody
-  leaving, somebody joining, the group's creation, a security code, or any other change. The first of the words
-  "added", "removed", "left", "joined", "created", "security code" and "changed" gives the kind. A notice that has
-  none of them needs the same words. Their times have to match as any two messages' do.
+- Two notices are only one if they report the same kind of event. There are seven: somebody added, somebody removed,
+  somebody leaving, somebody joining, the group's creation, a security code, and any other change. The first of the
+  words "added", "removed", "left", "joined", "created", "security code" and "changed" gives the kind. A notice that
+  has none of them needs the same words. Their times have to match as any two messages' do.
 - Notices such as "Mum added Bob" keep their first wording. The note about encryption is left out.
 - A photo is found by its file name, preferably beside its export. If the name fits several messages or
   several different files, all are shown and marked as uncertain. A file that no message names isn't copied.
@@ -78,6 +79,20 @@
 - Words that end in "(file attached)" are taken for a file's name, unless they have a slash.
 - Links, names that begin with a dot, and names that end in .part, .partial, .crdownload, .tmp or ~ are
   ignored. An export that isn't UTF-8 is reported and left out.
+- A zip is a file whose name ends in ".zip", in any case, whatever it holds. Its files count as if they were in a
+  folder with the zip's name. A zip with other bytes under that name is another folder, which the page names alike.
+- A zip takes its turn among the dropped files by its own time, and its exports arrive in the order of their paths'
+  bytes. They reach the page together with their photos, so a zip can be removed or overwritten once they show.
+- A zip's paths are read as UTF-8. Only a slash separates their parts, and an empty part or "." is left out, so
+  "./chat.txt" is the same path as "chat.txt".
+- A zip's photos join their messages whichever comes first, so long as the zip is still in the drop folder.
+- A zip that a message names is also that message's attachment, even if it's refused. A zip inside a zip isn't
+  opened, but can be an attachment.
+- Links and ignored names in a zip are passed over, but they can still get it refused, and count toward its size.
+- A zip that's split over several files, or has anything but zeros after its end, counts as damaged.
+- A refused zip is tried again when it changes, and at each start.
+- A zip that was taken counts as unchanged while it has the same size, time and list of files. A restart then
+  unpacks none of its photos again.
 - The drop folder is also listed once a minute, for network disks, and unreadable files are tried again.
 - The watcher stops if the history can't be written, if its catalog or a copy of an export is damaged, or if
   the drop folder goes away.
