@@ -64,6 +64,11 @@ pub fn File.each_piece<E>(self, size: Int, handle: fn([u8]) fails E) {
   if stat_now != @stat { fail Unreadable { cause: @file.error(:changed) } }
 }
 
+// Returns none if the file ends first. This doesn't look at whether the file has changed.
+pub fn File.read_exact(self, at: Int, size: Int) -> List<u8>? {
+  @file.read_exact(at, size) catch cause { fail Unreadable { cause } }
+}
+
 pub fn File.read(self, size: Int = system.no_limit) -> List<u8> {
   var contents = List<u8>()
   @each_piece(size, piece => contents.extend(piece))
