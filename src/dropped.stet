@@ -11,7 +11,7 @@ pub data Unreadable { cause: io.Error }
 // Sync tools and browsers write under such names, and rename the file when it's complete.
 const temporary_endings: List<Text> = [".part", ".partial", ".crdownload", ".tmp", "~"]
 
-fn is_ignored(name: Str) -> Bool {
+pub fn is_ignored(name: Str) -> Bool {
   name.starts_with(".") or temporary_endings.any(ending => name.ends_with(ending))
 }
 

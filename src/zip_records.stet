@@ -13,6 +13,9 @@ pub table Refusal | reason: Str {
   mismatch        | "a file in it doesn't match its size or checksum"
   password        | "a file in it needs a password"
   other_method    | "a file in it is neither stored nor deflated"
+  repeated_path   | "it has a file's path twice"
+  outside_path    | "it has a path that begins with a slash or has \"..\" as a part"
+  too_large       | "it would unpack to over 100,000,000 bytes, and over 100 times its own size"
 }
 
 pub type Method = stored | deflated
