@@ -14,10 +14,10 @@ import json { Json }
 import sha256
 import system
 import ./attachments { Attachment }
-import ./dropped
 import ./exports
 import ./histories { History, Join }
 import ./page
+import ./sources { Source }
 
 data Catalog {
   exports: List<KeptExport> = [],
@@ -239,7 +239,7 @@ pub fn Archive.has_copy(self, file: io.Entry) -> Bool {
 
 // Earlier files at the same path are kept too. But if one is just the start of another, only the
 // whole one counts, whichever came first.
-pub fn Archive.add_attachment(edit self, file: dropped.File) {
+pub fn Archive.add_attachment(edit self, file: Source) {
   var kept = KeptFile { sha256: file.sha256(), size: file.stat.size, modified: file.stat.modified }
   io.save_with(@media_path(file.path, kept), add => file.each_piece(kept.size, piece => add(piece)))
 

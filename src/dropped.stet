@@ -1,9 +1,6 @@
 // Reads the drop folder. Other people fill it, so no link is followed, and any file may change or
 // vanish while it's read.
-import codec
 import io
-import sha256
-import system
 
 // This is a problem with one dropped file. Any other failure is a problem with the history.
 pub data Unreadable { cause: io.Error }
@@ -43,7 +40,7 @@ pub fn is_being_written(drop: io.Folder, entry: io.Entry) -> Bool {
   (drop.is_open_for_writing(entry.name) catch cause { fail Unreadable { cause } }) == true
 }
 
-// One version of a file. A read fails unless the file is still as it was listed.
+// One version of a file. `each_piece` fails unless the file is still as it was listed.
 pub type File { pub readonly path: Text, pub readonly stat: io.Stat, file: io.File }
 
 pub fn File.open(drop: io.Folder, entry: io.Entry) -> File {
@@ -60,6 +57,10 @@ pub fn File.each_piece<E>(self, size: Int, handle: fn([u8]) fails E) {
     handle(piece.first_items(wanted))
   }
 
+  @check_unchanged()
+}
+
+pub fn File.check_unchanged(self) {
   stat_now = @file.stat() catch cause { fail Unreadable { cause } }
   if stat_now != @stat { fail Unreadable { cause: @file.error(:changed) } }
 }
@@ -67,16 +68,4 @@ pub fn File.each_piece<E>(self, size: Int, handle: fn([u8]) fails E) {
 // Returns none if the file ends first. This doesn't look at whether the file has changed.
 pub fn File.read_exact(self, at: Int, size: Int) -> List<u8>? {
   @file.read_exact(at, size) catch cause { fail Unreadable { cause } }
-}
-
-pub fn File.read(self, size: Int = system.no_limit) -> List<u8> {
-  var contents = List<u8>()
-  @each_piece(size, piece => contents.extend(piece))
-  contents
-}
-
-pub fn File.sha256(self, size: Int = system.no_limit) -> Text {
-  var hash = sha256.Sha256.new()
-  @each_piece(size, piece => hash.add(piece))
-  codec.hex(hash.digest())
 }

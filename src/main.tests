@@ -308,7 +308,7 @@ test "a bad file is reported, and doesn't stop the others" with scenarios {
     write_file("drop/b.zip", "PK")
     result = run_command(once)
     expect result.exit_code == 1 and said().size == 4
-    expect result.stderr.contains("a.txt: left out") and result.stderr.contains("b.zip: if this")
+    expect result.stderr.contains("a.txt: left out") and result.stderr.contains("b.zip: refused")
   })
 }
 

@@ -4,10 +4,13 @@ import file_watch
 import io
 import system
 import tasks
-import ./archives { Archive }
+import ./archives { Archive, Outcome }
 import ./dropped { Unreadable }
 import ./exports
 import ./settling { Tracker }
+import ./sources { Source }
+import ./zip_records { Refusal }
+import ./zips { Zip }
 
 // A network disk doesn't report what other machines write, so the folder is listed this often
 // anyway. It's also how long a file that couldn't be read waits for another try.
@@ -24,7 +27,9 @@ pub type Watcher {
   archive: Archive,
   settle: Duration,
   tracker: Tracker,
-  problems: Set<Text> = Set(),  // Each is only logged once, though its file is tried again.
+  // Each is only logged once, though its file is tried again. A zip's is logged once for each
+  // version, since many zips come under one name.
+  problems: Set<(Text, io.Stat?)> = Set(),
 }
 
 pub fn Watcher.new(drop_path: Path, take archive: Archive, settle: Duration) -> Watcher {
@@ -73,7 +78,10 @@ fn Watcher.look(edit self) {
   wanted = if due.is_empty() { [] } else { @archive.wanted(@tracker.settled()) }
   for entry in wanted { @take_in(drop, entry, :attachment) }
   @archive.publish()
+  @say_connected(wanted)
+}
 
+fn Watcher.say_connected(self, wanted: [io.Entry]) {
   copied = wanted.count(entry => @archive.has_copy(entry))
   if copied > 0 {
     say("{copied.with_noun("attachment", "attachments")} connected")
@@ -92,8 +100,9 @@ fn Watcher.take_in(edit self, drop: io.Folder, entry: io.Entry, role: Role) {
 
     file = dropped.File.open(drop, entry)
     match role {
-      :export => @try_as_export(file)
-      :attachment => @archive.add_attachment(file)
+      :export if zips.is_zip(entry.name) => @take_zip(file)
+      :export => @try_as_export(Source.whole(file))
+      :attachment => @archive.add_attachment(Source.whole(file))
     }
   } catch Unreadable(failure) {
     if failure.cause.reason is not :changed | :missing { @report(failure.cause.unquoted()) }
@@ -101,16 +110,45 @@ fn Watcher.take_in(edit self, drop: io.Folder, entry: io.Entry, role: Role) {
   }
 }
 
-fn Watcher.try_as_export(edit self, file: dropped.File) {
-  path = file.path
-  if not exports.begins_like_export(file.read(head_size)) {
-    if path.lower_ascii().ends_with(".zip") { say("{path}: if this is an export, unzip it here") }
-    if path.lower_ascii().ends_with(".txt") { say("{path}: not a chat export") }
-    return
+// A refused zip stays settled, so it can be an attachment, and isn't tried again until it changes.
+fn Watcher.take_zip(edit self, file: dropped.File) {
+  @take_files(Zip.open(file)) catch Refusal(refusal) {
+    file.check_unchanged()  // One that's overwritten while it's read only seems damaged.
+    @report("{file.path}: refused, since {refusal.reason}", file.stat)
+  }
+}
+
+// The page waits for the photos, since whoever sees the messages may overwrite the zip.
+fn Watcher.take_files(edit self, zip: Zip) {
+  var outcomes = List<(Text, Outcome)>()
+  for listed in zip.list() {
+    source = Source.inside(zip, listed)
+    if zips.is_zip(source.path) or not is_export(source) { continue }
+    outcomes.push((source.path, @archive.add_export(source.path, source.read())))
   }
 
-  outcome = @archive.add_export(path, file.read())
+  wanted = @archive.wanted(zip.list())
+  for listed in wanted { @archive.add_attachment(Source.inside(zip, listed)) }
   @archive.publish()
+  for (path, outcome) in outcomes { @say_outcome(path, outcome) }
+  @say_connected(wanted)
+}
+
+fn Watcher.try_as_export(edit self, source: Source) {
+  if not is_export(source) { return }
+  outcome = @archive.add_export(source.path, source.read())
+  @archive.publish()
+  @say_outcome(source.path, outcome)
+}
+
+// Logs a text file that isn't one, since it was probably meant to be.
+fn is_export(source: Source) -> Bool {
+  if exports.begins_like_export(source.read(head_size)) { return true }
+  if source.path.lower_ascii().ends_with(".txt") { say("{source.path}: not a chat export") }
+  false
+}
+
+fn Watcher.say_outcome(edit self, path: Str, outcome: Outcome) {
   match outcome {
     :added([]) => say("{path}: kept as a stretch of its own")
     :added(joins) => for join in joins { say(join.description()) }
@@ -121,9 +159,9 @@ fn Watcher.try_as_export(edit self, file: dropped.File) {
   }
 }
 
-fn Watcher.report(edit self, problem: Str) {
-  if not @problems.has(problem) { say(problem) }
-  @problems.add(problem)
+fn Watcher.report(edit self, problem: Str, version: io.Stat? = none) {
+  if not @problems.has((problem, version)) { say(problem) }
+  @problems.add((problem, version))
 }
 
 fn say(message: Str) { Log.line(system.unquoted_line(message)) }

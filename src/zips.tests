@@ -1,0 +1,210 @@
+// These tests drop zips in for the real main, on a simulated machine.
+import server/scenarios {
+  main_host, read_file, read_file_bytes, run_command, start_command, wait, write_file,
+}
+import ./main as program
+import ./march { export_text, lines_on, opening }
+import ./zipping { Form, Packing, each_form, file, random_bytes, zip_of }
+
+fn anns_export(attached: Str = "IMG-1.jpg") -> Text {
+  export_text(opening + ["13 18:07 Ann: {attached} (file attached)"])
+}
+
+const bobs_export = export_text([
+  "13 13:00 Ann: Who's coming to lunch?",
+  "13 13:05 Ann: Anybody there",
+  "13 13:06 Ann: Bring chairs please",
+  "13 13:07 Ann: <Media omitted>",
+  "13 14:00 Bob: IMG-1.jpg (file attached)",
+])
+
+const her_photo = random_bytes(1, 100_000)
+const his_photo = random_bytes(2, 100_000)
+
+fn anns_files() -> List<Packing> {
+  [file("chat.txt", anns_export()), file("IMG-1.jpg", her_photo)]
+}
+
+fn bobs_files() -> List<Packing> {
+  [file("chat.txt", bobs_export), file("IMG-1.jpg", his_photo)]
+}
+
+const once = "drop history --once"
+
+fn with_drop_folder(scene: fn()) {
+  scenarios.run(program.main, autostart: false, files: [("drop/.empty", "")], scene)
+}
+
+fn save_and_run(name: Str, contents: [u8]) {
+  write_file("drop/{name}", contents)
+  run_once()
+  expect read_file_bytes("drop/{name}") == contents
+}
+
+fn run_once() { expect run_command(once).exit_code == 0 }
+
+fn page() -> Text { read_file("history/index.html") else "</nav>" }
+
+// A link to a copy is shown as what the copy has, as in "13 18:07 Ann: [hers]".
+fn shown() -> List<Text> {
+  pieces = page().replace("<img src=", "<img ").split_text("<a href='media/")
+  lines_on(pieces[0] + pieces[1..].map(piece => "[{whose(piece.cut('\'').0)}]<{piece}").join(""))
+    .map(line => copy line.trim_end())
+}
+
+fn whose(copy_name: Str) -> Text {
+  contents = read_file_bytes("history/media/{copy_name}") else return "missing"
+  if contents == her_photo { return "hers" }
+  if contents == his_photo { return "his" }
+  if contents.starts_with("PK") { "a zip" } else { contents.utf8_lossy() }
+}
+
+fn files_in(folder: Str) -> List<Text> {
+  main_host().edit_disk(disk => disk.files.keys()
+    .filter_map(path => { copy try path.cut_text("{folder}/").1 }))
+}
+
+fn copies() -> List<Text> { files_in("history/media").map(name => whose(name)).sorted() }
+
+const anns_lines = opening + ["13 18:07 Ann: [hers]"]
+
+test "a zip's export is taken with its photo, in any form and by a name in any case"
+    with scenarios {
+  with_drop_folder(() => {
+    name = each("ann.zip", "ANN.ZIP")
+    save_and_run(name, zip_of(anns_files() + [file("notes.pdf", "%PDF")], each_form()))
+    expect shown() == anns_lines and copies() == ["hers"]
+    expect page().contains("Times and names are as in {name}/chat.txt.")
+  })
+}
+
+test "a zip and the same files in a folder add nothing to each other" with scenarios {
+  with_drop_folder(() => {
+    var arrivals = [
+      [file("ann/chat.txt", anns_export()), file("ann/IMG-1.jpg", her_photo)][..],
+      [file("ann.zip", zip_of(anns_files()))][..],
+    ]
+    if each(false, true) { arrivals.reverse() }
+    pages = arrivals.map(files => {
+      for saved in files { save_and_run(saved.name.utf8_lossy(), saved.contents) }
+      page()
+    })
+
+    expect shown() == anns_lines and pages[0] == pages[1]
+  })
+}
+
+fn check_refused(reason: Str) {
+  result = run_command(once)
+  expect result.exit_code == 1 and result.stderr.contains("ann.zip: refused, since {reason}")
+  expect copies() == []
+}
+
+test "nothing is taken from a damaged zip, until the whole one is saved over it" with scenarios {
+  with_drop_folder(() => {
+    whole = zip_of(anns_files())
+    half = whole.size / 2
+    (damaged, reason) = each(
+      (copy whole[..half], "it's cut short"),
+      (whole[..half] + List.filled(whole.size - half, u8(0)), "it's cut short"),
+      (concat([whole[..half], [~whole[half]], whole[half + 1..]]), "a file in it doesn't match"),
+    )
+    write_file("drop/ann.zip", damaged)
+    check_refused(reason)
+    expect shown() == []
+
+    save_and_run("ann.zip", whole)
+    expect shown() == anns_lines and copies() == ["hers"]
+    expect page().contains("Times and names are as in ann.zip/chat.txt.")
+  })
+}
+
+// test/zips.py has real bzip2, and a real 200,000,000 zeros.
+test "a refused zip doesn't stop the other files" with scenarios {
+  with_drop_folder(() => {
+    (files, reason) = each(
+      (anns_files().map(one => Packing { ..one, flags: 1 }), "a file in it needs a password"),
+      (anns_files().map(one => Packing { ..one, method: 12 }), "a file in it is neither stored"),
+      (anns_files() + [file("../IMG-2.jpg", "")], "it has a path that"),
+      (anns_files() + [file("chat.txt", "")], "it has a file's path twice"),
+      (anns_files() + [Packing { ..file("big.bin", ""), size: 200_000_000 }], "it would unpack"),
+      (anns_files() + [Packing { ..file(".hidden", ""), size: 1 }], "a file in it doesn't match"),
+    )
+    write_file("drop/ann.zip", zip_of(files))
+    check_refused(reason)
+    expect shown() == []
+
+    write_file("drop/bob.txt", bobs_export)
+    check_refused(reason)
+    expect shown().map(line => copy line[3..8]) == ["13:00", "13:05", "13:06", "13:07", "14:00"]
+    expect shown().last() == "13 14:00 Bob: (waiting for IMG-1.jpg)"
+  })
+}
+
+test "a zip inside a zip isn't opened, but can be an attachment" with scenarios {
+  with_drop_folder(() => {
+    more = zip_of(bobs_files())
+    save_and_run("ann.zip", zip_of([
+      file("chat.txt", anns_export("more.zip")),
+      file("more.zip", more),
+    ]))
+    expect shown() == opening + ["13 18:07 Ann: [a zip]more.zip"]
+    expect files_in("history/media").map(name => read_file_bytes("history/media/{name}")) == [more]
+  })
+}
+
+test "a zip that a message names is its attachment, whether it's taken or refused" with scenarios {
+  with_drop_folder(() => {
+    is_refused = each(false, true)
+    write_file("drop/ann.txt", anns_export("more.zip"))
+    write_file("drop/more.zip", zip_of([file(if is_refused { "/a" } else { "a" }, bobs_export)]))
+    expect run_command(once).exit_code == if is_refused { 1 } else { 0 }
+    expect shown()[3] == "13 18:07 Ann: [a zip]more.zip"
+    expect shown().size == if is_refused { 4 } else { 5 }
+  })
+}
+
+test "a zip takes its turn by its own time, and its exports by their paths" with scenarios {
+  with_drop_folder(() => {
+    zip = zip_of([file("a/chat", anns_export()), file("Zoë", bobs_export)])
+    loose = export_text(opening + ["13 19:30 Carl: Late"])
+    var arrivals = [("b.zip", zip), ("c.txt", copy loose.bytes)]
+    if each(false, true) { arrivals.reverse() }
+    for (name, contents) in arrivals {
+      write_file("drop/{name}", contents)
+      wait(1m)
+    }
+
+    run_once()
+    first = if arrivals[0].0 == "b.zip" { "b.zip/Zoë" } else { "c.txt" }
+    expect page().contains("Times and names are as in {first}.")
+  })
+}
+
+test "links and ignored names in a zip are passed over" with scenarios {
+  with_drop_folder(() => {
+    link = Packing { ..file("IMG-1.jpg", "/etc/passwd"), mode: 0o120777 }
+    ignored = [".old/chat.txt", "chat.txt.part", "b.zip"].map(name => file(name, bobs_export))
+    save_and_run("ann.zip", zip_of([file("./chat.txt", anns_export()), link] + ignored))
+    expect shown() == opening + ["13 18:07 Ann: (waiting for IMG-1.jpg)"]
+  })
+}
+
+test "the watcher logs each refused zip once, and tries it again when it changes" with scenarios {
+  with_drop_folder(() => {
+    whole = zip_of(anns_files())
+    watcher = start_command("drop history")
+    for size in [1000, 2000, whole.size] {
+      write_file("drop/ann.zip", whole[..size])
+      wait(5m)
+    }
+
+    expect shown() == anns_lines
+    expect watcher.stderr().lines() == [
+      "ann.zip: refused, since it's cut short or damaged",
+      "ann.zip: refused, since it's cut short or damaged",
+      "ann.zip/chat.txt: kept as a stretch of its own",
+      "1 attachment connected",
+    ]
+  })
+}
