@@ -12,6 +12,15 @@ pub fn is_ignored(name: Str) -> Bool {
   name.starts_with(".") or temporary_endings.any(ending => name.ends_with(ending))
 }
 
+// Where a zip's files are. Many zips come under one name, so each has a folder below that name.
+// It's a hidden one, which no listed path can have.
+pub fn folder_of_zip(path: Str, sha256: Str) -> Text { "{path}/.{sha256}" }
+
+// A path as the page and the log give it, without a zip's hidden folder.
+pub fn shown(path: Str) -> Text {
+  path.split('/').filter(part => not part.starts_with(".")).join("/")
+}
+
 pub data Listing { files: List<io.Entry> = [], failures: List<io.Error> = [] }
 
 // Lists the regular files at any depth. Each name is looked up by itself, since one bad entry would

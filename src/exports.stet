@@ -1,5 +1,6 @@
 // Reads a whole export. It has no message numbers, so a message runs from one stamp to the next.
 import ./bodies
+import ./dropped
 import ./messages { Message, Messages }
 import ./minutes
 import ./phone_numbers
@@ -9,7 +10,7 @@ import ./stamps { DateOrder, Stamp }
 // The likelier one comes first.
 pub type Readings = List<Messages> where it.size > 0
 
-// The name is the export's path in the drop folder.
+// The name is the export's path in the drop folder, as the page gives it.
 pub data Export { name: Text, readings: Readings }
 
 // An earlier export that had the first `size` bytes of this one's text. Its messages' attachments
@@ -56,7 +57,7 @@ pub fn parse(name: Str, text: Str, earlier: [Earlier] = []) -> Export? {
   headings = find_headings(text, first.style)
   orders = likely_orders(headings, first)
   readings = orders.filter_map(order => read_messages(text, headings, order, name, earlier))
-  Export { name, readings: try Readings.of(readings) }
+  Export { name: dropped.shown(name), readings: try Readings.of(readings) }
 }
 
 fn folder_of(name: Str) -> Str {

@@ -144,18 +144,22 @@ fn Watcher.try_as_export(edit self, source: Source) {
 // Logs a text file that isn't one, since it was probably meant to be.
 fn is_export(source: Source) -> Bool {
   if exports.begins_like_export(source.read(head_size)) { return true }
-  if source.path.lower_ascii().ends_with(".txt") { say("{source.path}: not a chat export") }
+  if source.path.lower_ascii().ends_with(".txt") {
+    say("{dropped.shown(source.path)}: not a chat export")
+  }
+
   false
 }
 
 fn Watcher.say_outcome(edit self, path: Str, outcome: Outcome) {
+  name = dropped.shown(path)
   match outcome {
-    :added([]) => say("{path}: kept as a stretch of its own")
+    :added([]) => say("{name}: kept as a stretch of its own")
     :added(joins) => for join in joins { say(join.description()) }
-    :continues(export) => say("{path}: continues {export}, and takes its place")
-    :part_of(export) => if export != path { say("{path}: adds nothing to {export}") }
-    :no_messages => say("{path}: has no messages")
-    :not_utf8 => @report("{path}: left out, since it isn't UTF-8")
+    :continues(export) => say("{name}: continues {dropped.shown(export)}, and takes its place")
+    :part_of(export) => if export != path { say("{name}: adds nothing to {dropped.shown(export)}") }
+    :no_messages => say("{name}: has no messages")
+    :not_utf8 => @report("{name}: left out, since it isn't UTF-8")
   }
 }
 

@@ -3,6 +3,7 @@
 import io
 import system
 import ./dropped
+import ./sources { Source }
 import ./zip_listings
 import ./zip_reading
 import ./zip_records { Entry }
@@ -20,9 +21,10 @@ pub fn Zip.open(file: dropped.File) -> Zip {
   entries = zip_reading.read_entries(file)
   if zip_listings.refusal(entries, Size(file.stat.size)) is some(refusal) { fail refusal }
   for entry in entries { check_contents(file, entry) }
-  file.check_unchanged()
 
-  by_path = Map.of(zip_listings.files(entries), ((path, entry)) => ("{file.path}/{path}", entry))
+  // Taking the hash also shows that the zip hasn't changed since it was listed.
+  folder = dropped.folder_of_zip(file.path, Source.whole(file).sha256())
+  by_path = Map.of(zip_listings.files(entries), ((path, entry)) => ("{folder}/{path}", entry))
   Zip { file, entries: by_path }
 }
 

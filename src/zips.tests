@@ -1,6 +1,6 @@
 // These tests drop zips in for the real main, on a simulated machine.
 import server/scenarios {
-  main_host, read_file, read_file_bytes, run_command, start_command, wait, write_file,
+  main_host, read_file, read_file_bytes, remove_file, run_command, start_command, wait, write_file,
 }
 import ./main as program
 import ./march { export_text, lines_on, opening }
@@ -206,5 +206,38 @@ test "the watcher logs each refused zip once, and tries it again when it changes
       "ann.zip/chat.txt: kept as a stretch of its own",
       "1 attachment connected",
     ]
+  })
+}
+
+const both_lines = anns_lines + ["13 19:00 Bob: [his]"]
+
+test "two zips under one name each keep their own photos, even once they're gone" with scenarios {
+  with_drop_folder(() => {
+    save_and_run("Chat.zip", zip_of(anns_files()))
+    save_and_run("Chat.zip", zip_of(bobs_files()))
+    before = page()
+    expect shown() == both_lines
+    expect before.contains("Chat.zip/chat.txt shares 4 messages with Chat.zip/chat.txt,")
+
+    save_and_run("Chat.zip", zip_of(anns_files()))
+    expect page() == before
+
+    remove_file("drop/Chat.zip")
+    run_once()
+    expect page() == before and shown() == both_lines
+  })
+}
+
+test "a message keeps its photo when a zip without it continues the export" with scenarios {
+  with_drop_folder(() => {
+    save_and_run("Chat.zip", zip_of(anns_files()))
+    save_and_run("Chat.zip", zip_of(bobs_files()))
+    longer = anns_export() + export_text(["14 09:00 Ann: Morning"])
+    write_file("drop/Chat.zip", zip_of([file("chat.txt", longer), file("read me.txt", "Hello")]))
+    expect run_command(once).stderr.lines() == [
+      "Chat.zip/read me.txt: not a chat export",
+      "Chat.zip/chat.txt: continues Chat.zip/chat.txt, and takes its place",
+    ]
+    expect shown() == both_lines + ["14 09:00 Ann: Morning"]
   })
 }
