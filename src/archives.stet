@@ -18,11 +18,14 @@ import ./exports
 import ./histories { History, Join }
 import ./page
 import ./sources { Source }
+import ./zips { Receipt }
 
 data Catalog {
   exports: List<KeptExport> = [],
   // By the path in the drop folder, where one file may have replaced another.
   media: Map<Text, List<KeptFile>> = Map(),
+  // By the path in the drop folder, for the latest zip that was there.
+  zips: Map<Text, Receipt> = Map(),
 }
 
 // `stands_for` has the hashes of the other files that this one replaced, or that added nothing to
@@ -224,6 +227,14 @@ pub fn Archive.add_export(edit self, name: Str, contents: [u8]) -> Outcome {
   @catalog.exports[at] = KeptExport { name, sha256: hash, stands_for, continues }
   @rebuild()
   :continues(earlier.name)
+}
+
+pub fn Archive.receipt(self, path: Str) -> Receipt? { copy try @catalog.zips.get(path) }
+
+pub fn Archive.set_receipt(edit self, path: Str, receipt: Receipt?) {
+  if @receipt(path) == receipt { return }
+  if receipt is some(its) { @catalog.zips[path] = its } else { _ = @catalog.zips.swap_remove(path) }
+  @is_page_stale = true
 }
 
 // Returns the files that a message names, and that there's no copy of yet.

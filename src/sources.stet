@@ -4,9 +4,13 @@ import io
 import sha256
 import system
 import ./dropped
+import ./exports
 import ./zip_reading
 import ./zip_records { Entry }
 import ./zips { Zip }
+
+// Enough of a file to see whether it begins with a message.
+const head_size = 4096
 
 pub type Source {
   pub readonly path: Str,
@@ -36,6 +40,8 @@ pub fn Source.read(self, size: Int = system.no_limit) -> List<u8> {
   @each_piece(size, piece => contents.extend(piece))
   contents
 }
+
+pub fn Source.is_export(self) -> Bool { exports.begins_like_export(@read(head_size)) }
 
 pub fn Source.sha256(self) -> Text {
   var hash = sha256.Sha256.new()

@@ -6,7 +6,6 @@ import system
 import tasks
 import ./archives { Archive, Outcome }
 import ./dropped { Unreadable }
-import ./exports
 import ./settling { Tracker }
 import ./sources { Source }
 import ./zip_records { Refusal }
@@ -18,9 +17,6 @@ const poll_interval = 1m
 
 // A long copy causes a stream of events, and this keeps it from causing a stream of listings.
 const rest = 200ms
-
-// Enough of a file to see whether it begins with a message.
-const head_size = 4096
 
 pub type Watcher {
   drop_path: Path,
@@ -112,19 +108,24 @@ fn Watcher.take_in(edit self, drop: io.Folder, entry: io.Entry, role: Role) {
 
 // A refused zip stays settled, so it can be an attachment, and isn't tried again until it changes.
 fn Watcher.take_zip(edit self, file: dropped.File) {
-  @take_files(Zip.open(file)) catch Refusal(refusal) {
+  @take_files(Zip.open(file, @archive.receipt(file.path))) catch Refusal(refusal) {
     file.check_unchanged()  // One that's overwritten while it's read only seems damaged.
+    @archive.set_receipt(file.path, none)
     @report("{file.path}: refused, since {refusal.reason}", file.stat)
   }
 }
 
 // The page waits for the photos, since whoever sees the messages may overwrite the zip.
 fn Watcher.take_files(edit self, zip: Zip) {
+  @archive.set_receipt(zip.file.path, zip.receipt)
   var outcomes = List<(Text, Outcome)>()
   for listed in zip.list() {
-    source = Source.inside(zip, listed)
-    if zips.is_zip(source.path) or not is_export(source) { continue }
-    outcomes.push((source.path, @archive.add_export(source.path, source.read())))
+    if zip.receipt.exports.has(listed.name) {
+      outcome = @archive.add_export(listed.name, Source.inside(zip, listed).read())
+      outcomes.push((listed.name, outcome))
+    } else {
+      say_if_text(listed.name)
+    }
   }
 
   wanted = @archive.wanted(zip.list())
@@ -135,20 +136,15 @@ fn Watcher.take_files(edit self, zip: Zip) {
 }
 
 fn Watcher.try_as_export(edit self, source: Source) {
-  if not is_export(source) { return }
+  if not source.is_export() { return say_if_text(source.path) }
   outcome = @archive.add_export(source.path, source.read())
   @archive.publish()
   @say_outcome(source.path, outcome)
 }
 
-// Logs a text file that isn't one, since it was probably meant to be.
-fn is_export(source: Source) -> Bool {
-  if exports.begins_like_export(source.read(head_size)) { return true }
-  if source.path.lower_ascii().ends_with(".txt") {
-    say("{dropped.shown(source.path)}: not a chat export")
-  }
-
-  false
+// A text file that isn't an export was probably meant to be one.
+fn say_if_text(path: Str) {
+  if path.lower_ascii().ends_with(".txt") { say("{dropped.shown(path)}: not a chat export") }
 }
 
 fn Watcher.say_outcome(edit self, path: Str, outcome: Outcome) {

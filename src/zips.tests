@@ -1,4 +1,5 @@
 // These tests drop zips in for the real main, on a simulated machine.
+import file_details
 import server/scenarios {
   main_host, read_file, read_file_bytes, remove_file, run_command, start_command, wait, write_file,
 }
@@ -107,7 +108,7 @@ test "nothing is taken from a damaged zip, until the whole one is saved over it"
     (damaged, reason) = each(
       (copy whole[..half], "it's cut short"),
       (whole[..half] + List.filled(whole.size - half, u8(0)), "it's cut short"),
-      (concat([whole[..half], [~whole[half]], whole[half + 1..]]), "a file in it doesn't match"),
+      (with_damaged_photo(whole), "a file in it doesn't match"),
     )
     write_file("drop/ann.zip", damaged)
     check_refused(reason)
@@ -239,5 +240,60 @@ test "a message keeps its photo when a zip without it continues the export" with
       "Chat.zip/chat.txt: continues Chat.zip/chat.txt, and takes its place",
     ]
     expect shown() == both_lines + ["14 09:00 Ann: Morning"]
+  })
+}
+
+// As `cp -p` may, this leaves the file with the time that it had.
+fn overwrite_keeping_time(path: Path, contents: [u8]) {
+  main_host().run_function(() => {
+    before = io.stat(path) else panic("it's there")
+    io.save(path, contents)
+    file_details.set_times(path, before.modified, before.modified)
+  })
+}
+
+fn with_damaged_photo(zip: [u8]) -> List<u8> {
+  half = zip.size / 2
+  concat([zip[..half], [~zip[half]], zip[half + 1..]])
+}
+
+// Unpacking the photo would show the damage.
+test "a restart doesn't unpack a zip's photos again" with scenarios {
+  with_drop_folder(() => {
+    zip = zip_of(anns_files())
+    save_and_run("ann.zip", zip)
+    before = page()
+    overwrite_keeping_time("drop/ann.zip", with_damaged_photo(zip))
+    expect run_command(once) == scenarios.CommandResult {} and page() == before
+  })
+}
+
+test "nor does the same zip, saved again" with scenarios {
+  with_drop_folder(() => {
+    save_and_run("ann.zip", zip_of(anns_files()))
+    write_file("drop/ann.zip", zip_of(anns_files()))
+    expect run_command(once) == scenarios.CommandResult {}
+  })
+}
+
+test "another zip is taken, even with the size and time of the last" with scenarios {
+  with_drop_folder(() => {
+    [anns, bobs] =
+      [anns_files(), bobs_files()].map(files => zip_of(files)) else panic("there are two")
+    save_and_run("Chat.zip", anns + List.filled(bobs.size - anns.size, u8(0)))
+    overwrite_keeping_time("drop/Chat.zip", bobs)
+    run_once()
+    expect shown() == both_lines
+  })
+}
+
+test "an export in a zip that isn't UTF-8 is reported at each run, as in a folder" with scenarios {
+  with_drop_folder(() => {
+    write_file("drop/ann.zip", zip_of(anns_files() + [file("bob", concat([bobs_export, [0xff]]))]))
+    for _ in 0..2 {
+      result = run_command(once)
+      expect result.exit_code == 1 and shown() == anns_lines
+      expect result.stderr.contains("ann.zip/bob: left out, since it isn't UTF-8")
+    }
   })
 }
