@@ -231,6 +231,10 @@ pub fn Archive.add_export(edit self, name: Str, contents: [u8]) -> Outcome {
 
 pub fn Archive.receipt(self, path: Str) -> Receipt? { copy try @catalog.zips.get(path) }
 
+pub fn Archive.has_receipt(self, file: io.Entry) -> Bool {
+  @catalog.zips.get(file.name) is some(receipt) and receipt.fits(file.stat)
+}
+
 pub fn Archive.set_receipt(edit self, path: Str, receipt: Receipt?) {
   if @receipt(path) == receipt { return }
   if receipt is some(its) { @catalog.zips[path] = its } else { _ = @catalog.zips.swap_remove(path) }

@@ -70,8 +70,17 @@ fn Watcher.look(edit self) {
   due = @tracker.take_due(Clock.monotonic())
   for entry in due { @take_in(drop, entry, :export) }
 
-  // A new export may name a photo that settled long ago.
-  wanted = if due.is_empty() { [] } else { @archive.wanted(@tracker.settled()) }
+  if not due.is_empty() { @connect_attachments(drop) }
+  @archive.publish()
+}
+
+// A new export may name a photo that settled long ago, by itself or in a zip.
+fn Watcher.connect_attachments(edit self, drop: io.Folder) {
+  for entry in @tracker.settled() {
+    if @archive.has_receipt(entry) { @take_in(drop, entry, :zip_of_attachments) }
+  }
+
+  wanted = @archive.wanted(@tracker.settled())
   for entry in wanted { @take_in(drop, entry, :attachment) }
   @archive.publish()
   @say_connected(wanted)
@@ -84,7 +93,7 @@ fn Watcher.say_connected(self, wanted: [io.Entry]) {
   }
 }
 
-type Role = export | attachment
+type Role = export | attachment | zip_of_attachments
 
 // Trouble with one dropped file doesn't stop the others. Trouble with the history does.
 fn Watcher.take_in(edit self, drop: io.Folder, entry: io.Entry, role: Role) {
@@ -96,9 +105,10 @@ fn Watcher.take_in(edit self, drop: io.Folder, entry: io.Entry, role: Role) {
 
     file = dropped.File.open(drop, entry)
     match role {
-      :export if zips.is_zip(entry.name) => @take_zip(file)
+      :export if zips.is_zip(entry.name) => @take_zip(file, role)
       :export => @try_as_export(Source.whole(file))
       :attachment => @archive.add_attachment(Source.whole(file))
+      :zip_of_attachments => @take_zip(file, role)
     }
   } catch Unreadable(failure) {
     if failure.cause.reason is not :changed | :missing { @report(failure.cause.unquoted()) }
@@ -107,17 +117,26 @@ fn Watcher.take_in(edit self, drop: io.Folder, entry: io.Entry, role: Role) {
 }
 
 // A refused zip stays settled, so it can be an attachment, and isn't tried again until it changes.
-fn Watcher.take_zip(edit self, file: dropped.File) {
-  @take_files(Zip.open(file, @archive.receipt(file.path))) catch Refusal(refusal) {
+fn Watcher.take_zip(edit self, file: dropped.File, role: Role) {
+  {
+    zip = Zip.open(file, @archive.receipt(file.path))
+    @archive.set_receipt(file.path, zip.receipt)
+    outcomes = if role is :export { @add_exports(zip) } else { [] }
+    wanted = @archive.wanted(zip.list())
+    for listed in wanted { @archive.add_attachment(Source.inside(zip, listed)) }
+
+    // The page has waited for the photos, since whoever sees the messages may overwrite the zip.
+    @archive.publish()
+    for (path, outcome) in outcomes { @say_outcome(path, outcome) }
+    @say_connected(wanted)
+  } catch Refusal(refusal) {
     file.check_unchanged()  // One that's overwritten while it's read only seems damaged.
     @archive.set_receipt(file.path, none)
     @report("{file.path}: refused, since {refusal.reason}", file.stat)
   }
 }
 
-// The page waits for the photos, since whoever sees the messages may overwrite the zip.
-fn Watcher.take_files(edit self, zip: Zip) {
-  @archive.set_receipt(zip.file.path, zip.receipt)
+fn Watcher.add_exports(edit self, zip: Zip) -> List<(Text, Outcome)> {
   var outcomes = List<(Text, Outcome)>()
   for listed in zip.list() {
     if zip.receipt.exports.has(listed.name) {
@@ -128,11 +147,7 @@ fn Watcher.take_files(edit self, zip: Zip) {
     }
   }
 
-  wanted = @archive.wanted(zip.list())
-  for listed in wanted { @archive.add_attachment(Source.inside(zip, listed)) }
-  @archive.publish()
-  for (path, outcome) in outcomes { @say_outcome(path, outcome) }
-  @say_connected(wanted)
+  outcomes
 }
 
 fn Watcher.try_as_export(edit self, source: Source) {

@@ -297,3 +297,43 @@ test "an export in a zip that isn't UTF-8 is reported at each run, as in a folde
     }
   })
 }
+
+fn photos_zip() -> List<u8> {
+  zip_of([file("spring/IMG-1.jpg", her_photo), file(".old/IMG-1.jpg", his_photo)])
+}
+
+test "a zip's photo meets its message, whichever comes first, across a restart or not"
+    with scenarios {
+  with_drop_folder(() => {
+    var arrivals = [("photos.zip", photos_zip()), ("ann.txt", anns_export().into_bytes())]
+    if each(false, true) { arrivals.reverse() }
+    is_watching = each(false, true)
+    if is_watching { _ = start_command("drop history") }
+    for (name, contents) in arrivals {
+      expect copies() == []
+      write_file("drop/{name}", contents)
+      if is_watching { wait(10s) } else { run_once() }
+    }
+
+    expect shown() == anns_lines and copies() == ["hers"]
+  })
+}
+
+test "a zip's photo meets a message that settles with it, even in another zip" with scenarios {
+  with_drop_folder(() => {
+    write_file("drop/a.zip", photos_zip())
+    write_file("drop/b.zip", zip_of([file("chat.txt", anns_export())]))
+    run_once()
+    expect shown() == anns_lines
+  })
+}
+
+test "a photo that's damaged after its zip was taken isn't copied" with scenarios {
+  with_drop_folder(() => {
+    zip = zip_of([file("IMG-1.jpg", her_photo)])
+    save_and_run("ann.zip", zip)
+    overwrite_keeping_time("drop/ann.zip", with_damaged_photo(zip))
+    write_file("drop/ann.txt", anns_export())
+    for _ in 0..2 { check_refused("a file in it doesn't match") }
+  })
+}
