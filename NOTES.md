@@ -82,7 +82,8 @@ None.
 - A zip is a file whose name ends in ".zip", in any case, whatever it holds. Its files count as if they were in a
   folder with the zip's name. A zip with other bytes under that name is another folder, which the page names alike.
 - A zip takes its turn among the dropped files by its own time, and its exports arrive in the order of their paths'
-  bytes. They reach the page together with their photos, so a zip can be removed or overwritten once they show.
+  bytes. They reach the page together with their photos, unless the zip changes or can't be read partway. Their
+  messages then wait for the other photos, as they would in a folder.
 - A zip's paths are read as UTF-8. Only a slash separates their parts, and an empty part or "." is left out, so
   "./chat.txt" is the same path as "chat.txt".
 - A zip's photos join their messages whichever comes first, so long as the zip is still in the drop folder.

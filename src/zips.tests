@@ -1,7 +1,9 @@
 // These tests drop zips in for the real main, on a simulated machine.
 import file_details
+import sim
 import server/scenarios {
-  main_host, read_file, read_file_bytes, remove_file, run_command, start_command, wait, write_file,
+  main_host, power_loss, read_file, read_file_bytes, remove_file, run_command, start_command, wait,
+  write_file,
 }
 import ./main as program
 import ./march { export_text, lines_on, opening }
@@ -335,5 +337,104 @@ test "a photo that's damaged after its zip was taken isn't copied" with scenario
     overwrite_keeping_time("drop/ann.zip", with_damaged_photo(zip))
     write_file("drop/ann.txt", anns_export())
     for _ in 0..2 { check_refused("a file in it doesn't match") }
+  })
+}
+
+// In the order of their paths' bytes.
+table Item        | path: Str        | contents: Text {
+  hidden          | ".old/IMG-1.jpg" | "old"
+  her_picture     | "IMG-1.jpg"      | "sea"
+  his_picture     | "IMG-1.jpg"      | "dog"
+  nested_picture  | "b/IMG-1.jpg"    | "sky"
+  nested_chat     | "b/chat"         | export_text(["20 10:00 Carl: IMG-1.jpg (file attached)"])
+  her_chat        | "chat.txt"       | anns_export()
+  her_longer_chat | "chat.txt"       | anns_export() + export_text(["14 09:00 Ann: Morning"])
+  his_chat        | "chat.txt"       | bobs_export
+}
+
+type Name = chat | other
+type Saved { name: Name, items: List<Item>, form: Form }
+type Saves = List<Saved> where it.size <= 4
+
+fn Saved.files(self) -> List<Packing> {
+  var files = Item.all.filter(item => @items.has(item)).map(item => file(item.path, item.contents))
+  files.dedup_by(one => one.name[..])
+  files
+}
+
+// A second history gets each zip's files in a folder, such as chat.zip#0, until it's overwritten.
+test "zips give the same page as their files would in folders of their own" (saves: Saves)
+    with scenarios {
+  with_drop_folder(() => {
+    var seen = List<List<u8>>()
+    write_file("unzipped/.empty", "")
+    for saved in saves {
+      (name, zip) = ("{saved.name.name}.zip", zip_of(saved.files().reversed(), saved.form))
+      save_and_run(name, zip)
+
+      seen.push_unique(zip)
+      folder = "unzipped/{name}#{seen.find(zip) else panic("it was pushed")}"
+      for path in files_in("unzipped") {
+        if path.starts_with(name) { remove_file("unzipped/{path}") }
+      }
+
+      for one in saved.files() { write_file("{folder}/{one.name.utf8_lossy()}", one.contents) }
+      expect run_command("unzipped model --once").exit_code == 0
+
+      var model = read_file("model/index.html") else ""
+      for number in 0..seen.size { model = model.replace(".zip#{number}", ".zip") }
+      expect page() == model
+        and files_in("history/media").sorted() == files_in("model/media").sorted()
+    }
+  })
+}
+
+fn small_zip(export: Str, photo: Str) -> List<u8> {
+  zip_of([file("chat.txt", export), file("IMG-1.jpg", photo)])
+}
+
+const lines_with_sea = opening + ["13 18:07 Ann: [sea]"]
+
+test "whatever fails, a zip shows whole unless it can't be read, and the next run finishes it"
+    with scenarios {
+  with_drop_folder(() => {
+    zip = small_zip(anns_export(), "sea")
+    write_file("drop/ann.zip", zip)
+    result = simulate(() => run_command(once))
+    power_loss()
+    if shown() == opening + ["13 18:07 Ann: (waiting for IMG-1.jpg)"] {
+      expect result.exit_code != 0 and result.stderr.contains("drop/ann.zip: ")
+    } else {
+      expect shown() == lines_with_sea or (shown() == [] and result.exit_code != 0)
+    }
+
+    expect not result.stderr.contains("refused")
+
+    run_once()
+    expect shown() == lines_with_sea and copies() == ["sea"]
+    expect files_in("history").size == 4  // The catalog, the page and two copies.
+    expect read_file_bytes("drop/ann.zip") == zip
+  })
+}
+
+test "a zip that's overwritten at any moment isn't refused, and no photo goes astray"
+    with scenarios {
+  with_drop_folder(() => {
+    write_file("drop/Chat.zip", small_zip(anns_export(), "sea"))
+    operation = each(1..=300)
+    (first, overwrite) = sim.pause_at_file_operation(
+      operation,
+      1m,
+      () => run_command(once),
+      _ => write_file("drop/Chat.zip", small_zip(bobs_export, "dog")),
+    )
+    if operation == 300 { expect overwrite is none }  // So no operation was left out.
+    expect not first.stderr.contains("refused")
+
+    for zip in [small_zip(bobs_export, "dog"), small_zip(anns_export(), "sea")] {
+      save_and_run("Chat.zip", zip)
+    }
+
+    expect shown().map(line => copy line[9..])[3..] == ["Ann: [sea]", "Bob: [dog]"]
   })
 }
