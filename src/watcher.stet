@@ -123,6 +123,7 @@ fn Watcher.take_zip(edit self, file: dropped.File, role: Role) {
     @archive.set_receipt(file.path, zip.receipt)
     outcomes = if role is :export { @add_exports(zip) } else { [] }
     wanted = @archive.wanted(zip.list())
+    if outcomes.is_empty() and wanted.is_empty() { return }
     for listed in wanted { @archive.add_attachment(Source.inside(zip, listed)) }
 
     // The page has waited for the photos, since whoever sees the messages may overwrite the zip.
