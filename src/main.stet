@@ -7,10 +7,16 @@ import file_watch
 import io
 import ./archives { Archive }
 import ./histories
+import ./sources { Source }
 import ./watcher { Watcher }
+import ./zip_reading
+import ./zips { Zip }
 
 // A dropped file only reaches the history by `add_export`, which knows what has been taken before.
 claim never uses histories.History.add except [Archive.add_export, Archive.open]
+
+// Once a zip has been checked, its files are only read as Sources, which take an open Zip.
+claim never uses zip_reading.unpack except [Zip.open, Source.each_piece]
 
 // Splices the chat exports that are saved in DROP into one history, HISTORY/index.html.
 data Options {

@@ -36,6 +36,24 @@ pub fn Receipt.fits(self, stat: io.Stat) -> Bool {
 
 // Fails with a Refusal unless the whole zip is sound. `earlier` is from the last zip at its path.
 pub fn Zip.open(file: dropped.File, earlier: Receipt?) -> Zip {
+  claim if succeeds {
+    any zip_reading.read_entries(_) returned listed {
+      zip_listings.is_acceptable(listed, file.stat.size)
+    }
+  }
+
+  // All of its files have been unpacked without a failure, unless it's the zip that `earlier` is
+  // for.
+  claim if succeeds and earlier?.sha256 != result.receipt.sha256 {
+    any zip_reading.read_entries(_) returned listed { check_all(entries: listed) returned _ }
+  }
+
+  // That zip isn't checked again.
+  claim if succeeds and earlier?.sha256 == result.receipt.sha256 { check_all never called }
+
+  // Nothing is written before a zip has passed.
+  claim never uses files except [files.read]
+
   entries = zip_reading.read_entries(file)
   if zip_listings.refusal(entries, Size(file.stat.size)) is some(refusal) { fail refusal }
 
@@ -56,7 +74,7 @@ pub fn Zip.open(file: dropped.File, earlier: Receipt?) -> Zip {
   if earlier is some(known) and known.sha256 == hash {
     zip.receipt.exports = known.exports
   } else {
-    for entry in entries { check_contents(file, entry) }
+    check_all(file, entries)
     zip.receipt.exports = zip.find_exports()
   }
 
@@ -72,6 +90,14 @@ fn digest(entries: [Entry]) -> Text {
   }
 
   codec.hex(hash.digest())
+}
+
+fn check_all(file: dropped.File, entries: [Entry]) {
+  claim if succeeds {
+    every entry in entries { check_contents(entry: entry) returned _ }
+  }
+
+  for entry in entries { check_contents(file, entry) }
 }
 
 fn check_contents(file: dropped.File, entry: Entry) {
