@@ -13,15 +13,31 @@ It needs Linux. `stet build` writes the program to tmp/main.
 Open tmp/history/index.html. While it's watching, save any photo as sample/00000012-PHOTO.jpg, and
 reload the page a few seconds later.
 
-- Save exports in the drop folder under any name. If one comes as a zip, unzip it there, preferably
-  into a subfolder of its own, since two phones can give the same name to different photos.
+- Save exports in the drop folder under any name, or save a phone's zip just as it is. If you do unzip one,
+  give it a subfolder of its own, since two phones can give the same name to different photos.
 - A file is read once it has stayed the same for five seconds (`--settle 30s` changes that) and, where
   Linux can tell, nobody has it open for writing.
 - The history folder keeps its own copies of the exports and their attachments, so it's the one to
   back up. The page says how each export was joined, with its clock shift and its nicknames.
-- The exit code is 1 if it can't go on, or if `--once` had to leave a file out, and 2 for a wrong option.
+- The exit code is 1 if it can't go on, or if `--once` had to leave a file out or refuse a zip, and 2 for a wrong option.
 
 NOTES.md has the finer rules.
+
+## Zips
+A file whose name ends in ".zip", in any case, counts as a folder of that name, so the page speaks of
+"ann.zip/chat.txt". Its files may be stored or deflated, and it may be over 4 GB. A zip inside it isn't opened.
+
+Once its messages and photos show, a zip can be removed, or overwritten by the next phone's, and each export keeps
+its own photos. A zip may also hold only photos. Leave that one in the drop folder until their messages have come.
+
+A zip is refused if:
+- it's cut short or damaged, or any file in it doesn't match its size or checksum;
+- any file in it needs a password, or is compressed in another way, such as bzip2;
+- it has a file's path twice, or a path that begins with a slash or has ".." as a part;
+- it would unpack to over 100,000,000 bytes, and also to over 100 times its own size.
+
+Nothing is taken out of a refused zip. The log names it and gives the reason, and the other files are still taken.
+It's tried again when it changes, as when a stalled copy finishes.
 
 ## Limits that you may meet
 - **Some things can still show twice:** a message that was sent without a signal and overtaken by others, if it's
@@ -40,9 +56,11 @@ NOTES.md has the finer rules.
   iPhone. They show once more if an Android export has the same paste.
 - **Photos beside a repeated export** are found by name alone, and another phone's file of that name, beside the
   export that was kept, is shown instead. Put photos beside the export that the page names.
+- **A zip that's overwritten or removed before it has been taken** leaves its messages out, or waiting for their
+  photos. Save it again under the same name. Until then, media/ may keep copies that a crash left off the page.
 - **A missing copy in media/** isn't noticed, and leaves a broken picture. Restore it from a backup.
-- **Another chat's export** is taken like any other, even if it was sent as an attachment, and becomes a stretch
-  that can't be taken out. Keep it out of the drop folder, or start a new history without it.
+- **Another chat's export** is taken like any other, even if it was sent as an attachment or is in a zip, and
+  becomes a stretch that can't be taken out. Keep it out of the drop folder, or start a new history without it.
 - **A two-digit year that comes first is misread,** with no warning: 21-03-13 is 21 March 2013. Set the phone to
   another date format before you export.
 
@@ -58,7 +76,7 @@ The proofs begin once an export has been read into messages. Reading it is only 
   aren't compared, and leaving them out is only tested. A notice only gives way to one of the same kind,
   or with the same words if it has no kind. Telling its kind is only tested.
 - The page that's saved has the time of day, sender and words or caption of every message in the history,
-  in order. Its dates, that it shows nothing else, and that it's saved after each export are only tested.
+  in order. Its dates, that it shows nothing else, and that it's saved after each export or zip are only tested.
 - An export is only passed over as a repeat if it was taken before, or a copy that's kept begins with its
   whole text. A copy is only replaced by an export that begins with the copy's whole text. Blank space or
   zeros at the end don't count. That the longer text reads as the same messages and more is only tested.
@@ -101,6 +119,14 @@ The proofs begin once an export has been read into messages. Reading it is only 
   no other folder's file of that name is shown instead. Choosing among the rest, copying them and putting
   them on the page are only tested.
 
+**Zips.** These begin once a zip's directory has been read. Reading it is only tested.
+- The directory gets a zip refused just if it has a file's path twice, a path that begins with a slash or has ".."
+  as a part, or sizes that add up to over both limits. Which spellings are one path is only tested.
+- No export or photo is read out of a zip until its directory has passed, and all of its files have been unpacked
+  without a failure. Nothing is written meanwhile. That unpacking is skipped just if the zip is taken to have the
+  hash of the last one at its path. Telling that it's unchanged, and that unpacking gives the right bytes and notices
+  damage, a password or another method, is only tested.
+
 ## What's only tested
 Apart from the above: the choice between days and months, how times are written, the wait for a file to
 settle, and crashes.
@@ -111,17 +137,22 @@ settle, and crashes.
 - Other generated cases have people who are silent in the overlaps, phone numbers in several spellings, notices of
   every kind, delayed, overtaken and pasted messages, words that resemble the app's markers, copies that stall,
   and exports that are continued in another folder.
+- Generated zips, saved over one another, have to give the same page as their files do in folders (src/zips.tests).
+  A small zip is also cut short, and changed, at each of its bytes.
+- test/zips.py has zips that Python wrote, one of 70,000 files, and a gigabyte of photos and video that has to take
+  under 100 MB of memory, survive a kill, and not be read again at a restart. slow/over_4_gb.py is run by hand.
 - A decade of 200,000 messages from six phones has to come back whole (test/decade.py).
 - A simulated machine tries kills, power cuts and a failing disk, and test/run.sh uses real files, events
   and signals.
 
-The exports in the tests are made up, and none came from a real phone. The page's text is tested, but not
-how it looks.
+The exports and zips in the tests are made up, and none came from a real phone. The page's text is tested,
+but not how it looks.
 
 ## What's checked at run time
 The limits in package.stet let it only read the drop folder, and only write in the history. Each copy of an
-export is checked against its hash when it's read. Indexes and sums that aren't proved are guarded, so a
-bug there would stop the program.
+export is checked against its hash when it's read, and a zip's file against its checksum each time that it's copied.
+A zip's paths are never used to name a file that's written. Indexes and sums that aren't proved are guarded, so
+a bug there would stop the program.
 
 ## The code
 | In src/ | What it does |
@@ -130,5 +161,6 @@ bug there would stop the program.
 | runs, nicknames, phone_numbers, pairings, overtaking, alignments | Line up two lists of messages |
 | splicing, histories, coverage | Join them into stretches, and find the gaps |
 | attachments, page | Connect photos, and write the page |
-| dropped, settling, watcher, archives | Watch the drop folder, and keep the history folder |
+| zip_records, zip_reading, zip_listings, zips | Read and check a zip |
+| dropped, sources, settling, watcher, archives | Watch the drop folder, and keep the history folder |
 | keeping, evidence, showing | Define the claims' terms, and never run |

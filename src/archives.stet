@@ -1,6 +1,6 @@
 // The history folder. It keeps a copy of each export, and everything else follows from those:
 //
-//     catalog.json    which copies count, in order of arrival
+//     catalog.json    which copies count, in order of arrival, and which zips have been checked
 //     exports/        the copies, each named by its SHA-256
 //     media/          copies of the files that messages name, named in the same way
 //     index.html      the page
