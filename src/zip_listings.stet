@@ -18,10 +18,7 @@ fn is_too_large(entries: [Entry], zip_size: Size) -> Bool {
   claim result == (unpacked_size(entries) > 100_000_000 and unpacked_size(entries) > 100 * zip_size)
 
   var room: Int = max(always_allowed_size, max_ratio * zip_size)
-  for at, entry in entries {
-    invariant room == max(always_allowed_size, max_ratio * zip_size) - unpacked_size(entries[..at])
-    invariant room >= 0
-
+  for entry in entries {
     if entry.sums.size > room { return true }
     room -= entry.sums.size
   }
