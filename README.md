@@ -19,7 +19,8 @@ reload the page a few seconds later.
   Linux can tell, nobody has it open for writing.
 - The history folder keeps its own copies of the exports and their attachments, so it's the one to
   back up. The page says how each export was joined, with its clock shift and its nicknames.
-- The exit code is 1 if it can't go on, or if `--once` had to leave a file out or refuse a zip, and 2 for a wrong option.
+- The exit code is 1 if it can't go on, or if `--once` had to leave a file out or refuse a zip, and 2 for a
+  wrong option.
 
 NOTES.md has the finer rules.
 
