@@ -16,13 +16,15 @@ None.
 9. A zip gives the same history as its files would in a folder of their own, apart from zips inside it.
 10. No export or photo is taken out of a refused zip.
 11. No zip causes a write outside the history folder.
+12. The list of names changes only what senders are called. Every message keeps its words, time, place and photos.
+13. Once the list is removed, the page is byte for byte as if it had never been there.
 
 ## Other rules
 - Only WhatsApp's English markers, such as "(file attached)", are known. Other languages' are shown as plain words.
 - Joining takes a run of three distinctive messages whose times all differ by the same amount. With fewer, the
   shared messages show in both stretches.
 - A stretch uses the clock and nicknames of its first export to arrive. Of files that settle together, that's
-  the oldest.
+  the oldest. The list of names only applies afterward, on the page, so it plays no part in a join.
 - A later export corrects nothing that's already joined: not a nickname that went unmatched, a time that's an
   hour out, or the order of two messages in one minute.
 - A message is distinctive if it's text, and its export doesn't repeat it within 52 hours.
@@ -94,6 +96,17 @@ None.
 - A refused zip is tried again when it changes, and at each start.
 - A zip that was taken counts as unchanged while it has the same size, time and list of files. A restart then
   unpacks none of its photos again.
+- The list of names is just names.txt, in lower case, at the top of the drop folder. It's never an attachment,
+  even if a message names it.
+- A names.txt that begins like an export is taken as one, by rules 1 and 2, and there's then no list.
+- The last list that was read stays in force, across restarts too, while a new one settles or can't be read. Its
+  removal counts as soon as it's seen.
+- A line of the list can't be followed if it isn't UTF-8, or has a zero byte, as in UTF-16 or a half-copied file.
+  Blank lines count toward a line's number. Bad lines are logged each time that the list is saved, and at each start.
+- Any Unicode white space around a name doesn't count, in the list or on the sender that it's compared with.
+- Two left sides are the same if they're phone numbers with the same digits. "Mum" doesn't match "Mum (in bob.txt)".
+- A line applies in each stretch where its left side sent a message, even if both sides are the same. Its note comes
+  after those on joins, and spells a phone number as the list does.
 - The drop folder is also listed once a minute, for network disks, and unreadable files are tried again.
 - The watcher stops if the history can't be written, if its catalog or a copy of an export is damaged, or if
   the drop folder goes away.
