@@ -7,15 +7,18 @@ import ./coverage { Period, is_uncovered, marks }
 import ./histories { History, Stretch }
 import ./messages { Message }
 import ./minutes { Minute, clock_text, date_text }
+import ./name_lists { Renaming }
+import ./names { Names, called }
 
 const style: Html = embed "style.html"
 const color_count = 8  // The style has classes c0 to c7.
 
 const overlap_notice: Html = "<aside>This next part has too little in common with the above to be lined up with it. It keeps its own clock, and may repeat some messages.</aside>\n"
 
-pub fn render(history: History, files: [Attachment]) -> Html {
-  // It has every message of every stretch, in order, each with its own line.
-  claim shows(result.text(), by_start(history).flat_map(stretch => stretch.readings[0]))
+pub fn render(history: History, files: [Attachment], renamings: [Renaming] = []) -> Html {
+  // It has every message of every stretch, in order, each with its own line, whatever the list
+  // says.
+  claim shows(result.text(), by_start(history).flat_map(stretch => stretch.readings[0]), renamings)
 
   // Each uncovered minute between two stretches is in a gap that the page names.
   claim every minute: Int {
@@ -36,6 +39,7 @@ pub fn render(history: History, files: [Attachment]) -> Html {
   stretches = by_start(history)
   periods = periods_of(stretches)
   gaps = coverage.gaps_to_mark(periods)
+  names = Names.new(renamings)
   var writer = Writer { index: attachments.Index.new(history, files) }, body: Html = ""
   for at, stretch in stretches {
     invariant every earlier in gaps[..at] {
@@ -50,7 +54,7 @@ pub fn render(history: History, files: [Attachment]) -> Html {
       ""
     }
 
-    section = writer.section(stretch, periods[at])
+    section = writer.section(stretch, periods[at], names)
     proof shows_next(
       body.text(),
       stretches[..at].flat_map(done => done.readings[0]),
@@ -58,6 +62,7 @@ pub fn render(history: History, files: [Attachment]) -> Html {
       section.text(),
       stretch.readings[0],
       [],
+      renamings,
     )
     body.add(notice)
     body.add(section)
@@ -75,7 +80,7 @@ pub fn render(history: History, files: [Attachment]) -> Html {
 
     """
   foot: Html = if stretches.is_empty() { "<p>No export has been dropped in yet.</p>" } else { "" }
-  proof shows_next([], [], head.text(), body.text(), all, foot.text())
+  proof shows_next([], [], head.text(), body.text(), all, foot.text(), renamings)
   "{head}{body}{foot}"
 }
 
@@ -103,24 +108,30 @@ fn moment_text(minute: Minute) -> Text { "{date_text(minute)} at {clock_text(min
 type Writer {
   index: attachments.Index,
   years: Set<Int> = Set(),
-  colors: Map<Text, Int> = Map(),  // By sender.
+  colors: Map<Text, Int> = Map(),  // By the name that's shown.
 }
 
-fn Writer.section(edit self, stretch: Stretch, period: Period) -> Html {
-  claim shows(result.text(), stretch.readings[0])
+fn Writer.section(edit self, stretch: Stretch, period: Period, names: Names) -> Html {
+  claim shows(result.text(), stretch.readings[0], names.renamings)
 
-  var html = heading(stretch, period)
+  var html = heading(stretch, period, names)
   days = stretch.messages().chunks_by(message => message.time.floor_div(minutes.day))
   for at, day in days {
-    article = @article(day)
-    proof shows_both(html.text(), days[..at].flat_map(done => done), article.text(), day)
+    article = @article(day, names)
+    proof shows_both(
+      html.text(),
+      days[..at].flat_map(done => done),
+      article.text(),
+      day,
+      names.renamings,
+    )
     html.add(article)
   }
 
   html
 }
 
-fn heading(stretch: Stretch, period: Period) -> Html {
+fn heading(stretch: Stretch, period: Period, names: Names) -> Html {
   (from, to) = (date_text(period.start), date_text(period.end))
   title = if from == to { from } else { "{from} to {to}" }
   var html: Html =
@@ -130,11 +141,15 @@ fn heading(stretch: Stretch, period: Period) -> Html {
   }
 
   for join in stretch.joins { html.add("<p class='about'>{join.description()}</p>\n") }
+  for renaming in names.applying_to(stretch.messages()) {
+    html.add("<p class='about'>{renaming.name} is shown as {renaming.shown_as}.</p>\n")
+  }
+
   html
 }
 
-fn Writer.article(edit self, day: [Message]) -> Html {
-  claim shows(result.text(), day)
+fn Writer.article(edit self, day: [Message], names: Names) -> Html {
+  claim shows(result.text(), day, names.renamings)
 
   var html: Html = ""
   year = Int(minutes.date(day[0].time).year)
@@ -145,30 +160,31 @@ fn Writer.article(edit self, day: [Message]) -> Html {
 
   html.add("<article><h3>{date_text(day[0].time)}</h3>\n")
   for at, message in day {
-    line = @line(message)
-    proof shows_one(line.text(), message)
-    proof shows_both(html.text(), day[..at], line.text(), [message])
+    line = @line(message, names)
+    proof shows_one(line.text(), message, names.renamings)
+    proof shows_both(html.text(), day[..at], line.text(), [message], names.renamings)
     html.add(line)
   }
 
   end: Html = "</article>\n"
-  proof shows_both(html.text(), day, end.text(), [])
+  proof shows_both(html.text(), day, end.text(), [], names.renamings)
   html.add(end)
   html
 }
 
 fn escaped(text: Str) -> Html { "{text}" }
 
-fn Writer.line(edit self, message: Message) -> Html {
-  claim is_line(result.text(), message)
+fn Writer.line(edit self, message: Message, names: Names) -> Html {
+  claim is_line(result.text(), message, names.renamings)
 
   (clock, words) = (escaped(clock_text(message.time)), escaped(message.text))
   if message.kind is :notice { return "<p><time>{clock}</time> <i>{words}</i></p>\n" }
 
+  name = names.shown(message.sender)
   next_color = @colors.size % color_count
-  color = @colors.get_or_insert(message.sender, next_color)
+  color = @colors.get_or_insert(name, next_color)
   attached: Html = if message.kind is :attachment { @attached(message) } else { "" }
-  "<p><time>{clock}</time> <b class='c{color}'>{escaped(message.sender)}</b> {attached}{words}</p>\n"
+  "<p><time>{clock}</time> <b class='c{color}'>{escaped(name)}</b> {attached}{words}</p>\n"
 }
 
 fn Writer.attached(self, message: Message) -> Html {

@@ -1,0 +1,104 @@
+// These tests go from a list's text to the page.
+import ./histories { History }
+import ./page
+import ./samples { history_of, visible_lines }
+
+fn page_with(list: Str, history: History) -> Text {
+  page.render(history, [], name_lists.parse(list).renamings).into_text()
+}
+
+// Each message's sender, with its color.
+fn senders(html: Str) -> List<(Text, Char)> {
+  html.split_text("<b class='c")[1..].map(rest => (copy rest[3..].cut('<').0, Char(rest[0])))
+}
+
+test "each stretch says which lines apply to it, in the list's order, after its joins" {
+  history = history_of([
+    "0 A a, 10 B ask A, 30 A c",
+    "0 X a, 10 B ask A, 30 X c, 31 - C left",
+    "5000 C d, 5001 A e",
+  ])
+  expect visible_lines(page_with("C = Carl\nX = Nobody\nB = Bob\nA = Ann", history)) == [
+    "1 January 1970",
+    "Times and names are as in 0.txt.",
+    "1.txt shares 3 messages with 0.txt, and adds 1. Their clocks agree. Its X is A.",
+    "B is shown as Bob.",
+    "A is shown as Ann.",
+    "1 January 1970",
+    "00:00 Ann a",
+    "00:10 Bob ask A",
+    "00:30 Ann c",
+    "00:31 C left",
+    "No export covers the time between 1 January 1970 at 00:30 and 4 January 1970 at 11:20. Each side keeps its own clock.",
+    "4 January 1970",
+    "Times and names are as in 2.txt.",
+    "C is shown as Carl.",
+    "A is shown as Ann.",
+    "4 January 1970",
+    "11:20 Carl d",
+    "11:21 Ann e",
+  ]
+}
+
+test "lines don't chain, and one name has one color" {
+  html = page_with("A = B\nB = A\nD = C", history_of(["0 A a, 1 B b, 2 C c, 3 D d"]))
+  expect senders(html) == [("B", '0'), ("A", '1'), ("C", '2'), ("C", '2')]
+}
+
+test "a name that has its export's added is somebody else" {
+  history = history_of(["0 Mum x, 9 A a, 10 A b, 30 A c", "9 A a, 10 A b, 30 A c, 40 Mum y"])
+  (line, expected) =
+    each(("Mum = Jo", "Jo, A, A, A, Mum (in 1.txt)"), ("Mum (in 1.txt) = Jo", "Mum, A, A, A, Jo"))
+  expect senders(page_with(line, history)).map(sender => sender.0).join(", ") == expected
+}
+
+test "a sender with an odd space after the name can still be listed" {
+  expect senders(page_with("A = Ann", history_of(["0 A\u{a0} a"]))) == [("Ann", '0')]
+}
+
+test "what the list says can't become markup" {
+  html = page_with("<u>A = <script>", history_of(["0 <u>A a"]))
+  expect html.contains("&lt;u&gt;A is shown as &lt;script&gt;.")
+  expect not html.contains("<script") and not html.contains("<u>")
+}
+
+table Name  | text: Str | who: Int {
+  ann       | "Ann"     | 0
+  small_ann | "ann"     | 1
+  sis       | "Sis"     | 2
+  number    | "+1-23"   | 3
+  respelled | "+123"    | 3
+  digits    | "123"     | 4
+}
+
+type Senders = List<Name> where 1 <= it.size <= 6
+type Stretches = List<Senders> where it.size <= 3
+
+// These stretches share no words, so none is joined.
+fn chat_of(stretches: [Senders], name_of: fn(Name) -> Text) -> History {
+  var scripts = List<Text>()
+  for at, people in stretches {
+    said = people.map(who => "{5000 * at} {name_of(who)} {at} @{who.text}")
+    scripts.push((said + ["{5000 * at} - Ann left", "{5000 * at} Al #Ann Sis"]).join(", "))
+  }
+
+  history_of(scripts.map(script => script[..]))
+}
+
+test "but for its notes, the page is as if the phones had had the list's names" (
+  stretches: Stretches,
+  lines: List<(Name, Name)>,
+) {
+  list = lines.map(((left, right)) => "{left.text} = {right.text}\n").join("")
+  html = page_with(list, chat_of(stretches, name => name.text))
+  renamed = chat_of(stretches, name => {
+    (lines.first_where(line => line.0.who == name.who)?.1 else name).text
+  })
+
+  expect html.lines().filter(line => not line.contains(" is shown as "))
+    == page_with("", renamed).lines()
+
+  expect html.count(" is shown as ") == stretches.sum(people => {
+    Set.of(people.map(name => name.who)).count(who => lines.any(line => line.0.who == who))
+  })
+}
