@@ -1,6 +1,7 @@
 // The history folder. It keeps a copy of each export, and everything else follows from those:
 //
-//     catalog.json    which copies count, in order of arrival, and which zips have been checked
+//     catalog.json    which copies count, in order of arrival, which zips have been checked, and
+//                     the list of names
 //     exports/        the copies, each named by its SHA-256
 //     media/          copies of the files that messages name, named in the same way
 //     index.html      the page
@@ -16,6 +17,7 @@ import system
 import ./attachments { Attachment }
 import ./exports
 import ./histories { History, Join }
+import ./name_lists { Renaming }
 import ./page
 import ./sources { Source }
 import ./zips { Receipt }
@@ -26,6 +28,8 @@ data Catalog {
   media: Map<Text, List<KeptFile>> = Map(),
   // By the path in the drop folder, for the latest zip that was there.
   zips: Map<Text, Receipt> = Map(),
+  // The last list that was read, so that a restart keeps its names while it settles again.
+  renamings: List<Renaming> = [],
 }
 
 // `stands_for` has the hashes of the other files that this one replaced, or that added nothing to
@@ -241,6 +245,12 @@ pub fn Archive.set_receipt(edit self, path: Str, receipt: Receipt?) {
   @is_page_stale = true
 }
 
+pub fn Archive.set_renamings(edit self, renamings: [Renaming]) {
+  if @catalog.renamings == renamings { return }
+  @catalog.renamings = renamings
+  @is_page_stale = true
+}
+
 // Returns the files that a message names, and that there's no copy of yet.
 pub fn Archive.wanted(self, files: [io.Entry]) -> List<io.Entry> {
   index = attachments.Index.new(@history, [])
@@ -305,12 +315,15 @@ fn Catalog.attachments(self) -> List<Attachment> {
 pub fn Archive.publish(edit self) {
   claim if succeeds and old @is_page_stale {
     any io.save(_, saved, _) returned _ {
-      saved == page.render(@history, @catalog.attachments()).text().bytes
+      saved == page.render(@history, @catalog.attachments(), @catalog.renamings).text().bytes
     }
   }
 
   if not @is_page_stale { return }
   io.save("{@folder}/catalog.json", json.encode(@catalog))
-  io.save("{@folder}/index.html", page.render(@history, @catalog.attachments()).text())
+  io.save(
+    "{@folder}/index.html",
+    page.render(@history, @catalog.attachments(), @catalog.renamings).text(),
+  )
   @is_page_stale = false
 }

@@ -2,6 +2,9 @@
 import unicode
 import ./phone_numbers
 
+// Where the list is in the drop folder.
+pub const path = "names.txt"
+
 // `name` is what the page would call somebody without the list.
 pub data Renaming { name: Text, shown_as: Text }
 

@@ -6,6 +6,7 @@ import system
 import tasks
 import ./archives { Archive, Outcome }
 import ./dropped { Unreadable }
+import ./name_lists
 import ./settling { Tracker }
 import ./sources { Source }
 import ./zip_records { Refusal }
@@ -24,7 +25,7 @@ pub type Watcher {
   settle: Duration,
   tracker: Tracker,
   // Each is only logged once, though its file is tried again. A zip's is logged once for each
-  // version, since many zips come under one name.
+  // version, since many zips come under one name, and so is a bad line of the list.
   problems: Set<(Text, io.Stat?)> = Set(),
 }
 
@@ -106,6 +107,7 @@ fn Watcher.take_in(edit self, drop: io.Folder, entry: io.Entry, role: Role) {
     file = dropped.File.open(drop, entry)
     match role {
       :export if zips.is_zip(entry.name) => @take_zip(file, role)
+      :export if entry.name == name_lists.path => @take_list(Source.whole(file))
       :export => @try_as_export(Source.whole(file))
       :attachment => @archive.add_attachment(Source.whole(file))
       :zip_of_attachments => @take_zip(file, role)
@@ -149,6 +151,15 @@ fn Watcher.add_exports(edit self, zip: Zip) -> List<(Text, Outcome)> {
   }
 
   outcomes
+}
+
+fn Watcher.take_list(edit self, source: Source) {
+  list = name_lists.parse(source.read())
+  @archive.set_renamings(list.renamings)
+  for line in list.bad_lines {
+    problem = "{source.path}: line {line.number} is passed over, since {line.fault.reason}"
+    @report(problem, source.stat)
+  }
 }
 
 fn Watcher.try_as_export(edit self, source: Source) {

@@ -1,0 +1,153 @@
+// These tests drop a list of names in for the real main, on a simulated machine.
+import server/scenarios { read_file, run_command, write_file }
+import ./main as program
+import ./samples { visible_lines }
+import ./zipping { file, zip_of }
+
+const ann = """
+  13/03/2021, 17:00 - Ann: Ask Hubby about lunch
+  13/03/2021, 17:30 - Hubby added Bob
+  13/03/2021, 18:00 - Hubby: Who's coming to lunch?
+  13/03/2021, 18:05 - Hubby: Anybody there
+  13/03/2021, 18:06 - Hubby: Bring chairs please
+
+  """
+
+const bob = """
+  13/03/2021, 13:00 - Tommo: Who's coming to lunch?
+  13/03/2021, 13:05 - Tommo: Anybody there
+  13/03/2021, 13:06 - Tommo: Bring chairs please
+  13/03/2021, 14:00 - Sis: And some wine
+  13/03/2021, 14:05 - +44 7700 900123: Count me in
+
+  """
+
+const example = "Hubby = Tom\nSis = Ann\n"
+const number = "+44 7700 900123"
+const once = "drop history --once"
+
+fn with_drop_folder(scene: fn()) {
+  scenarios.run(program.main, autostart: false, files: [("drop/.empty", "")], scene)
+}
+
+fn with_exports(scene: fn()) {
+  with_drop_folder(() => {
+    save_and_run("ann.txt", ann)
+    save_and_run("bob.txt", bob)
+    expect senders() == ["Ann", "Hubby", "Hubby", "Hubby", "Sis", number]
+    scene()
+  })
+}
+
+fn save_and_run(name: Str, contents: [u8]) {
+  write_file("drop/{name}", contents)
+  run_once()
+}
+
+fn run_once() { expect run_command(once).exit_code == 0 }
+
+fn page() -> Text { read_file("history/index.html") else "</nav>" }
+
+fn senders() -> List<Text> {
+  page().split_text("<b class='c")[1..].map(rest => copy rest[3..].cut_text("</b>").0)
+}
+
+fn notes() -> List<Text> {
+  visible_lines(page()).filter(line => line.contains(" is shown as "))
+}
+
+test "the list renames senders, and leaves words, notices and joins as they are" with scenarios {
+  with_exports(() => {
+    write_file("drop/names.txt", example)
+    result = run_command(once)
+    expect result.exit_code == 0 and result.stderr == ""
+    expect senders() == ["Ann", "Tom", "Tom", "Tom", "Ann", number]
+    expect page().count("<b class='c0'>Ann</b>") == 2
+    expect notes() == ["Hubby is shown as Tom.", "Sis is shown as Ann."]
+    expect page().contains(each("Ask Hubby about lunch", "Hubby added Bob", "Its Tommo is Hubby."))
+    expect read_file("drop/names.txt") == example
+  })
+}
+
+test "a list from Windows that comes before the exports gives the same page" with scenarios {
+  with_exports(() => {
+    save_and_run("names.txt", example)
+    write_file("early/names.txt", "\u{feff}Hubby=Tom\r\n\r\n  Sis  =  Ann")
+    expect run_command("early other --once").exit_code == 0
+    for (name, export) in [("ann.txt", ann), ("bob.txt", bob)] {
+      write_file("early/{name}", export)
+      expect run_command("early other --once").exit_code == 0
+    }
+
+    expect read_file("other/index.html") == page()
+  })
+}
+
+test "a phone number matches by its digits, in every stretch" with scenarios {
+  with_exports(() => {
+    save_and_run("carl.txt", "20/06/2021, 09:00 - +44 7700-900123: Lovely weather")
+    save_and_run("names.txt", "+447700900123 = Gran")
+    expect visible_lines(page()).filter(line => line.contains("Gran")) == [
+      "+447700900123 is shown as Gran.",
+      "19:05 Gran Count me in",
+      "+447700900123 is shown as Gran.",
+      "09:00 Gran Lovely weather",
+    ]
+  })
+}
+
+test "two people can swap names, and a name is shown as its very characters" with scenarios {
+  with_exports(() => {
+    save_and_run("names.txt", "Ann = Hubby\nHubby = Ann\nSis = <b>A & B</b>\n")
+    expect senders() == ["Hubby", "Ann", "Ann", "Ann", "&lt;b&gt;A &amp; B&lt;/b&gt;", number]
+  })
+}
+
+test "a line that matches nobody waits, with no complaint" with scenarios {
+  with_exports(() => {
+    before = page()
+    write_file("drop/names.txt", "Tommo = Tom\nhubby = Tom\n")
+    result = run_command(once)
+    expect result.exit_code == 0 and result.stderr == "" and page() == before
+
+    save_and_run("carl.txt", "20/06/2021, 09:00 - hubby: Lovely weather")
+    expect senders().last() == "Tom"
+  })
+}
+
+test "only a names.txt at the top is the list" with scenarios {
+  with_exports(() => {
+    before = page()
+    if each(true, false) {
+      save_and_run(each("bob/names.txt", "names.txt/names.txt", "Names.txt"), example)
+    } else {
+      save_and_run("bob.zip", zip_of([file("names.txt", example)]))
+    }
+
+    expect page() == before
+  })
+}
+
+test "lines that can't be followed are logged at each run, and the others count" with scenarios {
+  with_exports(() => {
+    write_file("drop/names.txt", "Hubby Tom\nSis =\nHubby = Tom\nHubby = Thomas\n")
+    for _ in 0..2 {
+      result = run_command(once)
+      expect result.exit_code == 1
+        and result.stderr.lines() == [
+          "names.txt: line 1 is passed over, since it has no equals sign",
+          "names.txt: line 2 is passed over, since its right side is empty",
+          "names.txt: line 4 is passed over, since an earlier line has the same left side",
+        ]
+      expect senders() == ["Ann", "Tom", "Tom", "Tom", "Sis", number]
+    }
+  })
+}
+
+test "lines that only change places change the page" with scenarios {
+  with_exports(() => {
+    save_and_run("names.txt", example)
+    save_and_run("names.txt", "Sis = Ann\nHubby = Tom\n")
+    expect notes() == ["Sis is shown as Ann.", "Hubby is shown as Tom."]
+  })
+}
