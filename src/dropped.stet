@@ -21,7 +21,13 @@ pub fn shown(path: Str) -> Text {
   path.split('/').filter(part => not part.starts_with(".")).join("/")
 }
 
-pub data Listing { files: List<io.Entry> = [], failures: List<io.Error> = [] }
+// The failures are by path.
+pub data Listing { files: List<io.Entry> = [], failures: Map<Text, io.Error> = Map() }
+
+// A file that couldn't be looked up may still be there.
+pub fn Listing.lacks(self, path: Str) -> Bool {
+  not @files.any(file => file.name == path) and not @failures.has(path)
+}
 
 // Lists the regular files at any depth. Each name is looked up by itself, since one bad entry would
 // make `Folder.walk` give up on its whole folder.
@@ -36,7 +42,7 @@ pub fn list(drop: io.Folder) -> Listing {
         paths.append(drop.list_names(path).map(name => "{path}/{name}"))
       }
     } catch failure {
-      if failure.reason is not :missing { listing.failures.push(failure) }
+      if failure.reason is not :missing { listing.failures[path] = failure }
     }
   }
 

@@ -1,5 +1,8 @@
 // These tests drop a list of names in for the real main, on a simulated machine.
-import server/scenarios { read_file, run_command, write_file }
+import sim
+import server/scenarios {
+  main_host, power_loss, read_file, remove_file, run_command, start_command, wait, write_file,
+}
 import ./main as program
 import ./samples { visible_lines }
 import ./zipping { file, zip_of }
@@ -149,5 +152,119 @@ test "lines that only change places change the page" with scenarios {
     save_and_run("names.txt", example)
     save_and_run("names.txt", "Sis = Ann\nHubby = Tom\n")
     expect notes() == ["Sis is shown as Ann.", "Hubby is shown as Tom."]
+  })
+}
+
+test "the watcher follows the list as it settles, changes and is removed" with scenarios {
+  with_exports(() => {
+    without_list = page()
+    write_file("drop/names.txt", example)
+    watcher = start_command("drop history")
+    wait(10s)
+    expect senders() == ["Ann", "Tom", "Tom", "Tom", "Ann", number]
+
+    with_example = page()
+    for contents in ["", "Hubby =", "Hubby = Thomas"] {
+      write_file("drop/names.txt", contents)
+      wait(4s)
+      expect page() == with_example
+    }
+
+    wait(2s)
+    expect senders() == ["Ann", "Thomas", "Thomas", "Thomas", "Sis", number]
+    remove_file("drop/names.txt")
+    wait(1s)
+    expect page() == without_list and watcher.stderr() == ""
+  })
+}
+
+test "the watcher logs a bad line once each time that the list is saved" with scenarios {
+  with_exports(() => {
+    watcher = start_command("drop history")
+    for saves, contents in ["Hubby Tom", "Hubby: Tom"] {
+      write_file("drop/names.txt", contents)
+      wait(5m)
+      expect watcher.stderr().count("names.txt: line 1 ") == saves + 1
+    }
+  })
+}
+
+test "a restart keeps the names while the list settles or can't be read" with scenarios {
+  with_exports(() => {
+    save_and_run("names.txt", example)
+    before = page()
+    is_denied = each(false, true)
+    if is_denied {
+      main_host().edit_disk(disk => { disk.denied = ["drop/names.txt"] })
+    }
+
+    watcher = start_command("drop history")
+    for _ in 0..10 {
+      wait(1s)
+      expect page() == before
+    }
+
+    expect watcher.stderr().contains("denied") == is_denied
+  })
+}
+
+test "exports that came under a list are as if it had never been there" with scenarios {
+  with_exports(() => {
+    write_file("listed/names.txt", "Hubby = Tommo\nTommo = Ann\nAnn = Sis\n")
+    for (name, export) in [("ann.txt", ann), ("bob.txt", bob)] {
+      write_file("listed/{name}", export)
+      expect run_command("listed other --once").exit_code == 0
+    }
+
+    remove_file("listed/names.txt")
+    expect run_command("listed other --once").exit_code == 0
+    expect read_file("other/index.html") == page()
+  })
+}
+
+test "whatever fails, the page has the old names or the new ones, and the next run finishes"
+    with scenarios {
+  with_exports(() => {
+    without_list = page()
+    save_and_run("names.txt", "Hubby = Thomas")
+    with_thomas = page()
+    save_and_run("names.txt", example)
+    before = page()
+    is_removed = each(false, true)
+    if is_removed {
+      remove_file("drop/names.txt")
+    } else {
+      write_file("drop/names.txt", "Hubby = Thomas")
+    }
+
+    expected = if is_removed { without_list } else { with_thomas }
+
+    result = simulate(() => run_command(once))
+    power_loss()
+    expect page() == expected or (page() == before and result.exit_code != 0)
+    run_once()
+    expect page() == expected
+  })
+}
+
+test "a list that's rewritten at any moment is followed whole or not at all" with scenarios {
+  with_exports(() => {
+    write_file("drop/names.txt", example)
+    operation = each(1..=150)
+    (_, rewrite) = sim.pause_at_file_operation(
+      operation,
+      1m,
+      () => run_command(once),
+      _ => write_file("drop/names.txt", "Hubby = Thomas\nSis = Annie\n"),
+    )
+    if operation == 150 { expect rewrite is none }  // So no operation was left out.
+    if rewrite is none {
+      expect senders() == ["Ann", "Tom", "Tom", "Tom", "Ann", number]
+      return
+    }
+
+    expect (senders()[1], senders()[4]) is ("Hubby", "Sis") | ("Tom", "Ann") | ("Thomas", "Annie")
+    run_once()
+    expect senders() == ["Ann", "Thomas", "Thomas", "Thomas", "Annie", number]
   })
 }

@@ -65,7 +65,8 @@ fn Watcher.look(edit self) {
   }
 
   listing = dropped.list(drop)
-  for failure in listing.failures { @report(failure.unquoted()) }
+  for _, failure in listing.failures { @report(failure.unquoted()) }
+  if listing.lacks(name_lists.path) { @archive.set_renamings([]) }
 
   @tracker.observe(listing.files, Clock.monotonic())
   due = @tracker.take_due(Clock.monotonic())
