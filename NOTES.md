@@ -97,7 +97,7 @@ None.
 - A zip that was taken counts as unchanged while it has the same size, time and list of files. A restart then
   unpacks none of its photos again.
 - The list of names is just names.txt, in lower case, at the top of the drop folder. It's never an attachment,
-  even if a message names it.
+  even if a message names it, though a copy that was made before there were lists stays with its message.
 - A names.txt that begins like an export is taken as one, by rules 1 and 2, and there's then no list.
 - The last list that was read stays in force, across restarts too, while a new one settles or can't be read. Its
   removal counts as soon as it's seen.

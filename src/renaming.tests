@@ -268,3 +268,36 @@ test "a list that's rewritten at any moment is followed whole or not at all" wit
     expect senders() == ["Ann", "Thomas", "Thomas", "Thomas", "Annie", number]
   })
 }
+
+test "the list isn't the attachment of a message that names such a file" with scenarios {
+  with_exports(() => {
+    save_and_run("carl.txt", "20/06/2021, 09:00 - Carl: names.txt (file attached)\n")
+    without_list = page()
+    save_and_run("names.txt", example)
+    expect page().contains("(waiting for names.txt)")
+    remove_file("drop/names.txt")
+    run_once()
+    expect page() == without_list
+
+    save_and_run("carl/names.txt", "Rex, Fido or Spot")
+    expect page().contains(">names.txt</a>")
+  })
+}
+
+test "an export that's saved as names.txt is taken, and leaves no list" with scenarios {
+  with_exports(() => {
+    if each(false, true) { save_and_run("names.txt", example) }
+    save_and_run("names.txt", "20/06/2021, 09:00 - Carl: Remember\nHubby = hopeless\n")
+    expect senders() == ["Ann", "Hubby", "Hubby", "Hubby", "Sis", number, "Carl"]
+  })
+}
+
+test "a repeated export changes nothing, even as names.txt" with scenarios {
+  with_exports(() => {
+    export = "20/06/2021, 09:00 - Carl: Remember\nHubby = hopeless\n"
+    save_and_run("carl.txt", export)
+    before = page()
+    save_and_run("names.txt", export)
+    expect page() == before
+  })
+}

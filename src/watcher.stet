@@ -82,7 +82,8 @@ fn Watcher.connect_attachments(edit self, drop: io.Folder) {
     if @archive.has_receipt(entry) { @take_in(drop, entry, :zip_of_attachments) }
   }
 
-  wanted = @archive.wanted(@tracker.settled())
+  // A copy of the list would stay on the page once the list was removed.
+  wanted = @archive.wanted(@tracker.settled().filter(entry => entry.name != name_lists.path))
   for entry in wanted { @take_in(drop, entry, :attachment) }
   @archive.publish()
   @say_connected(wanted)
@@ -155,6 +156,12 @@ fn Watcher.add_exports(edit self, zip: Zip) -> List<(Text, Outcome)> {
 }
 
 fn Watcher.take_list(edit self, source: Source) {
+  // An export is one under any name, or its messages would be lost.
+  if source.is_export() {
+    @archive.set_renamings([])
+    return @try_as_export(source)
+  }
+
   list = name_lists.parse(source.read())
   @archive.set_renamings(list.renamings)
   for line in list.bad_lines {
