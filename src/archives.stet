@@ -246,6 +246,11 @@ pub fn Archive.set_receipt(edit self, path: Str, receipt: Receipt?) {
 }
 
 pub fn Archive.set_renamings(edit self, renamings: [Renaming]) {
+  // Nothing is left of the last list, and no message, export or photo is touched.
+  claim identical(@catalog, Catalog { ..old @catalog, renamings })
+  claim identical(@history, old @history)
+  claim @is_page_stale == (old @is_page_stale or old @catalog.renamings != renamings)
+
   if @catalog.renamings == renamings { return }
   @catalog.renamings = renamings
   @is_page_stale = true

@@ -28,10 +28,23 @@ pub fn person(name: Str) -> Person {
   if phone_numbers.digits_of(bare) is some(digits) { :number(digits) } else { :named(bare) }
 }
 
+// Nobody is left without a name, or given two.
+spec fn gives_one_name_each(list: [Renaming]) -> Bool {
+  every at, renaming in list {
+    not renaming.shown_as.is_empty()
+      and every earlier in 0..at { person(list[earlier].name) != person(renaming.name) }
+  }
+}
+
 // Each line is decoded by itself, so that one in another encoding doesn't spoil the rest.
 pub fn parse(contents: [u8]) -> NameList {
+  claim gives_one_name_each(result.renamings)
+
   var list = NameList {}, people = Set<Person>()
   for at, line in (contents.strip_prefix("\u{feff}") else contents).split('\n').list() {
+    invariant gives_one_name_each(list.renamings)
+    invariant every renaming in list.renamings { people.has(person(renaming.name)) }
+
     {
       renaming = read_line(line) else continue
       if people.has(person(renaming.name)) { fail Fault.repeated }
