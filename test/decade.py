@@ -58,10 +58,18 @@ for phone, (clock, stamp, start, end) in enumerate(PHONES):
             nickname = PEOPLE[(PEOPLE.index(sender) + phone) % len(PEOPLE)]
             export.write(f"{clock(time).strftime(stamp)}{nickname}: {text}\n")
 
-subprocess.run([os.environ["PROGRAM"], "drop", "history", "--once", "--settle", "0s"], check=True)
 
-page = open("history/index.html", encoding="utf-8").read()
-shown = re.findall(r"<p><time>(.*?)</time> <b[^>]*>(.*?)</b> (.*?)</p>", page, re.S)
+def run():
+    subprocess.run([os.environ["PROGRAM"], "drop", "history", "--once", "--settle", "0s"], check=True)
+    return open("history/index.html", encoding="utf-8").read()
+
+
+def messages_on(page):
+    return re.findall(r"<p><time>(.*?)</time> <b[^>]*>(.*?)</b> (.*?)</p>", page, re.S)
+
+
+page = run()
+shown = messages_on(page)
 assert len(shown) == SIZE, len(shown)
 assert "<aside>" not in page and page.count("<img") == photos
 for at, ((time, sender, text, is_photo), (clock, name, body)) in enumerate(zip(chat, shown)):
@@ -72,3 +80,16 @@ for at, ((time, sender, text, is_photo), (clock, name, body)) in enumerate(zip(c
         assert html.unescape(body) == text, (at, body, text)
     if at < SIZE * 40 // 100:
         assert clock == london(time).strftime("%H:%M"), (at, clock)
+
+# A long list of names, in which everybody takes the next person's, changes just the senders.
+next_person = dict(zip(PEOPLE, PEOPLE[1:] + PEOPLE[:1]))
+with open("drop/names.txt", "w", encoding="utf-8") as names:
+    names.writelines(f"+44 {number} = Stranger {number}\n" for number in range(100_000))
+    names.writelines(f"{name} = {other}\n" for name, other in next_person.items())
+
+renamed = run()
+assert messages_on(renamed) == [(clock, next_person[name], body) for clock, name, body in shown]
+assert re.findall(r">(\w+) is shown as (\w+)\.<", renamed) == list(next_person.items())
+
+os.remove("drop/names.txt")
+assert run() == page

@@ -55,6 +55,18 @@ watcher=$!
 wait_for shows Missed
 test "$(grep -c '<time>' history/index.html)" = 3
 
+# The list of names is followed, whether it's saved in place or renamed over the last, until it's removed.
+cp history/index.html unlisted.html
+echo 'Ann = Annie' > drop/names.txt
+wait_for shows '>Annie</b>'
+echo 'Ann = Nanna' > drop/names.txt
+wait_for shows '>Nanna</b>'
+echo 'Ann = Mum' > drop/names.txt.tmp
+mv drop/names.txt.tmp drop/names.txt
+wait_for shows 'Ann is shown as Mum.'
+rm drop/names.txt
+wait_for cmp -s history/index.html unlisted.html
+
 mv drop gone
 wait_for grep -q 'moved or removed' log
 status=0
