@@ -19,10 +19,32 @@ reload the page a few seconds later.
   Linux can tell, nobody has it open for writing.
 - The history folder keeps its own copies of the exports and their attachments, so it's the one to
   back up. The page says how each export was joined, with its clock shift and its nicknames.
-- The exit code is 1 if it can't go on, or if `--once` had to leave a file out or refuse a zip, and 2 for a
-  wrong option.
+- The exit code is 1 if it can't go on, or if `--once` had to leave a file out, refuse a zip or pass over a
+  line of names.txt, and 2 for a wrong option.
 
 NOTES.md has the finer rules.
+
+## Saying what people are called
+A stretch calls everyone what its first phone did. To put that right, save a list as names.txt, at the top of the
+drop folder, with a line for each person:
+
+    Hubby = Tom
+    Sis = Ann
+    +44 7700 900123 = Gran
+
+On the left is the name that the page has for them without the list. Their messages, including later ones, show
+under the name on the right, and the page says "Hubby is shown as Tom." under each stretch's heading where that
+applies. Words, mentions, notices and the notes on joins stay as they are.
+
+- Save it as UTF-8. A line is split at its last equals sign. Spaces around a name, blank lines, Windows line
+  endings and a byte order mark don't count.
+- Names match exactly, capitals included, but phone numbers that begin with a plus sign match by their digits.
+  A line that matches nobody waits, with no complaint.
+- Lines don't chain, so two can swap names. Give two people the same name and they have the same color.
+- A line is passed over if it has no equals sign, has an empty side, has a left side that an earlier valid line
+  has, or isn't UTF-8. The log gives its number and the reason, and the other lines still count.
+- The list is read once it has settled, and again whenever it changes. Remove it, and the page is as if it had
+  never been there. So back it up along with the history, whose names last only while it's in the drop folder.
 
 ## Zips
 A file whose name ends in ".zip", in any case, counts as a folder of that name, so the page speaks of
@@ -76,8 +98,9 @@ The proofs begin once an export has been read into messages. Reading it is only 
   names, however many joins follow. Two messages of one export never become one. The names in @mentions
   aren't compared, and leaving them out is only tested. A notice only gives way to one of the same kind,
   or with the same words if it has no kind. Telling its kind is only tested.
-- The page that's saved has the time of day, sender and words or caption of every message in the history,
-  in order. Its dates, that it shows nothing else, and that it's saved after each export or zip are only tested.
+- The page that's saved has the time of day, sender (as the list names them) and words or caption of every message
+  in the history, in order. Its dates, that it shows nothing else, and that it's saved after each export or zip
+  are only tested.
 - An export is only passed over as a repeat if it was taken before, or a copy that's kept begins with its
   whole text. A copy is only replaced by an export that begins with the copy's whole text. Blank space or
   zeros at the end don't count. That the longer text reads as the same messages and more is only tested.
@@ -128,6 +151,15 @@ The proofs begin once an export has been read into messages. Reading it is only 
   hash of the last one at its path. Telling that it's unchanged, and that unpacking gives the right bytes and notices
   damage, a password or another method, is only tested.
 
+**The list of names.**
+- Whatever the list says, the page has each message's time of day and words, in order. It has the sender under the
+  right side of the line that's about them, or under their own name if there's none, so lines don't chain. Which
+  names match, the colors, the notes under a heading, and that dates and photos stay as they were are only tested.
+- The lines that are followed never give anybody an empty name, or two names. Splitting the list into lines and
+  sides, and that the good lines are followed and the bad ones logged, is only tested.
+- Putting a list in force replaces the last one whole, and changes nothing else in the history or its catalog.
+  Noticing that the file has changed or gone, and that the page is then as it was, is only tested.
+
 ## What's only tested
 Apart from the above: the choice between days and months, how times are written, the wait for a file to
 settle, and crashes.
@@ -142,7 +174,9 @@ settle, and crashes.
   A small zip is also cut short, and changed, at each of its bytes.
 - test/zips.py has zips that Python wrote, one of 70,000 files, and a gigabyte of photos and video that has to take
   under 100 MB of memory, survive a kill, and not be read again at a restart. slow/over_4_gb.py is run by hand.
-- A decade of 200,000 messages from six phones has to come back whole (test/decade.py).
+- A decade of 200,000 messages from six phones has to come back whole, also under a list of 100,000 names
+  (test/decade.py).
+- Generated lists have to give the page that the phones would have, had they used those names (src/names.tests).
 - A simulated machine tries kills, power cuts and a failing disk, and test/run.sh uses real files, events
   and signals.
 
@@ -161,6 +195,7 @@ a bug there would stop the program.
 | stamps, bodies, notices, exports | Read an export into messages |
 | runs, nicknames, phone_numbers, pairings, overtaking, alignments | Line up two lists of messages |
 | splicing, histories, coverage | Join them into stretches, and find the gaps |
+| name_lists, names | Read the list of names, and say what each sender is called |
 | attachments, page | Connect photos, and write the page |
 | zip_records, zip_reading, zip_listings, zips | Read and check a zip |
 | dropped, sources, settling, watcher, archives | Watch the drop folder, and keep the history folder |
