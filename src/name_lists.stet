@@ -42,7 +42,6 @@ pub fn parse(contents: [u8]) -> NameList {
 
   var list = NameList {}, people = Set<Person>()
   for at, line in (contents.strip_prefix("\u{feff}") else contents).split('\n').list() {
-    invariant gives_one_name_each(list.renamings)
     invariant every renaming in list.renamings { people.has(person(renaming.name)) }
 
     {

@@ -162,6 +162,8 @@ fn Writer.article(edit self, day: [Message], names: Names) -> Html {
   for at, message in day {
     line = @line(message, names)
     proof shows_one(line.text(), message, names.renamings)
+
+    // The lines so far, followed by this one, show one more of the day's messages.
     proof shows_both(html.text(), day[..at], line.text(), [message], names.renamings)
     html.add(line)
   }
