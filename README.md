@@ -91,7 +91,11 @@ To start a new history, run the program with an empty history folder, and keep t
 exports that are no longer in the drop folder.
 
 ## What's proved
-The proofs begin once an export has been read into messages. Reading it is only tested.
+The proofs begin once an export has been read into messages. Noticing it and reading it are only tested, and that
+includes telling who sent a line, and whether it's a notice.
+
+A *stretch* is one export, or several that are joined on one clock. A message is *distinctive* if it's text that
+isn't repeated within 52 hours, and a *run* is three or more of those that two exports share.
 
 **Nothing is lost.**
 - The history has each message of each export that it keeps, with its words, or its caption and its files'
@@ -106,29 +110,31 @@ The proofs begin once an export has been read into messages. Reading it is only 
   zeros at the end don't count. That the longer text reads as the same messages and more is only tested.
 
 **The same export adds nothing.**
-- Once a file has been taken, the same bytes under any name change nothing, whatever has been taken since.
-  Nor does the history change for an export whose text is a kept copy's, or the start of one. That this
-  survives a restart, and that line endings are ignored, is only tested.
+- Once an export has been taken, the same bytes under any name add and change no message, whatever has been taken
+  since. Nor does an export whose text is a kept copy's, or the start of one. That this survives a restart, and
+  that line endings are ignored, is only tested.
+- That isn't proved of the photos that come with it. A repeated zip's photos can still change the page (REVIEWS.md).
 
 **No shift is guessed.**
 - Exports are only joined if they share three distinctive messages whose times differ by the same amount,
   give or take two minutes, and by at most 26 hours and 2 minutes. That they are then joined, unless
   those messages were pasted or most others differ, is only tested.
-- Each shift is the exact difference between the two times of a distinctive message, within two minutes of
-  such a run. Or else it's whole hours from one that is, and puts a message within two minutes of one
-  that says the same in the other export. Which of those shifts each message gets, and that a delay isn't
-  taken for one, is only tested.
+- Each shift is measured: it's the difference between a distinctive message's two times, and a run agrees with it
+  to within two minutes. The one exception, for summer time, is a shift that's whole hours from a measured one. It
+  has to put some message within two minutes of one that says the same. Which shift each message gets, and that a
+  delay isn't taken for one, is only tested.
 - An export that isn't joined is kept exactly as it was read, times included, and changes no other stretch.
 
-**A join keeps times, names and order.**
+**A join keeps times, names and order.** This is proved of each join by itself. When a longer export takes an earlier
+one's place, all the joins are made again, so times and names can change, and a join can come apart (REVIEWS.md).
 - The stretch that came first keeps its messages' order, times and senders.
-- A message is paired with at most one other, which says the same, and never with one from somebody whom
-  the runs show to be another person. Finding who is who, by messages or by phone number, and which
-  lookalikes pair, is only tested.
-- Two messages are only taken for one that was overtaken if the same words are distinctive on both sides, at most
-  24 hours apart and in the period that both cover. That such messages are found, and that they join nothing
-  and change no shift, is only tested.
-- Just the messages that have no partner are added, in their own order, with their shift and the
+- A message is merged with at most one of the other export's, which says the same, and never with one from somebody
+  whom the runs show to be another person. Any two attachments say the same unless both have captions, and those
+  differ. That the two are close in time, which lookalikes merge, and finding who is who are only tested.
+- A message that was sent without a signal, and overtaken by others, is merged by its words alone. They have to be
+  distinctive in both exports, at most 24 hours apart, and in the period that both cover. That such messages are
+  found, and that they join nothing and change no shift, is only tested.
+- Just the messages that weren't merged are added, in their own order, with their shift and the
   history's nickname for their sender. Where they go among the others is only tested.
 
 **Gaps.**
@@ -138,23 +144,24 @@ The proofs begin once an export has been read into messages. Reading it is only 
   just what its exports did is only tested.
 
 **Photos.**
-- A message is only given a file whose name it has, and never one that only another message expects at
-  that very path. A copied file that's beside the message's export is always enough for it to get one, and
-  no other folder's file of that name is shown instead. Choosing among the rest, copying them and putting
-  them on the page are only tested.
+- A message is only given a file that it names. Once such a file has been copied from beside the message's export,
+  the message isn't left waiting, and no other folder's file of that name is shown instead.
+- Until then, it can get another folder's file of that name, which may be a different photo. It never gets one that's
+  beside another export that names it, unless that export was passed over as a repeat.
+- Choosing among those files, copying them and putting them on the page are only tested.
 
 **Zips.** These begin once a zip's directory has been read. Reading it is only tested.
 - The directory gets a zip refused just if it has a file's path twice, a path that begins with a slash or has ".."
   as a part, or sizes that add up to over both limits. Which spellings are one path is only tested.
 - No export or photo is read out of a zip until its directory has passed, and all of its files have been unpacked
-  without a failure. Nothing is written meanwhile. That unpacking is skipped just if the zip is taken to have the
-  hash of the last one at its path. Telling that it's unchanged, and that unpacking gives the right bytes and notices
-  damage, a password or another method, is only tested.
+  without a failure. Nothing is written meanwhile. That trial is skipped just for a zip that counts as unchanged since
+  it last passed. Telling that it's unchanged, and that unpacking gives the right bytes and notices damage, a
+  password or another method, is only tested.
 
 **The list of names.**
-- Whatever the list says, the page has each message's time of day and words, in order. It has the sender under the
-  right side of the line that's about them, or under their own name if there's none, so lines don't chain. Which
-  names match, the colors, the notes under a heading, and that dates and photos stay as they were are only tested.
+- Whatever the list says, the page has each message's time of day and words, in order. Each sender has the name that
+  their line gives them, or their own if they have no line, so lines don't chain. Which line is theirs, the colors,
+  the notes under a heading, and that dates and photos stay as they were are only tested.
 - The lines that are followed never give anybody an empty name, or two names. Splitting the list into lines and
   sides, and that the good lines are followed and the bad ones logged, is only tested.
 - Putting a list in force replaces the last one whole, and changes nothing else in the history or its catalog.
