@@ -91,3 +91,80 @@ I saw each of these. They follow the rules as written, or the rules don't say, b
 - **Any file that begins like an export is published for good,** such as a private chat in a zip, or a diary.
 - **An export with a title line above it is left out, with exit code 0.** Unless its name ends in .txt, it isn't logged.
 - **21-03-13 is read as 21 March 2013,** with no warning.
+
+## 7 January 2027, second review, at 7b897d2
+The code hasn't changed, so the five bugs above are still open. I looked where that review didn't, again with made-up
+exports and just the page's text. "The lunch lines" are as above.
+
+These held up:
+- 2,500 sets of garbled exports, with clocks that jump and years from 1970 to 2999: no panic, and a restart gives the
+  same page.
+- 180 kills at random moments around a run over zips and folders, and writes that fail partway: the same page each time.
+- A running watcher with 20,000 files at once, folders that come and go, and a path of 5,000 bytes. Also file times
+  from 1906 to 2445, and quotes in a photo's name.
+- 50,000 photos (20 s), three years of weekly zips from one phone (3 s for the last), and 1,000 separate stretches (81 s).
+- About 6,000 random chats with albums, in zips, on real time zones. I compared the messages' words, photos, senders and
+  order. All but 30 were right. Those that I followed up gave bug 5, and the entry on summer time below.
+
+### Bugs, worst first
+**1. If one phone deleted a photo from an album, the page loses it, though another phone has them all.**
+- Input: ann.zip comes first. Its chat.txt is the lunch lines, `18:10 - Ann: A2.jpg (file attached)` and the same for
+  A3.jpg, since she deleted the first of three photos. bob.zip has the lunch lines and such lines for B1.jpg, B2.jpg and
+  B3.jpg. Each zip has its files. A2.jpg has the same bytes as B2.jpg, and A3.jpg as B3.jpg.
+- Right: photos 1, 2 and 3 show (rules 1 and 6), as they do if bob.zip comes first. README.md only warns that "a photo
+  may land on the wrong one" when one phone kept them all.
+- Seen: photos 2, 3 and 3, with no mark of doubt. Photo 1 isn't on the page, though the log says "3 attachments
+  connected". If Ann deleted a photo and kept the voice note after it, the note shows twice, once with the lost photo's
+  caption.
+
+**2. Summer time adds up from join to join, so the clock gets hours out.**
+- Input: a, b, c and d are each three different messages, a minute apart, that were sent from 09:00 in London. These
+  four exports come in this order, each with its phone's true times:
+
+      ann.txt   London   a at 13/01/2021 09:00
+      syd.txt   Sydney   a at 13/01/2021 20:00, b at 13/07/2021 18:00
+      ann2.txt  London   b at 13/07/2021 09:00, "Merry Christmas" at 25/12/2021 00:30, c at 13/01/2022 09:00
+      syd2.txt  Sydney   c at 13/01/2022 20:00, d at 13/07/2022 18:00
+
+- Right: all four begin at 09:00 (rule 3), or at worst "an hour out", as NOTES.md allows.
+- Seen: a is at 09:00, b and c at 07:00, and d at 05:00, under "Times and names are as in ann.txt". Ann's own ann2.txt is
+  "moved 2 h back", so "Merry Christmas" is on 24 December. Each such year adds two hours, or one with London and India.
+
+**3. Where one phone has one name for two people, one's words are shown as the other's.**
+- Input: ann.txt is the lunch lines from "Grandpa", and `18:10 - Cousin John: On my way`. bob.txt has those four, all
+  from "John", and then `19:00 - John: I passed my driving test`.
+- Right: the last isn't given to either as a fact (rule 3), since the overlap shows that Bob's "John" is both of them.
+- Seen: Grandpa says "I passed my driving test", and the page says "Its John is Grandpa.", with no doubt.
+
+**4. An attachment never connects if its name has an invisible direction mark.**
+- Input: ann.zip has a file whose name is U+200F, U+200F and "menu.pdf". Its chat.txt is the lunch lines and
+  `18:10 - Ann: NAME (file attached)`, with just that name. Such names come from Hebrew and Arabic systems. It's the same
+  for an iPhone's `<attached: 00000012-+44 7700 900123.vcf>`, with U+202A and U+202C around the number in both places.
+- Right: the message links to the file that it names, which is beside it (rule 6).
+- Seen: "waiting for menu.pdf", and exit code 0. No copy is made, so the file is lost when the zip is removed.
+
+**5. A notice at the start of an overlap can put a message after its answer.**
+- Input: bob.txt comes first, and is the lunch lines with `18:01 - Your security code with Cat changed.` after the first.
+  ann.txt is that notice at 17:59, `17:59 - Ann: Hello all`, and the lunch lines.
+- Right: "Hello all" is before "Who's coming to lunch?" (rule 3). Ann's export says so, and Bob's doesn't disagree.
+- Seen: the page goes 18:00, 18:01, 17:59 "Hello all", 18:05.
+
+### For the owner to decide
+I saw each of these. They follow the rules as written, or the rules don't say, but they could hurt.
+- **Years out of the group aren't marked as a gap,** even where the export has "You left" in 2021 and then "Ann added
+  you" in 2023.
+- **A zip that has lost its ".zip" is passed over with no log line,** and exit code 0. A zip whose paths have
+  backslashes gives its messages, but its photos wait for good.
+- **A stalled copy with zeros in its middle spoils the page for good.** Once the whole export is saved over it, the
+  garbled message stays, beside the right ones.
+- **A wrong photo can't be taken back.** Remove it and save the right one under that name, and both show.
+- **An export of one or two messages can never be joined,** so they show twice for good. README.md's advice, to drop in
+  an export that overlaps both, doesn't help.
+- **Summer time can double messages.** After a clock change near an overlap's end, each "ok" and photo showed twice, an
+  hour apart, since one phone had a notice before them. So did "Ann created group" from a newcomer's phone in India.
+- **A mention shows twice** if one export has "@447700900123" and another has the name. I wrote that form from memory.
+- **"You left" from a later export reads as the first phone's owner leaving,** since nothing says whose notice it is.
+- **A sticker that's sent twice under one file name is marked as uncertain** both times, though there's just one file.
+- **A file isn't found if its accents are stored apart from their letters,** as a Mac may do with "Zoë.pdf".
+- **Swapping the history for an empty folder while the watcher runs** can leave a new history there that won't open. The
+  old one is unharmed.
