@@ -1,7 +1,12 @@
 // Albums from which a phone deleted something.
+import random
 import server/scenarios { read_file, run_command, write_file }
+import ./attachments { Attachment }
+import ./exports
+import ./histories { History }
 import ./main as program
-import ./march { export_text, lines_on, opening }
+import ./march { closing, export_text, lines_on, opening }
+import ./page
 import ./zipping { file, zip_of }
 
 // What a phone exports: its lines after the opening ones, and each file's name and contents.
@@ -23,8 +28,8 @@ fn run_once() { expect run_command("drop history --once").exit_code == 0 }
 
 // The lines after the opening ones, with what each linked copy has, as in "13 18:10 Ann: [sea]".
 fn shown() -> List<Text> {
-  page = read_file("history/index.html") else ""
-  pieces = page.replace("<img src=", "<img ").split_text("<a href='media/").map(piece => copy piece)
+  html = read_file("history/index.html") else ""
+  pieces = html.replace("<img src=", "<img ").split_text("<a href='media/").map(piece => copy piece)
   links = pieces[1..].map(piece => {
     "[{read_file("history/media/{piece.cut('\'').0}") else "missing"}]<{piece}"
   })
@@ -82,4 +87,116 @@ test "a deleted photo keeps its caption, and the voice note after it is there on
 
     expect shown() == ["13 18:10 Ann: [cake]The cake", "13 18:10 Ann: [voice]B2.opus"]
   })
+}
+
+// One message of a true chat. A photo's id stands for its hash, so the page shows which one it has.
+data Sent { id: Int, minute: Int, sender: Text, is_photo: Bool, text: Text }
+
+// Ann's album, with some of Bob's words and photos amid it.
+fn true_album(edit rng: random.Rng) -> List<Sent> {
+  var chat = List<Sent>(), minute = 10
+  (caption_odds, interruption_odds) = (rng.below(4), rng.below(3))
+  for _ in 0..2 + rng.below(5) {
+    minute += [0, 0, 0, 1, 2][rng.below(5)]
+    if rng.below(4) < interruption_odds {
+      text = ["", "nice {chat.size}"][rng.below(2)]
+      chat.push(Sent { id: chat.size, minute, sender: "Bob", is_photo: text == "", text })
+    }
+
+    text = if rng.below(3) < caption_odds { "caption {chat.size}" } else { "" }
+    chat.push(Sent { id: chat.size, minute, sender: "Ann", is_photo: true, text })
+  }
+
+  chat
+}
+
+type Media = files | just_names | just_captions | nothing
+
+// A phone may have the same name for a photo as another does, or the same name for another photo.
+type Naming = own | alike | in_turn
+
+data Phone { folder: Text, kept: List<Sent>, media: Media, naming: Naming }
+
+fn Phone.whole(edit rng: random.Rng, chat: [Sent]) -> Phone {
+  Phone { folder: "whole", kept: chat, media: :files, naming: Naming.all[rng.below(3)] }
+}
+
+fn Phone.partial(edit rng: random.Rng, chat: [Sent], folder: Str) -> Phone {
+  Phone {
+    folder,
+    kept: chat.filter(sent => sent.sender != "Ann" or rng.below(3) > 0),
+    media: [Media.files, :files, :just_names, :just_captions, :nothing][rng.below(5)],
+    naming: Naming.all[rng.below(3)],
+  }
+}
+
+fn Phone.file_name(self, photo: Sent) -> Text {
+  match @naming {
+    :own => "{@folder}{photo.id}.jpg"
+    :alike => "{photo.id}.jpg"
+    :in_turn => "{@kept.count(sent => sent.is_photo and sent.id < photo.id)}.jpg"
+  }
+}
+
+fn Phone.line(self, sent: Sent) -> Text {
+  body = match (sent.is_photo, @media) {
+    (false, _) => copy sent.text
+    (true, :files | :just_names) => "{@file_name(sent)} (file attached)\n{sent.text}"
+    (true, :just_captions) => "{sent.text} \u{200e}image omitted"
+    (true, :nothing) => "<Media omitted>"
+  }
+
+  "13 18:{sent.minute} {sent.sender}: {body}"
+}
+
+fn Phone.photos(self) -> List<Attachment> {
+  @kept
+    .filter(sent => sent.is_photo and @media is :files)
+    .map(photo => Attachment { path: "{@folder}/{@file_name(photo)}", sha256: "{photo.id}" })
+}
+
+// The page's lines for the album. Bob speaks before it, so that everybody is known.
+fn album_on_page(phones: [Phone], ending: [Text]) -> List<Text> {
+  var history = History.new()
+  start = opening + ["13 18:07 Bob: Hello"]
+  for phone in phones {
+    text = export_text(start + phone.kept.map(sent => phone.line(sent)) + ending)
+    _ = history.add(exports.parse("{phone.folder}/chat.txt", text) else panic("it's an export"))
+  }
+
+  lines = lines_on(page.render(history, phones.flat_map(phone => phone.photos())).text())
+  copy lines[start.size..lines.size - ending.size]
+}
+
+fn Sent.expected(self) -> Text {
+  "13 18:{@minute} {@sender}: {if @is_photo { "[{@id}.jpg]" } else { "" }}{@text}"
+}
+
+fn any_ending(edit rng: random.Rng) -> List<Text> {
+  if rng.below(2) == 0 { closing } else { [] }
+}
+
+fn without_times(lines: [Text]) -> List<Text> { lines.map(line => copy line[9..]) }
+
+test "whatever one phone deleted from an album, the page has it as the other kept it" (seed: u64) {
+  var rng = random.new(seed)
+  for _ in 0..10 {
+    chat = true_album(edit rng)
+    var phones = [Phone.partial(edit rng, chat, "part"), Phone.whole(edit rng, chat)]
+    rng.shuffle(edit phones)
+    expect album_on_page(phones, any_ending(edit rng)) == chat.map(sent => sent.expected())
+  }
+}
+
+test "an album is whole, though the phones disagree about its times" (seed: u64) {
+  var rng = random.new(seed)
+  for _ in 0..10 {
+    chat = true_album(edit rng).filter(sent => sent.sender == "Ann")
+    delay = 1 + rng.below(2)
+    late = chat.map(sent => Sent { ..sent, minute: sent.minute + delay })
+    var phones = [Phone.partial(edit rng, late, "part"), Phone.whole(edit rng, chat)]
+    rng.shuffle(edit phones)
+    expect without_times(album_on_page(phones, any_ending(edit rng)))
+      == without_times(chat.map(sent => sent.expected()))
+  }
 }
