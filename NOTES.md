@@ -18,6 +18,7 @@ None.
 11. No zip causes a write outside the history folder.
 12. The list of names changes only what senders are called. Every message keeps its words, time, place and photos.
 13. Once the list is removed, the page is byte for byte as if it had never been there.
+14. An album that one phone kept whole is whole on the page.
 
 ## Other rules
 - Only WhatsApp's English markers, such as "(file attached)", are known. Other languages' are shown as plain words.
@@ -77,6 +78,9 @@ None.
 - Notices such as "Mum added Bob" keep their first wording. The note about encryption is left out.
 - A photo is found by its file name, preferably beside its export. If the name fits several messages or
   several different files, all are shown and marked as uncertain. A file that no message names isn't copied.
+- An album is one person's attachments, each within two minutes of the next on either phone. If one export has more
+  of it than another, the page shows that export's files, and the other's only while those haven't come. A file's
+  bytes play no part in this, since two phones' copies of a photo can differ.
 - When an export takes an earlier one's place, the earlier one's messages look in both folders for their photos.
 - Words that end in "(file attached)" are taken for a file's name, unless they have a slash.
 - Links, names that begin with a dot, and names that end in .part, .partial, .crdownload, .tmp or ~ are

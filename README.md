@@ -69,8 +69,8 @@ It's tried again when it changes, as when a stalled copy finishes.
   shows in both versions. So does a notice of no known kind that two phones word differently, such as "You pinned
   a message". Separate stretches may share a few messages: drop in an export that overlaps both.
 - **Lookalikes can become one.** Somebody sends two photos, or says "ok" twice, within two minutes or between the
-  same neighbors. If each phone kept a different one, the page has just one of them. If one phone kept both, a
-  photo may land on the wrong one. Words that were said twice in 24 hours also become one message, if each phone
+  same neighbors. If each phone kept a different one, the page has just one of them. If one phone kept both, but
+  its files don't come, a photo may land on the wrong one. Words that were said twice in 24 hours also become one message, if each phone
   kept just a different one, and so can two notices of one kind within two minutes.
 - **A lookalike can be taken for summer time.** At an overlap's edge, a deleted message's lookalike an hour away,
   or a message that was an hour late, can move the rest of its export by an hour. The page lists each export's
@@ -145,7 +145,10 @@ one's place, all the joins are made again, so times and names can change, and a 
 
 **Photos.**
 - A message is only given a file that it names. Once such a file has been copied from beside the message's export,
-  the message isn't left waiting, and no other folder's file of that name is shown instead.
+  the message isn't left waiting, and no other folder's file of that name is shown instead, unless an export with
+  more of the album names it.
+- A file from an export that lacks a part of its album is never shown once a fuller export has its own file beside it.
+  Telling which export lacks a part, and pairing their albums, is only tested.
 - Until then, it can get another folder's file of that name, which may be a different photo. It never gets one that's
   beside another export that names it, unless that export was passed over as a repeat.
 - Choosing among those files, copying them and putting them on the page are only tested.
@@ -200,7 +203,7 @@ a bug there would stop the program.
 | In src/ | What it does |
 |-|-|
 | stamps, bodies, notices, exports | Read an export into messages |
-| runs, nicknames, phone_numbers, pairings, overtaking, alignments | Line up two lists of messages |
+| runs, nicknames, phone_numbers, pairings, albums, overtaking, alignments | Line up two lists of messages |
 | splicing, histories, coverage | Join them into stretches, and find the gaps |
 | name_lists, names | Read the list of names, and say what each sender is called |
 | attachments, page | Connect photos, and write the page |

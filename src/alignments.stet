@@ -1,5 +1,6 @@
 // Lines up two lists of messages. Runs of distinctive messages show where they overlap, and the
 // other messages are paired from there.
+import ./albums { Album, Partial }
 import ./coverage { is_pasted, period_of }
 import ./evidence { is_founded, is_hours_from_measured, is_measured, overlap }
 import ./messages { Message }
@@ -18,6 +19,7 @@ pub type Alignment {
   // The incoming messages that are only paired by their words. They're no evidence of an overlap, a
   // shift or an order.
   pub readonly overtaken: Set<Size>,
+  pub readonly partial: Partial,
 }
   // Lists are only aligned if they share a run of three distinctive messages.
   claim overlap(@pairing.base, @pairing.incoming)
@@ -81,10 +83,18 @@ pub fn align(
   shifts = List.filled_by(incoming.size, i => aligner.shifts_around(pairs, i).0)
   if not mostly_agree(aligner.pairing, shifts) { return none }
 
-  // This comes last, so that it can't join two lists or change a shift.
+  // These come last, so that they can't join two lists or change a shift.
   var nicknames = aligner.with_other_names()
+  all_albums = albums.find(aligner.pairing, shifts, aligner.nicknames, nicknames)
+  aligner.pair_albums(all_albums, shifts)
   overtaken = aligner.pair_overtaken(shifts, doubtful, edit nicknames)
-  Alignment { pairing: aligner.pairing, shifts, nicknames, overtaken }
+  Alignment {
+    pairing: aligner.pairing,
+    shifts,
+    nicknames,
+    overtaken,
+    partial: albums.partial(all_albums),
+  }
 }
 
 // How many messages are paired by their times or their neighbors.
@@ -343,6 +353,20 @@ fn Aligner.pair_delayed(edit self) {
 fn Aligner.may_be_delayed(self, i: Int, b: Int, shift: Int) -> Bool {
   @fits(i, b, :possible_sender)
     and (@pairing.incoming[i].time + shift - @pairing.base[b].time).abs() <= max_delay
+}
+
+fn Aligner.pair_albums(edit self, all_albums: [Album], shifts: [Int]) {
+  proved require shifts.size == @shifts.size
+  proved require every shift in shifts { is_founded(@pairing.base, @pairing.incoming, shift) }
+
+  for i in all_albums.flat_map(album => copy album.incoming) {
+    @pairing.unpair(i)
+    @shifts[i] = none
+  }
+
+  for (i, b) in all_albums.flat_map(album => copy album.pairs) {
+    if @fits(i, b, :possible_sender) { @pair(i, b, shifts[i]) }
+  }
 }
 
 // Returns the incoming messages that it paired. `known` has all that the other pairs show about who

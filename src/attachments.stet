@@ -1,7 +1,7 @@
 // Connects photos and other files to the messages that name them. Each phone numbers its own files,
 // so two phones can give one name to different photos.
 import ./histories { History }
-import ./messages { Message }
+import ./messages { Message, file_name }
 
 // A file from the drop folder that the history has a copy of.
 pub data Attachment { path: Text, sha256: Text }
@@ -33,8 +33,6 @@ spec fn Index.expects_all(self, messages: [Message]) -> Bool {
 }
 
 const picture_extensions: List<Text> = ["jpg", "jpeg", "png", "gif", "webp"]
-
-pub fn file_name(path: Str) -> Str { path.cut_last('/').1 else path }
 
 fn Attachment.extension(self) -> Text {
   extension = file_name(@path).cut_last('.').1 else ""
@@ -75,19 +73,32 @@ pub fn Index.new(history: History, attachments: [Attachment]) -> Index {
 // Whether any message could be waiting for the file at this path.
 pub fn Index.is_mentioned(self, path: Str) -> Bool { @name_mentions.has(file_name(path)) }
 
-// Prefers a file that's beside the message's own export. Otherwise any with the right name will do,
-// unless it's beside another export that names it.
+// Prefers the files of an export that has the whole album.
 pub fn Index.find(self, message: Message) -> Found? {
   // A file that's beside the message's export is never left waiting.
   claim every file: Attachment {
     if @has(file) and message.files.has(file.path) { result is not none }
   }
 
-  // Nor is another folder's file of that name shown in its place.
+  // Nor is another folder's file of that name shown in its place, unless that may be the one that
+  // an export with more of the album names.
   claim every file: Attachment {
     if @has(file) and message.files.has(file.path) and result is some(its) {
       every shown in its.files {
-        file_name(shown.path) != file_name(file.path) or message.files.has(shown.path)
+        file_name(shown.path) != file_name(file.path)
+          or message.files.has(shown.path)
+          or (not message.is_sure_of(file.path) and is_surely_named(shown, message))
+      }
+    }
+  }
+
+  // Once a file is beside an export that has the whole album, none that may be a neighbor's is
+  // shown.
+  claim every file: Attachment {
+    if @has(file) and message.is_sure_of(file.path) and result is some(its) {
+      every shown in its.files {
+        message.is_sure_of(shown.path)
+          or (is_surely_named(shown, message) and not @is_expected(shown.path))
       }
     }
   }
@@ -100,14 +111,27 @@ pub fn Index.find(self, message: Message) -> Found? {
     }
   }
 
-  awaited = message.files.filter(path => not @has_beside_export(message, file_name(path)))
-  options = message.files.filter_map(path => @beside_export(path))
-    + awaited.filter_map(path => @elsewhere(path))
+  @find_among(message.files.filter(path => message.is_sure_of(path)))
+    else @find_among(message.files)
+}
+
+spec fn is_surely_named(file: Attachment, message: Message) -> Bool {
+  any path in message.files {
+    message.is_sure_of(path) and file_name(path) == file_name(file.path)
+  }
+}
+
+// Prefers a file that's beside the message's own export. Otherwise any with the right name will do,
+// unless it's beside another export that names it.
+fn Index.find_among(self, paths: [Text]) -> Found? {
+  awaited = paths.filter(path => not @has_beside_export(paths, file_name(path)))
+  options =
+    paths.filter_map(path => @beside_export(path)) + awaited.filter_map(path => @elsewhere(path))
   options.first_where(found => found.is_certain) else options.first()
 }
 
-fn Index.has_beside_export(self, message: Message, name: Str) -> Bool {
-  message.files.any(path => file_name(path) == name and @beside_export(path) is not none)
+fn Index.has_beside_export(self, paths: [Text], name: Str) -> Bool {
+  paths.any(path => file_name(path) == name and @beside_export(path) is not none)
 }
 
 fn Index.beside_export(self, path: Str) -> Found? {

@@ -1,4 +1,4 @@
-import ./attachments { file_name }
+import ./messages { file_name }
 
 fn describe(body: Str) -> Text {
   message = read(0, body, ["trip/"]) else return "nothing"

@@ -13,11 +13,19 @@ pub data Message {
   // Where the attachment would be in the drop folder. Each phone has its own name for the file, and
   // an export that was made without media has none.
   files: List<Text> = [],
+  // Those of `files` whose export lacks a part of the album, so that they may be a neighbor's.
+  unsure_files: List<Text> = [],
   event: Event? = none,  // What a notice reports, if it's of a known kind.
 }
 
 // A list in which somebody says something.
 pub type Messages = List<Message> where it.any(message => message.kind is not :notice)
+
+pub fn file_name(path: Str) -> Str { path.cut_last('/').1 else path }
+
+pub fn Message.is_sure_of(self, file: Str) -> Bool {
+  @files.any(path => path == file) and not @unsure_files.any(path => path == file)
+}
 
 // The text without its @mentions' names, which each phone writes with its own nicknames.
 pub fn Message.wording(self) -> Text { without_mentions(@text) }

@@ -5,7 +5,7 @@ import markup
 import ./attachments { Attachment }
 import ./coverage { Period, is_uncovered, marks }
 import ./histories { History, Stretch }
-import ./messages { Message }
+import ./messages { Message, file_name }
 import ./minutes { Minute, clock_text, date_text }
 import ./name_lists { Renaming }
 import ./names { Names, called }
@@ -191,7 +191,7 @@ fn Writer.line(edit self, message: Message, names: Names) -> Html {
 
 fn Writer.attached(self, message: Message) -> Html {
   path = message.files.first() else return "<i>(attachment left out of the export)</i> "
-  found = @index.find(message) else return "<i>(waiting for {attachments.file_name(path)})</i> "
+  found = @index.find(message) else return "<i>(waiting for {file_name(path)})</i> "
   doubt: Html = if found.is_certain {
     ""
   } else {
@@ -202,7 +202,7 @@ fn Writer.attached(self, message: Message) -> Html {
 }
 
 fn link(file: Attachment) -> Html {
-  (name, copy_name) = (attachments.file_name(file.path), file.copy_name())
+  (name, copy_name) = (file_name(file.path), file.copy_name())
   if not file.is_picture() { return "<a href='media/{copy_name}'>{name}</a> " }
   "<a href='media/{copy_name}'><img src='media/{copy_name}' alt='{name}' loading='lazy'></a>"
 }

@@ -59,6 +59,15 @@ pub fn Pairing.pair(edit self, i: Int, b: Int) {
   }
 }
 
+// Only an attachment can lose its partner, so no words are counted differently.
+pub fn Pairing.unpair(edit self, i: Size) {
+  require i < @incoming.size and @incoming[i].kind is :attachment
+
+  b = @base_of[i] else return
+  @base_of[i] = none
+  @incoming_of[b] = none
+}
+
 pub fn Pairing.size(self) -> Size { @base_of.count(partner => partner is not none) }
 
 pub spec fn times_paired(messages: [Message], partners: [Size?], wording: Text) -> Int {

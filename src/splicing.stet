@@ -59,7 +59,7 @@ pub fn splice(alignment: Alignment, export: Str) -> List<Message> {
       }
 
       spec base_at = base_at + [joined.size]
-      joined.push(completed(pairing, next))
+      joined.push(completed(alignment, next))
       next += 1
     }
 
@@ -78,7 +78,7 @@ pub fn splice(alignment: Alignment, export: Str) -> List<Message> {
     }
 
     spec base_at = base_at + [joined.size]
-    joined.push(completed(pairing, b))
+    joined.push(completed(alignment, b))
   }
 
   // Each paired incoming message is there as its partner.
@@ -175,29 +175,38 @@ fn goes_first(alignment: Alignment, b: Size, i: Size) -> Bool {
 }
 
 // An attachment's other copy may have a caption or a file name that this one lacks.
-fn completed(pairing: Pairing, b: Size) -> Message {
-  claim is_completion(result, pairing, b)
+fn completed(alignment: Alignment, b: Size) -> Message {
+  claim is_completion(result, alignment.pairing, b)
 
   // A file only comes from the message itself or its partner.
   claim every file in result.files {
-    pairing.base[b].files.has(file)
-      or (pairing.incoming_of[b] is some(i) and pairing.incoming[i].files.has(file))
+    alignment.pairing.base[b].files.has(file)
+      or (alignment.pairing.incoming_of[b] is some(i)
+        and alignment.pairing.incoming[i].files.has(file))
   }
 
-  message = pairing.base[b]
-  if message.kind is not :attachment { return message }
-  other = pairing.incoming[pairing.incoming_of[b] else return message]
+  pairing = alignment.pairing
+  if pairing.base[b].kind is not :attachment { return pairing.base[b] }
+  message = marked(pairing.base[b], alignment.partial.base.has(b))
+  i = pairing.incoming_of[b] else return message
+  other = marked(pairing.incoming[i], alignment.partial.incoming.has(i))
+  files = message.files + other.files.filter(file => not message.files.has(file))
   Message {
     ..message,
     text: if message.text.is_empty() { other.text } else { message.text },
-    files: message.files + other.files.filter(file => not message.files.has(file)),
+    unsure_files: files.filter(file => not message.is_sure_of(file) and not other.is_sure_of(file)),
+    files,
   }
+}
+
+fn marked(message: Message, is_partial: Bool) -> Message {
+  if is_partial { Message { ..message, unsure_files: message.files } } else { message }
 }
 
 fn translated(alignment: Alignment, i: Size, export: Str) -> Message {
   claim is_translation(result, alignment, i, export)
 
-  message = alignment.pairing.incoming[i]
+  message = marked(alignment.pairing.incoming[i], alignment.partial.incoming.has(i))
   sender = alignment.nicknames.in_base(message.sender, export)
   Message { ..message, time: message.time + alignment.shifts[i], sender }
 }

@@ -1,0 +1,248 @@
+// An album is one person's attachments, each within two minutes of the next. They all look alike,
+// so if a phone deleted one, its export doesn't say which. This pairs two copies of an album as
+// well as their captions, times and neighbors allow, and says which copy lacks a part.
+import ./coverage { is_pasted }
+import ./messages { Message, file_name }
+import ./minutes { Minute }
+import ./nicknames { Nicknames }
+import ./pairings { Pairing }
+import ./runs { tolerance }
+
+// Positions in the two lists, each in order. A pair has the incoming position first.
+pub data Album { incoming: List<Size>, base: List<Size>, pairs: List<(Size, Size)> }
+
+// The attachments whose own list lacks a part of their album, so that their pairs are guesses.
+pub data Partial { incoming: Set<Size> = Set(), base: Set<Size> = Set() }
+
+// Returns the albums that could be paired in more than one way. `nicknames` has what the runs show
+// about who is who, and `known` what the other pairs show too.
+pub fn find(
+  pairing: Pairing,
+  shifts: [Int],
+  nicknames: Nicknames,
+  known: Nicknames,
+) -> List<Album> {
+  (in_incoming, in_base) = (pairs_before(pairing.base_of), pairs_before(pairing.incoming_of))
+  var albums = List<Album>()
+  for burst in bursts(pairing, shifts) {
+    for own in burst.by_sender(pairing, known) {
+      incoming = items(own.incoming, pairing.incoming, in_incoming, i => shifts[i])
+      base = items(own.base, pairing.base, in_base, _ => 0)
+      shared_captions = captions(incoming).intersection(captions(base))
+      pairs = Matcher { incoming, base, shared_captions, nicknames }.pairs(pairing)
+      albums.push(Album {
+        incoming: own.incoming,
+        base: own.base,
+        pairs: pairs.map(((i, b)) => (own.incoming[i], own.base[b])),
+      })
+    }
+  }
+
+  albums
+}
+
+pub fn partial(albums: [Album]) -> Partial {
+  var found = Partial {}
+  for album in albums {
+    if album.pairs.is_empty() { continue }
+    if album.base.size > album.pairs.size { found.incoming.extend(album.incoming) }
+    if album.incoming.size > album.pairs.size { found.base.extend(album.base) }
+  }
+
+  found
+}
+
+// Attachments that are each within two minutes of the next, in either list.
+data Burst { incoming: List<Size> = [], base: List<Size> = [] }
+
+// Pasted lines and delayed pairs are left out, since their times aren't on the base's clock.
+fn bursts(pairing: Pairing, shifts: [Int]) -> List<Burst> {
+  var timed = List<(Minute, Size?, Size?)>()
+  for i, message in pairing.incoming {
+    if message.kind is not :attachment or is_pasted(pairing.incoming, i) { continue }
+    time = message.time + shifts[i]
+    if pairing.base_of[i] is some(b) {
+      if (pairing.base[b].time - time).abs() > tolerance or is_pasted(pairing.base, b) { continue }
+      timed.push((pairing.base[b].time, none, b))
+    }
+
+    timed.push((time, i, none))
+  }
+
+  for b, message in pairing.base {
+    if message.kind is not :attachment or is_pasted(pairing.base, b) { continue }
+    if pairing.incoming_of[b] is none { timed.push((message.time, none, b)) }
+  }
+
+  timed.sort_by_int(((time, _, _)) => time)
+  var found = List<Burst>(), start = 0
+  for end in 1..=timed.size {
+    if end < timed.size and timed[end].0 - timed[end - 1].0 <= tolerance { continue }
+    if end - start > 2 {
+      incoming = timed[start..end].filter_map(((_, i, _)) => i).sorted()
+      base = timed[start..end].filter_map(((_, _, b)) => b).sorted()
+      if not incoming.is_empty() and not base.is_empty() { found.push(Burst { incoming, base }) }
+    }
+
+    start = end
+  }
+
+  found
+}
+
+// Gives each person whom both lists have here a part of their own. Everybody else shares one.
+fn Burst.by_sender(self, pairing: Pairing, known: Nicknames) -> List<Burst> {
+  names = Set.of(@incoming.map(i => copy pairing.incoming[i].sender)).keys()
+  base_names = Set.of(@base.map(b => copy pairing.base[b].sender)).keys()
+  people = names.map(name => base_names.find_where(other => known.are_same(name, other)))
+  var parts = Map<Int?, Burst>()
+  for i in @incoming {
+    person = people[names.find(pairing.incoming[i].sender) else panic("it's one of them")]
+    parts.get_or_insert(person, Burst {}).incoming.push(i)
+  }
+
+  for b in @base {
+    at = names.find_where(name => known.are_same(name, pairing.base[b].sender))
+    person: Int? = if at is some(found) { people[found] } else { none }
+    parts.get_or_insert(person, Burst {}).base.push(b)
+  }
+
+  parts.values()
+}
+
+// An attachment, with its time on the base's clock, and how many shared messages that aren't in its
+// album come before it and after it.
+data Item { at: Size, message: read Message, time: Minute, before: Int, after: Int }
+
+// Has an entry for each position, and one for the end.
+fn pairs_before(partners: [Size?]) -> List<Int> {
+  var counts: List<Int> = [0]
+  for at, partner in partners { counts.push(counts[at] + Int(partner is not none)) }
+  counts
+}
+
+fn items(
+  positions: [Size],
+  messages: [Message],
+  counts: [Int],
+  shift: fn(Size) -> Int,
+) -> List<Item> {
+  others = counts[messages.size] - positions.sum(at => counts[at + 1] - counts[at])
+  var found = List<Item>(), own = 0
+  for at in positions {
+    (time, before) = (messages[at].time + shift(at), counts[at] - own)
+    found.push(Item { at, message: messages[at], time, before, after: others - before })
+    own += counts[at + 1] - counts[at]
+  }
+
+  found
+}
+
+fn captions(items: [Item]) -> Set<Text> {
+  Set.of(items.map(item => item.message.wording()).filter(caption => not caption.is_empty()))
+}
+
+// What two copies of one attachment usually have in common, but needn't.
+type Clue = file_name | neighbors | minute
+
+const clues_by_strength: List<List<Clue>> = [
+  [:file_name, :neighbors, :minute],
+  [:neighbors, :minute],
+  [:file_name, :neighbors],
+  [:neighbors],
+  [:minute],
+  [],
+]
+
+fn Clue.is_shared(self, ours: Item, theirs: Item) -> Bool {
+  match self {
+    :file_name => ours.message.files.any(path => {
+      theirs.message.files.any(other => file_name(other) == file_name(path))
+    })
+    :neighbors => ours.before == theirs.before
+    :minute => ours.time == theirs.time
+  }
+}
+
+// Its pairs are positions in these two lists of items.
+type Matcher {
+  incoming: [Item],
+  base: [Item],
+  shared_captions: Set<Text>,
+  nicknames: read Nicknames,
+}
+
+fn Matcher.pairs(self, pairing: Pairing) -> List<(Size, Size)> {
+  pairs = @pairs_by_caption(pairing)
+  if pairs.size < min(@incoming.size, @base.size) { return pairs }
+
+  // One copy has all of the other, which should then be in the same order.
+  is_in_order = pairs.is_sorted_by(((_, b)) => b)
+  for clues in clues_by_strength {
+    if is_in_order and pairs.all(((i, b)) => @is_like(i, b, clues)) { break }
+    if @pairs_in_order(clues) is some(found) { return found }
+  }
+
+  pairs
+}
+
+// Keeps the pairs that there are, unless one takes a caption that belongs to another.
+fn Matcher.pairs_by_caption(self, pairing: Pairing) -> List<(Size, Size)> {
+  var partners = List<Size?>.filled(@incoming.size, none), is_free = List.filled(@base.size, true)
+  for i, item in @incoming {
+    partner = pairing.base_of[item.at] else continue
+    b = @base.partition_point(other => other.at < partner)
+    if @base.get(b)?.at == partner and @captions_agree(i, b) {
+      partners[i] = b
+      is_free[b] = false
+    }
+  }
+
+  free = List.filled_by(@base.size, b => Size(b)).filter(b => is_free[b])
+  for needs_caption in [true, false] {
+    for i, edit partner in partners {
+      if partner is not none { continue }
+      partner = free.first_where(b => {
+        is_free[b] and @fits(i, b) and (@captions_agree(i, b) or not needs_caption)
+      })
+
+      if partner is some(b) { is_free[b] = false }
+    }
+  }
+
+  List.filled_by(partners.size, i => (Size(i), partners[i])).filter_map(((i, b)) => (i, try b))
+}
+
+// Pairs all of the shorter copy, or returns none.
+fn Matcher.pairs_in_order(self, clues: [Clue]) -> List<(Size, Size)>? {
+  var pairs = List<(Size, Size)>()
+  for at in 0..max(@incoming.size, @base.size) {
+    (i, b) = if @incoming.size > @base.size { (at, pairs.size) } else { (pairs.size, at) }
+    if i < @incoming.size and b < @base.size and @is_like(i, b, clues) { pairs.push((i, b)) }
+  }
+
+  if pairs.size == min(@incoming.size, @base.size) { pairs } else { none }
+}
+
+fn Matcher.is_like(self, i: Size, b: Size, clues: [Clue]) -> Bool {
+  @fits(i, b)
+    and @captions_agree(i, b)
+    and clues.all(clue => clue.is_shared(@incoming[i], @base[b]))
+}
+
+fn Matcher.fits(self, i: Size, b: Size) -> Bool {
+  (ours, theirs) = (@incoming[i], @base[b])
+
+  // A message from before the overlap is never one from after it.
+  is_across = (ours.before == 0 and theirs.after == 0) or (ours.after == 0 and theirs.before == 0)
+  (ours.time - theirs.time).abs() <= tolerance
+    and not is_across
+    and theirs.message.says_the_same_as(ours.message)
+    and @nicknames.may_be_same(ours.message.sender, theirs.message.sender)
+}
+
+// An export may leave a caption out, but not one that it has on another attachment.
+fn Matcher.captions_agree(self, i: Size, b: Size) -> Bool {
+  (ours, theirs) = (@incoming[i].message.wording(), @base[b].message.wording())
+  ours == theirs or not (@shared_captions.has(ours) or @shared_captions.has(theirs))
+}
