@@ -200,3 +200,27 @@ test "an album is whole, though the phones disagree about its times" (seed: u64)
       == without_times(chat.map(sent => sent.expected()))
   }
 }
+
+test "an album that two phones pieced together takes the order of a third that kept it whole" {
+  chat =
+    List.filled_by(3, id => Sent { id, minute: 10, sender: "Ann", is_photo: true, text: "c{id}" })
+  phones = [("ann", [1, 2][..]), ("cat", [0, 2][..]), ("bob", [0, 1, 2][..])].map(
+    ((folder, ids)) => {
+      Phone { folder, kept: ids.map(id => chat[id]), media: :files, naming: :own }
+    }
+  )
+
+  expect album_on_page(phones, closing) == chat.map(sent => sent.expected())
+}
+
+test "an album is whole and in order, however many phones lacked parts of it" (seed: u64) {
+  var rng = random.new(seed)
+  for _ in 0..10 {
+    chat = true_album(edit rng).filter(sent => sent.sender == "Ann")
+    var phones = List.filled_by(2 + rng.below(2), at => Phone.partial(edit rng, chat, "part{at}"))
+    phones.push(Phone.whole(edit rng, chat))
+    rng.shuffle(edit phones)
+    expect without_times(album_on_page(phones, any_ending(edit rng)))
+      == without_times(chat.map(sent => sent.expected()))
+  }
+}
