@@ -27,7 +27,7 @@ None.
 - A stretch uses the clock and nicknames of its first export to arrive. Of files that settle together, that's
   the oldest. The list of names only applies afterward, on the page, so it plays no part in a join.
 - A later export corrects nothing that's already joined: not a nickname that went unmatched, a time that's an
-  hour out, or the order of two messages in one minute.
+  hour out, or the order of two messages in one minute. The one exception is an album that it has whole.
 - A message is distinctive if it's text, and its export doesn't repeat it within 52 hours.
 - A message that's dated more than a day before its export's first one was pasted. It counts toward no run,
   and only pairs by its neighbors.
@@ -81,6 +81,8 @@ None.
 - An album is one person's attachments, each within two minutes of the next on either phone. If one export has more
   of it than another, the page shows that export's files, and the other's only while those haven't come. A file's
   bytes play no part in this, since two phones' copies of a photo can differ.
+- Within an album, attachments with the same caption are one, even if they're over two minutes apart. A whole copy
+  gives the order of its files and captions, while the times stay as they were. Of two whole copies, the first stands.
 - When an export takes an earlier one's place, the earlier one's messages look in both folders for their photos.
 - Words that end in "(file attached)" are taken for a file's name, unless they have a slash.
 - Links, names that begin with a dot, and names that end in .part, .partial, .crdownload, .tmp or ~ are

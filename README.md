@@ -127,7 +127,8 @@ isn't repeated within 52 hours, and a *run* is three or more of those that two e
 
 **A join keeps times, names and order.** This is proved of each join by itself. When a longer export takes an earlier
 one's place, all the joins are made again, so times and names can change, and a join can come apart (REVIEWS.md).
-- The stretch that came first keeps its messages' order, times and senders.
+- The stretch that came first keeps its messages' order, times and senders. Only attachments' files and captions can
+  change places. That this just happens to put an album in order is only tested.
 - A message is merged with at most one of the other export's, which says the same, and never with one from somebody
   whom the runs show to be another person. Any two attachments say the same unless both have captions, and those
   differ. That the two are close in time, which lookalikes merge, and finding who is who are only tested.

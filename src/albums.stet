@@ -2,6 +2,9 @@
 // so if a phone deleted one, its export doesn't say which. This pairs two copies of an album as
 // well as their captions, times and neighbors allow, and says which copy lacks a part.
 import ./coverage { is_pasted }
+import ./keeping {
+  Places, extends, extends_at, has_all_at, has_all_of, keeps_itself, keeps_through,
+}
 import ./messages { Message, file_name }
 import ./minutes { Minute }
 import ./nicknames { Nicknames }
@@ -14,8 +17,7 @@ pub data Album { incoming: List<Size>, base: List<Size>, pairs: List<(Size, Size
 // The attachments whose own list lacks a part of their album, so that their pairs are guesses.
 pub data Partial { incoming: Set<Size> = Set(), base: Set<Size> = Set() }
 
-// Returns the albums that could be paired in more than one way. `nicknames` has what the runs show
-// about who is who, and `known` what the other pairs show too.
+// `nicknames` has what the runs show about who is who, and `known` what the other pairs show too.
 pub fn find(
   pairing: Pairing,
   shifts: [Int],
@@ -44,7 +46,6 @@ pub fn find(
 pub fn partial(albums: [Album]) -> Partial {
   var found = Partial {}
   for album in albums {
-    if album.pairs.is_empty() { continue }
     if album.base.size > album.pairs.size { found.incoming.extend(album.incoming) }
     if album.incoming.size > album.pairs.size { found.base.extend(album.base) }
   }
@@ -52,42 +53,107 @@ pub fn partial(albums: [Album]) -> Partial {
   found
 }
 
-// Attachments that are each within two minutes of the next, in either list.
-data Burst { incoming: List<Size> = [], base: List<Size> = [] }
-
-// Pasted lines and delayed pairs are left out, since their times aren't on the base's clock.
-fn bursts(pairing: Pairing, shifts: [Int]) -> List<Burst> {
-  var timed = List<(Minute, Size?, Size?)>()
-  for i, message in pairing.incoming {
-    if message.kind is not :attachment or is_pasted(pairing.incoming, i) { continue }
-    time = message.time + shifts[i]
-    if pairing.base_of[i] is some(b) {
-      if (pairing.base[b].time - time).abs() > tolerance or is_pasted(pairing.base, b) { continue }
-      timed.push((pairing.base[b].time, none, b))
+// Exports that each lack a part of an album can only guess at its order. Returns the swaps that
+// give the base's copy the order of a whole one.
+pub fn swaps(albums: [Album], pairing: Pairing) -> List<(Size, Size)> {
+  var found = List<(Size, Size)>()
+  for album in albums {
+    if not album.has_better_order(pairing) { continue }
+    var order = copy album.base
+    for at, (_, b) in album.pairs {
+      from = at + (order[at..].find(b) else panic("it hasn't been placed yet"))
+      if from != at { found.push((album.base[at], album.base[from])) }
+      order.swap(at, from)
     }
-
-    timed.push((time, i, none))
-  }
-
-  for b, message in pairing.base {
-    if message.kind is not :attachment or is_pasted(pairing.base, b) { continue }
-    if pairing.incoming_of[b] is none { timed.push((message.time, none, b)) }
-  }
-
-  timed.sort_by_int(((time, _, _)) => time)
-  var found = List<Burst>(), start = 0
-  for end in 1..=timed.size {
-    if end < timed.size and timed[end].0 - timed[end - 1].0 <= tolerance { continue }
-    if end - start > 2 {
-      incoming = timed[start..end].filter_map(((_, i, _)) => i).sorted()
-      base = timed[start..end].filter_map(((_, _, b)) => b).sorted()
-      if not incoming.is_empty() and not base.is_empty() { found.push(Burst { incoming, base }) }
-    }
-
-    start = end
   }
 
   found
+}
+
+// Where both copies are whole, the base's order stands.
+fn Album.has_better_order(self, pairing: Pairing) -> Bool {
+  is_base_whole = @base.size == @incoming.size and @base.all(b => pairing.base[b].has_sure_file())
+  @pairs.size == @base.size
+    and not is_base_whole
+    and @incoming.all(i => pairing.incoming[i].has_sure_file())
+    and @base.all(b => pairing.base[b].sender == pairing.base[@base[0]].sender)
+}
+
+// The captions and files change places, and the times stay.
+pub fn swapped(messages: [Message], swaps: [(Size, Size)]) -> List<Message> {
+  claim has_all_of(result, messages) and extends(result, messages)
+
+  var reordered = messages.list()
+  proof keeps_itself(messages)
+  for (one, other) in swaps {
+    invariant has_all_of(reordered, messages) and extends(reordered, messages)
+
+    spec before = reordered
+    swap_contents(edit reordered, one, other)
+    proof keeps_through(reordered, before, messages)
+  }
+
+  reordered
+}
+
+fn swap_contents(edit messages: [Message], one: Size, other: Size) {
+  require one < messages.size and messages[one].kind is :attachment
+  require other < messages.size and messages[other].kind is :attachment
+  claim has_all_of(messages, old messages) and extends(messages, old messages)
+
+  (first, second) = (messages[one], messages[other])
+  messages[one] = Message { ..second, time: first.time, sender: first.sender }
+  messages[other] = Message { ..first, time: second.time, sender: second.sender }
+
+  spec same = Places { list: range_list(0, messages.size) }
+  spec moved = Places {
+    list: same.list.map(at => if at == one { other } else if at == other { one } else { at }),
+  }
+
+  prove extends_at(messages, old messages, same.list)
+  prove has_all_at(messages, old messages, moved.list)
+}
+
+// Attachments that are each within two minutes of the next, in either list.
+data Burst { incoming: List<Size> = [], base: List<Size> = [] }
+
+fn bursts(pairing: Pairing, shifts: [Int]) -> List<Burst> {
+  var timed = attachments_in(pairing.incoming)
+    .map(i => (pairing.incoming[i].time + shifts[i], Burst { incoming: [i] }))
+  timed.append(attachments_in(pairing.base).map(b => (pairing.base[b].time, Burst { base: [b] })))
+  timed.sort_by_int(((time, _)) => time)
+  var found = List<Burst>(), start = 0
+  for end in 1..=timed.size {
+    if end < timed.size and timed[end].0 - timed[end - 1].0 <= tolerance { continue }
+    incoming = timed[start..end].flat_map(((_, one)) => copy one.incoming).sorted()
+    base = timed[start..end].flat_map(((_, one)) => copy one.base).sorted()
+    start = end
+
+    // A delayed message's partner may be in another burst, and that pair is left as it is.
+    burst = Burst {
+      incoming: incoming.filter(i => is_free_or_among(pairing.base_of[i], base)),
+      base: base.filter(b => is_free_or_among(pairing.incoming_of[b], incoming)),
+    }
+
+    if not burst.incoming.is_empty() and not burst.base.is_empty() { found.push(burst) }
+  }
+
+  found
+}
+
+// A pasted line's time isn't on its list's clock.
+fn attachments_in(messages: [Message]) -> List<Size> {
+  var positions = List<Size>()
+  for at, message in messages {
+    if message.kind is :attachment and not is_pasted(messages, at) { positions.push(at) }
+  }
+
+  positions
+}
+
+fn is_free_or_among(partner: Size?, positions: [Size]) -> Bool {
+  at = partner else return true
+  positions.get(positions.partition_point(other => other < at)) == at
 }
 
 // Gives each person whom both lists have here a part of their own. Everybody else shares one.
@@ -235,10 +301,15 @@ fn Matcher.fits(self, i: Size, b: Size) -> Bool {
 
   // A message from before the overlap is never one from after it.
   is_across = (ours.before == 0 and theirs.after == 0) or (ours.after == 0 and theirs.before == 0)
-  (ours.time - theirs.time).abs() <= tolerance
+  ((ours.time - theirs.time).abs() <= tolerance or @have_one_caption(i, b))
     and not is_across
     and theirs.message.says_the_same_as(ours.message)
     and @nicknames.may_be_same(ours.message.sender, theirs.message.sender)
+}
+
+fn Matcher.have_one_caption(self, i: Size, b: Size) -> Bool {
+  caption = @incoming[i].message.wording()
+  not caption.is_empty() and caption == @base[b].message.wording()
 }
 
 // An export may leave a caption out, but not one that it has on another attachment.

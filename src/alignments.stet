@@ -20,6 +20,8 @@ pub type Alignment {
   // shift or an order.
   pub readonly overtaken: Set<Size>,
   pub readonly partial: Partial,
+  // What would put the base's albums in a better order, before they're aligned again.
+  pub readonly swaps: List<(Size, Size)>,
 }
   // Lists are only aligned if they share a run of three distinctive messages.
   claim overlap(@pairing.base, @pairing.incoming)
@@ -87,14 +89,9 @@ pub fn align(
   var nicknames = aligner.with_other_names()
   all_albums = albums.find(aligner.pairing, shifts, aligner.nicknames, nicknames)
   aligner.pair_albums(all_albums, shifts)
+  (partial, swaps) = (albums.partial(all_albums), albums.swaps(all_albums, aligner.pairing))
   overtaken = aligner.pair_overtaken(shifts, doubtful, edit nicknames)
-  Alignment {
-    pairing: aligner.pairing,
-    shifts,
-    nicknames,
-    overtaken,
-    partial: albums.partial(all_albums),
-  }
+  Alignment { pairing: aligner.pairing, shifts, nicknames, overtaken, partial, swaps }
 }
 
 // How many messages are paired by their times or their neighbors.

@@ -1,4 +1,5 @@
 // The history: the exports so far, joined wherever they overlap enough.
+import ./albums
 import ./alignments { Alignment }
 import ./evidence
 import ./exports { Export, Readings }
@@ -192,8 +193,21 @@ fn join(older: Stretch, newer: Stretch) -> Stretch? {
   for base in older.readings {
     for incoming in newer.readings {
       invariant every own in readings { is_splice(own, older, newer, doubtful) }
+      invariant every own in readings {
+        (any reading in older.readings {
+          keeping.extends(own, reading) and keeping.has_all_of(own, reading)
+        }) and any reading in newer.readings { keeping.has_all_of(own, reading) }
+      }
 
-      alignment = alignments.align(base, incoming, doubtful, by_number) else continue
+      first_try = alignments.align(base, incoming, doubtful, by_number) else continue
+      is_in_order = first_try.swaps.is_empty()
+      reordered = if is_in_order { [] } else { albums.swapped(base, first_try.swaps) }
+      alignment = if is_in_order {
+        first_try
+      } else {
+        alignments.align(reordered, incoming, doubtful, by_number) else first_try
+      }
+
       lined_up = alignment.lined_up()
       if lined_up > most {
         most = lined_up
@@ -203,8 +217,11 @@ fn join(older: Stretch, newer: Stretch) -> Stretch? {
       }
 
       if lined_up == most and readings.size < max_readings {
+        spliced = splicing.splice(alignment, newer.name)
+        proof keeps_through(spliced, reordered, base)
+
         // allow(slow-guard): The check stops at the first message that isn't a notice.
-        readings.push_unique(splicing.splice(alignment, newer.name))
+        readings.push_unique(spliced)
       }
     }
   }
@@ -229,14 +246,14 @@ fn joined_numbers(alignment: Alignment, older: Stretch, newer: Stretch) -> List<
 }
 
 spec fn is_splice(own: [Message], older: Stretch, newer: Stretch, doubtful: Set<Text>) -> Bool {
+  by_number = phone_numbers.in_common(older.numbers, newer.numbers)
   any base in older.readings {
     any incoming in newer.readings {
-      alignments.align(
-        base,
-        incoming,
-        doubtful,
-        phone_numbers.in_common(older.numbers, newer.numbers),
-      ) is some(alignment) and own == splicing.splice(alignment, newer.name)
+      alignments.align(base, incoming, doubtful, by_number) is some(first_try)
+        and (own == splicing.splice(first_try, newer.name)
+          or (alignments.align(albums.swapped(base, first_try.swaps), incoming, doubtful, by_number)
+              is some(alignment)
+            and own == splicing.splice(alignment, newer.name)))
     }
   }
 }

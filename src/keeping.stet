@@ -29,15 +29,20 @@ pub spec fn has_all_at(whole: [Message], part: [Message], places: [Int]) -> Bool
     }
 }
 
-// Whether they're also in the same order, with the same times and senders.
+// Whether `whole` has each message's time and sender, in the same order. Only an attachment's
+// caption and files may have moved, as they do when an album is put in order.
 pub spec fn extends(whole: [Message], part: [Message]) -> Bool {
   any places: Places { extends_at(whole, part, places.list) }
 }
 
 pub spec fn extends_at(whole: [Message], part: [Message], places: [Int]) -> Bool {
-  has_all_at(whole, part, places)
+  places.size == part.size
     and (every i, at in places {
-      whole[at].time == part[i].time and whole[at].sender == part[i].sender
+      0 <= at < whole.size
+        and whole[at].time == part[i].time
+        and whole[at].sender == part[i].sender
+        and whole[at].kind == part[i].kind
+        and (part[i].kind is :attachment or keeps(whole[at], part[i]))
     })
     and every i in 0..places.size {
       every earlier in 0..i { places[earlier] < places[i] }
@@ -48,7 +53,7 @@ pub proof fn keeps_itself(messages: [Message]) {
   claim has_all_of(messages, messages) and extends(messages, messages)
 
   spec places = Places { list: range_list(0, messages.size) }
-  prove extends_at(messages, messages, places.list)
+  prove has_all_at(messages, messages, places.list) and extends_at(messages, messages, places.list)
 }
 
 // What one join kept is still there after the next.
@@ -58,12 +63,12 @@ pub proof fn keeps_through(last: [Message], middle: [Message], first: [Message])
 
   prove every outer: Places {
     every inner: Places {
-      if has_all_at(last, middle, outer.list) and has_all_at(middle, first, inner.list) {
+      (if has_all_at(last, middle, outer.list) and has_all_at(middle, first, inner.list) {
         has_all_of(last, first)
-          and if extends_at(last, middle, outer.list) and extends_at(middle, first, inner.list) {
-            extends(last, first)
-          }
-      }
+      })
+        and if extends_at(last, middle, outer.list) and extends_at(middle, first, inner.list) {
+          extends(last, first)
+        }
     }
   } by {
     compose(last, middle, first, outer, inner)
@@ -77,14 +82,19 @@ proof fn compose(
   outer: Places,
   inner: Places,
 ) {
-  require has_all_at(last, middle, outer.list), has_all_at(middle, first, inner.list)
-  claim has_all_of(last, first)
+  claim if has_all_at(last, middle, outer.list) and has_all_at(middle, first, inner.list) {
+    has_all_of(last, first)
+  }
+
   claim if extends_at(last, middle, outer.list) and extends_at(middle, first, inner.list) {
     extends(last, first)
   }
 
   spec places = Places { list: inner.list.map(at => outer.list.get(at) else 0) }
-  prove has_all_at(last, first, places.list)
+  prove if has_all_at(last, middle, outer.list) and has_all_at(middle, first, inner.list) {
+    has_all_at(last, first, places.list)
+  }
+
   prove if extends_at(last, middle, outer.list) and extends_at(middle, first, inner.list) {
     extends_at(last, first, places.list)
   }

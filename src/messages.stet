@@ -27,6 +27,8 @@ pub fn Message.is_sure_of(self, file: Str) -> Bool {
   @files.any(path => path == file) and not @unsure_files.any(path => path == file)
 }
 
+pub fn Message.has_sure_file(self) -> Bool { @files.any(file => @is_sure_of(file)) }
+
 // The text without its @mentions' names, which each phone writes with its own nicknames.
 pub fn Message.wording(self) -> Text { without_mentions(@text) }
 
