@@ -1,4 +1,5 @@
 // Overlaps that can't settle who is who.
+import random
 import ./attachments { Attachment }
 import ./exports
 import ./histories { History }
@@ -56,4 +57,75 @@ test "a photo that could be either of two people's goes to its sender's name, an
     "13 19:00 Dad (in bob.txt): I have shaved",
   ]
   expect not html.contains("Its Dad is")
+}
+
+const people: List<Text> = ["Jo", "Mum", "Dad", "Gran"]
+
+// Each message's words name the person who truly sent it.
+fn said(minute: Int, person: Int, names: [Text]) -> Text {
+  "13 19:{minute.zero_pad(2)} {names[person]}: {people[person]} says {minute}"
+}
+
+fn is_anothers(line: Str) -> Bool {
+  (sender, words) = line[9..].cut_text(": ")
+  people.any(person => person == sender) and not (words else "").starts_with("{sender} says")
+}
+
+test "whichever people a phone gives one name, nobody's words are shown as another's" (seed: u64) {
+  var rng = random.new(seed), order = [0, 1, 2, 3]
+  rng.shuffle(edit order)
+
+  // Everybody speaks in the overlap, which is the first twelve messages.
+  chat = List.filled_by(20, at => if at < 4 { order[at] } else { rng.below(4) })
+  nicknames = people.map(_ => copy ["John", "Sam", "Mum", "Dad"][rng.below(4)])
+  (ann, bob) = (
+    List.filled_by(12, at => said(at, chat[at], people)),
+    List.filled_by(20, at => said(at, chat[at], nicknames)),
+  )
+
+  // The export that tells them apart needn't be the first.
+  before: List<List<Text>> = if rng.below(2) == 0 { [] } else { [lunch("Hubby")] }
+  lines = lines_on(page_from(before + [lunch("Hubby") + ann, bob]))[3..]
+  expect lines[..12] == ann and lines.size == 20 and not lines.any(line => is_anothers(line))
+  for at in 12..20 {
+    has_own_name = nicknames.count(name => name == nicknames[chat[at]]) == 1
+    expect (lines[at] == said(at, chat[at], people)) == has_own_name
+  }
+}
+
+test "whoever's photos of one minute a phone deleted, nobody's words are shown as another's" (
+  seed: u64,
+) {
+  var rng = random.new(seed), posters = [0, 1, 2, 3], nicknames = copy people
+  rng.shuffle(edit posters)
+  has_same_names = rng.below(2) == 0
+  if not has_same_names { rng.shuffle(edit nicknames) }
+  all = List.filled_by(2 + rng.below(3), at => (7 + rng.below(3), posters[at])).sorted()
+  var kept = [copy all, all.filter(_ => rng.below(2) == 0)]
+  rng.shuffle(edit kept)
+
+  lovely: List<Text> = if rng.below(2) == 0 { [] } else { ["13 18:30 Hubby: Lovely"] }
+  ann = kept[0].map(((minute, person)) => "13 18:0{minute} {people[person]}: <Media omitted>")
+  bob = kept[1].map(((minute, person)) => {
+    "13 18:0{minute} {nicknames[person]}: {people[person]}.jpg (file attached)"
+  })
+
+  later = List.filled_by(4, person => said(person, person, nicknames))
+  lines =
+    lines_on(page_from([lunch("Hubby") + ann + lovely, lunch("Hubby") + bob + lovely + later]))
+
+  // A name that the first export doesn't have is the second's, and so stands for nobody in the
+  // first.
+  for line in lines.last_items(4) {
+    expect not is_anothers(line)
+      or not ann.any(other => other[9..].cut(':').0 == line[9..].cut(':').0)
+  }
+
+  if has_same_names {
+    expect lines.size == 3 + all.size + lovely.size + 4
+    for (_, person) in kept[1] {
+      name = people[person]
+      expect lines.any(line => line.ends_with(" {name}: (waiting for {name}.jpg) "))
+    }
+  }
 }
