@@ -70,6 +70,9 @@ None.
 - Anyone else who is silent in an overlap keeps that export's nickname. If the history already uses it, that
   may be for somebody else, so the export's name is added, as in "Mum (in bob.txt)". So two phones'
   silent "Gran"s stay apart.
+- So does a name whose distinctive shared messages the stretch has under two people, and the page doesn't say who it is.
+  Two names are two people only if an export that's already in the stretch has both, and calls them differently. An
+  overtaken message doesn't count here. If it's the stretch that has one name for two people, both get that name.
 - A message that was edited or deleted between two exports is shown in both versions.
 - Two notices are only one if they report the same kind of event. There are seven: somebody added, somebody removed,
   somebody leaving, somebody joining, the group's creation, a security code, and any other change. The first of the

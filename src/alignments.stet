@@ -1,6 +1,7 @@
 // Lines up two lists of messages. Runs of distinctive messages show where they overlap, and the
 // other messages are paired from there.
 import ./albums { Album, Partial }
+import ./casts { Cast }
 import ./coverage { is_pasted, period_of }
 import ./evidence { is_founded, is_hours_from_measured, is_measured, overlap }
 import ./messages { Message }
@@ -30,12 +31,14 @@ pub type Alignment {
   claim every shift in @shifts { is_founded(@pairing.base, @pairing.incoming, shift) }
 
 // Returns none if there's too little overlap to be sure. A `doubtful` wording is no evidence.
-// `by_number` has the base's name for each incoming one that has the same phone number.
+// `by_number` has the base's name for each incoming one that has the same phone number, and `casts`
+// are those of the base's exports.
 pub fn align(
   base: [Message],
   incoming: [Message],
   doubtful: Set<Text> = Set(),
   by_number: Map<Text, Text> = Map(),
+  casts: [Cast] = [],
 ) -> Alignment? {
   claim if result is some(alignment) {
     alignment.pairing.base == base and alignment.pairing.incoming == incoming
@@ -86,7 +89,7 @@ pub fn align(
   if not mostly_agree(aligner.pairing, shifts) { return none }
 
   // These come last, so that they can't join two lists or change a shift.
-  var nicknames = aligner.with_other_names()
+  var nicknames = aligner.with_other_names(casts)
   all_albums = albums.find(aligner.pairing, shifts, aligner.nicknames, nicknames)
   aligner.pair_albums(all_albums, shifts)
   (partial, swaps) = (albums.partial(all_albums), albums.swaps(all_albums, aligner.pairing))
@@ -411,8 +414,17 @@ fn moved(messages: [Message], shifts: [Int]) -> List<Message> {
 }
 
 // Some people only ever send photos or say "ok".
-fn Aligner.with_other_names(self) -> Nicknames {
+fn Aligner.with_other_names(self, casts: [Cast]) -> Nicknames {
   var nicknames = @nicknames
+  for Anchor { incoming, base, .. } in @anchors {
+    if @pairing.base_of[incoming] != base { continue }
+    nicknames.learn_distinctive(
+      @pairing.incoming[incoming].sender,
+      @pairing.base[base].sender,
+      casts,
+    )
+  }
+
   for i, message in @pairing.incoming {
     if @pairing.base_of[i] is some(b) and message.kind is not :notice and not @is_in_chorus(i) {
       nicknames.learn(message.sender, @pairing.base[b].sender)

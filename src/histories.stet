@@ -1,6 +1,7 @@
 // The history: the exports so far, joined wherever they overlap enough.
 import ./albums
 import ./alignments { Alignment }
+import ./casts { Cast }
 import ./evidence
 import ./exports { Export, Readings }
 import ./keeping { keeps_itself, keeps_through }
@@ -28,6 +29,7 @@ pub data Stretch {
   arrival: Int,
   readings: Readings,
   numbers: List<Owner>,
+  casts: List<Cast>,
   joins: List<Join> = [],
 }
 
@@ -105,6 +107,7 @@ pub fn History.add(edit self, take export: Export) -> List<Join> {
     name: export.name,
     arrival: @export_count,
     numbers: phone_numbers.owners_in(export.readings[0]),
+    casts: [Cast.of(export.readings[0])],
     readings: take export.readings,
   }
 
@@ -189,7 +192,8 @@ fn join(older: Stretch, newer: Stretch) -> Stretch? {
 
   doubtful = older.doubtful_wordings().union(newer.doubtful_wordings())
   by_number = phone_numbers.in_common(older.numbers, newer.numbers)
-  var readings = List<Messages>(), numbers = List<Owner>(), best: Join? = none, most = 0
+  var readings = List<Messages>(), numbers = List<Owner>(), casts = List<Cast>()
+  var best: Join? = none, most = 0
   for base in older.readings {
     for incoming in newer.readings {
       invariant every own in readings { is_splice(own, older, newer, doubtful) }
@@ -199,13 +203,13 @@ fn join(older: Stretch, newer: Stretch) -> Stretch? {
         }) and any reading in newer.readings { keeping.has_all_of(own, reading) }
       }
 
-      first_try = alignments.align(base, incoming, doubtful, by_number) else continue
+      first_try = alignments.align(base, incoming, doubtful, by_number, older.casts) else continue
       is_in_order = first_try.swaps.is_empty()
       reordered = if is_in_order { [] } else { albums.swapped(base, first_try.swaps) }
       alignment = if is_in_order {
         first_try
       } else {
-        alignments.align(reordered, incoming, doubtful, by_number) else first_try
+        alignments.align(reordered, incoming, doubtful, by_number, older.casts) else first_try
       }
 
       lined_up = alignment.lined_up()
@@ -213,6 +217,7 @@ fn join(older: Stretch, newer: Stretch) -> Stretch? {
         most = lined_up
         best = summarize(alignment, newer.name, older.name)
         numbers = joined_numbers(alignment, older, newer)
+        casts = joined_casts(alignment, older, newer)
         readings.clear()
       }
 
@@ -232,6 +237,7 @@ fn join(older: Stretch, newer: Stretch) -> Stretch? {
     arrival: older.arrival,
     readings: try Readings.of(readings),
     numbers,
+    casts,
     joins,
   }
 }
@@ -245,15 +251,28 @@ fn joined_numbers(alignment: Alignment, older: Stretch, newer: Stretch) -> List<
   phone_numbers.first_of_each(older.numbers + renamed)
 }
 
+fn joined_casts(alignment: Alignment, older: Stretch, newer: Stretch) -> List<Cast> {
+  var casts = copy older.casts
+  for cast in newer.casts {
+    casts.push_unique(cast.renamed(name => alignment.nicknames.all_in_base(name, newer.name)))
+  }
+
+  casts
+}
+
 spec fn is_splice(own: [Message], older: Stretch, newer: Stretch, doubtful: Set<Text>) -> Bool {
   by_number = phone_numbers.in_common(older.numbers, newer.numbers)
   any base in older.readings {
     any incoming in newer.readings {
-      alignments.align(base, incoming, doubtful, by_number) is some(first_try)
+      alignments.align(base, incoming, doubtful, by_number, older.casts) is some(first_try)
         and (own == splicing.splice(first_try, newer.name)
-          or (alignments.align(albums.swapped(base, first_try.swaps), incoming, doubtful, by_number)
-              is some(alignment)
-            and own == splicing.splice(alignment, newer.name)))
+          or (alignments.align(
+            albums.swapped(base, first_try.swaps),
+            incoming,
+            doubtful,
+            by_number,
+            older.casts,
+          ) is some(alignment) and own == splicing.splice(alignment, newer.name)))
     }
   }
 }

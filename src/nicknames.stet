@@ -1,5 +1,6 @@
 // Works out who is who, from the names that two exports put on the same messages. Spelling says
 // little, since "Mum" is somebody else on each generation's phone.
+import ./casts { Cast }
 import ./phone_numbers { digits_of }
 
 pub type Nicknames {
@@ -10,6 +11,9 @@ pub type Nicknames {
   shared_messages: Map<(Text, Text), Int> = Map(),  // By the incoming name and the base name.
   best_for_incoming: Map<Text, Match> = Map(),
   best_for_base: Map<Text, Match> = Map(),
+  // The base names that are on each incoming name's distinctive messages.
+  distinctive: Map<Text, List<Text>> = Map(),
+  for_several_people: Set<Text> = Set(),  // Incoming names.
 }
 
 // It's tied if another name has as many shared messages.
@@ -25,6 +29,14 @@ pub fn Nicknames.learn(edit self, incoming: Str, base: Str) {
   count += 1
   keep_best(edit @best_for_incoming, incoming, Match { name: base, shared_messages: count })
   keep_best(edit @best_for_base, base, Match { name: incoming, shared_messages: count })
+}
+
+// Records that one distinctive message bears both names. The casts are those of the base's exports.
+pub fn Nicknames.learn_distinctive(edit self, incoming: Str, base: Str, casts: [Cast]) {
+  edit names = @distinctive.get_or_insert(incoming, [])
+  if names.any(name => name == base) { return }
+  names.push(base)
+  if casts.any(cast => cast.tells_any_apart(names)) { @for_several_people.add(incoming) }
 }
 
 fn keep_best(edit best: Map<Text, Match>, name: Str, take candidate: Match) {
@@ -74,11 +86,13 @@ pub fn Nicknames.knows_neither(self, incoming: Str, base: Str) -> Bool {
 fn Nicknames.matched(self, incoming: Str) -> Text? {
   by_number = @by_number.get(incoming)
   if by_number is some(name) and phone_numbers.are_same(incoming, name) { return name }
+  if @for_several_people.has(incoming) { return by_number }
   @best_for_incoming.get(incoming)?.name else by_number
 }
 
-// Someone who was silent in the overlap keeps their nickname. If the base uses it too, that may be
-// for another person, so the export's name is added to tell them apart.
+// Someone who was silent in the overlap keeps their nickname, and so do people who share one. If
+// the base uses it too, that may be for another person, so the export's name is added to tell them
+// apart.
 pub fn Nicknames.in_base(self, incoming: Str, export: Str) -> Text {
   if @matched(incoming) is some(name) { return name }
 
@@ -88,9 +102,14 @@ pub fn Nicknames.in_base(self, incoming: Str, export: Str) -> Text {
   name
 }
 
+// Every name that the joined list has on that sender's distinctive or new messages.
+pub fn Nicknames.all_in_base(self, incoming: Str, export: Str) -> List<Text> {
+  [@in_base(incoming, export)] + (@distinctive.get(incoming) else [])
+}
+
 // Lists each incoming name that the base spells differently, with that spelling.
 pub fn Nicknames.differences(self) -> List<(Text, Text)> {
   @best_for_incoming
     .filter_map((name, _) => (name, try @matched(name)))
-    .filter(((name, in_base)) => name != in_base)
+    .filter(((name, in_base)) => name != in_base and not @for_several_people.has(name))
 }

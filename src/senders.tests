@@ -129,3 +129,15 @@ test "whoever's photos of one minute a phone deleted, nobody's words are shown a
     }
   }
 }
+
+test "a name for two people is told from the same name in the history" {
+  ann = lunch("Grandpa") + ["13 18:10 John: On my way"]
+  bob = lunch("John") + ["13 18:10 John: On my way", "13 19:00 John: I passed my driving test"]
+  expect senders(page_from([ann, bob])) == "Grandpa, Grandpa, Grandpa, John, John (in bob.txt)"
+}
+
+test "a stretch whose first phone has one name for two people keeps it for both" {
+  ann = lunch("John") + ["13 18:10 John: On my way"]
+  bob = lunch("Grandpa") + ["13 18:10 Cousin: On my way", "13 19:00 Cousin: Here I am"]
+  expect senders(page_from([ann, bob])) == "John, John, John, John, John"
+}
