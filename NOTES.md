@@ -73,6 +73,9 @@ None.
 - So does a name whose distinctive shared messages the stretch has under two people, and the page doesn't say who it is.
   Two names are two people only if an export that's already in the stretch has both, and calls them differently. An
   overtaken message doesn't count here. If it's the stretch that has one name for two people, both get that name.
+- An attachment that could be either of two people's, each within two minutes of it, shows nothing of who is who. It
+  goes to the person whom its sender is matched with, or else to one of the same name, if neither name is matched with
+  anybody. Failing that, it's placed by its caption, time and neighbors.
 - A message that was edited or deleted between two exports is shown in both versions.
 - Two notices are only one if they report the same kind of event. There are seven: somebody added, somebody removed,
   somebody leaving, somebody joining, the group's creation, a security code, and any other change. The first of the

@@ -53,6 +53,59 @@ pub fn partial(albums: [Album]) -> Partial {
   found
 }
 
+// Returns the incoming attachments whose pair shows nothing of who is who, since one of the two
+// could as well be another person's attachment.
+pub fn contested(pairing: Pairing, shifts: [Int], nicknames: Nicknames) -> Set<Size> {
+  var found = Set<Size>()
+  for burst in bursts(pairing, shifts) {
+    incoming = unmatched(burst.incoming, pairing.incoming, i => {
+      pairing.base_of[i] is some(b) and is_matched(pairing, i, b, nicknames)
+    })
+
+    base = unmatched(burst.base, pairing.base, b => {
+      pairing.incoming_of[b] is some(i) and is_matched(pairing, i, b, nicknames)
+    })
+
+    for name, positions in incoming {
+      for i in positions {
+        b = pairing.base_of[i] else continue
+        has_rival = base.any((other_name, others) => {
+          other_name != pairing.base[b].sender
+            and others.any(other => could_pair(pairing, i, other, shifts, nicknames))
+        })
+          or incoming.any((other_name, others) => {
+            other_name != name
+              and others.any(other => could_pair(pairing, other, b, shifts, nicknames))
+          })
+
+        if has_rival { found.add(i) }
+      }
+    }
+  }
+
+  found
+}
+
+// Groups the positions by sender, without those that are already paired by who sent them.
+fn unmatched(
+  positions: [Size],
+  messages: [Message],
+  is_matched_at: fn(Size) -> Bool,
+) -> Map<Text, List<Size>> {
+  positions.filter(at => not is_matched_at(at)).group_by(at => copy messages[at].sender)
+}
+
+fn is_matched(pairing: Pairing, i: Size, b: Size, nicknames: Nicknames) -> Bool {
+  nicknames.are_matched(pairing.incoming[i].sender, pairing.base[b].sender)
+}
+
+fn could_pair(pairing: Pairing, i: Size, b: Size, shifts: [Int], nicknames: Nicknames) -> Bool {
+  (ours, theirs) = (pairing.incoming[i], pairing.base[b])
+  (ours.time + shifts[i] - theirs.time).abs() <= tolerance
+    and theirs.says_the_same_as(ours)
+    and nicknames.may_be_same(ours.sender, theirs.sender)
+}
+
 // Exports that each lack a part of an album can only guess at its order. Returns the swaps that
 // give the base's copy the order of a whole one.
 pub fn swaps(albums: [Album], pairing: Pairing) -> List<(Size, Size)> {

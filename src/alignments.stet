@@ -89,7 +89,7 @@ pub fn align(
   if not mostly_agree(aligner.pairing, shifts) { return none }
 
   // These come last, so that they can't join two lists or change a shift.
-  var nicknames = aligner.with_other_names(casts)
+  var nicknames = aligner.with_other_names(shifts, casts)
   all_albums = albums.find(aligner.pairing, shifts, aligner.nicknames, nicknames)
   aligner.pair_albums(all_albums, shifts)
   (partial, swaps) = (albums.partial(all_albums), albums.swaps(all_albums, aligner.pairing))
@@ -414,7 +414,7 @@ fn moved(messages: [Message], shifts: [Int]) -> List<Message> {
 }
 
 // Some people only ever send photos or say "ok".
-fn Aligner.with_other_names(self, casts: [Cast]) -> Nicknames {
+fn Aligner.with_other_names(self, shifts: [Int], casts: [Cast]) -> Nicknames {
   var nicknames = @nicknames
   for Anchor { incoming, base, .. } in @anchors {
     if @pairing.base_of[incoming] != base { continue }
@@ -425,7 +425,9 @@ fn Aligner.with_other_names(self, casts: [Cast]) -> Nicknames {
     )
   }
 
+  contested = albums.contested(@pairing, shifts, @nicknames)
   for i, message in @pairing.incoming {
+    if contested.has(i) { continue }
     if @pairing.base_of[i] is some(b) and message.kind is not :notice and not @is_in_chorus(i) {
       nicknames.learn(message.sender, @pairing.base[b].sender)
     }

@@ -58,6 +58,11 @@ pub fn Nicknames.are_same(self, incoming: Str, base: Str) -> Bool {
   }
 }
 
+// Whether more than their spelling shows that they're one person.
+pub fn Nicknames.are_matched(self, incoming: Str, base: Str) -> Bool {
+  @are_same(incoming, base) and not @knows_neither(incoming, base)
+}
+
 fn Nicknames.knows_incoming(self, name: Str) -> Bool {
   @best_for_incoming.has(name) or @by_number.has(name)
 }

@@ -141,3 +141,29 @@ test "a stretch whose first phone has one name for two people keeps it for both"
   bob = lunch("Grandpa") + ["13 18:10 Cousin: On my way", "13 19:00 Cousin: Here I am"]
   expect senders(page_from([ann, bob])) == "John, John, John, John, John"
 }
+
+test "such a photo doesn't go to a namesake who is known to be somebody else" {
+  // Bob's phone has the two names the other way round, as either their words or their "ok"s show.
+  hellos = each(["Hello", "Hi there"], ["ok", "ok"])
+  ann = lunch("Hubby") + [
+    "13 18:10 Mum: {hellos[0]}",
+    "13 18:20 Dad: {hellos[1]}",
+    "13 18:30 Dad: <Media omitted>",
+    "13 18:30 Mum: <Media omitted>",
+  ]
+  bob = lunch("Hubby") + [
+    "13 18:10 Dad: {hellos[0]}",
+    "13 18:20 Mum: {hellos[1]}",
+    "13 18:30 Dad: IMG-1.jpg (file attached)",
+  ]
+  expect lines_on(page_with_photo([ann, bob]))[5..]
+    == ["13 18:30 Dad: {left_out}", "13 18:30 Mum: [beard.jpg]"]
+}
+
+test "a photo still shows who its sender is, if the other person's is too far away" {
+  bob = lunch("Hubby") + ["13 18:10 Pa: <Media omitted>", "13 19:00 Pa: I have shaved"]
+  for (minute, sender) in [("08", "Pa"), ("07", "Dad")] {
+    ann = lunch("Hubby") + ["13 18:{minute} Mum: <Media omitted>", "13 18:10 Dad: <Media omitted>"]
+    expect lines_on(page_from([ann, bob])).last() == "13 19:00 {sender}: I have shaved"
+  }
+}
