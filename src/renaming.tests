@@ -99,6 +99,49 @@ test "a phone number matches by its digits, in every stretch" with scenarios {
   })
 }
 
+const lunch = ann.lines()[2..].join("\n")
+
+test "a line for a nickname applies in the first stretch to arrive, and another is reached by name"
+    with scenarios {
+  with_drop_folder(() => {
+    save_and_run("ann.txt", lunch)
+    is_earlier = each(false, true)
+    year = if is_earlier { 2020 } else { 2021 }
+    save_and_run("dora.txt", "20/06/{year}, 09:00 - Hubby: Dora and I are back")
+    for (list, doras, note) in [
+      ("Hubby = Tom", "Hubby", ""),
+      ("Hubby = Tom\nHubby (in dora.txt) = Ed", "Ed", "Hubby (in dora.txt) is shown as Ed."),
+    ] {
+      save_and_run("names.txt", list)
+      var stretches = [
+        "as in ann.txt.|Hubby is shown as Tom.|Tom|Tom|Tom",
+        "as in dora.txt.|{note}|{doras}".replace("||", "|"),
+      ]
+      if is_earlier { stretches.reverse() }
+      expect names_and_notes() == stretches.join("|")
+    }
+  })
+}
+
+fn names_and_notes() -> Text {
+  visible_lines(page())
+    .filter_map(line => {
+      if line.get(2) == ':' { return copy line[6..].cut(' ').0 }
+      if line.contains(" is shown as ") { return copy line }
+      copy try line.strip_prefix("Times and names are ")
+    })
+    .join("|")
+}
+
+test "a line for a phone number renames it in both stretches" with scenarios {
+  with_drop_folder(() => {
+    save_and_run("ann.txt", lunch.replace("Hubby", number))
+    save_and_run("dora.txt", "20/06/2021, 09:00 - {number}: Dora and I are back")
+    save_and_run("names.txt", "+447700900123 = Tom")
+    expect senders() == ["Tom", "Tom", "Tom", "Tom"]
+  })
+}
+
 test "two people can swap names, and a name is shown as its very characters" with scenarios {
   with_exports(() => {
     save_and_run("names.txt", "Ann = Hubby\nHubby = Ann\nSis = <b>A & B</b>\n")
