@@ -74,31 +74,64 @@ table Name  | text: Str | who: Int {
 type Senders = List<Name> where 1 <= it.size <= 6
 type Stretches = List<Senders> where it.size <= 3
 
-// These stretches share no words, so none is joined.
-fn chat_of(stretches: [Senders], name_of: fn(Name) -> Text) -> History {
+// These stretches share no words, so none is joined. They arrive in order, as 0.txt and so on.
+fn chat_of(stretches: [Senders], is_latest_first: Bool, name_of: fn(Int, Name) -> Text) -> History {
   var scripts = List<Text>()
   for at, people in stretches {
-    said = people.map(who => "{5000 * at} {name_of(who)} {at} @{who.text}")
-    scripts.push((said + ["{5000 * at} - Ann left", "{5000 * at} Al #Ann Sis"]).join(", "))
+    time = 5000 * if is_latest_first { 3 - at } else { at }
+    said = people.map(who => "{time} {name_of(at, who)} {at} @{who.text}")
+    scripts.push((said + ["{time} - Ann left", "{time} Al #Ann Sis"]).join(", "))
   }
 
   history_of(scripts.map(script => script[..]))
 }
 
+type Export = Int where 0 <= it <= 3
+type Line { left: Name, export: Export?, right: Name }
+
+fn Line.text(self) -> Text {
+  where_from = if @export is some(number) { " (in {number}.txt)" } else { "" }
+  "{@left.text}{where_from} = {@right.text}\n"
+}
+
+fn line_for(sender: Name, at: Int, stretches: [Senders], lines: [Line]) -> Line? {
+  is_first = not stretches[..at].any(people => people.any(name => name.who == sender.who))
+  about_them = lines.filter(line => line.left.who == sender.who)
+  about_them.first_where(line => line.export == at)
+    else about_them.first_where(line => line.export is none and (is_first or sender.text[0] == '+'))
+}
+
 test "but for its notes, the page is as if the phones had had the list's names" (
   stretches: Stretches,
-  lines: List<(Name, Name)>,
+  lines: List<Line>,
+  is_latest_first: Bool,
 ) {
-  list = lines.map(((left, right)) => "{left.text} = {right.text}\n").join("")
-  html = page_with(list, chat_of(stretches, name => name.text))
-  renamed = chat_of(stretches, name => {
-    (lines.first_where(line => line.0.who == name.who)?.1 else name).text
+  list = lines.map(line => line.text()).join("")
+  html = page_with(list, chat_of(stretches, is_latest_first, (_, name) => name.text))
+  renamed = chat_of(stretches, is_latest_first, (at, name) => {
+    (line_for(name, at, stretches, lines)?.right else name).text
   })
 
   expect html.lines().filter(line => not line.contains(" is shown as "))
     == page_with("", renamed).lines()
 
-  expect html.count(" is shown as ") == stretches.sum(people => {
-    Set.of(people.map(name => name.who)).count(who => lines.any(line => line.0.who == who))
-  })
+  var notes = 0
+  for at, people in stretches {
+    applying = people.filter(name => line_for(name, at, stretches, lines) is not none)
+    notes += Set.of(applying.map(name => name.who)).size
+  }
+
+  expect html.count(" is shown as ") == notes
+}
+
+test "a plain line for a nickname never renames people in two stretches" (
+  stretches: Stretches,
+  nickname: Name,
+  is_latest_first: Bool,
+) {
+  if nickname.text[0] == '+' { return }
+  history = chat_of(stretches, is_latest_first, (_, name) => name.text)
+  sections = page_with("{nickname.text} = Zed", history).split_text("<h2>").map(part => copy part)
+  expect sections.count(section => section.contains(">Zed</b>"))
+    == Int(stretches.any(people => people.has(nickname)))
 }
