@@ -19,6 +19,7 @@ None.
 12. The list of names changes only what senders are called. Every message keeps its words, time, place and photos.
 13. Once the list is removed, the page is byte for byte as if it had never been there.
 14. An album that one phone kept whole is whole on the page.
+15. A plain line for a nickname never renames people in two stretches.
 
 ## Other rules
 - Only WhatsApp's English markers, such as "(file attached)", are known. Other languages' are shown as plain words.
@@ -117,8 +118,11 @@ None.
   Blank lines count toward a line's number. Bad lines are logged each time that the list is saved, and at each start.
 - Any Unicode white space around a name doesn't count, in the list or on the sender that it's compared with.
 - Two left sides are the same if they're phone numbers with the same digits. "Mum" doesn't match "Mum (in bob.txt)".
-- A line applies in each stretch where its left side sent a message, even if both sides are the same. Its note comes
-  after those on joins, and spells a phone number as the list does.
+- A line applies even if both sides are the same. Its note comes after those on joins, and spells a phone number as
+  the list does. A plain line that's outranked in its stretch has no note there, and doesn't move on to another.
+- A phone number's line can name an export too, and then outranks its plain line in those stretches.
+- A line for "Mum (in bob.txt)" matches that sender in every stretch that a bob.txt was joined to. A contact's name
+  that only looks like this, such as "Bob (in Spain)", is a nickname like any other.
 - The drop folder is also listed once a minute, for network disks, and unreadable files are tried again.
 - The watcher stops if the history can't be written, if its catalog or a copy of an export is damaged, or if
   the drop folder goes away.

@@ -36,6 +36,15 @@ On the left is the name that the page has for them without the list. Their messa
 under the name on the right, and the page says "Hubby is shown as Tom." under each stretch's heading where that
 applies. Words, mentions, notices and the notes on joins stay as they are.
 
+Another phone's "Hubby" may be another man, so a line for a nickname applies in just one stretch: of those where that
+name sent a message, the one whose first export arrived first. To reach another, add the export that its "Times and
+names are as in" gives:
+
+    Hubby (in dora.txt) = Ed
+
+That applies in each stretch that's headed by an export of that name, and outranks a plain line there. It also matches a
+sender whom the page calls just that. A phone number's line applies everywhere.
+
 - Save it as UTF-8. A line is split at its last equals sign. Spaces around a name, blank lines, Windows line
   endings and a byte order mark don't count.
 - Names match exactly, capitals included, but phone numbers that begin with a plus sign match by their digits.
@@ -164,8 +173,10 @@ one's place, all the joins are made again, so times and names can change, and a 
 
 **The list of names.**
 - Whatever the list says, the page has each message's time of day and words, in order. Each sender has the name that
-  their line gives them, or their own if they have no line, so lines don't chain. Which line is theirs, the colors,
-  the notes under a heading, and that dates and photos stay as they were are only tested.
+  their line gives them, or their own if they have no line, so lines don't chain.
+- A line that names their stretch's export comes first. A plain line for a nickname doesn't apply if that name sent a
+  message in a stretch that arrived earlier. Comparing names, that no two stretches arrive together, the colors, the
+  notes under a heading, and that dates and photos stay as they were are only tested.
 - The lines that are followed never give anybody an empty name, or two names. Splitting the list into lines and
   sides, and that the good lines are followed and the bad ones logged, is only tested.
 - Putting a list in force replaces the last one whole, and changes nothing else in the history or its catalog.
@@ -204,7 +215,7 @@ a bug there would stop the program.
 | In src/ | What it does |
 |-|-|
 | stamps, bodies, notices, exports | Read an export into messages |
-| runs, nicknames, phone_numbers, pairings, albums, overtaking, alignments | Line up two lists of messages |
+| runs, nicknames, casts, phone_numbers, pairings, albums, overtaking, alignments | Line up two lists of messages |
 | splicing, histories, coverage | Join them into stretches, and find the gaps |
 | name_lists, names | Read the list of names, and say what each sender is called |
 | attachments, page | Connect photos, and write the page |

@@ -5,7 +5,8 @@ import ./phone_numbers
 // Where the list is in the drop folder.
 pub const path = "names.txt"
 
-// `name` is what the page would call somebody without the list.
+// `name` is what the page would call somebody without the list. It may also say in which export's
+// stretch, as in "Hubby (in dora.txt)".
 pub data Renaming { name: Text, shown_as: Text }
 
 // Why a line can't be followed.
@@ -25,6 +26,11 @@ pub type Person = number(digits: Text) | named(Text)
 
 pub fn person(name: Str) -> Person {
   bare = unicode.trim(name)
+  if bare.cut_text(" (in ") is (before, some(export)) {
+    who = unicode.trim(before)
+    return :named("{phone_numbers.digits_of(who).map(digits => "+{digits}") else who} (in {export}")
+  }
+
   if phone_numbers.digits_of(bare) is some(digits) { :number(digits) } else { :named(bare) }
 }
 

@@ -1,4 +1,5 @@
 // These tests go from a list's text to the page.
+import ./exports
 import ./histories { History }
 import ./page
 import ./samples { history_of, visible_lines }
@@ -33,10 +34,9 @@ test "each stretch says which lines apply to it, in the list's order, after its 
     "4 January 1970",
     "Times and names are as in 2.txt.",
     "C is shown as Carl.",
-    "A is shown as Ann.",
     "4 January 1970",
     "11:20 Carl d",
-    "11:21 Ann e",
+    "11:21 A e",
   ]
 }
 
@@ -50,6 +50,46 @@ test "a name that has its export's added is somebody else" {
   (line, expected) =
     each(("Mum = Jo", "Jo, A, A, A, Mum (in 1.txt)"), ("Mum (in 1.txt) = Jo", "Mum, A, A, A, Jo"))
   expect senders(page_with(line, history)).map(sender => sender.0).join(", ") == expected
+}
+
+fn shown_senders(list: Str, history: History) -> Text {
+  senders(page_with(list, history)).map(sender => sender.0).join(", ")
+}
+
+// Each of these is chat.txt, as when one zip is saved over another.
+fn under_one_name(scripts: [Str]) -> History {
+  var history = History.new()
+  for script in scripts {
+    _ = history.add(exports.Export { name: "chat.txt", readings: [samples.chat(script)] })
+  }
+
+  history
+}
+
+test "a line that names an export applies in each stretch that's headed by that name" {
+  history = under_one_name(["0 A a", "5000 A b"])
+  expect shown_senders("A = Ann\nA (in chat.txt) = Al", history) == "Al, Al"
+  expect not page_with("A = Ann\nA (in chat.txt) = Al", history).contains("as Ann")
+}
+
+test "a line that names an export also matches each sender whom the page calls just that" {
+  history = under_one_name([
+    "0 M x, 9 A a, 10 A b, 30 A c",
+    "9 A a, 10 A b, 30 A c, 40 M y",
+    "5000 M z, 5009 A d, 5010 A e, 5030 A f",
+    "5009 A d, 5010 A e, 5030 A f, 5040 M w",
+  ])
+  expect shown_senders("M (in chat.txt) = Jo", history) == "Jo, A, A, A, Jo, Jo, A, A, A, Jo"
+}
+
+test "a nickname that only looks as if it named an export is still a nickname" {
+  var history = History.new()
+  for day in [13, 20] {
+    text = "{day}/03/2021, 10:00 - Bob (in Spain): hola {day}"
+    _ = history.add(exports.parse("chat.txt", text) else panic("it's an export"))
+  }
+
+  expect shown_senders("Bob (in Spain) = Rob", history) == "Rob, Bob (in Spain)"
 }
 
 test "a sender with an odd space after the name can still be listed" {

@@ -103,9 +103,11 @@ pub fn Nicknames.in_base(self, incoming: Str, export: Str) -> Text {
 
   // Several exports may have had one name, since a file can be overwritten.
   var name = copy incoming
-  while @base_names.has(name) { name.add(" (in {export})") }
+  while @base_names.has(name) { name.add(suffix_for(export)) }
   name
 }
+
+pub fn suffix_for(export: Str) -> Text { " (in {export})" }
 
 // Every name that the joined list has on that sender's distinctive or new messages.
 pub fn Nicknames.all_in_base(self, incoming: Str, export: Str) -> List<Text> {

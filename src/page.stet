@@ -8,7 +8,7 @@ import ./histories { History, Stretch }
 import ./messages { Message, file_name }
 import ./minutes { Minute, clock_text, date_text }
 import ./name_lists { Renaming }
-import ./names { Names, called }
+import ./names { Names, as_called }
 
 const style: Html = embed "style.html"
 const color_count = 8  // The style has classes c0 to c7.
@@ -18,7 +18,10 @@ const overlap_notice: Html = "<aside>This next part has too little in common wit
 pub fn render(history: History, files: [Attachment], renamings: [Renaming] = []) -> Html {
   // It has every message of every stretch, in order, each with its own line, whatever the list
   // says.
-  claim shows(result.text(), by_start(history).flat_map(stretch => stretch.readings[0]), renamings)
+  claim shows(
+    result.text(),
+    by_start(history).flat_map(stretch => as_called(stretch, history.stretches, renamings)),
+  )
 
   // Each uncovered minute between two stretches is in a gap that the page names.
   claim every minute: Int {
@@ -39,7 +42,7 @@ pub fn render(history: History, files: [Attachment], renamings: [Renaming] = [])
   stretches = by_start(history)
   periods = periods_of(stretches)
   gaps = coverage.gaps_to_mark(periods)
-  names = Names.new(renamings)
+  names = Names.new(renamings, history.stretches)
   var writer = Writer { index: attachments.Index.new(history, files) }, body: Html = ""
   for at, stretch in stretches {
     invariant every earlier in gaps[..at] {
@@ -57,18 +60,17 @@ pub fn render(history: History, files: [Attachment], renamings: [Renaming] = [])
     section = writer.section(stretch, periods[at], names)
     proof shows_next(
       body.text(),
-      stretches[..at].flat_map(done => done.readings[0]),
+      stretches[..at].flat_map(done => as_called(done, history.stretches, renamings)),
       notice.text(),
       section.text(),
-      stretch.readings[0],
+      as_called(stretch, history.stretches, renamings),
       [],
-      renamings,
     )
     body.add(notice)
     body.add(section)
   }
 
-  spec all = stretches.flat_map(done => done.readings[0])
+  spec all = stretches.flat_map(done => as_called(done, history.stretches, renamings))
   years = writer.years.keys().sorted().map(year => year_link(year))
   head: Html = """
     <!doctype html>
@@ -80,7 +82,7 @@ pub fn render(history: History, files: [Attachment], renamings: [Renaming] = [])
 
     """
   foot: Html = if stretches.is_empty() { "<p>No export has been dropped in yet.</p>" } else { "" }
-  proof shows_next([], [], head.text(), body.text(), all, foot.text(), renamings)
+  proof shows_next([], [], head.text(), body.text(), all, foot.text())
   "{head}{body}{foot}"
 }
 
@@ -112,19 +114,14 @@ type Writer {
 }
 
 fn Writer.section(edit self, stretch: Stretch, period: Period, names: Names) -> Html {
-  claim shows(result.text(), stretch.readings[0], names.renamings)
+  claim shows(result.text(), as_called(stretch, names.stretches, names.renamings))
 
   var html = heading(stretch, period, names)
-  days = stretch.messages().chunks_by(message => message.time.floor_div(minutes.day))
+  messages = names.renamed(stretch)
+  days = messages.chunks_by(message => message.time.floor_div(minutes.day))
   for at, day in days {
-    article = @article(day, names)
-    proof shows_both(
-      html.text(),
-      days[..at].flat_map(done => done),
-      article.text(),
-      day,
-      names.renamings,
-    )
+    article = @article(day)
+    proof shows_both(html.text(), days[..at].flat_map(done => done), article.text(), day)
     html.add(article)
   }
 
@@ -141,15 +138,15 @@ fn heading(stretch: Stretch, period: Period, names: Names) -> Html {
   }
 
   for join in stretch.joins { html.add("<p class='about'>{join.description()}</p>\n") }
-  for renaming in names.applying_to(stretch.messages()) {
+  for renaming in names.applying_to(stretch) {
     html.add("<p class='about'>{renaming.name} is shown as {renaming.shown_as}.</p>\n")
   }
 
   html
 }
 
-fn Writer.article(edit self, day: [Message], names: Names) -> Html {
-  claim shows(result.text(), day, names.renamings)
+fn Writer.article(edit self, day: [Message]) -> Html {
+  claim shows(result.text(), day)
 
   var html: Html = ""
   year = Int(minutes.date(day[0].time).year)
@@ -160,29 +157,29 @@ fn Writer.article(edit self, day: [Message], names: Names) -> Html {
 
   html.add("<article><h3>{date_text(day[0].time)}</h3>\n")
   for at, message in day {
-    line = @line(message, names)
-    proof shows_one(line.text(), message, names.renamings)
+    line = @line(message)
+    proof shows_one(line.text(), message)
 
     // The lines so far, followed by this one, show one more of the day's messages.
-    proof shows_both(html.text(), day[..at], line.text(), [message], names.renamings)
+    proof shows_both(html.text(), day[..at], line.text(), [message])
     html.add(line)
   }
 
   end: Html = "</article>\n"
-  proof shows_both(html.text(), day, end.text(), [], names.renamings)
+  proof shows_both(html.text(), day, end.text(), [])
   html.add(end)
   html
 }
 
 fn escaped(text: Str) -> Html { "{text}" }
 
-fn Writer.line(edit self, message: Message, names: Names) -> Html {
-  claim is_line(result.text(), message, names.renamings)
+fn Writer.line(edit self, message: Message) -> Html {
+  claim is_line(result.text(), message)
 
   (clock, words) = (escaped(clock_text(message.time)), escaped(message.text))
   if message.kind is :notice { return "<p><time>{clock}</time> <i>{words}</i></p>\n" }
 
-  name = names.shown(message.sender)
+  name = message.sender
   next_color = @colors.size % color_count
   color = @colors.get_or_insert(name, next_color)
   attached: Html = if message.kind is :attachment { @attached(message) } else { "" }
