@@ -438,3 +438,49 @@ test "a zip that's overwritten at any moment isn't refused, and no photo goes as
     expect shown().map(line => copy line[9..])[3..] == ["Ann: [sea]", "Bob: [dog]"]
   })
 }
+
+const waiting = "13 09:00 Ann: IMG-1.jpg (file attached)"
+const his_chat = export_text(opening + ["13 19:00 Bob: IMG-1.jpg (file attached)"])
+
+fn his_files() -> List<Packing> { [file("chat.txt", his_chat), file("IMG-1.jpg", "dog")] }
+
+fn unzip(files: [Packing], folder: Str) {
+  for one in files {
+    write_file("drop/{folder}{one.name.utf8_lossy()}", one.contents)
+  }
+}
+
+test "the same zip again, under another name or unzipped, leaves another's message waiting"
+    with scenarios {
+  with_drop_folder(() => {
+    save_and_run("ann.txt", export_text([copy waiting] + opening))
+    save_and_run("bob.zip", zip_of(his_files()))
+    before = page()
+    expect shown()[0] == "13 09:00 Ann: (waiting for IMG-1.jpg)"
+
+    name = each("bob (1).zip", "old.zip", "bob/")
+    if name == "old.zip" { remove_file("drop/bob.zip") }
+    if name == "bob/" {
+      unzip(his_files(), name)
+    } else {
+      write_file("drop/{name}", zip_of(his_files()))
+    }
+
+    run_once()
+    expect page() == before
+  })
+}
+
+test "a repeated export still connects the photos that it brings" with scenarios {
+  with_drop_folder(() => {
+    save_and_run("bob.txt", his_chat)
+    if each(false, true) {
+      unzip(his_files(), "bob/")
+    } else {
+      write_file("drop/bob.zip", zip_of(his_files()))
+    }
+
+    run_once()
+    expect shown() == opening + ["13 19:00 Bob: [dog]"]
+  })
+}
