@@ -484,3 +484,54 @@ test "a repeated export still connects the photos that it brings" with scenarios
     expect shown() == opening + ["13 19:00 Bob: [dog]"]
   })
 }
+
+// Where a phone's files are saved. Several phones may share the top of the drop folder.
+type Place = zip | folder | top
+
+fn save_in(place: Place, name: Str, files: [Packing]) {
+  match place {
+    :zip => write_file("drop/{name}.zip", zip_of(files))
+    :folder => unzip(files, "{name}/")
+    :top => unzip(
+      files.map(one => if one.name == "chat.txt".bytes {
+        file("{name}.txt", one.contents)
+      } else {
+        one
+      }),
+      "",
+    )
+  }
+
+  run_once()
+}
+
+// Every phone uses the same two names for photos of its own, and may have come without them.
+type Dropped { place: Place, has_photos: (Bool, Bool), is_joined: Bool }
+type Droppings = List<Dropped> where 1 <= it.size <= 3
+
+fn Dropped.files(self, number: Int) -> List<Packing> {
+  lines = [1, 2].map(photo => "2{number} 0{photo}:00 P{number}: IMG-{photo}.jpg (file attached)")
+  var files =
+    [file("chat.txt", export_text(if @is_joined { opening + lines } else { lines }))].list()
+  if @has_photos.0 { files.push(file("IMG-1.jpg", "first of {number}")) }
+  if @has_photos.1 { files.push(file("IMG-2.jpg", "second of {number}")) }
+  files
+}
+
+test "a copy of any phone's files, wherever it's saved, leaves the page as it was" (
+  phones: Droppings,
+  place: Place,
+) with scenarios {
+  with_drop_folder(() => {
+    for number, phone in phones { save_in(phone.place, "{number}", phone.files(number)) }
+    before = page()
+    for number, phone in phones {
+      save_in(place, "copy of {number}", phone.files(number))
+      expect page() == before
+    }
+
+    // A restart meets the copies again.
+    run_once()
+    expect page() == before
+  })
+}
