@@ -122,7 +122,8 @@ isn't repeated within 52 hours, and a *run* is three or more of those that two e
 - Once an export has been taken, the same bytes under any name add and change no message, whatever has been taken
   since. Nor does an export whose text is a kept copy's, or the start of one. That this survives a restart, and
   that line endings are ignored, is only tested.
-- That isn't proved of the photos that come with it. A repeated zip's photos can still change the page (REVIEWS.md).
+- That isn't proved of the photos that come with it. That a copy of a zip or a folder leaves the whole page as it
+  was is only tested.
 
 **No shift is guessed.**
 - Exports are only joined if they share three distinctive messages whose times differ by the same amount,
@@ -160,7 +161,8 @@ one's place, all the joins are made again, so times and names can change, and a 
 - A file from an export that lacks a part of its album is never shown once a fuller export has its own file beside it.
   Telling which export lacks a part, and pairing their albums, is only tested.
 - Until then, it can get another folder's file of that name, which may be a different photo. It never gets one that's
-  beside another export that names it, unless that export was passed over as a repeat.
+  beside another export that names it, or that has such a file's name and bytes. An export that was passed over as a
+  repeat doesn't count as naming any.
 - Choosing among those files, copying them and putting them on the page are only tested.
 
 **Zips.** These begin once a zip's directory has been read. Reading it is only tested.

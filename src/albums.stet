@@ -269,6 +269,7 @@ const clues_by_strength: List<List<Clue>> = [
   [:neighbors, :minute],
   [:file_name, :neighbors],
   [:neighbors],
+  [:file_name],
   [:minute],
   [],
 ]

@@ -26,6 +26,12 @@ pub spec fn Index.has(self, file: Attachment) -> Bool {
 // Whether some message expects a file at just this path.
 pub spec fn Index.is_expected(self, path: Text) -> Bool { @path_mentions.has(path) }
 
+// Whether a file of this name, with the same bytes, is just where some message expects it.
+pub spec fn Index.is_copy_of_expected(self, file: Attachment) -> Bool {
+  @by_name.get(file_name(file.path)) is some(named)
+    and any other in named { other.sha256 == file.sha256 and @is_expected(other.path) }
+}
+
 spec fn Index.expects_all(self, messages: [Message]) -> Bool {
   every message in messages {
     every path in message.files { @is_expected(path) }
@@ -103,11 +109,13 @@ pub fn Index.find(self, message: Message) -> Found? {
     }
   }
 
-  // A file is only shown if the message names it, and never if it's just another message's.
+  // A file is only shown if the message names it, and never if it's just another message's, or a
+  // copy of that.
   claim if result is some(its) {
     every file in its.files {
       (any path in message.files { file_name(path) == file_name(file.path) })
-        and (message.files.has(file.path) or not @is_expected(file.path))
+        and (message.files.has(file.path)
+          or not (@is_expected(file.path) or @is_copy_of_expected(file)))
     }
   }
 
@@ -122,7 +130,7 @@ spec fn is_surely_named(file: Attachment, message: Message) -> Bool {
 }
 
 // Prefers a file that's beside the message's own export. Otherwise any with the right name will do,
-// unless it's beside another export that names it.
+// unless it's beside another export that names it, or is a copy of one that is.
 fn Index.find_among(self, paths: [Text]) -> Found? {
   awaited = paths.filter(path => not @has_beside_export(paths, file_name(path)))
   options =
@@ -150,13 +158,16 @@ fn Index.beside_export(self, path: Str) -> Found? {
 fn Index.elsewhere(self, path: Str) -> Found? {
   claim if result is some(its) {
     every file in its.files {
-      file_name(file.path) == file_name(path) and not @is_expected(file.path)
+      file_name(file.path) == file_name(path)
+        and not @is_expected(file.path)
+        and not @is_copy_of_expected(file)
     }
   }
 
   named = try @by_name.get(file_name(path))
+  expected = named.filter(file => @path_mentions.has(file.path))
   found(
-    named.filter(file => not @path_mentions.has(file.path)),
+    named.filter(file => not expected.any(other => other.sha256 == file.sha256)),
     @name_mentions.get(file_name(path)) == 1,
   )
 }

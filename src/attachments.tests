@@ -47,3 +47,27 @@ test "a copy's name takes only a plain extension" {
 test "two files beside an export aren't both passed over for a third of that name" {
   expect shown(["0 A #ann/1.jpg"], "ann/1.jpg=sea ann/1.jpg=sky other/1.jpg=dog") == "sea+sky?"
 }
+
+test "a copy of one message's photo isn't given to another, but a different photo may be" {
+  exports = ["0 A #ann/1.jpg", "9 B #bob/1.jpg"]
+  expect shown(exports, "bob/1.jpg=dog copy/1.jpg=dog") == "waiting dog"
+  expect shown(exports, "bob/1.jpg=dog copy/1.jpg=dog photos/1.jpg=sea") == "sea? dog"
+  expect shown(exports, "bob/1.jpg=dog ann/1.jpg=dog") == "dog dog"
+}
+
+test "a whole album's files are preferred, though they're not beside its export" {
+  three = "0 A a, 1 A b, 2 A c"
+  ann = "{three}, 3 A #ann/2.jpg, 3 A #ann/3.jpg"
+  bob = "{three}, 3 A #bob/1.jpg, 3 A #bob/2.jpg, 3 A #bob/3.jpg"
+  exports = each([ann[..], bob[..]], [bob[..], ann[..]])
+  zipped = "zip/1.jpg=one zip/2.jpg=two zip/3.jpg=three"
+  expect shown(exports, "ann/2.jpg=two ann/3.jpg=three {zipped}") == "one two three"
+
+  // The phones may disagree about where somebody's words came.
+  (first, amid) = (ann.replace("3 A #ann/2", "3 B hi, 3 A #ann/2"), "{bob}, 3 B hi")
+  expect shown([first, amid], "ann/2.jpg=two ann/3.jpg=three {zipped}") == "one two three"
+
+  // Ann's phone may also have numbered them for itself.
+  renumbered = "{three}, 3 A #ann/1.jpg, 3 A #ann/2.jpg"
+  expect shown([renumbered, bob], "ann/1.jpg=two ann/2.jpg=three {zipped}") == "one two three"
+}
