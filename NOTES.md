@@ -86,7 +86,8 @@ None.
 - A photo is found by its file name, preferably beside its export. If the name fits several messages or
   several different files, all are shown and marked as uncertain. A file that no message names isn't copied.
 - A file with the same name and bytes as one that's beside an export which names it is a copy. No other message gets
-  it, unless it's beside that message's own export.
+  it, unless it's beside that message's own export. Even there it doesn't count if it came with, or after, a repeat of
+  the export that first brought it.
 - An album is one person's attachments, each within two minutes of the next on either phone. If one export has more
   of it than another, the page shows that export's files, and the other's only while those haven't come. A file's
   bytes play no part in this, since two phones' copies of a photo can differ.

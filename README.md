@@ -156,7 +156,7 @@ one's place, all the joins are made again, so times and names can change, and a 
 
 **Photos.**
 - A message is only given a file that it names. Once such a file has been copied from beside the message's export,
-  the message isn't left waiting, and no other folder's file of that name is shown instead, unless an export with
+  and not as part of a repeat,  the message isn't left waiting, and no other folder's file of that name is shown instead, unless an export with
   more of the album names it.
 - A file from an export that lacks a part of its album is never shown once a fuller export has its own file beside it.
   Telling which export lacks a part, and pairing their albums, is only tested.

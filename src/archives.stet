@@ -17,6 +17,7 @@ import system
 import ./attachments { Attachment }
 import ./exports
 import ./histories { History, Join }
+import ./messages { file_name }
 import ./name_lists { Renaming }
 import ./page
 import ./sources { Source }
@@ -45,8 +46,9 @@ spec fn Catalog.has_taken(self, hash: Text) -> Bool {
   any kept in @exports { kept.sha256 == hash or kept.stands_for.has(hash) }
 }
 
-// The size and time are the dropped file's, and tell a later run that it needn't read it again.
-data KeptFile { sha256: Text, size: Int, modified: system.FileTime }
+// The size and time are the dropped file's, and tell a later run that it needn't read it again. A
+// repeat only came here with a copy of its export, so it's nothing to the exports that are here.
+data KeptFile { sha256: Text, size: Int, modified: system.FileTime, is_repeat: Bool = false }
 
 Catalog is Json { is_saved = true }
 
@@ -72,6 +74,9 @@ pub type Archive {
       if (old @catalog).has_taken(hash) { @catalog.has_taken(hash) }
     }
   }
+
+// The folders in which each kept export has been met again, by its name.
+pub type Repeats = Map<Text, Set<Text>>
 
 pub type Outcome =
   | added(List<Join>)
@@ -269,7 +274,7 @@ pub fn Archive.has_copy(self, file: io.Entry) -> Bool {
 
 // Earlier files at the same path are kept too. But if one is just the start of another, only the
 // whole one counts, whichever came first.
-pub fn Archive.add_attachment(edit self, file: Source) {
+pub fn Archive.add_attachment(edit self, file: Source, repeats: Repeats = Map()) {
   var kept = KeptFile { sha256: file.sha256(), size: file.stat.size, modified: file.stat.modified }
   io.save_with(@media_path(file.path, kept), add => file.each_piece(kept.size, piece => add(piece)))
 
@@ -283,8 +288,27 @@ pub fn Archive.add_attachment(edit self, file: Source) {
     }
   }
 
+  kept.is_repeat = @catalog.is_repeat(file.path, kept.sha256, repeats)
   @catalog.media[file.path] = versions + [kept]
   @is_page_stale = true
+}
+
+// Whether the file is new at this path, and beside a copy of an export that has brought it before.
+fn Catalog.is_repeat(self, path: Str, sha256: Str, repeats: Repeats) -> Bool {
+  folder = copy exports.folder_of(path)
+  not @has_attachment(path, sha256) and @exports.any(kept => {
+    others = repeats.get(kept.name) else return false
+    if not others.has(folder) { return false }
+    names = [copy kept.name] + kept.continues.map(earlier => copy earlier.name)
+    own = names.map(name => copy exports.folder_of(name))
+    not own.has(folder)
+      and (own + others.keys()).any(other => @has_attachment("{other}{file_name(path)}", sha256))
+  })
+}
+
+fn Catalog.has_attachment(self, path: Str, sha256: Str) -> Bool {
+  @media.get(path) is some(versions)
+    and versions.any(kept => kept.sha256 == sha256 and not kept.is_repeat)
 }
 
 fn Archive.media_path(self, path: Str, kept: KeptFile) -> Path {
@@ -310,7 +334,9 @@ fn is_start_of(part_path: Path, whole_path: Path) -> Bool {
 fn Catalog.attachments(self) -> List<Attachment> {
   var all = List<Attachment>()
   for path, versions in @media {
-    for kept in versions { all.push(Attachment { path, sha256: kept.sha256 }) }
+    for kept in versions {
+      if not kept.is_repeat { all.push(Attachment { path, sha256: kept.sha256 }) }
+    }
   }
 
   all

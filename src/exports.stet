@@ -60,7 +60,7 @@ pub fn parse(name: Str, text: Str, earlier: [Earlier] = []) -> Export? {
   Export { name: dropped.shown(name), readings: try Readings.of(readings) }
 }
 
-fn folder_of(name: Str) -> Str {
+pub fn folder_of(name: Str) -> Str {
   if name.find_last('/') is some(slash) { name[..slash + 1] } else { "" }
 }
 

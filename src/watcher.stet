@@ -6,6 +6,7 @@ import system
 import tasks
 import ./archives { Archive, Outcome }
 import ./dropped { Unreadable }
+import ./exports { folder_of }
 import ./name_lists
 import ./settling { Tracker }
 import ./sources { Source }
@@ -27,6 +28,7 @@ pub type Watcher {
   // Each is only logged once, though its file is tried again. A zip's is logged once for each
   // version, since many zips come under one name, and so is a bad line of the list.
   problems: Set<(Text, io.Stat?)> = Set(),
+  repeats: archives.Repeats = Map(),
 }
 
 pub fn Watcher.new(drop_path: Path, take archive: Archive, settle: Duration) -> Watcher {
@@ -111,7 +113,7 @@ fn Watcher.take_in(edit self, drop: io.Folder, entry: io.Entry, role: Role) {
       :export if zips.is_zip(entry.name) => @take_zip(file, role)
       :export if entry.name == name_lists.path => @take_list(Source.whole(file))
       :export => @try_as_export(Source.whole(file))
-      :attachment => @archive.add_attachment(Source.whole(file))
+      :attachment => @archive.add_attachment(Source.whole(file), @repeats)
       :zip_of_attachments => @take_zip(file, role)
     }
   } catch Unreadable(failure) {
@@ -145,14 +147,22 @@ fn Watcher.add_exports(edit self, zip: Zip) -> List<(Text, Outcome)> {
   var outcomes = List<(Text, Outcome)>()
   for listed in zip.list() {
     if zip.receipt.exports.has(listed.name) {
-      outcome = @archive.add_export(listed.name, Source.inside(zip, listed).read())
-      outcomes.push((listed.name, outcome))
+      outcomes.push((listed.name, @add_export(Source.inside(zip, listed))))
     } else {
       say_if_text(listed.name)
     }
   }
 
   outcomes
+}
+
+fn Watcher.add_export(edit self, source: Source) -> Outcome {
+  outcome = @archive.add_export(source.path, source.read())
+  if outcome is :part_of(export) {
+    @repeats.get_or_insert(export, Set()).add(folder_of(source.path))
+  }
+
+  outcome
 }
 
 fn Watcher.take_list(edit self, source: Source) {
@@ -172,7 +182,7 @@ fn Watcher.take_list(edit self, source: Source) {
 
 fn Watcher.try_as_export(edit self, source: Source) {
   if not source.is_export() { return say_if_text(source.path) }
-  outcome = @archive.add_export(source.path, source.read())
+  outcome = @add_export(source)
   @archive.publish()
   @say_outcome(source.path, outcome)
 }

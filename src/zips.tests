@@ -535,3 +535,20 @@ test "a copy of any phone's files, wherever it's saved, leaves the page as it wa
     expect page() == before
   })
 }
+
+test "a repeated zip that brought photos changes nothing when it's unzipped beside another export"
+    with scenarios {
+  with_drop_folder(() => {
+    save_and_run("ann.txt", export_text([copy waiting] + opening))
+    save_and_run("bob/chat.txt", his_chat)
+    save_and_run("bob.zip", zip_of(his_files()))
+    before = page()
+    unzip(his_files(), "")
+    run_once()
+    expect page() == before
+
+    // Her own photo still finds its message.
+    save_and_run("IMG-1.jpg", "the sea")
+    expect shown()[0] == "13 09:00 Ann: [the sea]"
+  })
+}
