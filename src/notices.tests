@@ -1,4 +1,7 @@
-import ./march { around, closing, joined, opening }
+import ./exports
+import ./histories { History }
+import ./march { around, closing, export_text, joined, lines_on, opening }
+import ./page
 
 const code_changed = "13 18:07 Your security code with Dad changed. Tap to learn more."
 const carl_added = "13 18:08 Ann added Carl"
@@ -63,4 +66,35 @@ test "whatever notices come together, each kind is there as often as in the expo
     expect shown.count(its => its == kind)
       == max(ann.count(sample => sample.kind == kind), bob.count(sample => sample.kind == kind))
   }
+}
+
+// The second export is an iPhone's.
+fn joined_with_iphone(android: [Text], iphone: [Text]) -> List<Text> {
+  bracketed = iphone.map(line => "[{line[..2]}/03/2021, {line[3..8]}:10] {line[9..]}\n").join("")
+  var history = History.new()
+  for (name, text) in [("ann.txt", export_text(android)), ("cat.txt", bracketed)] {
+    _ = history.add(exports.parse(name, text) else panic("it's an export"))
+  }
+
+  lines_on(page.render(history, []).text())
+}
+
+test "an iPhone's notices are nobody's words, and its other marked lines keep their senders" {
+  android = opening
+    + ["13 18:10 Your security code with Bob changed. Tap to learn more.", "13 18:11 Cat was added"]
+  iphone = opening + [
+    "13 18:10 Bob: \u{200e}Your security code with Bob changed.",
+    "13 18:11 Cat: \u{200e}Cat was added",
+    "13 18:20 Family: \u{200e}You're now an admin",
+    "13 18:30 Bob: \u{200e}Location: https://maps.example/?q=1,2",
+    "13 18:31 Bob: \u{200e}This message was deleted.",
+    "13 18:32 Bob: Cat was added",
+  ]
+  expect joined_with_iphone(android, iphone)
+    == android + [
+      "13 18:20 You're now an admin",
+      "13 18:30 Bob: Location: https://maps.example/?q=1,2",
+      "13 18:31 Bob: This message was deleted",
+      "13 18:32 Bob: Cat was added",
+    ]
 }
