@@ -34,6 +34,7 @@ table Sample  | kind: Str  | text: Str {
   subject     | "change"   | "Ann changed the subject to \"Carl added a security code here\""
   icon        | "change"   | "You changed this group's icon"
   admin       | "admin"    | "You're now an admin"
+  no_admin    | "no admin" | "You're no longer an admin"
   pinned      | "pinned"   | "Ann pinned a message"
   you_pinned  | "I pinned" | "You pinned a message"
 }
@@ -97,4 +98,31 @@ test "an iPhone's notices are nobody's words, and its other marked lines keep th
       "13 18:31 Bob: This message was deleted",
       "13 18:32 Bob: Cat was added",
     ]
+}
+
+// A pin is of no known kind, so an iPhone's keeps the name that it comes under.
+test "every notice of a known kind is the same from an iPhone as from Android" {
+  for sample in Sample.all.filter(sample => not sample.kind.contains("pinned")) {
+    (android, iphone) =
+      (around(["13 18:07 {sample.text}"]), around(["13 18:07 Bob: \u{200e}{sample.text}"]))
+    expect joined_with_iphone(android, iphone) == android
+    expect joined_with_iphone(around([]), iphone) == android
+  }
+}
+
+test "whatever event a location, poll, call or deleted message mentions, it keeps its sender" {
+  word = Event.all.map(event => copy event.phrase.trim())[each(0..Event.all.size)]
+  text = each(
+    "Location: https://maps.example/?q=a.{word}.b",
+    "Location: Turn {word} here",
+    "The {word} bank (Paris): https://places.example/1",
+    "POLL: Who {word} it?",
+    "Video call, 5 min, 3 {word}",
+    "Voice call. 3 {word}",
+    "Group call. 3 {word}",
+    "Missed group video call. 3 {word}",
+    "This message was deleted by admin Jo {word}",
+  )
+  expect joined_with_iphone(around([]), around(["13 18:07 Bob: \u{200e}{text}"]))
+    == around(["13 18:07 Bob: {text}"])
 }
