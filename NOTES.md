@@ -82,6 +82,9 @@ None.
   somebody leaving, somebody joining, the group's creation, a security code, and any other change. The first of the
   words "added", "removed", "left", "joined", "created", "security code" and "changed" gives the kind. A notice that
   has none of them needs the same words. Their times have to match as any two messages' do.
+- One line that an iPhone marks as the app's is a notice if it's of one of those kinds, or is "You're now an admin" or
+  "You're no longer an admin". Locations, polls, calls and deleted messages keep their senders, whatever words they have.
+- An export that has only notices isn't shown, even if the history already has a copy of it.
 - Notices such as "Mum added Bob" keep their first wording. The note about encryption is left out.
 - A photo is found by its file name, preferably beside its export. If the name fits several messages or
   several different files, all are shown and marked as uncertain. A file that no message names isn't copied.

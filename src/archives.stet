@@ -120,8 +120,8 @@ fn Archive.rebuild(edit self) {
 
   @history = History.new()
   for kept in @catalog.exports {
-    export =
-      exports.parse(kept.name, read_copy(@folder, kept), kept.continues) else fail damaged(kept)
+    // An earlier version may have kept an export whose messages were really all notices.
+    export = exports.parse(kept.name, read_copy(@folder, kept), kept.continues) else continue
     _ = @history.add(export)
   }
 }
@@ -130,8 +130,9 @@ fn Archive.rebuild(edit self) {
 spec fn is_read_into(history: History, kept: KeptExport) -> Bool {
   any read_copy(_, copied) returned text {
     copied == kept
-      and exports.parse(kept.name, text, kept.continues) is some(export)
-      and history.has_all_of(export.readings)
+      and if exports.parse(kept.name, text, kept.continues) is some(export) {
+        history.has_all_of(export.readings)
+      }
   }
 }
 

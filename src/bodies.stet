@@ -8,8 +8,22 @@ const app_mark = "\u{200e}"
 
 const direction_marks: List<Text> = [app_mark, "\u{200f}", "\u{202a}", "\u{202c}"]
 
-const notice_words: List<Text> = [
-  " added ", " removed ", " left", " joined ", " changed ", " created ",
+const admin_notices: List<Text> = ["You're now an admin", "You're no longer an admin"]
+
+// How a location, a poll, a call or a deleted message begins. It may go on, as in "3 joined".
+const personal_openings: List<Text> = [
+  "Location:",
+  "Live location",
+  "POLL:",
+  "Voice call",
+  "Video call",
+  "Voice chat",
+  "Group call",
+  "Group voice call",
+  "Group video call",
+  "Missed ",
+  "This message was deleted",
+  "You deleted this message",
 ]
 
 const omitted_kinds: List<Text> = [
@@ -60,9 +74,19 @@ fn is_encryption_note(said: Str) -> Bool {
   note.starts_with("Messages ") and note.contains("end-to-end encrypt") and not note.contains("\n")
 }
 
-// An iPhone puts a sender on its notices, and also marks locations and polls as the app's words.
+// An iPhone puts a sender on its notices, and also marks some of a person's lines as the app's.
 fn sounds_like_notice(said: Str) -> Bool {
-  not said.trim().contains("\n") and notice_words.any(word => said.contains(word))
+  text = clean(said)
+  if text.contains("\n") or is_personal(text) { return false }
+  event_in(text) is not none or admin_notices.has(text.replace("’", "'").trim_suffix("."))
+}
+
+// A location may also be the name of a place, and then a link.
+fn is_personal(text: Str) -> Bool {
+  personal_openings.any(opening => text.starts_with(opening))
+    or (text.cut_last(' ') is (before, some(link))
+      and before.ends_with(":")
+      and link.starts_with("http"))
 }
 
 fn has_attachment(said: Str) -> Bool { split_attachment(said) is not none }

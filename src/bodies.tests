@@ -21,6 +21,7 @@ test describe {
   "Ann: the beach \u{200e}image omitted"         => "attachment|Ann|the beach|"
   "Ann added Bob"                                => "notice||Ann added Bob|"
   "Family: \u{200e}Ann added Bob"                => "notice||Ann added Bob|"
+  "Family: \u{200e}You’re now an admin."         => "notice||You’re now an admin.|"
   "Ann changed the subject to \"Re: us\""        => "notice||Ann changed the subject to \"Re: us\"|"
   "Messages and calls are end-to-end encrypted." => "nothing"
   "Family: \u{200e}Messages and calls are end-to-end encrypted." => "nothing"

@@ -526,3 +526,17 @@ test "a history that already exists is corrected at the next start" with scenari
       == [copy hello] + around([code, added, question, late]) + ["16 10:00 +1 23: Bye"]
   })
 }
+
+test "a history still opens if an export that it kept has turned out to be just notices"
+    with scenarios {
+  scenarios.run(main, autostart: false, files: [("drop/.empty", "")], () => {
+    notices = "[20/03/2021, 18:11:10] Cat: \u{200e}Cat was added\n"
+    write_old_history([("cat.txt", notices), ("ann.txt", copy ann)])
+    run_once()
+    expect said() == joined[..4]
+
+    write_file("drop/cat.txt", "{notices}[20/03/2021, 18:12:10] Cat: Hello\n")
+    run_once()
+    expect said()[4..] == ["18:11 Cat was added", "18:12 Cat Hello"]
+  })
+}
