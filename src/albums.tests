@@ -235,3 +235,41 @@ test "an album is whole and in order, however many phones lacked parts of it" (s
     }
   }
 }
+
+fn phone_with(folder: Str, chat: [Sent], ids: [Int], media: Media = :files) -> Phone {
+  Phone { folder, kept: ids.map(id => chat[id]), media, naming: :own }
+}
+
+fn photos_at(minutes: [Int], senders: [Str]) -> List<Sent> {
+  List.filled_by(minutes.size, id => {
+    Sent { id, minute: minutes[id], sender: senders[id], is_photo: true, text: "" }
+  })
+}
+
+test "an album is whole, though two other phones' lookalikes were taken for a delayed photo" {
+  chat = photos_at([10, 10, 13, 14], ["Ann"; 4])
+  phones = [
+    phone_with("ann", chat, [0, 2, 3], :nothing),
+    phone_with("cat", chat, [0, 1, 2]),
+    phone_with("bob", chat, [0, 1, 2, 3]),
+  ]
+  expect without_times(album_on_page(phones, closing))
+    == without_times(chat.map(sent => sent.expected()))
+}
+
+test "an album stays whole when another phone has it late" {
+  (chat, late) = (photos_at([10, 10, 10], ["Ann"; 3]), photos_at([10, 15, 15], ["Ann"; 3]))
+  phones = [
+    phone_with("ann", chat, [1, 2]),
+    phone_with("bob", chat, [0, 1, 2]),
+    phone_with("cat", late, [0, 1, 2], :nothing),
+  ]
+  expect album_on_page(phones, closing) == chat.map(sent => sent.expected())
+}
+
+test "an album stays in its place before one from somebody who is otherwise silent" {
+  chat = photos_at([10, 10, 11, 11], ["Ann", "Ann", "Ann", "Gran"])
+  partial_copy = phone_with("ann", chat, [0, 2, 3])
+  expect album_on_page([partial_copy, phone_with("bob", chat, [0, 1, 2, 3])], [])
+    == chat.map(sent => sent.expected())
+}
