@@ -14,7 +14,7 @@ import ./runs { tolerance }
 // Positions in the two lists, each in order. A pair has the incoming position first.
 pub data Album { incoming: List<Size>, base: List<Size>, pairs: List<(Size, Size)> }
 
-// The attachments whose own list lacks a part of their album, so that their pairs are guesses.
+// The attachments whose own list may lack a part of their album, so that their pairs are guesses.
 pub data Partial { incoming: Set<Size> = Set(), base: Set<Size> = Set() }
 
 // `nicknames` has what the runs show about who is who, and `known` what the other pairs show too.
@@ -43,11 +43,25 @@ pub fn find(
   albums
 }
 
-pub fn partial(albums: [Album]) -> Partial {
+pub fn partial(albums: [Album], pairing: Pairing) -> Partial {
+  // Two copies that each lack a different photo can pass for one that was delayed.
+  in_albums = Set.of(albums.flat_map(album => copy album.incoming))
   var found = Partial {}
+  for i in attachments_in(pairing.incoming) {
+    if pairing.base_of[i] is some(b) and not in_albums.has(i) {
+      found.incoming.add(i)
+      found.base.add(b)
+    }
+  }
+
+  delayed = copy found.incoming
   for album in albums {
-    if album.base.size > album.pairs.size { found.incoming.extend(album.incoming) }
-    if album.incoming.size > album.pairs.size { found.base.extend(album.base) }
+    (incoming_lacks, base_lacks) =
+      (album.base.size > album.pairs.size, album.incoming.size > album.pairs.size)
+    may_both_lack = incoming_lacks == base_lacks
+      and album.incoming.any(i => delayed.has(i + 1) or (i > 0 and delayed.has(i - 1)))
+    if incoming_lacks or may_both_lack { found.incoming.extend(album.incoming) }
+    if base_lacks or may_both_lack { found.base.extend(album.base) }
   }
 
   found

@@ -204,12 +204,11 @@ test "an album is whole, though the phones disagree about its times" (seed: u64)
 test "an album that two phones pieced together takes the order of a third that kept it whole" {
   chat =
     List.filled_by(3, id => Sent { id, minute: 10, sender: "Ann", is_photo: true, text: "c{id}" })
-  phones = [("ann", [1, 2][..]), ("cat", [0, 2][..]), ("bob", [0, 1, 2][..])].map(
-    ((folder, ids)) => {
-      Phone { folder, kept: ids.map(id => chat[id]), media: :files, naming: :own }
-    }
-  )
-
+  phones = [
+    phone_with("ann", chat, [1, 2]),
+    phone_with("cat", chat, [0, 2]),
+    phone_with("bob", chat, [0, 1, 2]),
+  ]
   expect album_on_page(phones, closing) == chat.map(sent => sent.expected())
 }
 

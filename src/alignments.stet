@@ -92,7 +92,8 @@ pub fn align(
   var nicknames = aligner.with_other_names(shifts, casts)
   all_albums = albums.find(aligner.pairing, shifts, aligner.nicknames, nicknames)
   aligner.pair_albums(all_albums, shifts)
-  (partial, swaps) = (albums.partial(all_albums), albums.swaps(all_albums, aligner.pairing))
+  (partial, swaps) =
+    (albums.partial(all_albums, aligner.pairing), albums.swaps(all_albums, aligner.pairing))
   overtaken = aligner.pair_overtaken(shifts, doubtful, edit nicknames)
   Alignment { pairing: aligner.pairing, shifts, nicknames, overtaken, partial, swaps }
 }

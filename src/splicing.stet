@@ -195,11 +195,14 @@ fn completed(alignment: Alignment, b: Size) -> Message {
   i = pairing.incoming_of[b] else return message
   other = marked(pairing.incoming[i], alignment.partial.incoming.has(i))
   files = message.files + other.files.filter(file => not message.files.has(file))
+  unsure_files = files.filter(file => not message.is_sure_of(file) and not other.is_sure_of(file))
   Message {
     ..message,
     text: if message.text.is_empty() { other.text } else { message.text },
-    unsure_files: files.filter(file => not message.is_sure_of(file) and not other.is_sure_of(file)),
-    files,
+    // The sure ones come first, so that they're still preferred if a later export puts all in
+    // doubt.
+    files: files.sorted_by(file => unsure_files.has(file)),
+    unsure_files,
   }
 }
 
