@@ -71,6 +71,9 @@ pub fn partial(albums: [Album], pairing: Pairing) -> Partial {
 // could as well be another person's attachment.
 pub fn contested(pairing: Pairing, shifts: [Int], nicknames: Nicknames) -> Set<Size> {
   var found = Set<Size>()
+  has_strangers = attachments_in(pairing.incoming)
+    .any(i => pairing.base_of[i] is some(b) and not is_matched(pairing, i, b, nicknames))
+  if not has_strangers { return found }  // This only saves time.
   for burst in bursts(pairing, shifts) {
     incoming = unmatched(burst.incoming, pairing.incoming, i => {
       pairing.base_of[i] is some(b) and is_matched(pairing, i, b, nicknames)
@@ -185,15 +188,21 @@ fn swap_contents(edit messages: [Message], one: Size, other: Size) {
 data Burst { incoming: List<Size> = [], base: List<Size> = [] }
 
 fn bursts(pairing: Pairing, shifts: [Int]) -> List<Burst> {
-  var timed = attachments_in(pairing.incoming)
-    .map(i => (pairing.incoming[i].time + shifts[i], Burst { incoming: [i] }))
-  timed.append(attachments_in(pairing.base).map(b => (pairing.base[b].time, Burst { base: [b] })))
-  timed.sort_by_int(((time, _)) => time)
+  var timed = List<Timed>()
+  for at in attachments_in(pairing.incoming) {
+    timed.push(Timed { at, is_incoming: true, time: pairing.incoming[at].time + shifts[at] })
+  }
+
+  for at in attachments_in(pairing.base) {
+    timed.push(Timed { at, is_incoming: false, time: pairing.base[at].time })
+  }
+
+  timed.sort_by_int(one => one.time)
   var found = List<Burst>(), start = 0
   for end in 1..=timed.size {
-    if end < timed.size and timed[end].0 - timed[end - 1].0 <= tolerance { continue }
-    incoming = timed[start..end].flat_map(((_, one)) => copy one.incoming).sorted()
-    base = timed[start..end].flat_map(((_, one)) => copy one.base).sorted()
+    if end < timed.size and timed[end].time - timed[end - 1].time <= tolerance { continue }
+    (incoming, base) =
+      (side(timed[start..end], is_incoming: true), side(timed[start..end], is_incoming: false))
     start = end
 
     // A delayed message's partner may be in another burst, and that pair is left as it is.
@@ -206,6 +215,15 @@ fn bursts(pairing: Pairing, shifts: [Int]) -> List<Burst> {
   }
 
   found
+}
+
+data Timed { at: Size, is_incoming: Bool, time: Minute }
+
+fn side(timed: [Timed], is_incoming: Bool) -> List<Size> {
+  var positions =
+    timed.filter_map(one => if one.is_incoming == is_incoming { one.at } else { none })
+  positions.sort()
+  positions
 }
 
 // A pasted line's time isn't on its list's clock.
