@@ -58,13 +58,24 @@ pub fn partial(albums: [Album], pairing: Pairing) -> Partial {
   for album in albums {
     (incoming_lacks, base_lacks) =
       (album.base.size > album.pairs.size, album.incoming.size > album.pairs.size)
-    may_both_lack = incoming_lacks == base_lacks
-      and album.incoming.any(i => delayed.has(i + 1) or (i > 0 and delayed.has(i - 1)))
+    may_both_lack = if incoming_lacks {
+      album.pairs.any(((i, b)) => lacks_caption(pairing.base[b], pairing.incoming[i]))
+    } else if base_lacks {
+      album.pairs.any(((i, b)) => lacks_caption(pairing.incoming[i], pairing.base[b]))
+    } else {
+      album.incoming.any(i => delayed.has(i + 1) or (i > 0 and delayed.has(i - 1)))
+    }
+
     if incoming_lacks or may_both_lack { found.incoming.extend(album.incoming) }
     if base_lacks or may_both_lack { found.base.extend(album.base) }
   }
 
   found
+}
+
+// An export with files has their captions, so one that has this file without it has another photo.
+fn lacks_caption(message: Message, partner: Message) -> Bool {
+  not message.files.is_empty() and message.text.is_empty() and not partner.text.is_empty()
 }
 
 // Returns the incoming attachments whose pair shows nothing of who is who, since one of the two

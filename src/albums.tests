@@ -272,3 +272,10 @@ test "an album stays in its place before one from somebody who is otherwise sile
   expect album_on_page([partial_copy, phone_with("bob", chat, [0, 1, 2, 3])], [])
     == chat.map(sent => sent.expected())
 }
+
+test "a longer copy isn't whole if it lacks a caption, so that stays with its own photo" {
+  var chat = photos_at([10, 10, 10], ["Ann"; 3])
+  chat[0].text = "The cake"
+  expect album_on_page([phone_with("ann", chat, [0]), phone_with("bob", chat, [1, 2])], closing)
+    == [chat[0].expected(), chat[2].expected()]
+}
