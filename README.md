@@ -217,7 +217,8 @@ a bug there would stop the program.
 | In src/ | What it does |
 |-|-|
 | stamps, bodies, notices, exports | Read an export into messages |
-| runs, nicknames, casts, phone_numbers, pairings, albums, overtaking, alignments | Line up two lists of messages |
+| runs, pairings, bursts, albums, overtaking, alignments | Line up two lists of messages |
+| nicknames, casts, phone_numbers | Work out who is who |
 | splicing, histories, coverage | Join them into stretches, and find the gaps |
 | name_lists, names | Read the list of names, and say what each sender is called |
 | attachments, page | Connect photos, and write the page |

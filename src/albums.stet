@@ -1,7 +1,7 @@
 // An album is one person's attachments, each within two minutes of the next. They all look alike,
 // so if a phone deleted one, its export doesn't say which. This pairs two copies of an album as
 // well as their captions, times and neighbors allow, and says which copy lacks a part.
-import ./coverage { is_pasted }
+import ./bursts { attachments_in }
 import ./keeping {
   Places, extends, extends_at, has_all_at, has_all_of, keeps_itself, keeps_through,
 }
@@ -26,7 +26,7 @@ pub fn find(
 ) -> List<Album> {
   (in_incoming, in_base) = (pairs_before(pairing.base_of), pairs_before(pairing.incoming_of))
   var albums = List<Album>()
-  for burst in bursts(pairing, shifts) {
+  for burst in bursts.find(pairing, shifts) {
     for own in burst.by_sender(pairing, known) {
       incoming = items(own.incoming, pairing.incoming, in_incoming, i => shifts[i])
       base = items(own.base, pairing.base, in_base, _ => 0)
@@ -76,62 +76,6 @@ pub fn partial(albums: [Album], pairing: Pairing) -> Partial {
 // An export with files has their captions, so one that has this file without it has another photo.
 fn lacks_caption(message: Message, partner: Message) -> Bool {
   not message.files.is_empty() and message.text.is_empty() and not partner.text.is_empty()
-}
-
-// Returns the incoming attachments whose pair shows nothing of who is who, since one of the two
-// could as well be another person's attachment.
-pub fn contested(pairing: Pairing, shifts: [Int], nicknames: Nicknames) -> Set<Size> {
-  var found = Set<Size>()
-  has_strangers = attachments_in(pairing.incoming)
-    .any(i => pairing.base_of[i] is some(b) and not is_matched(pairing, i, b, nicknames))
-  if not has_strangers { return found }  // This only saves time.
-  for burst in bursts(pairing, shifts) {
-    incoming = unmatched(burst.incoming, pairing.incoming, i => {
-      pairing.base_of[i] is some(b) and is_matched(pairing, i, b, nicknames)
-    })
-
-    base = unmatched(burst.base, pairing.base, b => {
-      pairing.incoming_of[b] is some(i) and is_matched(pairing, i, b, nicknames)
-    })
-
-    for name, positions in incoming {
-      for i in positions {
-        b = pairing.base_of[i] else continue
-        has_rival = base.any((other_name, others) => {
-          other_name != pairing.base[b].sender
-            and others.any(other => could_pair(pairing, i, other, shifts, nicknames))
-        })
-          or incoming.any((other_name, others) => {
-            other_name != name
-              and others.any(other => could_pair(pairing, other, b, shifts, nicknames))
-          })
-
-        if has_rival { found.add(i) }
-      }
-    }
-  }
-
-  found
-}
-
-// Groups the positions by sender, without those that are already paired by who sent them.
-fn unmatched(
-  positions: [Size],
-  messages: [Message],
-  is_matched_at: fn(Size) -> Bool,
-) -> Map<Text, List<Size>> {
-  positions.filter(at => not is_matched_at(at)).group_by(at => copy messages[at].sender)
-}
-
-fn is_matched(pairing: Pairing, i: Size, b: Size, nicknames: Nicknames) -> Bool {
-  nicknames.are_matched(pairing.incoming[i].sender, pairing.base[b].sender)
-}
-
-fn could_pair(pairing: Pairing, i: Size, b: Size, shifts: [Int], nicknames: Nicknames) -> Bool {
-  (ours, theirs) = (pairing.incoming[i], pairing.base[b])
-  (ours.time + shifts[i] - theirs.time).abs() <= tolerance
-    and theirs.says_the_same_as(ours)
-    and nicknames.may_be_same(ours.sender, theirs.sender)
 }
 
 // Exports that each lack a part of an album can only guess at its order. Returns the swaps that
@@ -193,83 +137,6 @@ fn swap_contents(edit messages: [Message], one: Size, other: Size) {
 
   prove extends_at(messages, old messages, same.list)
   prove has_all_at(messages, old messages, moved.list)
-}
-
-// Attachments that are each within two minutes of the next, in either list.
-data Burst { incoming: List<Size> = [], base: List<Size> = [] }
-
-fn bursts(pairing: Pairing, shifts: [Int]) -> List<Burst> {
-  var timed = List<Timed>()
-  for at in attachments_in(pairing.incoming) {
-    timed.push(Timed { at, is_incoming: true, time: pairing.incoming[at].time + shifts[at] })
-  }
-
-  for at in attachments_in(pairing.base) {
-    timed.push(Timed { at, is_incoming: false, time: pairing.base[at].time })
-  }
-
-  timed.sort_by_int(one => one.time)
-  var found = List<Burst>(), start = 0
-  for end in 1..=timed.size {
-    if end < timed.size and timed[end].time - timed[end - 1].time <= tolerance { continue }
-    (incoming, base) =
-      (side(timed[start..end], is_incoming: true), side(timed[start..end], is_incoming: false))
-    start = end
-
-    // A delayed message's partner may be in another burst, and that pair is left as it is.
-    burst = Burst {
-      incoming: incoming.filter(i => is_free_or_among(pairing.base_of[i], base)),
-      base: base.filter(b => is_free_or_among(pairing.incoming_of[b], incoming)),
-    }
-
-    if not burst.incoming.is_empty() and not burst.base.is_empty() { found.push(burst) }
-  }
-
-  found
-}
-
-data Timed { at: Size, is_incoming: Bool, time: Minute }
-
-fn side(timed: [Timed], is_incoming: Bool) -> List<Size> {
-  var positions =
-    timed.filter_map(one => if one.is_incoming == is_incoming { one.at } else { none })
-  positions.sort()
-  positions
-}
-
-// A pasted line's time isn't on its list's clock.
-fn attachments_in(messages: [Message]) -> List<Size> {
-  var positions = List<Size>()
-  for at, message in messages {
-    if message.kind is :attachment and not is_pasted(messages, at) { positions.push(at) }
-  }
-
-  positions
-}
-
-fn is_free_or_among(partner: Size?, positions: [Size]) -> Bool {
-  at = partner else return true
-  positions.get(positions.partition_point(other => other < at)) == at
-}
-
-// Gives each person whom both lists have here a part of their own. Everybody else shares one.
-fn Burst.by_sender(self, pairing: Pairing, known: Nicknames) -> List<Burst> {
-  names = Set.of(@incoming.map(i => copy pairing.incoming[i].sender)).keys()
-  base_names = Set.of(@base.map(b => copy pairing.base[b].sender)).keys()
-  people = names.map(name => base_names.find_where(other => known.are_same(name, other)))
-  var parts = Map<Int?, Burst>()
-  for i in @incoming {
-    person = people[names.find(pairing.incoming[i].sender) else panic("it's one of them")]
-    parts.get_or_insert(person, Burst {}).incoming.push(i)
-  }
-
-  for b in @base {
-    at = names.find_where(name => known.are_same(name, pairing.base[b].sender))
-    person: Int? = if at is some(found) { people[found] } else { none }
-    parts.get_or_insert(person, Burst {}).base.push(b)
-  }
-
-  parts.values()
 }
 
 // An attachment, with its time on the base's clock, and how many shared messages that aren't in its

@@ -1,6 +1,7 @@
 // Lines up two lists of messages. Runs of distinctive messages show where they overlap, and the
 // other messages are paired from there.
 import ./albums { Album, Partial }
+import ./bursts
 import ./casts { Cast }
 import ./coverage { is_pasted, period_of }
 import ./evidence { is_founded, is_hours_from_measured, is_measured, overlap }
@@ -426,7 +427,7 @@ fn Aligner.with_other_names(self, shifts: [Int], casts: [Cast]) -> Nicknames {
     )
   }
 
-  contested = albums.contested(@pairing, shifts, @nicknames)
+  contested = bursts.contested(@pairing, shifts, @nicknames)
   for i, message in @pairing.incoming {
     if contested.has(i) { continue }
     if @pairing.base_of[i] is some(b) and message.kind is not :notice and not @is_in_chorus(i) {
