@@ -21,6 +21,8 @@ None.
 14. An album that one phone kept whole is whole on the page.
 15. A plain line for a nickname never renames people in two stretches.
 
+README.md's limits list the cases where the owner has accepted less than these.
+
 ## Other rules
 - Only WhatsApp's English markers, such as "(file attached)", are known. Other languages' are shown as plain words.
 - Joining takes a run of three distinctive messages whose times all differ by the same amount. With fewer, the
@@ -36,7 +38,8 @@ None.
   covers up to the end of its longest sequence that's in order of time.
 - One or two chance matches at another shift don't end a run.
 - A clock shift can be any number of minutes up to 26 hours, and can change along an overlap, as with
-  summer time. Outside the overlap the nearest known shift is used, so times there may be an hour out.
+  summer time. Outside the overlap the nearest known shift is used, so times there may be an hour out, and that
+  can add up from join to join.
 - Without a run of its own, a shift only changes by an hour at a time, at the overlap's edge or in a quiet week.
   That takes a distinctive message, or one that's next to a shared message in both exports.
 - Two phones may disagree about a message's time by two minutes, or by up to three weeks if it's one of

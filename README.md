@@ -32,9 +32,9 @@ drop folder, with a line for each person:
     Sis = Ann
     +44 7700 900123 = Gran
 
-On the left is the name that the page has for them without the list. Their messages, including later ones, show
-under the name on the right, and the page says "Hubby is shown as Tom." under each stretch's heading where that
-applies. Words, mentions, notices and the notes on joins stay as they are.
+On the left is the name that the page has for them without the list. Their messages show
+under the name on the right, including later ones that the page would call the same, and the page says "Hubby is
+shown as Tom." under the stretch's heading. Words, mentions, notices and the notes on joins stay as they are.
 
 Another phone's "Hubby" may be another man, so a line for a nickname applies in just one stretch: of those where that
 name sent a message, the one whose first export arrived first. To reach another, add the export that its "Times and
@@ -61,6 +61,7 @@ A file whose name ends in ".zip", in any case, counts as a folder of that name, 
 
 Once its messages and photos show, a zip can be removed, or overwritten by the next phone's, and each export keeps
 its own photos. A zip may also hold only photos. Leave that one in the drop folder until their messages have come.
+Keep a copy of each zip somewhere, since a new history needs it for the photos.
 
 A zip is refused if:
 - it's cut short or damaged, or any file in it doesn't match its size or checksum;
@@ -72,32 +73,66 @@ Nothing is taken out of a refused zip. The log names it and gives the reason, an
 It's tried again when it changes, as when a stalled copy finishes.
 
 ## Limits that you may meet
-- **Some things can still show twice:** a message that was sent without a signal and overtaken by others, if it's
+REVIEWS.md has examples of most of these.
+
+**Messages**
+- **Some things can show twice:** a message that was sent without a signal and overtaken by others, if it's
   a photo, has words that are repeated, was over 24 hours late, or crosses the start or end of an export. The same
-  goes for messages from a phone whose clock is over two minutes out. A message that was edited between two exports
-  shows in both versions. So does a notice of no known kind that two phones word differently, such as "You pinned
-  a message". Separate stretches may share a few messages: drop in an export that overlaps both.
+  goes for messages from a phone whose clock is over two minutes out, an edited message, and photos and "ok"s just
+  after a clock change. So can a document, location, mention or unusual notice that two phones word differently.
+- **Separate stretches may share a few messages.** An export that overlaps both joins them, if it shares three
+  distinctive messages with each. An export of one or two messages can never be joined, so don't drop one in.
 - **Lookalikes can become one.** Somebody sends two photos, or says "ok" twice, within two minutes or between the
-  same neighbors. If each phone kept a different one, the page has just one of them. If one phone kept both, but
-  its files don't come, a photo may land on the wrong one. Words that were said twice in 24 hours also become one message, if each phone
-  kept just a different one, and so can two notices of one kind within two minutes.
-- **A lookalike can be taken for summer time.** At an overlap's edge, a deleted message's lookalike an hour away,
-  or a message that was an hour late, can move the rest of its export by an hour. The page lists each export's
-  shifts. A later export doesn't correct it, so start a new history with an export that spans that time.
-- **Pasted lines show as messages of their own,** with their old dates and senders, if they were copied on an
-  iPhone. They show once more if an Android export has the same paste.
-- **Photos beside a repeated export** are found by name alone, and another phone's file of that name, beside the
-  export that was kept, is shown instead. Put photos beside the export that the page names.
-- **A zip that's overwritten or removed before it has been taken** leaves its messages out, or waiting for their
-  photos. Save it again under the same name. Until then, media/ may keep copies that a crash left off the page.
-- **A missing copy in media/** isn't noticed, and leaves a broken picture. Restore it from a backup.
-- **Another chat's export** is taken like any other, even if it was sent as an attachment or is in a zip, and
-  becomes a stretch that can't be taken out. Keep it out of the drop folder, or start a new history without it.
+  same neighbors. If each phone kept a different one, the page has just one of them. Words that were said twice in
+  24 hours can merge in the same way, and so can two notices of one kind within two minutes.
+- **Pasted or typed lines that look like an export's** show as messages of their own, with their own dates and
+  senders. They may show twice, and one with a later date can hide a gap.
+- **Notices can mislead.** One at the start of an overlap can put a message after its answer. "You left" doesn't say
+  whose phone it's from, and years out of the group aren't marked as a gap.
+- **Another chat's export,** or any file that begins like one, becomes a stretch that can't be taken out, even if it
+  was an attachment or in a zip. Keep it out of the drop folder.
+
+**Times**
+- **Summer time can put times hours out,** and so change a date. The error adds up from join to join, if phones in
+  two countries take turns. At an overlap's edge, a lookalike or a late message an hour away can also move the rest of
+  its export by an hour. The page lists each export's shifts. A later export doesn't correct them, so start a new
+  history, and first drop in an export that spans that time.
+- **A phone's next export can undo a thin join,** if it repeats the words of one of the few shared messages.
 - **A two-digit year that comes first is misread,** with no warning: 21-03-13 is 21 March 2013. Set the phone to
   another date format before you export.
 
-To start a new history, run the program with an empty history folder, and keep the old one. Its exports/ has the
-exports that are no longer in the drop folder.
+**Names**
+- **One name for two people** is only noticed if both speak in the overlap. Otherwise it's all taken for the one who did.
+- **A colon in a contact's or the group's name,** as in "ICE: Bob", gives wrong senders and doubled messages, and can
+  lose a photo or hide a gap. Rename it on the phone before you export.
+- **A line of names.txt can match nobody, with no complaint.** Copy its left side from the page, since spaces, accents
+  and invisible marks count, and don't end lines with just a carriage return. A line that names an export stops
+  applying when a longer export under another name takes that one's place, so change it to the page's new name.
+
+**Photos**
+- **An album needs one phone that kept all of it, with its files.** Otherwise a photo may be missing, or land on the
+  wrong message. It can also go wrong if the phones' times for it are over two minutes apart. If two exports that each
+  lack a part come before the whole one, a caption or a blank may be left over.
+- **A waiting message takes any folder's file of that name,** perhaps with no mark of doubt, and that includes photos
+  beside a repeated export. Put photos beside the export that the page names. A wrong photo there can't be taken back,
+  since saving the right one over it shows both.
+- **A copy that's unzipped beside another phone's export** can give that one its photos, if they settle before its text.
+- **A half-copied photo** can hide another phone's whole one. Save it again in the same place.
+- **A file isn't found** if its name has an invisible direction mark, or accents that are stored apart from their
+  letters, as on a Mac. It isn't copied either, so keep the zip of any message that's still waiting.
+- **A sticker that's sent twice** under one file name is marked as uncertain.
+- **A missing copy in media/** isn't made again, and leaves a broken picture. Restore it from a backup.
+
+**Files**
+- **Some files are passed over with exit code 0:** a zip that has lost its ".zip", and an export with a title line above
+  its first message. A zip whose paths have backslashes gives its messages, but not its photos.
+- **A zip that's overwritten or removed before it has been taken** leaves its messages out, or waiting for their
+  photos. Save it again under the same name. Until then, media/ may keep copies that a crash left off the page.
+- **A copy that stalled with zeros in its middle** leaves a garbled message, which only a new history gets rid of.
+
+To start a new history, stop the watcher, run it with an empty history folder, and keep the old one. The old exports/
+has the text of exports that are no longer in the drop folder, but their photos can't be brought over from media/,
+whose copies have lost their names. So keep the original zips and photos if you may want to start again.
 
 ## What's proved
 The proofs begin once an export has been read into messages. Noticing it and reading it are only tested, and that
@@ -138,7 +173,7 @@ isn't repeated within 52 hours, and a *run* is three or more of those that two e
 **A join keeps times, names and order.** This is proved of each join by itself. When a longer export takes an earlier
 one's place, all the joins are made again, so times and names can change, and a join can come apart (REVIEWS.md).
 - The stretch that came first keeps its messages' order, times and senders. Only attachments' files and captions can
-  change places. That this just happens to put an album in order is only tested.
+  change places. That they only do so to put an album in order is only tested.
 - A message is merged with at most one of the other export's, which says the same, and never with one from somebody
   whom the runs show to be another person. Any two attachments say the same unless both have captions, and those
   differ. That the two are close in time, which lookalikes merge, and finding who is who are only tested.
@@ -155,14 +190,14 @@ one's place, all the joins are made again, so times and names can change, and a 
   just what its exports did is only tested.
 
 **Photos.**
-- A message is only given a file that it names. Once such a file has been copied from beside the message's export,
-  and not as part of a repeat,  the message isn't left waiting, and no other folder's file of that name is shown instead, unless an export with
-  more of the album names it.
-- A file from an export that lacks a part of its album is never shown once a fuller export has its own file beside it.
-  Telling which export lacks a part, and pairing their albums, is only tested.
+- A message is only given a file that it names. Once such a file counts as beside the message's export, the message
+  isn't left waiting. No other folder's file of that name is shown instead, unless an export with more of the album
+  names it. That a file counts once it has been copied, unless it came with a repeat, is only tested.
 - Until then, it can get another folder's file of that name, which may be a different photo. It never gets one that's
   beside another export that names it, or that has such a file's name and bytes. An export that was passed over as a
   repeat doesn't count as naming any.
+- Once a message's file is beside an export that counts as having the whole album, no file from one that lacks a part
+  is shown for it. Telling which is which, and that the album is then whole and in order, is only tested.
 - Choosing among those files, copying them and putting them on the page are only tested.
 
 **Zips.** These begin once a zip's directory has been read. Reading it is only tested.
@@ -191,11 +226,14 @@ settle, and crashes.
   once, in order, with its time, sender and photo. Their phones delete messages (src/deletions.tests), or
   write dates that read both ways (src/unclear_dates.tests). Deletions that make lookalikes one, as
   the limits above say, are only checked for keeping each export's words.
+- Generated albums, which one phone kept whole and up to three others didn't, have to come back whole and in order
+  (src/albums.tests). Generated phones that give several people one name, or delete one's photo, mustn't put words under
+  the wrong person (src/senders.tests).
 - Other generated cases have people who are silent in the overlaps, phone numbers in several spellings, notices of
   every kind, delayed, overtaken and pasted messages, words that resemble the app's markers, copies that stall,
   and exports that are continued in another folder.
 - Generated zips, saved over one another, have to give the same page as their files do in folders (src/zips.tests).
-  A small zip is also cut short, and changed, at each of its bytes.
+  A copy of any of them, zipped or not, has to leave the page as it was. A small zip is also cut short, and changed, at each of its bytes.
 - test/zips.py has zips that Python wrote, one of 70,000 files, and a gigabyte of photos and video that has to take
   under 100 MB of memory, survive a kill, and not be read again at a restart. slow/over_4_gb.py is run by hand.
 - A decade of 200,000 messages from six phones has to come back whole, also under a list of 100,000 names

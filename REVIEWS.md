@@ -1,4 +1,7 @@
 # Reviews
+These describe the program as it was when each was written. Bugs 1 and 5 of the first review, its first point for the
+owner, and bugs 1 and 3 of the second have since been fixed. The owner has settled the rest as the program answers them,
+and README.md's limits list those that a family could meet.
 
 ## 7 January 2027, at 34a43a7
 I ran the built program on made-up exports, and read the page's text. None came from a real phone.
