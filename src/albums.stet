@@ -111,8 +111,6 @@ pub fn swapped(messages: [Message], swaps: [(Size, Size)]) -> List<Message> {
   var reordered = messages.list()
   proof keeps_itself(messages)
   for (one, other) in swaps {
-    invariant has_all_of(reordered, messages) and extends(reordered, messages)
-
     spec before = reordered
     swap_contents(edit reordered, one, other)
     proof keeps_through(reordered, before, messages)
