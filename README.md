@@ -32,9 +32,9 @@ drop folder, with a line for each person:
     Sis = Ann
     +44 7700 900123 = Gran
 
-On the left is the name that the page has for them without the list. Their messages show
-under the name on the right, including later ones that the page would call the same, and the page says "Hubby is
-shown as Tom." under the stretch's heading. Words, mentions, notices and the notes on joins stay as they are.
+On the left is the name that the page has for them without the list. Their messages show under the name on the right,
+including later ones that the page would call the same, and the page says "Hubby is shown as Tom." under the stretch's
+heading. Words, mentions, notices and the notes on joins stay as they are.
 
 Another phone's "Hubby" may be another man, so a line for a nickname applies in just one stretch: of those where that
 name sent a message, the one whose first export arrived first. To reach another, add the export that its "Times and
@@ -233,7 +233,8 @@ settle, and crashes.
   every kind, delayed, overtaken and pasted messages, words that resemble the app's markers, copies that stall,
   and exports that are continued in another folder.
 - Generated zips, saved over one another, have to give the same page as their files do in folders (src/zips.tests).
-  A copy of any of them, zipped or not, has to leave the page as it was. A small zip is also cut short, and changed, at each of its bytes.
+  A copy of any of them, zipped or not, has to leave the page as it was. A small zip is also cut short,
+  and changed, at each of its bytes.
 - test/zips.py has zips that Python wrote, one of 70,000 files, and a gigabyte of photos and video that has to take
   under 100 MB of memory, survive a kill, and not be read again at a restart. slow/over_4_gb.py is run by hand.
 - A decade of 200,000 messages from six phones has to come back whole, also under a list of 100,000 names
