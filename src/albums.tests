@@ -5,9 +5,9 @@ import ./attachments { Attachment }
 import ./exports
 import ./histories { History }
 import ./main as program
-import ./march { closing, export_text, lines_on, opening }
+import ./helpers/march { closing, export_text, lines_on, opening }
 import ./page
-import ./zipping { file, zip_of }
+import ./helpers/zip_writer { file, zip_of }
 
 // What a phone exports: its lines after the opening ones, and each file's name and contents.
 data Dropping { owner: Text, lines: List<Text>, files: List<(Text, Text)> }

@@ -1,4 +1,4 @@
-import ./samples { chat }
+import ./helpers/scripts { chat }
 
 // Shows each incoming message's partner, or a dash if it's new.
 fn partners(base: Str, incoming: Str) -> Text {

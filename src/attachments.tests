@@ -1,4 +1,4 @@
-import ./samples { history_of }
+import ./helpers/scripts { history_of }
 
 // `files` has a path and its contents for each file, as in "a.jpg=sea b.jpg=dog". The answer has
 // what each message shows, with a question mark if that's uncertain.

@@ -1,4 +1,4 @@
-import ./samples { chat }
+import ./helpers/scripts { chat }
 
 fn gaps(spans: [(Int, Int)]) -> List<Period?> {
   periods = spans.map(((start, end)) => Period { start, end })

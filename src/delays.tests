@@ -1,5 +1,5 @@
 // Messages that were sent without a signal, so that two phones date them differently.
-import ./march { around, joined, lines_on, opening, page_from }
+import ./helpers/march { around, joined, lines_on, opening, page_from }
 
 test "a run of delayed messages that lasts for hours isn't taken for a clock" {
   start = opening + ["15 08:00 Ann: Safe flight"]

@@ -1,5 +1,5 @@
 import random
-import ./samples { history_of, script }
+import ./helpers/scripts { history_of, script }
 
 fn stretches(scripts: [Str]) -> List<Text> {
   history_of(scripts).stretches.map(stretch => script(stretch.messages()))

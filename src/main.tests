@@ -7,8 +7,8 @@ import server/scenarios {
   CommandResult, main_host, power_loss, read_file, remove_file, start_command, wait, run_command,
   write_file,
 }
-import ./march { around, export_text, lines_on }
-import ./samples { visible_lines }
+import ./helpers/march { around, export_text, lines_on }
+import ./helpers/scripts { visible_lines }
 
 // London, on Android.
 const ann = """

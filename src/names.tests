@@ -2,7 +2,7 @@
 import ./exports
 import ./histories { History }
 import ./page
-import ./samples { history_of, visible_lines }
+import ./helpers/scripts { chat, history_of, visible_lines }
 
 fn page_with(list: Str, history: History) -> Text {
   page.render(history, [], name_lists.parse(list).renamings).into_text()
@@ -60,7 +60,7 @@ fn shown_senders(list: Str, history: History) -> Text {
 fn under_one_name(scripts: [Str]) -> History {
   var history = History.new()
   for script in scripts {
-    _ = history.add(exports.Export { name: "chat.txt", readings: [samples.chat(script)] })
+    _ = history.add(exports.Export { name: "chat.txt", readings: [chat(script)] })
   }
 
   history

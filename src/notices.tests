@@ -1,6 +1,6 @@
 import ./exports
 import ./histories { History }
-import ./march { around, closing, export_text, joined, lines_on, opening }
+import ./helpers/march { around, closing, export_text, joined, lines_on, opening }
 import ./page
 
 const code_changed = "13 18:07 Your security code with Dad changed. Tap to learn more."

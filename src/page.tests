@@ -1,4 +1,4 @@
-import ./samples { history_of, visible_lines }
+import ./helpers/scripts { history_of, visible_lines }
 
 fn shown(scripts: [Str]) -> List<Text> { visible_lines(render(history_of(scripts), []).text()) }
 

@@ -1,4 +1,4 @@
-import ./samples { chat }
+import ./helpers/scripts { chat }
 
 test "a message can't stand for two" {
   (base, incoming) = (chat("0 A ok"), chat("0 A ok, 0 A ok"))

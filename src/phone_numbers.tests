@@ -1,7 +1,7 @@
 import random
 import ./exports
 import ./histories { History }
-import ./march { around, export_text, joined, opening }
+import ./helpers/march { around, export_text, joined, opening }
 
 test "a number that's silent in the overlap is one person, and a silent Gran isn't" {
   ann = ["12 10:00 +1 (555) 010-0199: Hello all", "12 10:01 Gran: Hello dear"] + opening

@@ -4,8 +4,8 @@ import server/scenarios {
   main_host, power_loss, read_file, remove_file, run_command, start_command, wait, write_file,
 }
 import ./main as program
-import ./samples { visible_lines }
-import ./zipping { file, zip_of }
+import ./helpers/scripts { visible_lines }
+import ./helpers/zip_writer { file, zip_of }
 
 const ann = """
   13/03/2021, 17:00 - Ann: Ask Hubby about lunch

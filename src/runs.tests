@@ -1,4 +1,4 @@
-import ./samples { chat }
+import ./helpers/scripts { chat }
 
 fn shifts(base: Str, incoming: Str) -> List<Int> {
   find(find_anchors(chat(base), chat(incoming), Set())).map(run => run.shift)

@@ -3,7 +3,7 @@ import random
 import ./attachments { Attachment }
 import ./exports
 import ./histories { History }
-import ./march { export_text, lines_on, opening, page_from }
+import ./helpers/march { export_text, lines_on, opening, page_from }
 import ./page
 
 fn lunch(sender: Str) -> List<Text> { opening.map(line => line.replace("Ann", sender)) }

@@ -1,5 +1,5 @@
 import ./alignments
-import ./samples { chat, script }
+import ./helpers/scripts { chat, script }
 
 fn spliced(base: Str, incoming: Str) -> Text {
   (base_messages, incoming_messages) = (chat(base), chat(incoming))

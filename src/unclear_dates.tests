@@ -3,7 +3,9 @@ import random
 import time
 import ./messages { Message }
 import ./minutes { day }
-import ./phones { Phone, Said, expected_line, history_from, message_lines, page_of, true_chat }
+import ./helpers/phones {
+  Phone, Said, expected_line, history_from, message_lines, page_of, true_chat,
+}
 
 // A daily chat has closer dates when it's read rightly, and a monthly one when it's read wrongly.
 fn early_in_months(edit rng: random.Rng, size: Int) -> List<Said> {

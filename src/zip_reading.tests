@@ -1,6 +1,6 @@
 import io
 import system { FakeDisk }
-import ./zipping { Form, Packing, each_form, file, random_bytes, zip_of }
+import ./helpers/zip_writer { Form, Packing, each_form, file, random_bytes, zip_of }
 
 with Fs, Disk, FileInfo, FileControl = FakeDisk.new()
 

@@ -6,8 +6,8 @@ import server/scenarios {
   write_file,
 }
 import ./main as program
-import ./march { export_text, lines_on, opening }
-import ./zipping { Form, Packing, each_form, file, random_bytes, zip_of }
+import ./helpers/march { export_text, lines_on, opening }
+import ./helpers/zip_writer { Form, Packing, each_form, file, random_bytes, zip_of }
 
 fn anns_export(attached: Str = "IMG-1.jpg") -> Text {
   export_text(opening + ["13 18:07 Ann: {attached} (file attached)"])

@@ -1,11 +1,11 @@
 // Makes up a true chat, and phones that export parts of it as text. A test can then compare the
 // page with the truth.
 import random
-import ./attachments { Attachment }
-import ./exports
-import ./histories { History }
-import ./minutes { Minute, clock_text, date_text }
-import ./page
+import ../attachments { Attachment }
+import ../exports
+import ../histories { History }
+import ../minutes { Minute, clock_text, date_text }
+import ../page
 
 // Every fourth message is news, which is distinctive, and each person has some in any twelve in a
 // row. A remark is distinctive too, and the others look alike.

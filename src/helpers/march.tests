@@ -1,8 +1,8 @@
 // Android exports from March 2021, for tests that go from an export's text to the page. A line such
 // as "13 18:00 Ann: hi" begins with its day, and the page is read back in the same form.
-import ./exports
-import ./histories { History }
-import ./page
+import ../exports
+import ../histories { History }
+import ../page
 import ./phones { message_lines }
 
 pub const opening: List<Text> = [

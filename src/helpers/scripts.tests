@@ -1,10 +1,10 @@
 // A short way to write messages in tests: "10 Ann hi" is Ann's "hi" at minute 10, and commas go
 // between messages. "#" is a photo that was left out, "#a.jpg" one with a name, and "-" sends a
 // notice.
-import ./exports { Export }
-import ./histories { History }
-import ./messages { Message, Messages }
-import ./notices { event_in }
+import ../exports { Export }
+import ../histories { History }
+import ../messages { Message, Messages }
+import ../notices { event_in }
 
 pub fn chat(script: Str) -> List<Message> { script.split_text(", ").map(line => message(line)) }
 
