@@ -2,11 +2,9 @@
 import random
 import server/scenarios { read_file, run_command, write_file }
 import ./attachments { Attachment }
-import ./exports
-import ./histories { History }
+import ./helpers/arrivals { page_after, parsed }
 import ./main as program
 import ./helpers/march { closing, export_text, lines_on, opening }
-import ./page
 import ./helpers/zip_writer { file, zip_of }
 
 // What a phone exports: its lines after the opening ones, and each file's name and contents.
@@ -157,14 +155,13 @@ fn Phone.photos(self) -> List<Attachment> {
 
 // The page's lines for the album. Bob speaks before it, so that everybody is known.
 fn album_on_page(phones: [Phone], ending: [Text]) -> List<Text> {
-  var history = History.new()
   start = opening + ["13 18:07 Bob: Hello"]
-  for phone in phones {
+  all = phones.map(phone => {
     text = export_text(start + phone.kept.map(sent => phone.line(sent)) + ending)
-    _ = history.add(exports.parse("{phone.folder}/chat.txt", text) else panic("it's an export"))
-  }
+    parsed("{phone.folder}/chat.txt", text)
+  })
 
-  lines = lines_on(page.render(history, phones.flat_map(phone => phone.photos())).text())
+  lines = lines_on(page_after(all, phones.flat_map(phone => phone.photos())))
   copy lines[start.size..lines.size - ending.size]
 }
 

@@ -2,7 +2,8 @@
 import random
 import time
 import ./minutes
-import ./helpers/phones { Phone, Said, expected_line, message_lines, page_of, true_chat }
+import ./helpers/phones { Phone, Said, expected_line, page_of, true_chat }
+import ./helpers/reading { message_lines }
 
 const pauses: List<Int> = [0, 0, 0, 1, 2, 3, 60, 1440]
 

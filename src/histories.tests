@@ -1,9 +1,12 @@
 import random
+import ./helpers/arrivals { history_after }
 import ./helpers/scripts { history_of, script }
 
-fn stretches(scripts: [Str]) -> List<Text> {
-  history_of(scripts).stretches.map(stretch => script(stretch.messages()))
+fn scripts_in(history: History) -> List<Text> {
+  history.stretches.map(stretch => script(stretch.messages()))
 }
+
+fn stretches(scripts: [Str]) -> List<Text> { scripts_in(history_of(scripts)) }
 
 const early = "0 A a, 10 B b, 30 A c"
 const late = "560 X x, 570 Y y, 590 X z"
@@ -83,23 +86,26 @@ fn on_phone(chat: [Message], phone: Int, shift: Int) -> Messages {
   })
 }
 
+fn export_from(chat: [Message], phone: Int, shift: Int) -> Export {
+  Export { name: "{phone}", readings: [on_phone(chat, phone, shift)] }
+}
+
 test "overlapping exports in any order give back the true chat" (seed: u64) {
   var rng = random.new(seed)
   chat = true_chat(edit rng, 136)
   shifts = List.filled_by(4, _ => rng.below(1500) - 750)
-  var phones = [0, 1, 2, 3], history = History.new()
+  var phones = [0, 1, 2, 3]
   rng.shuffle(edit phones)
-  for phone in phones {
+  all = phones.map(phone => {
     part = chat[max(30 * phone - rng.below(30), 0)..min(30 * phone + 46 + rng.below(30), chat.size)]
-    _ = history.add(Export { name: "{phone}", readings: [on_phone(part, phone, shifts[phone])] })
-  }
+    export_from(part, phone, shifts[phone])
+  })
 
-  expect history.stretches.map(stretch => script(stretch.messages()))
-    == [script(on_phone(chat, phones[0], shifts[phones[0]]))]
+  expect scripts_in(history_after(all)) == [script(on_phone(chat, phones[0], shifts[phones[0]]))]
 }
 
 test "whatever each phone deleted, no export's messages are lost" (seed: u64) {
-  var rng = random.new(seed), history = History.new(), parts = List<List<Message>>()
+  var rng = random.new(seed), all = List<Export>(), parts = List<List<Message>>()
   chat = true_chat(edit rng, 60)
   for phone in 0..4 {
     start = rng.below(40)
@@ -107,13 +113,10 @@ test "whatever each phone deleted, no export's messages are lost" (seed: u64) {
       [chat[start]]
         + chat[start + 1..start + 1 + rng.below(60 - start)].filter(_ => rng.below(5) > 0)
     )
-    _ = history.add(Export {
-      name: "{phone}",
-      readings: [on_phone(parts[phone], phone, rng.below(600))],
-    })
+    all.push(export_from(parts[phone], phone, rng.below(600)))
   }
 
-  kept = history.stretches.flat_map(stretch => copy stretch.messages())
+  kept = history_after(all).stretches.flat_map(stretch => copy stretch.messages())
   for part in parts {
     for message in part {
       expect kept.count(other => other.text == message.text)
@@ -143,15 +146,15 @@ fn with_shuffled_names(edit rng: random.Rng, chat: [Message]) -> Messages {
 test "whoever is silent in the overlaps, each message is there once and no name is two people" (
   seed: u64,
 ) {
-  var rng = random.new(seed), history = History.new()
+  var rng = random.new(seed)
   chat = List.filled_by(40, at => Message { time: 9 * at, sender: "{rng.below(6)}", text: "m{at}" })
   var spans = [(0, 13 + rng.below(5)), (10, 28 + rng.below(5)), (25, 40), (0, 40)]
   rng.shuffle(edit spans)
-  for (start, end) in spans {
-    readings = [with_shuffled_names(edit rng, chat[start..end])]
-    _ = history.add(Export { name: "chat.txt", readings })
-  }
+  all = spans.map(((start, end)) => {
+    Export { name: "chat.txt", readings: [with_shuffled_names(edit rng, chat[start..end])] }
+  })
 
+  history = history_after(all)
   [stretch] = history.stretches else panic("they're joined")
   expect stretch.messages().map(message => message.text) == chat.map(message => message.text)
   var person_called = Map<Text, Text>()
@@ -183,11 +186,8 @@ test "a burst that one phone dates differently is there once, and moves no other
 
   // A burst that's too short for a run needs a shared neighbor on both sides.
   end = before + size + if size < 3 { after + 1 } else { after }
-  var history = History.new()
-  _ = history.add(Export { name: "0", readings: [on_phone(chat[..end], 0, 0)] })
-  _ = history.add(Export { name: "1", readings: [on_phone(delayed, 1, rng.below(600))] })
-  expect history.stretches.map(stretch => script(stretch.messages()))
-    == [script(on_phone(chat, 0, 0))]
+  all = [export_from(chat[..end], 0, 0), export_from(delayed, 1, rng.below(600))]
+  expect scripts_in(history_after(all)) == [script(on_phone(chat, 0, 0))]
 }
 
 test "a wrong reading can't tie by passing for a delay" {
@@ -207,7 +207,7 @@ fn as_seen_by(phone: Int, chat: [Message], delays: [Int]) -> List<Message> {
 }
 
 test "whatever overtakes a delayed message, the chat is as the first phone saw it" (seed: u64) {
-  var rng = random.new(seed), history = History.new(), phones = [0, 1, 2]
+  var rng = random.new(seed), phones = [0, 1, 2]
   chat = List.filled_by(100, at => Message { time: 30 * at, sender: "{at % 3}", text: "m{at}" })
 
   // Each is under a day late, and arrives in a minute of its own before the chat ends.
@@ -222,14 +222,14 @@ test "whatever overtakes a delayed message, the chat is as the first phone saw i
 
   shifts = List.filled_by(3, _ => rng.below(1500) - 750)
   rng.shuffle(edit phones)
-  for phone in phones {
+  all = phones.map(phone => {
     kept = as_seen_by(phone, chat, delays)
       .filter(message => deleted_by[message.text[1..].to_int() else panic("it's one")] != phone)
-    _ = history.add(Export { name: "{phone}", readings: [on_phone(kept, phone, shifts[phone])] })
-  }
+    export_from(kept, phone, shifts[phone])
+  })
 
   first = phones[0]
-  expect history.stretches.map(stretch => script(stretch.messages()))
+  expect scripts_in(history_after(all))
     == [script(on_phone(as_seen_by(first, chat, delays), first, shifts[first]))]
 }
 

@@ -8,7 +8,7 @@ import server/scenarios {
   write_file,
 }
 import ./helpers/march { around, export_text, lines_on }
-import ./helpers/scripts { visible_lines }
+import ./helpers/reading { visible_lines }
 
 // London, on Android.
 const ann = """

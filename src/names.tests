@@ -1,16 +1,12 @@
 // These tests go from a list's text to the page.
-import ./exports
 import ./histories { History }
 import ./page
-import ./helpers/scripts { chat, history_of, visible_lines }
+import ./helpers/arrivals { history_after, parsed }
+import ./helpers/reading { colored_senders, senders, visible_lines }
+import ./helpers/scripts { export_of, history_of }
 
 fn page_with(list: Str, history: History) -> Text {
   page.render(history, [], name_lists.parse(list).renamings).into_text()
-}
-
-// Each message's sender, with its color.
-fn senders(html: Str) -> List<(Text, Char)> {
-  html.split_text("<b class='c")[1..].map(rest => (copy rest[3..].cut('<').0, Char(rest[0])))
 }
 
 test "each stretch says which lines apply to it, in the list's order, after its joins" {
@@ -42,28 +38,23 @@ test "each stretch says which lines apply to it, in the list's order, after its 
 
 test "lines don't chain, and one name has one color" {
   html = page_with("A = B\nB = A\nD = C", history_of(["0 A a, 1 B b, 2 C c, 3 D d"]))
-  expect senders(html) == [("B", '0'), ("A", '1'), ("C", '2'), ("C", '2')]
+  expect colored_senders(html) == [("B", '0'), ("A", '1'), ("C", '2'), ("C", '2')]
 }
 
 test "a name that has its export's added is somebody else" {
   history = history_of(["0 Mum x, 9 A a, 10 A b, 30 A c", "9 A a, 10 A b, 30 A c, 40 Mum y"])
   (line, expected) =
     each(("Mum = Jo", "Jo, A, A, A, Mum (in 1.txt)"), ("Mum (in 1.txt) = Jo", "Mum, A, A, A, Jo"))
-  expect senders(page_with(line, history)).map(sender => sender.0).join(", ") == expected
+  expect shown_senders(line, history) == expected
 }
 
 fn shown_senders(list: Str, history: History) -> Text {
-  senders(page_with(list, history)).map(sender => sender.0).join(", ")
+  senders(page_with(list, history)).join(", ")
 }
 
 // Each of these is chat.txt, as when one zip is saved over another.
 fn under_one_name(scripts: [Str]) -> History {
-  var history = History.new()
-  for script in scripts {
-    _ = history.add(exports.Export { name: "chat.txt", readings: [chat(script)] })
-  }
-
-  history
+  history_after(scripts.map(script => export_of("chat.txt", script)))
 }
 
 test "a line that names an export applies in each stretch that's headed by that name" {
@@ -83,17 +74,13 @@ test "a line that names an export also matches each sender whom the page calls j
 }
 
 test "a nickname that only looks as if it named an export is still a nickname" {
-  var history = History.new()
-  for day in [13, 20] {
-    text = "{day}/03/2021, 10:00 - Bob (in Spain): hola {day}"
-    _ = history.add(exports.parse("chat.txt", text) else panic("it's an export"))
-  }
-
+  texts = [13, 20].map(day => "{day}/03/2021, 10:00 - Bob (in Spain): hola {day}")
+  history = history_after(texts.map(text => parsed("chat.txt", text)))
   expect shown_senders("Bob (in Spain) = Rob", history) == "Rob, Bob (in Spain)"
 }
 
 test "a sender with an odd space after the name can still be listed" {
-  expect senders(page_with("A = Ann", history_of(["0 A\u{a0} a"]))) == [("Ann", '0')]
+  expect colored_senders(page_with("A = Ann", history_of(["0 A\u{a0} a"]))) == [("Ann", '0')]
 }
 
 test "what the list says can't become markup" {

@@ -1,7 +1,5 @@
-import ./exports
-import ./histories { History }
+import ./helpers/arrivals { page_after, parsed }
 import ./helpers/march { around, closing, export_text, joined, lines_on, opening }
-import ./page
 
 const code_changed = "13 18:07 Your security code with Dad changed. Tap to learn more."
 const carl_added = "13 18:08 Ann added Carl"
@@ -72,12 +70,7 @@ test "whatever notices come together, each kind is there as often as in the expo
 // The second export is an iPhone's.
 fn joined_with_iphone(android: [Text], iphone: [Text]) -> List<Text> {
   bracketed = iphone.map(line => "[{line[..2]}/03/2021, {line[3..8]}:10] {line[9..]}\n").join("")
-  var history = History.new()
-  for (name, text) in [("ann.txt", export_text(android)), ("cat.txt", bracketed)] {
-    _ = history.add(exports.parse(name, text) else panic("it's an export"))
-  }
-
-  lines_on(page.render(history, []).text())
+  lines_on(page_after([parsed("ann.txt", export_text(android)), parsed("cat.txt", bracketed)]))
 }
 
 test "an iPhone's notices are nobody's words, and its other marked lines keep their senders" {

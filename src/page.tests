@@ -1,4 +1,5 @@
-import ./helpers/scripts { history_of, visible_lines }
+import ./helpers/reading { visible_lines }
+import ./helpers/scripts { history_of }
 
 fn shown(scripts: [Str]) -> List<Text> { visible_lines(render(history_of(scripts), []).text()) }
 

@@ -1,7 +1,7 @@
 import random
-import ./exports
-import ./histories { History }
-import ./helpers/march { around, export_text, joined, opening }
+import ./helpers/arrivals { history_after, parsed }
+import ./helpers/march { around, export_text, joined, opening, page_from }
+import ./helpers/reading { senders }
 
 test "a number that's silent in the overlap is one person, and a silent Gran isn't" {
   ann = ["12 10:00 +1 (555) 010-0199: Hello all", "12 10:01 Gran: Hello dear"] + opening
@@ -25,8 +25,6 @@ fn spelling(person: Int, style: Int) -> Text {
 // Message n is sent at minute n.
 fn line(at: Int, sender: Str) -> Text { "13 10:{at.zero_pad(2)} {sender}: m{at}" }
 
-fn sender_of(shown: Str) -> Text { shown[9..].cut(':').0 }
-
 test "whoever is silent, and however it's spelled, each number is one person with one name" (
   seed: u64,
 ) {
@@ -38,7 +36,7 @@ test "whoever is silent, and however it's spelled, each number is one person wit
     List.filled_by(end - start, n => line(start + n, spelling(people[start + n], rng.below(4))))
   })
 
-  names = joined(all).map(shown => sender_of(shown))
+  names = senders(page_from(all))
   expect names.size == people.size
   for at, name in names {
     expect [0, 1, 2, 3].any(style => name == spelling(people[at], style))
@@ -47,7 +45,7 @@ test "whoever is silent, and however it's spelled, each number is one person wit
     // The first export's first spelling is the stretch's.
     (start, end) = spans[0]
     if people[start..end].find(people[at]) is some(first) {
-      expect name == sender_of(all[0][first])
+      expect all[0][first] == line(start + first, name)
     }
   }
 }
@@ -61,8 +59,6 @@ test digits_of {
   "+ (-)"               => none
 }
 
-fn senders(all: [List<Text>]) -> Text { joined(all).map(shown => sender_of(shown)).join(", ") }
-
 // Each of these sends one message, from minute `start` on.
 fn from(start: Int, names: [Str]) -> List<Text> {
   List.filled_by(names.size, n => line(start + n, names[n]))
@@ -71,21 +67,19 @@ fn from(start: Int, names: [Str]) -> List<Text> {
 test "a number that an overlap matched with a nickname keeps it, though it's silent in the next" {
   (ann, bob) = (from(0, ["Carl", "A", "A"]), from(0, ["+1 23", "A", "A", "A", "A", "A"]))
   carl = from(3, ["A", "A", "A", "+123"])
-  expected = "Carl, A, A, A, A, A, Carl"
-  expect senders([ann, bob, carl]) == expected and senders([ann, carl, bob]) == expected
+  for all in [[ann, bob, carl], [ann, carl, bob]] {
+    expect senders(page_from(all)).join(", ") == "Carl, A, A, A, A, A, Carl"
+  }
 }
 
 test "a later stretch's nickname for a number gives way to the earlier stretch's spelling" {
-  var history = History.new()
-  for lines in [
+  all = [
     from(0, ["+1 23", "A", "A", "A"]),
     from(4, ["A", "A", "A", "Carl"]),
     from(5, ["A", "A", "+123"]),
     from(1, ["A", "A", "A", "A", "A", "A"]),
-  ] {
-    _ = history.add(exports.parse("chat.txt", export_text(lines)) else panic("it's an export"))
-  }
-
+  ]
+  history = history_after(all.map(lines => parsed("chat.txt", export_text(lines))))
   [stretch] = history.stretches else panic("they're joined")
   expect stretch.messages().map(message => message.sender).join(", ")
     == "+1 23, A, A, A, A, A, A, +1 23"
@@ -93,13 +87,14 @@ test "a later stretch's nickname for a number gives way to the earlier stretch's
 
 test "a number that the stretch shows stays that number, though it also has a nickname there" {
   ann = from(0, ["+1 23", "Carl", "A", "A"])
-  expect senders([ann, from(1, ["+123", "A", "A", "+123"])]) == "+1 23, Carl, A, A, +1 23"
+  bob = from(1, ["+123", "A", "A", "+123"])
+  expect senders(page_from([ann, bob])).join(", ") == "+1 23, Carl, A, A, +1 23"
 }
 
 test "two numbers in a chorus pair by their digits" {
   ann = around(["13 18:07 +1 23: yay", "13 18:07 +4 56: yay", "13 18:08 +1 23: <Media omitted>"])
   bob = around(["13 18:07 +456: yay", "13 18:07 +789: yay", "13 18:07 +123: yay"])
-  expect senders([ann, bob]).split_text(", ").filter(name => name.starts_with("+")).sorted()
+  expect senders(page_from([ann, bob])).filter(name => name.starts_with("+")).sorted()
     == ["+1 23", "+1 23", "+4 56", "+789"]
 }
 

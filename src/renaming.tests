@@ -4,7 +4,7 @@ import server/scenarios {
   main_host, power_loss, read_file, remove_file, run_command, start_command, wait, write_file,
 }
 import ./main as program
-import ./helpers/scripts { visible_lines }
+import ./helpers/reading { senders, visible_lines }
 import ./helpers/zip_writer { file, zip_of }
 
 const ann = """
@@ -37,7 +37,7 @@ fn with_exports(scene: fn()) {
   with_drop_folder(() => {
     save_and_run("ann.txt", ann)
     save_and_run("bob.txt", bob)
-    expect senders() == ["Ann", "Hubby", "Hubby", "Hubby", "Sis", number]
+    expect senders(page()) == ["Ann", "Hubby", "Hubby", "Hubby", "Sis", number]
     scene()
   })
 }
@@ -51,10 +51,6 @@ fn run_once() { expect run_command(once).exit_code == 0 }
 
 fn page() -> Text { read_file("history/index.html") else "</nav>" }
 
-fn senders() -> List<Text> {
-  page().split_text("<b class='c")[1..].map(rest => copy rest[3..].cut_text("</b>").0)
-}
-
 fn notes() -> List<Text> {
   visible_lines(page()).filter(line => line.contains(" is shown as "))
 }
@@ -64,7 +60,7 @@ test "the list renames senders, and leaves words, notices and joins as they are"
     write_file("drop/names.txt", example)
     result = run_command(once)
     expect result.exit_code == 0 and result.stderr == ""
-    expect senders() == ["Ann", "Tom", "Tom", "Tom", "Ann", number]
+    expect senders(page()) == ["Ann", "Tom", "Tom", "Tom", "Ann", number]
     expect page().count("<b class='c0'>Ann</b>") == 2
     expect notes() == ["Hubby is shown as Tom.", "Sis is shown as Ann."]
     expect page().contains(each("Ask Hubby about lunch", "Hubby added Bob", "Its Tommo is Hubby."))
@@ -138,14 +134,14 @@ test "a line for a phone number renames it in both stretches" with scenarios {
     save_and_run("ann.txt", lunch.replace("Hubby", number))
     save_and_run("dora.txt", "20/06/2021, 09:00 - {number}: Dora and I are back")
     save_and_run("names.txt", "+447700900123 = Tom")
-    expect senders() == ["Tom", "Tom", "Tom", "Tom"]
+    expect senders(page()) == ["Tom", "Tom", "Tom", "Tom"]
   })
 }
 
 test "two people can swap names, and a name is shown as its very characters" with scenarios {
   with_exports(() => {
     save_and_run("names.txt", "Ann = Hubby\nHubby = Ann\nSis = <b>A & B</b>\n")
-    expect senders() == ["Hubby", "Ann", "Ann", "Ann", "&lt;b&gt;A &amp; B&lt;/b&gt;", number]
+    expect senders(page()) == ["Hubby", "Ann", "Ann", "Ann", "&lt;b&gt;A &amp; B&lt;/b&gt;", number]
   })
 }
 
@@ -157,7 +153,7 @@ test "a line that matches nobody waits, with no complaint" with scenarios {
     expect result.exit_code == 0 and result.stderr == "" and page() == before
 
     save_and_run("carl.txt", "20/06/2021, 09:00 - hubby: Lovely weather")
-    expect senders().last() == "Tom"
+    expect senders(page()).last() == "Tom"
   })
 }
 
@@ -185,7 +181,7 @@ test "lines that can't be followed are logged at each run, and the others count"
           "names.txt: line 2 is passed over, since its right side is empty",
           "names.txt: line 4 is passed over, since an earlier line has the same left side",
         ]
-      expect senders() == ["Ann", "Tom", "Tom", "Tom", "Sis", number]
+      expect senders(page()) == ["Ann", "Tom", "Tom", "Tom", "Sis", number]
     }
   })
 }
@@ -204,7 +200,7 @@ test "the watcher follows the list as it settles, changes and is removed" with s
     write_file("drop/names.txt", example)
     watcher = start_command("drop history")
     wait(10s)
-    expect senders() == ["Ann", "Tom", "Tom", "Tom", "Ann", number]
+    expect senders(page()) == ["Ann", "Tom", "Tom", "Tom", "Ann", number]
 
     with_example = page()
     for contents in ["", "Hubby =", "Hubby = Thomas"] {
@@ -214,7 +210,7 @@ test "the watcher follows the list as it settles, changes and is removed" with s
     }
 
     wait(2s)
-    expect senders() == ["Ann", "Thomas", "Thomas", "Thomas", "Sis", number]
+    expect senders(page()) == ["Ann", "Thomas", "Thomas", "Thomas", "Sis", number]
     remove_file("drop/names.txt")
     wait(1s)
     expect page() == without_list and watcher.stderr() == ""
@@ -302,13 +298,15 @@ test "a list that's rewritten at any moment is followed whole or not at all" wit
     )
     if operation == 150 { expect rewrite is none }  // So no operation was left out.
     if rewrite is none {
-      expect senders() == ["Ann", "Tom", "Tom", "Tom", "Ann", number]
+      expect senders(page()) == ["Ann", "Tom", "Tom", "Tom", "Ann", number]
       return
     }
 
-    expect (senders()[1], senders()[4]) is ("Hubby", "Sis") | ("Tom", "Ann") | ("Thomas", "Annie")
+    expect (senders(page())[1], senders(page())[4]) is ("Hubby", "Sis")
+      | ("Tom", "Ann")
+      | ("Thomas", "Annie")
     run_once()
-    expect senders() == ["Ann", "Thomas", "Thomas", "Thomas", "Annie", number]
+    expect senders(page()) == ["Ann", "Thomas", "Thomas", "Thomas", "Annie", number]
   })
 }
 
@@ -331,7 +329,7 @@ test "an export that's saved as names.txt is taken, and leaves no list" with sce
   with_exports(() => {
     if each(false, true) { save_and_run("names.txt", example) }
     save_and_run("names.txt", "20/06/2021, 09:00 - Carl: Remember\nHubby = hopeless\n")
-    expect senders() == ["Ann", "Hubby", "Hubby", "Hubby", "Sis", number, "Carl"]
+    expect senders(page()) == ["Ann", "Hubby", "Hubby", "Hubby", "Sis", number, "Carl"]
   })
 }
 

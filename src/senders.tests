@@ -1,22 +1,16 @@
 // Overlaps that can't settle who is who.
 import random
 import ./attachments { Attachment }
-import ./exports
-import ./histories { History }
-import ./helpers/march { export_text, lines_on, opening, page_from }
-import ./page
+import ./helpers/march { lines_on, opening, page_from }
+import ./helpers/reading { senders }
 
 fn lunch(sender: Str) -> List<Text> { opening.map(line => line.replace("Ann", sender)) }
-
-fn senders(html: Str) -> Text {
-  lines_on(html).map(line => copy line[9..].cut(':').0).join(", ")
-}
 
 test "a name that one phone has for two people is taken for neither" {
   ann = lunch("Grandpa") + ["13 18:10 Cousin John: On my way"]
   bob = lunch("John") + ["13 18:10 John: On my way", "13 19:00 John: I passed my driving test"]
   html = page_from([ann, bob])
-  expect senders(html) == "Grandpa, Grandpa, Grandpa, Cousin John, John"
+  expect senders(html).join(", ") == "Grandpa, Grandpa, Grandpa, Cousin John, John"
   expect not html.contains("Its John is")
 }
 
@@ -27,19 +21,12 @@ test "two names that no export tells apart may be one person" {
   carl = ann.map(line => line.replace("Ann:", "Annie:"))
     + ["13 19:00 Annie: {wine}", "13 20:00 Annie: On the train"]
   html = page_from([ann, bob, carl])
-  expect senders(html) == "Ann, Ann, Hubby, Hubby, Hubby, Sis, Ann"
+  expect senders(html).join(", ") == "Ann, Ann, Hubby, Hubby, Hubby, Sis, Ann"
   expect html.contains("Its Annie is Ann.")
 }
 
-// The exports arrive in this order, as ann.txt and bob.txt, and IMG-1.jpg is beside them.
 fn page_with_photo(all: [List<Text>]) -> Text {
-  var history = History.new()
-  for at, lines in all {
-    export = exports.parse(["ann.txt", "bob.txt"][at], export_text(lines))
-    _ = history.add(export else panic("it's an export"))
-  }
-
-  page.render(history, [Attachment { path: "IMG-1.jpg", sha256: "beard" }]).into_text()
+  page_from(all, [Attachment { path: "IMG-1.jpg", sha256: "beard" }])
 }
 
 const left_out = "(attachment left out of the export) "
@@ -133,13 +120,14 @@ test "whoever's photos of one minute a phone deleted, nobody's words are shown a
 test "a name for two people is told from the same name in the history" {
   ann = lunch("Grandpa") + ["13 18:10 John: On my way"]
   bob = lunch("John") + ["13 18:10 John: On my way", "13 19:00 John: I passed my driving test"]
-  expect senders(page_from([ann, bob])) == "Grandpa, Grandpa, Grandpa, John, John (in bob.txt)"
+  expect senders(page_from([ann, bob])).join(", ")
+    == "Grandpa, Grandpa, Grandpa, John, John (in bob.txt)"
 }
 
 test "a stretch whose first phone has one name for two people keeps it for both" {
   ann = lunch("John") + ["13 18:10 John: On my way"]
   bob = lunch("Grandpa") + ["13 18:10 Cousin: On my way", "13 19:00 Cousin: Here I am"]
-  expect senders(page_from([ann, bob])) == "John, John, John, John, John"
+  expect senders(page_from([ann, bob])).join(", ") == "John, John, John, John, John"
 }
 
 test "such a photo doesn't go to a namesake who is known to be somebody else" {

@@ -3,9 +3,9 @@ import random
 import time
 import ./messages { Message }
 import ./minutes { day }
-import ./helpers/phones {
-  Phone, Said, expected_line, history_from, message_lines, page_of, true_chat,
-}
+import ./helpers/arrivals { history_after }
+import ./helpers/phones { Phone, Said, expected_line, page_of, true_chat }
+import ./helpers/reading { message_lines }
 
 // A daily chat has closer dates when it's read rightly, and a monthly one when it's read wrongly.
 fn early_in_months(edit rng: random.Rng, size: Int) -> List<Said> {
@@ -39,7 +39,7 @@ test "whatever the overlap, a stretch never gives up the true dates" (seed: u64)
   var rng = random.new(seed)
   chat = early_in_months(edit rng, 88)
   phones = phones_in_a_row(edit rng, chat, rng.below(17))
-  for stretch in history_from(phones).stretches {
+  for stretch in history_after(phones.map(phone => phone.export())).stretches {
     first = phones.first_where(phone => phone.export_name() == stretch.name) else panic("it's one")
     expect stretch.readings.any(reading => has_true_times(reading, chat, first.shift))
   }

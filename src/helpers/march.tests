@@ -1,9 +1,8 @@
 // Android exports from March 2021, for tests that go from an export's text to the page. A line such
 // as "13 18:00 Ann: hi" begins with its day, and the page is read back in the same form.
-import ../exports
-import ../histories { History }
-import ../page
-import ./phones { message_lines }
+import ../attachments { Attachment }
+import ./arrivals { page_after, parsed }
+import ./reading { message_lines }
 
 pub const opening: List<Text> = [
   "13 18:00 Ann: Who's coming to lunch?",
@@ -24,14 +23,9 @@ pub fn export_text(lines: [Text]) -> Text {
 }
 
 // The exports arrive in this order, as ann.txt, bob.txt and carl.txt.
-pub fn page_from(all: [List<Text>]) -> Text {
-  var history = History.new()
-  for at, lines in all {
-    export = exports.parse(["ann.txt", "bob.txt", "carl.txt"][at], export_text(lines))
-    _ = history.add(export else panic("it's an export"))
-  }
-
-  page.render(history, []).into_text()
+pub fn page_from(all: [List<Text>], files: [Attachment] = []) -> Text {
+  names = ["ann.txt", "bob.txt", "carl.txt"]
+  page_after(List.filled_by(all.size, at => parsed(names[at], export_text(all[at]))), files)
 }
 
 pub fn lines_on(html: Str) -> List<Text> {

@@ -2,10 +2,9 @@
 // page with the truth.
 import random
 import ../attachments { Attachment }
-import ../exports
-import ../histories { History }
+import ../exports { Export }
 import ../minutes { Minute, clock_text, date_text }
-import ../page
+import ./arrivals { page_after, parsed }
 
 // Every fourth message is news, which is distinctive, and each person has some in any twelve in a
 // row. A remark is distinctive too, and the others look alike.
@@ -58,7 +57,7 @@ fn Phone.file_name(self, photo: Said) -> Text {
 
 pub fn Phone.export_name(self) -> Text { "{@number}/chat.txt" }
 
-pub fn Phone.export_text(self) -> Text { @saw.map(said => @export_line(said)).join("") }
+fn Phone.export_text(self) -> Text { @saw.map(said => @export_line(said)).join("") }
 
 fn Phone.export_line(self, said: Said) -> Text {
   date = minutes.date(said.time + @shift)
@@ -79,19 +78,11 @@ fn Phone.photos(self) -> List<Attachment> {
     .map(photo => Attachment { path: "{@number}/{@file_name(photo)}", sha256: "{photo.id}" })
 }
 
-// Drops in each phone's export, in this order.
-pub fn history_from(phones: [Phone]) -> History {
-  var history = History.new()
-  for phone in phones {
-    export = exports.parse(phone.export_name(), phone.export_text())
-    _ = history.add(export else panic("it's an export"))
-  }
+pub fn Phone.export(self) -> Export { parsed(@export_name(), @export_text()) }
 
-  history
-}
-
+// Their exports arrive in this order.
 pub fn page_of(phones: [Phone]) -> Text {
-  page.render(history_from(phones), phones.flat_map(phone => phone.photos())).into_text()
+  page_after(phones.map(phone => phone.export()), phones.flat_map(phone => phone.photos()))
 }
 
 // How a message should look on a page that has the first phone's clock and names.
@@ -106,22 +97,4 @@ pub fn expected_line(said: Said, phones: [Phone]) -> Text {
   }
 
   "{date_text(time)} {clock_text(time)} {name} {body}"
-}
-
-// Each message on the page, with its date, and its pictures' names in brackets.
-pub fn message_lines(html: Str) -> List<Text> {
-  var lines = List<Text>(), date = ""
-  for line in html.lines() {
-    if line.cut_text("<h3>").1 is some(rest) { date = rest.cut('<').0 }
-    if line.starts_with("<p><time>") {
-      lines.push("{date} {line.split('<').map(piece => visible(piece)).join("")}")
-    }
-  }
-
-  lines
-}
-
-fn visible(piece: Str) -> Text {
-  if piece.strip_prefix("img src='media/") is some(rest) { return "[{rest.cut('\'').0}]" }
-  piece.cut('>').1 else piece
 }

@@ -5,6 +5,7 @@ import ../exports { Export }
 import ../histories { History }
 import ../messages { Message, Messages }
 import ../notices { event_in }
+import ./arrivals { history_after }
 
 pub fn chat(script: Str) -> List<Message> { script.split_text(", ").map(line => message(line)) }
 
@@ -32,22 +33,12 @@ fn line(message: Message) -> Text {
   }
 }
 
-// Adds the scripts in order, as the exports 0.txt, 1.txt and so on. " or " goes between two
-// readings.
-pub fn history_of(scripts: [Str]) -> History {
-  var history = History.new()
-  for number, text in scripts {
-    readings = text.split_text(" or ").map(reading => Messages(chat(reading)))
-    _ = history.add(Export { name: "{number}.txt", readings })
-  }
-
-  history
+// " or " goes between two readings.
+pub fn export_of(name: Str, text: Str) -> Export {
+  Export { name, readings: text.split_text(" or ").map(reading => Messages(chat(reading))) }
 }
 
-// The lines that a reader sees below the page's heading and its links to years.
-pub fn visible_lines(html: Str) -> List<Text> {
-  body = html.cut_text("</nav>").1 else panic("the page has links to years")
-  body.lines()
-    .map(line => line.split('<').map(piece => piece.cut('>').1 else piece).join(""))
-    .filter(line => not line.is_empty())
+// The scripts arrive in order, as the exports 0.txt, 1.txt and so on.
+pub fn history_of(scripts: [Str]) -> History {
+  history_after(List.filled_by(scripts.size, at => export_of("{at}.txt", scripts[at])))
 }
