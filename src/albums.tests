@@ -1,9 +1,9 @@
 // Albums from which a phone deleted something.
 import random
-import server/scenarios { read_file, run_command, write_file }
+import server/scenarios { write_file }
 import ./attachments { Attachment }
 import ./helpers/arrivals { page_after, parsed }
-import ./main as program
+import ./helpers/machine { run_once, save_and_run, shown, with_drop_folder }
 import ./helpers/march { closing, export_text, lines_on, opening }
 import ./helpers/zip_writer { file, zip_of }
 
@@ -14,25 +14,7 @@ fn Dropping.text(self) -> Text { export_text(opening + @lines) }
 
 fn Dropping.save_zip(self) {
   files = [file("chat.txt", @text())] + @files.map(((name, contents)) => file(name, contents))
-  write_file("drop/{@owner}.zip", zip_of(files))
-  run_once()
-}
-
-fn with_drop_folder(scene: fn()) {
-  scenarios.run(program.main, autostart: false, files: [("drop/.empty", "")], scene)
-}
-
-fn run_once() { expect run_command("drop history --once").exit_code == 0 }
-
-// The lines after the opening ones, with what each linked copy has, as in "13 18:10 Ann: [sea]".
-fn shown() -> List<Text> {
-  html = read_file("history/index.html") else ""
-  pieces = html.replace("<img src=", "<img ").split_text("<a href='media/").map(piece => copy piece)
-  links = pieces[1..].map(piece => {
-    "[{read_file("history/media/{piece.cut('\'').0}") else "missing"}]<{piece}"
-  })
-
-  lines_on(pieces[0] + links.join(""))[opening.size..].map(line => copy line.trim_end())
+  save_and_run("{@owner}.zip", zip_of(files))
 }
 
 fn with_photos(owner: Str, numbers: [Int]) -> Dropping {
@@ -51,10 +33,7 @@ test "an album is whole, whichever photo one phone deleted and whichever export 
     if each(true, false) {
       for phone in arrivals { phone.save_zip() }
     } else {
-      for phone in arrivals {
-        write_file("drop/{phone.owner}/chat.txt", phone.text())
-        run_once()
-      }
+      for phone in arrivals { save_and_run("{phone.owner}/chat.txt", phone.text()) }
 
       for phone in arrivals {
         for (name, contents) in phone.files { write_file("drop/{phone.owner}/{name}", contents) }
@@ -62,7 +41,7 @@ test "an album is whole, whichever photo one phone deleted and whichever export 
       }
     }
 
-    expect shown() == [1, 2, 3].map(number => "13 18:10 Ann: [photo {number}]")
+    expect shown() == opening + [1, 2, 3].map(number => "13 18:10 Ann: [photo {number}]")
   })
 }
 
@@ -83,7 +62,7 @@ test "a deleted photo keeps its caption, and the voice note after it is there on
       files: [("B1.jpg", "cake"), ("B2.opus", "voice")],
     }.save_zip()
 
-    expect shown() == ["13 18:10 Ann: [cake]The cake", "13 18:10 Ann: [voice]B2.opus"]
+    expect shown() == opening + ["13 18:10 Ann: [cake]The cake", "13 18:10 Ann: [voice]B2.opus"]
   })
 }
 

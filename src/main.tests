@@ -7,6 +7,7 @@ import server/scenarios {
   CommandResult, main_host, power_loss, read_file, remove_file, start_command, wait, run_command,
   write_file,
 }
+import ./helpers/machine { once, page, pictures, run_once, with_drop_folder, with_dropped }
 import ./helpers/march { around, export_text, lines_on }
 import ./helpers/reading { visible_lines }
 
@@ -38,15 +39,7 @@ const joined: List<Text> = [
   "18:31 Ann Six",
 ]
 
-const once = "drop history --once"
-
-fn with_ann(scene: fn()) {
-  scenarios.run(main, autostart: false, files: [("drop/ann.txt", ann)], scene)
-}
-
-fn run_once() { expect run_command(once).exit_code == 0 }
-
-fn page() -> Text { read_file("history/index.html") else "</nav>" }
+fn with_ann(scene: fn()) { with_dropped("ann.txt", ann, scene) }
 
 fn said() -> List<Text> { visible_lines(page()).filter(line => line.get(2) == ':') }
 
@@ -195,13 +188,6 @@ test "the drop folder has to exist, apart from the history" with scenarios {
 }
 
 const with_photo = "13/03/2021, 18:40 - Dad: IMG-1.jpg (file attached)\n"
-
-// Returns the contents of each picture on the page.
-fn pictures() -> List<Text> {
-  page()
-    .split_text("<img src='")[1..]
-    .map(rest => read_file("history/{rest.cut('\'').0}") else "missing")
-}
 
 test "a photo meets its message, whichever arrives first" with scenarios {
   with_ann(() => {
@@ -525,7 +511,7 @@ fn write_old_history(exports: [(Str, Text)], photos: [(Str, Str)] = [], renaming
 }
 
 test "a history that already exists is corrected at the next start" with scenarios {
-  scenarios.run(main, autostart: false, files: [("drop/.empty", "")], () => {
+  with_drop_folder(() => {
     (hello, question) = ("12 10:00 +1 23: Hello", "13 18:20 Ann: Any news Bob?")
     (code, added) = ("13 18:07 Your security code with Dad changed.", "13 18:08 Ann added Carl")
     late = "13 18:40 Bob: Train is late"
@@ -540,7 +526,7 @@ test "a history that already exists is corrected at the next start" with scenari
 
 test "a history still opens if an export that it kept has turned out to be just notices"
     with scenarios {
-  scenarios.run(main, autostart: false, files: [("drop/.empty", "")], () => {
+  with_drop_folder(() => {
     notices = "[20/03/2021, 18:11:10] Cat: \u{200e}Cat was added\n"
     write_old_history([("cat.txt", notices), ("ann.txt", copy ann)])
     run_once()
@@ -554,7 +540,7 @@ test "a history still opens if an export that it kept has turned out to be just 
 
 test "a history that already exists has its albums, senders, list, repeats and notices corrected"
     with scenarios {
-  scenarios.run(main, autostart: false, files: [("drop/names.txt", "Ann = Annie")], () => {
+  with_dropped("names.txt", "Ann = Annie", () => {
     photo = " (file attached)"
     anns = ["13 09:00 Ann: IMG.jpg{photo}"] + around([
       "13 18:10 Ann: A2.jpg{photo}",

@@ -3,7 +3,7 @@ import sim
 import server/scenarios {
   main_host, power_loss, read_file, remove_file, run_command, start_command, wait, write_file,
 }
-import ./main as program
+import ./helpers/machine { once, page, run_once, save_and_run, with_drop_folder }
 import ./helpers/reading { senders, visible_lines }
 import ./helpers/zip_writer { file, zip_of }
 
@@ -27,11 +27,6 @@ const bob = """
 
 const example = "Hubby = Tom\nSis = Ann\n"
 const number = "+44 7700 900123"
-const once = "drop history --once"
-
-fn with_drop_folder(scene: fn()) {
-  scenarios.run(program.main, autostart: false, files: [("drop/.empty", "")], scene)
-}
 
 fn with_exports(scene: fn()) {
   with_drop_folder(() => {
@@ -41,15 +36,6 @@ fn with_exports(scene: fn()) {
     scene()
   })
 }
-
-fn save_and_run(name: Str, contents: [u8]) {
-  write_file("drop/{name}", contents)
-  run_once()
-}
-
-fn run_once() { expect run_command(once).exit_code == 0 }
-
-fn page() -> Text { read_file("history/index.html") else "</nav>" }
 
 fn notes() -> List<Text> {
   visible_lines(page()).filter(line => line.contains(" is shown as "))

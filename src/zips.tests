@@ -5,9 +5,12 @@ import server/scenarios {
   main_host, power_loss, read_file, read_file_bytes, remove_file, run_command, start_command, wait,
   write_file,
 }
-import ./main as program
-import ./helpers/march { export_text, lines_on, opening }
-import ./helpers/zip_writer { Form, Packing, each_form, file, random_bytes, zip_of }
+import ./helpers/machine {
+  contents_of, files_in, her_photo, his_photo, once, page, run_once, save_and_run, shown,
+  with_drop_folder,
+}
+import ./helpers/march { export_text, opening }
+import ./helpers/zip_writer { Form, Packing, each_form, file, zip_of }
 
 fn anns_export(attached: Str = "IMG-1.jpg") -> Text {
   export_text(opening + ["13 18:07 Ann: {attached} (file attached)"])
@@ -21,9 +24,6 @@ const bobs_export = export_text([
   "13 14:00 Bob: IMG-1.jpg (file attached)",
 ])
 
-const her_photo = random_bytes(1, 100_000)
-const his_photo = random_bytes(2, 100_000)
-
 fn anns_files() -> List<Packing> {
   [file("chat.txt", anns_export()), file("IMG-1.jpg", her_photo)]
 }
@@ -32,42 +32,9 @@ fn bobs_files() -> List<Packing> {
   [file("chat.txt", bobs_export), file("IMG-1.jpg", his_photo)]
 }
 
-const once = "drop history --once"
-
-fn with_drop_folder(scene: fn()) {
-  scenarios.run(program.main, autostart: false, files: [("drop/.empty", "")], scene)
+fn copies() -> List<Text> {
+  files_in("history/media").map(name => contents_of(name)).sorted()
 }
-
-fn save_and_run(name: Str, contents: [u8]) {
-  write_file("drop/{name}", contents)
-  run_once()
-  expect read_file_bytes("drop/{name}") == contents
-}
-
-fn run_once() { expect run_command(once).exit_code == 0 }
-
-fn page() -> Text { read_file("history/index.html") else "</nav>" }
-
-// A link to a copy is shown as what the copy has, as in "13 18:07 Ann: [hers]".
-fn shown() -> List<Text> {
-  pieces = page().replace("<img src=", "<img ").split_text("<a href='media/")
-  lines_on(pieces[0] + pieces[1..].map(piece => "[{whose(piece.cut('\'').0)}]<{piece}").join(""))
-    .map(line => copy line.trim_end())
-}
-
-fn whose(copy_name: Str) -> Text {
-  contents = read_file_bytes("history/media/{copy_name}") else return "missing"
-  if contents == her_photo { return "hers" }
-  if contents == his_photo { return "his" }
-  if contents.starts_with("PK") { "a zip" } else { contents.utf8_lossy() }
-}
-
-fn files_in(folder: Str) -> List<Text> {
-  main_host().edit_disk(disk => disk.files.keys()
-    .filter_map(path => { copy try path.cut_text("{folder}/").1 }))
-}
-
-fn copies() -> List<Text> { files_in("history/media").map(name => whose(name)).sorted() }
 
 const anns_lines = opening + ["13 18:07 Ann: [hers]"]
 
