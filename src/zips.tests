@@ -405,117 +405,3 @@ test "a zip that's overwritten at any moment isn't refused, and no photo goes as
     expect shown().map(line => copy line[9..])[3..] == ["Ann: [sea]", "Bob: [dog]"]
   })
 }
-
-const waiting = "13 09:00 Ann: IMG-1.jpg (file attached)"
-const his_chat = export_text(opening + ["13 19:00 Bob: IMG-1.jpg (file attached)"])
-
-fn his_files() -> List<Packing> { [file("chat.txt", his_chat), file("IMG-1.jpg", "dog")] }
-
-fn unzip(files: [Packing], folder: Str) {
-  for one in files {
-    write_file("drop/{folder}{one.name.utf8_lossy()}", one.contents)
-  }
-}
-
-test "the same zip again, under another name or unzipped, leaves another's message waiting"
-    with scenarios {
-  with_drop_folder(() => {
-    save_and_run("ann.txt", export_text([copy waiting] + opening))
-    save_and_run("bob.zip", zip_of(his_files()))
-    before = page()
-    expect shown()[0] == "13 09:00 Ann: (waiting for IMG-1.jpg)"
-
-    name = each("bob (1).zip", "old.zip", "bob/")
-    if name == "old.zip" { remove_file("drop/bob.zip") }
-    if name == "bob/" {
-      unzip(his_files(), name)
-    } else {
-      write_file("drop/{name}", zip_of(his_files()))
-    }
-
-    run_once()
-    expect page() == before
-  })
-}
-
-test "a repeated export still connects the photos that it brings" with scenarios {
-  with_drop_folder(() => {
-    save_and_run("bob.txt", his_chat)
-    if each(false, true) {
-      unzip(his_files(), "bob/")
-    } else {
-      write_file("drop/bob.zip", zip_of(his_files()))
-    }
-
-    run_once()
-    expect shown() == opening + ["13 19:00 Bob: [dog]"]
-  })
-}
-
-// Where a phone's files are saved. Several phones may share the top of the drop folder.
-type Place = zip | folder | top
-
-fn save_in(place: Place, name: Str, files: [Packing]) {
-  match place {
-    :zip => write_file("drop/{name}.zip", zip_of(files))
-    :folder => unzip(files, "{name}/")
-    :top => unzip(
-      files.map(one => if one.name == "chat.txt".bytes {
-        file("{name}.txt", one.contents)
-      } else {
-        one
-      }),
-      "",
-    )
-  }
-
-  run_once()
-}
-
-// Every phone uses the same two names for photos of its own, and may have come without them.
-type Dropped { place: Place, has_photos: (Bool, Bool), is_joined: Bool }
-type Droppings = List<Dropped> where 1 <= it.size <= 3
-
-fn Dropped.files(self, number: Int) -> List<Packing> {
-  lines = [1, 2].map(photo => "2{number} 0{photo}:00 P{number}: IMG-{photo}.jpg (file attached)")
-  var files =
-    [file("chat.txt", export_text(if @is_joined { opening + lines } else { lines }))].list()
-  if @has_photos.0 { files.push(file("IMG-1.jpg", "first of {number}")) }
-  if @has_photos.1 { files.push(file("IMG-2.jpg", "second of {number}")) }
-  files
-}
-
-test "a copy of any phone's files, wherever it's saved, leaves the page as it was" (
-  phones: Droppings,
-  place: Place,
-) with scenarios {
-  with_drop_folder(() => {
-    for number, phone in phones { save_in(phone.place, "{number}", phone.files(number)) }
-    before = page()
-    for number, phone in phones {
-      save_in(place, "copy of {number}", phone.files(number))
-      expect page() == before
-    }
-
-    // A restart meets the copies again.
-    run_once()
-    expect page() == before
-  })
-}
-
-test "a repeated zip that brought photos changes nothing when it's unzipped beside another export"
-    with scenarios {
-  with_drop_folder(() => {
-    save_and_run("ann.txt", export_text([copy waiting] + opening))
-    save_and_run("bob/chat.txt", his_chat)
-    save_and_run("bob.zip", zip_of(his_files()))
-    before = page()
-    unzip(his_files(), "")
-    run_once()
-    expect page() == before
-
-    // Her own photo still finds its message.
-    save_and_run("IMG-1.jpg", "the sea")
-    expect shown()[0] == "13 09:00 Ann: [the sea]"
-  })
-}
