@@ -4,7 +4,7 @@ import server/scenarios { write_file }
 import ./attachments { Attachment }
 import ./helpers/arrivals { page_after, parsed }
 import ./helpers/machine { run_once, save_and_run, shown, with_drop_folder }
-import ./helpers/march { closing, export_text, lines_on, opening }
+import ./helpers/march { closing, export_text, lines_on, lunch, opening }
 import ./helpers/zip_writer { file, zip_of }
 
 // What a phone exports: its lines after the opening ones, and each file's name and contents.
@@ -63,6 +63,42 @@ test "a deleted photo keeps its caption, and the voice note after it is there on
     }.save_zip()
 
     expect shown() == opening + ["13 18:10 Ann: [cake]The cake", "13 18:10 Ann: [voice]B2.opus"]
+  })
+}
+
+test "a whole copy's order doesn't move one person's photo or caption to another" with scenarios {
+  with_drop_folder(() => {
+    ann = lunch("Hubby")
+      + ["13 18:10 Mum: <Media omitted>", "13 18:10 Dad: <Media omitted>\nThe cake"]
+    bob = lunch("Hubby")
+      + ["13 18:10 Pa: B1.jpg (file attached)\nThe cake", "13 18:10 Ma: B2.jpg (file attached)"]
+    write_file("drop/B1.jpg", "B1")
+    write_file("drop/B2.jpg", "B2")
+    save_and_run("ann.txt", export_text(ann))
+    save_and_run("bob.txt", export_text(bob))
+    expect shown() == lunch("Hubby") + ["13 18:10 Mum: [B2]", "13 18:10 Dad: [B1]The cake"]
+  })
+}
+
+fn with_captions(owner: Str, captions: [Str]) -> Dropping {
+  Dropping {
+    owner,
+    lines: captions.map(its => "13 18:10 Ann: {owner}{its}.jpg (file attached)\n{its}"),
+    files: captions.map(its => ("{owner}{its}.jpg", its.lower_ascii())),
+  }
+}
+
+test "of two whole copies of an album, the first to arrive gives the order" with scenarios {
+  with_drop_folder(() => {
+    var arrivals = [with_captions("ann", ["Sea", "Dog"]), with_captions("bob", ["Dog", "Sea"])]
+    var album: List<Text> = ["13 18:10 Ann: [sea]Sea", "13 18:10 Ann: [dog]Dog"]
+    if each(false, true) {
+      arrivals.reverse()
+      album.reverse()
+    }
+
+    for phone in arrivals { phone.save_zip() }
+    expect shown() == opening + album
   })
 }
 

@@ -3,7 +3,8 @@ import tasks
 import server/scenarios {
   CommandResult, read_file, remove_file, run_command, start_command, wait, write_file,
 }
-import ./helpers/machine { run_once }
+import ./helpers/machine { once, page, run_once, with_drop_folder }
+import ./helpers/reading { visible_lines }
 import ./helpers/sunday { bob, joined, said, with_ann }
 
 test "two phones' exports become one history, which outlasts the dropped files" with scenarios {
@@ -14,6 +15,30 @@ test "two phones' exports become one history, which outlasts the dropped files" 
     run_once()
     expect said() == joined
     expect read_file("drop/bob/_chat") == bob
+  })
+}
+
+const sample = embed "../sample/"
+
+test "the sample gives the log that README.md shows, a waiting photo and a gap" with scenarios {
+  with_drop_folder(() => {
+    for (name, contents) in sample {
+      write_file("drop/{name}", contents)
+      wait(1m)
+    }
+
+    result = run_command(once)
+    expect result.exit_code == 0
+      and result.stderr.lines() == [
+        "ann/chat.txt: kept as a stretch of its own",
+        "bob/_chat.txt shares 4 messages with ann/chat.txt, and adds 4. Its times were moved 5 h forward. Its Pops is Dad. Its Sis is Ann. Its Robert is Bob.",
+        "gran.txt: kept as a stretch of its own",
+      ]
+    expect visible_lines(page()).filter(line => line.contains("waiting") or line.contains("covers"))
+      == [
+        "20:02 Dad (waiting for 00000012-PHOTO.jpg) Trial run",
+        "No export covers the time between 13 March 2021 at 20:02 and 24 December 2021 at 16:42. Each side keeps its own clock.",
+      ]
   })
 }
 

@@ -1,3 +1,5 @@
+import ./helpers/arrivals { page_after, parsed }
+import ./helpers/march { export_text, lunch }
 import ./helpers/reading { visible_lines }
 import ./helpers/scripts { history_of }
 
@@ -47,6 +49,21 @@ test "a picture is shown, another file is linked, and a missing one is awaited" 
   expect html.contains("<img src='media/11.jpg'")
     and html.contains("<a href='media/22.pdf'>&lt;b&gt;.pdf</a>")
   expect html.contains("(waiting for c.jpg)") and not html.contains("uncertain")
+}
+
+test "each year has one link, in order, to just above its first day" {
+  html = page_after([
+    parsed("ann.txt", export_text(lunch("Hubby")) + "20/06/2023, 09:00 - Ann: Hello"),
+    parsed("bob.txt", "20/06/2019, 09:00 - Bob: Hi"),
+    parsed("cat.txt", "20/06/2023, 10:00 - Cat: Morning"),
+  ])
+  links = [2019, 2021, 2023].map(year => "<a href='#y{year}'>{year}</a> ")
+  expect html.contains("<nav>{links.join("")}</nav>")
+  for (year, day) in [(2019, "20 June"), (2021, "13 March"), (2023, "20 June")] {
+    target = "<a id='y{year}'></a>"
+    expect html.count(target) == 1
+    expect html.cut_text(" {year}</h3>").0.ends_with("{target}<article><h3>{day}")
+  }
 }
 
 type Span { start: Place, size: Place }

@@ -1,10 +1,8 @@
 // Overlaps that can't settle who is who.
 import random
 import ./attachments { Attachment }
-import ./helpers/march { lines_on, opening, page_from }
+import ./helpers/march { lines_on, lunch, page_from }
 import ./helpers/reading { senders }
-
-fn lunch(sender: Str) -> List<Text> { opening.map(line => line.replace("Ann", sender)) }
 
 test "a name that one phone has for two people is taken for neither" {
   ann = lunch("Grandpa") + ["13 18:10 Cousin John: On my way"]

@@ -1,6 +1,10 @@
 // Which dropped files are taken and when, and what the log says of them.
-import server/scenarios { main_host, run_command, start_command, wait, write_file }
-import ./helpers/machine { once, pictures, run_once }
+import io
+import server/scenarios { CommandResult, main_host, run_command, start_command, wait, write_file }
+import ./helpers/machine {
+  files_in, once, page, pictures, run_once, save_and_run, shown, with_drop_folder, with_dropped,
+}
+import ./helpers/march { export_text, lunch }
 import ./helpers/sunday { ann, bob, joined, said, with_ann, with_photo }
 
 test "hidden and unfinished files are left alone" with scenarios {
@@ -84,5 +88,46 @@ test "an export that an editor saved as UTF-16 is reported as left out" with sce
     result = run_command(once)
     expect result.exit_code == 1
       and result.stderr.contains("resaved: left out, since it isn't UTF-8")
+  })
+}
+
+test "a file that's held open for writing is left for another run" with scenarios {
+  with_dropped("ann.txt", export_text(lunch("Hubby")), () => {
+    write_file("drop/bob.txt", "20/06/2021, 09:00 - Bob: Hello\n")
+    result = main_host().run_function(() => {
+      _held = io.open_to_write("drop/bob.txt")
+      run_command(once)
+    })
+
+    expect result.exit_code == 1 and result.stderr.contains("bob.txt: left for another run")
+    expect shown() == lunch("Hubby")
+    run_once()
+    expect shown() == lunch("Hubby") + ["20 June 2021 09:00 Bob: Hello"]
+  })
+}
+
+test "an export that has only notices is logged, and isn't kept" with scenarios {
+  with_dropped("cat.txt", export_text(["13 18:11 Ann added Cat"]), () => {
+    expect run_command(once) == CommandResult { stderr: "cat.txt: has no messages\n" }
+    expect page().contains("No export has been dropped in yet.")
+    expect files_in("history/exports") == []
+  })
+}
+
+test "the log and the page give each of a join's shifts" with scenarios {
+  with_drop_folder(() => {
+    april = """
+      20/04/2021, 10:00 - Hubby: Back home
+      20/04/2021, 10:05 - Hubby: Good trip
+      20/04/2021, 10:06 - Hubby: Call me
+
+      """
+    anns = export_text(lunch("Hubby")) + april
+    bobs = anns.replace(" 18:", " 13:").replace(" 10:", " 04:") + "20/04/2021, 05:00 - Hubby: Bye\n"
+    save_and_run("ann.txt", anns)
+    write_file("drop/bob.txt", bobs)
+    note = "bob.txt shares 6 messages with ann.txt, and adds 1. Its times were moved 5 h forward or 6 h forward."
+    expect run_command(once) == CommandResult { stderr: "{note}\n" } and page().contains(note)
+    expect shown().last() == "20 April 2021 11:00 Hubby: Bye"
   })
 }

@@ -10,6 +10,9 @@ pub const opening: List<Text> = [
   "13 18:06 Ann: Bring chairs please",
 ]
 
+// The opening lines, all from this sender.
+pub fn lunch(sender: Str) -> List<Text> { opening.map(line => line.replace("Ann", sender)) }
+
 pub const closing: List<Text> = [
   "15 19:00 Ann: See you all Sunday",
   "15 19:05 Bob: I'll bring wine",
