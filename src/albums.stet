@@ -78,9 +78,18 @@ fn lacks_caption(message: Message, partner: Message) -> Bool {
   not message.files.is_empty() and message.text.is_empty() and not partner.text.is_empty()
 }
 
-// Exports that each lack a part of an album can only guess at its order. Returns the swaps that
-// give the base's copy the order of a whole one.
-pub fn swaps(albums: [Album], pairing: Pairing) -> List<(Size, Size)> {
+// Exports that each lack a part of an album can only guess at its order. Returns the base with each
+// such album in the order of a whole incoming copy, or none if that would change nothing.
+pub fn reordered_base(albums: [Album], pairing: Pairing) -> List<Message>? {
+  claim if result is some(reordered) {
+    has_all_of(reordered, pairing.base) and extends(reordered, pairing.base)
+  }
+
+  swaps = swaps_for(albums, pairing)
+  if swaps.is_empty() { none } else { swapped(pairing.base, swaps) }
+}
+
+fn swaps_for(albums: [Album], pairing: Pairing) -> List<(Size, Size)> {
   var found = List<(Size, Size)>()
   for album in albums {
     if not album.has_better_order(pairing) { continue }
@@ -105,7 +114,7 @@ fn Album.has_better_order(self, pairing: Pairing) -> Bool {
 }
 
 // The captions and files change places, and the times stay.
-pub fn swapped(messages: [Message], swaps: [(Size, Size)]) -> List<Message> {
+fn swapped(messages: [Message], swaps: [(Size, Size)]) -> List<Message> {
   claim has_all_of(result, messages) and extends(result, messages)
 
   var reordered = messages.list()

@@ -1,6 +1,6 @@
 // Lines up two lists of messages. Runs of distinctive messages show where they overlap, and the
 // other messages are paired from there.
-import ./albums { Album, Partial }
+import ./albums { Album }
 import ./bursts
 import ./casts { Cast }
 import ./coverage { is_pasted, period_of }
@@ -21,9 +21,7 @@ pub type Alignment {
   // The incoming messages that are only paired by their words. They're no evidence of an overlap, a
   // shift or an order.
   pub readonly overtaken: Set<Size>,
-  pub readonly partial: Partial,
-  // What would put the base's albums in a better order, before they're aligned again.
-  pub readonly swaps: List<(Size, Size)>,
+  pub readonly albums: List<Album>,
 }
   // Lists are only aligned if they share a run of three distinctive messages.
   claim overlap(@pairing.base, @pairing.incoming)
@@ -31,16 +29,16 @@ pub type Alignment {
   claim @shifts.size == @pairing.incoming.size
   claim every shift in @shifts { is_founded(@pairing.base, @pairing.incoming, shift) }
 
-// Returns none if there's too little overlap to be sure. A `doubtful` wording is no evidence.
-// `by_number` has the base's name for each incoming one that has the same phone number, and `casts`
-// are those of the base's exports.
-pub fn align(
-  base: [Message],
-  incoming: [Message],
-  doubtful: Set<Text> = Set(),
+// What's known of two lists before they're compared.
+pub data Prior {
+  doubtful: Set<Text> = Set(),  // Wordings that are no evidence.
+  // The base's name for each incoming one that has the same phone number.
   by_number: Map<Text, Text> = Map(),
-  casts: [Cast] = [],
-) -> Alignment? {
+  casts: List<Cast> = [],  // Those of the base's exports.
+}
+
+// Returns none if there's too little overlap to be sure.
+pub fn align(base: [Message], incoming: [Message], prior: Prior = Prior {}) -> Alignment? {
   claim if result is some(alignment) {
     alignment.pairing.base == base and alignment.pairing.incoming == incoming
   }
@@ -49,7 +47,12 @@ pub fn align(
   claim if result is some(alignment) {
     senders_may_match(
       alignment.pairing,
-      names_in(runs.find(runs.find_anchors(base, incoming, doubtful)), base, incoming, by_number),
+      names_in(
+        runs.find(runs.find_anchors(base, incoming, prior.doubtful)),
+        base,
+        incoming,
+        prior.by_number,
+      ),
     )
   }
 
@@ -58,7 +61,7 @@ pub fn align(
     are_overtaken(alignment.pairing, alignment.shifts, alignment.overtaken)
   }
 
-  anchors = runs.find_anchors(base, incoming, doubtful)
+  anchors = runs.find_anchors(base, incoming, prior.doubtful)
   found = runs.find(anchors)
   prove every run in found { is_measured(base, incoming, run.shift) } by {
     runs.run_is_measured(run, anchors, base, incoming)
@@ -69,7 +72,7 @@ pub fn align(
     stray_shifts: runs.stray_shifts(found, incoming),
     pairing: Pairing.new(base, incoming),
     shifts: List<Int?>.filled(incoming.size, none),
-    nicknames: names_in(found, base, incoming, by_number),
+    nicknames: names_in(found, base, incoming, prior.by_number),
   }
 
   aligner.pair_anchors(found)
@@ -90,13 +93,11 @@ pub fn align(
   if not mostly_agree(aligner.pairing, shifts) { return none }
 
   // These come last, so that they can't join two lists or change a shift.
-  var nicknames = aligner.with_other_names(shifts, casts)
+  var nicknames = aligner.with_other_names(shifts, prior.casts)
   all_albums = albums.find(aligner.pairing, shifts, aligner.nicknames, nicknames)
   aligner.pair_albums(all_albums, shifts)
-  (partial, swaps) =
-    (albums.partial(all_albums, aligner.pairing), albums.swaps(all_albums, aligner.pairing))
-  overtaken = aligner.pair_overtaken(shifts, doubtful, edit nicknames)
-  Alignment { pairing: aligner.pairing, shifts, nicknames, overtaken, partial, swaps }
+  overtaken = aligner.pair_overtaken(shifts, prior.doubtful, edit nicknames)
+  Alignment { pairing: aligner.pairing, shifts, nicknames, overtaken, albums: all_albums }
 }
 
 // How many messages are paired by their times or their neighbors.

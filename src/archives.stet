@@ -16,7 +16,8 @@ import sha256
 import system
 import ./attachments { Attachment }
 import ./exports
-import ./histories { History, Join }
+import ./histories { History }
+import ./joining { Join }
 import ./messages { file_name }
 import ./name_lists { Renaming }
 import ./page

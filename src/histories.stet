@@ -1,17 +1,10 @@
 // The history: the exports so far, joined wherever they overlap enough.
-import ./albums
-import ./alignments { Alignment }
 import ./casts { Cast }
-import ./evidence
 import ./exports { Export, Readings }
+import ./joining { Join, join, may_join }
 import ./keeping { keeps_itself, keeps_through }
 import ./messages { Message, Messages }
-import ./minutes
 import ./phone_numbers { Owner }
-import ./splicing
-
-// Each export that only overlaps on a day such as 3/3 could double a stretch's readings.
-const max_readings = 8
 
 pub type History { pub readonly stretches: List<Stretch> = [], export_count: Int = 0 }
   claim every stretch in @stretches { stretch.arrival < @export_count }
@@ -33,16 +26,6 @@ pub data Stretch {
   joins: List<Join> = [],
 }
 
-// How an export was joined to an earlier one.
-pub data Join {
-  export: Text,
-  onto: Text,
-  shared: Size,
-  added: Int,
-  shifts: List<Int>,
-  nicknames: List<(Text, Text)>,
-}
-
 pub fn History.new() -> History { History {} }
 
 pub fn Stretch.messages(self) -> [Message] { @readings[0] }
@@ -59,15 +42,9 @@ pub spec fn Stretch.has_all_of(self, readings: [Messages]) -> Bool {
 }
 
 // It also has the earlier stretch's name, and its messages' order, times and senders.
-spec fn Stretch.extends(self, earlier: Stretch) -> Bool {
+pub spec fn Stretch.extends(self, earlier: Stretch) -> Bool {
   @name == earlier.name and @arrival == earlier.arrival and every own in @readings {
     any reading in earlier.readings { keeping.extends(own, reading) }
-  }
-}
-
-spec fn may_join(older: [Messages], newer: [Messages]) -> Bool {
-  any base in older {
-    any incoming in newer { evidence.overlap(base, incoming) }
   }
 }
 
@@ -170,146 +147,6 @@ fn History.find_overlap(self, stretch: Stretch) -> (Size, Stretch)? {
   }
 
   none
-}
-
-// Only the readings that line up the most messages are kept, so an export with clear dates settles
-// those of another. A wrong reading can share some too, since 3/3 is the same day either way.
-fn join(older: Stretch, newer: Stretch) -> Stretch? {
-  claim if result is some(joined) {
-    joined.extends(older)
-      and joined.has_all_of(older.readings)
-      and joined.has_all_of(newer.readings)
-  }
-
-  claim result is none or may_join(older.readings, newer.readings)
-
-  // So a splice's claims about the newer stretch's times and senders hold here too.
-  claim if result is some(joined) {
-    every own in joined.readings {
-      is_splice(own, older, newer, older.doubtful_wordings().union(newer.doubtful_wordings()))
-    }
-  }
-
-  doubtful = older.doubtful_wordings().union(newer.doubtful_wordings())
-  by_number = phone_numbers.in_common(older.numbers, newer.numbers)
-  var readings = List<Messages>(), numbers = List<Owner>(), casts = List<Cast>()
-  var best: Join? = none, most = 0
-  for base in older.readings {
-    for incoming in newer.readings {
-      invariant every own in readings { is_splice(own, older, newer, doubtful) }
-      invariant every own in readings {
-        (any reading in older.readings {
-          keeping.extends(own, reading) and keeping.has_all_of(own, reading)
-        }) and any reading in newer.readings { keeping.has_all_of(own, reading) }
-      }
-
-      first_try = alignments.align(base, incoming, doubtful, by_number, older.casts) else continue
-      is_in_order = first_try.swaps.is_empty()
-      reordered = if is_in_order { [] } else { albums.swapped(base, first_try.swaps) }
-      alignment = if is_in_order {
-        first_try
-      } else {
-        alignments.align(reordered, incoming, doubtful, by_number, older.casts) else first_try
-      }
-
-      lined_up = alignment.lined_up()
-      if lined_up > most {
-        most = lined_up
-        best = summarize(alignment, newer.name, older.name)
-        numbers = joined_numbers(alignment, older, newer)
-        casts = joined_casts(alignment, older, newer)
-        readings.clear()
-      }
-
-      if lined_up == most and readings.size < max_readings {
-        spliced = splicing.splice(alignment, newer.name)
-        proof keeps_through(spliced, reordered, base)
-
-        // allow(slow-guard): The check stops at the first message that isn't a notice.
-        readings.push_unique(spliced)
-      }
-    }
-  }
-
-  joins = older.joins + newer.joins + [try best]
-  Stretch {
-    name: older.name,
-    arrival: older.arrival,
-    readings: try Readings.of(readings),
-    numbers,
-    casts,
-    joins,
-  }
-}
-
-fn joined_numbers(alignment: Alignment, older: Stretch, newer: Stretch) -> List<Owner> {
-  renamed = newer.numbers.map(owner => Owner {
-    ..owner,
-    name: alignment.nicknames.in_base(owner.name, newer.name),
-  })
-
-  phone_numbers.first_of_each(older.numbers + renamed)
-}
-
-fn joined_casts(alignment: Alignment, older: Stretch, newer: Stretch) -> List<Cast> {
-  var casts = copy older.casts
-  for cast in newer.casts {
-    casts.push_unique(cast.renamed(name => alignment.nicknames.all_in_base(name, newer.name)))
-  }
-
-  casts
-}
-
-spec fn is_splice(own: [Message], older: Stretch, newer: Stretch, doubtful: Set<Text>) -> Bool {
-  by_number = phone_numbers.in_common(older.numbers, newer.numbers)
-  any base in older.readings {
-    any incoming in newer.readings {
-      alignments.align(base, incoming, doubtful, by_number, older.casts) is some(first_try)
-        and (own == splicing.splice(first_try, newer.name)
-          or (alignments.align(
-            albums.swapped(base, first_try.swaps),
-            incoming,
-            doubtful,
-            by_number,
-            older.casts,
-          ) is some(alignment) and own == splicing.splice(alignment, newer.name)))
-    }
-  }
-}
-
-// A wrong reading can put months between one day's "ok" and the next's, so that they look
-// distinctive. It would then line up where the true one doesn't, and win.
-fn Stretch.doubtful_wordings(self) -> Set<Text> {
-  if @readings.size == 1 { return Set() }
-  var uses = Map<Text, Int>()
-  for message in @messages() {
-    if message.kind is :words { uses.increment(message.wording()) }
-  }
-
-  Set.of(uses.filter((_, count) => count > 1).keys())
-}
-
-fn summarize(alignment: Alignment, export: Str, onto: Str) -> Join {
-  shared = alignment.pairing.size()
-  Join {
-    export,
-    onto,
-    shared,
-    added: alignment.pairing.incoming.size - shared,
-    shifts: Set.of(alignment.shifts).keys(),
-    nicknames: alignment.nicknames.differences(),
-  }
-}
-
-pub fn Join.description(self) -> Text {
-  clock = if @shifts == [0] {
-    "Their clocks agree."
-  } else {
-    "Its times were moved {@shifts.map(minutes.shift_text).join(" or ")}."
-  }
-
-  names = @nicknames.map(((name, in_base)) => " Its {name} is {in_base}.").join("")
-  "{@export} shares {@shared.with_noun("message", "messages")} with {@onto}, and adds {@added.with_commas()}. {clock}{names}"
 }
 
 proof fn stretch_keeps_itself(stretch: Stretch) {

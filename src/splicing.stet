@@ -1,4 +1,5 @@
 // Joins two aligned lists of messages into one.
+import ./albums { Partial }
 import ./alignments { Alignment }
 import ./keeping { Places, extends_at, has_all_at, has_all_of, keeps }
 import ./messages { Message, times_said }
@@ -34,6 +35,7 @@ pub fn splice(alignment: Alignment, export: Str) -> List<Message> {
   }
 
   pairing = alignment.pairing
+  partial = albums.partial(alignment.albums, pairing)
   var joined = List<Message>(), next = 0
 
   // Where each message has gone so far. An incoming one that has a partner is listed as -1.
@@ -62,12 +64,12 @@ pub fn splice(alignment: Alignment, export: Str) -> List<Message> {
       }
 
       spec base_at = base_at + [joined.size]
-      joined.push(completed(alignment, next))
+      joined.push(completed(alignment, partial, next))
       next += 1
     }
 
     spec new_at = new_at + [if partner is none { joined.size } else { -1 }]
-    if partner is none { joined.push(translated(alignment, i, export)) }
+    if partner is none { joined.push(translated(alignment, partial, i, export)) }
   }
 
   for b in next..pairing.base.size {
@@ -81,7 +83,7 @@ pub fn splice(alignment: Alignment, export: Str) -> List<Message> {
     }
 
     spec base_at = base_at + [joined.size]
-    joined.push(completed(alignment, b))
+    joined.push(completed(alignment, partial, b))
   }
 
   // Each paired incoming message is there as its partner.
@@ -179,7 +181,7 @@ fn goes_first(alignment: Alignment, b: Size, i: Size) -> Bool {
 }
 
 // An attachment's other copy may have a caption or a file name that this one lacks.
-fn completed(alignment: Alignment, b: Size) -> Message {
+fn completed(alignment: Alignment, partial: Partial, b: Size) -> Message {
   claim is_completion(result, alignment.pairing, b)
 
   // A file only comes from the message itself or its partner.
@@ -191,9 +193,9 @@ fn completed(alignment: Alignment, b: Size) -> Message {
 
   pairing = alignment.pairing
   if pairing.base[b].kind is not :attachment { return pairing.base[b] }
-  message = marked(pairing.base[b], alignment.partial.base.has(b))
+  message = marked(pairing.base[b], partial.base.has(b))
   i = pairing.incoming_of[b] else return message
-  other = marked(pairing.incoming[i], alignment.partial.incoming.has(i))
+  other = marked(pairing.incoming[i], partial.incoming.has(i))
   files = message.files + other.files.filter(file => not message.files.has(file))
   unsure_files = files.filter(file => not message.is_sure_of(file) and not other.is_sure_of(file))
   Message {
@@ -210,10 +212,10 @@ fn marked(message: Message, is_partial: Bool) -> Message {
   if is_partial { Message { ..message, unsure_files: message.files } } else { message }
 }
 
-fn translated(alignment: Alignment, i: Size, export: Str) -> Message {
+fn translated(alignment: Alignment, partial: Partial, i: Size, export: Str) -> Message {
   claim is_translation(result, alignment, i, export)
 
-  message = marked(alignment.pairing.incoming[i], alignment.partial.incoming.has(i))
+  message = marked(alignment.pairing.incoming[i], partial.incoming.has(i))
   sender = alignment.nicknames.in_base(message.sender, export)
   Message { ..message, time: message.time + alignment.shifts[i], sender }
 }
