@@ -10,6 +10,7 @@ import ./minutes { Minute }
 import ./nicknames { Nicknames }
 import ./pairings { Pairing }
 import ./runs { tolerance }
+import ./senders { may_pair, senders_may_match }
 
 // Positions in the two lists, each in order. A pair has the incoming position first.
 pub data Album { incoming: List<Size>, base: List<Size>, pairs: List<(Size, Size)> }
@@ -17,21 +18,20 @@ pub data Album { incoming: List<Size>, base: List<Size>, pairs: List<(Size, Size
 // The attachments whose own list may lack a part of their album, so that their pairs are guesses.
 pub data Partial { incoming: Set<Size> = Set(), base: Set<Size> = Set() }
 
-// `nicknames` has what the runs show about who is who, and `known` what the other pairs show too.
 pub fn find(
   pairing: Pairing,
   shifts: [Int],
-  nicknames: Nicknames,
-  known: Nicknames,
+  from_runs: Nicknames,
+  from_pairs: Nicknames,
 ) -> List<Album> {
   (in_incoming, in_base) = (pairs_before(pairing.base_of), pairs_before(pairing.incoming_of))
   var albums = List<Album>()
   for burst in bursts.find(pairing, shifts) {
-    for own in burst.by_sender(pairing, known) {
+    for own in burst.by_sender(pairing, from_pairs) {
       incoming = items(own.incoming, pairing.incoming, in_incoming, i => shifts[i])
       base = items(own.base, pairing.base, in_base, _ => 0)
       shared_captions = captions(incoming).intersection(captions(base))
-      pairs = Matcher { incoming, base, shared_captions, nicknames }.pairs(pairing)
+      pairs = Matcher { incoming, base, shared_captions, from_runs }.pairs(pairing)
       albums.push(Album {
         incoming: own.incoming,
         base: own.base,
@@ -41,6 +41,19 @@ pub fn find(
   }
 
   albums
+}
+
+// Replaces the pairs that the albums' attachments had with the albums' own.
+pub fn pair_again(edit pairing: Pairing, albums: [Album], from_runs: Nicknames) {
+  proved require senders_may_match(pairing, from_runs)
+  claim pairing.base == old pairing.base and pairing.incoming == old pairing.incoming
+  claim senders_may_match(pairing, from_runs)
+
+  for i in albums.flat_map(album => copy album.incoming) { pairing.unpair(i) }
+  for (i, b) in albums.flat_map(album => copy album.pairs) {
+    // allow(slow-guard): The check reads the two messages' texts once more.
+    if may_pair(pairing, i, b, from_runs) { pairing.pair(i, b) }
+  }
 }
 
 pub fn partial(albums: [Album], pairing: Pairing) -> Partial {
@@ -206,7 +219,7 @@ type Matcher {
   incoming: [Item],
   base: [Item],
   shared_captions: Set<Text>,
-  nicknames: read Nicknames,
+  from_runs: read Nicknames,
 }
 
 fn Matcher.pairs(self, pairing: Pairing) -> List<(Size, Size)> {
@@ -275,7 +288,7 @@ fn Matcher.fits(self, i: Size, b: Size) -> Bool {
   ((ours.time - theirs.time).abs() <= tolerance or @have_one_caption(i, b))
     and not is_across
     and theirs.message.says_the_same_as(ours.message)
-    and @nicknames.may_be_same(ours.message.sender, theirs.message.sender)
+    and @from_runs.may_be_same(ours.message.sender, theirs.message.sender)
 }
 
 fn Matcher.have_one_caption(self, i: Size, b: Size) -> Bool {

@@ -66,10 +66,10 @@ fn is_free_or_among(partner: Size?, positions: [Size]) -> Bool {
 }
 
 // Gives each person whom both lists have here a part of their own. Everybody else shares one.
-pub fn Burst.by_sender(self, pairing: Pairing, known: Nicknames) -> List<Burst> {
+pub fn Burst.by_sender(self, pairing: Pairing, from_pairs: Nicknames) -> List<Burst> {
   names = Set.of(@incoming.map(i => copy pairing.incoming[i].sender)).keys()
   base_names = Set.of(@base.map(b => copy pairing.base[b].sender)).keys()
-  people = names.map(name => base_names.find_where(other => known.are_same(name, other)))
+  people = names.map(name => base_names.find_where(other => from_pairs.are_same(name, other)))
   var parts = Map<Int?, Burst>()
   for i in @incoming {
     person = people[names.find(pairing.incoming[i].sender) else panic("it's one of them")]
@@ -77,7 +77,7 @@ pub fn Burst.by_sender(self, pairing: Pairing, known: Nicknames) -> List<Burst> 
   }
 
   for b in @base {
-    at = names.find_where(name => known.are_same(name, pairing.base[b].sender))
+    at = names.find_where(name => from_pairs.are_same(name, pairing.base[b].sender))
     person: Int? = if at is some(found) { people[found] } else { none }
     parts.get_or_insert(person, Burst {}).base.push(b)
   }
@@ -87,18 +87,18 @@ pub fn Burst.by_sender(self, pairing: Pairing, known: Nicknames) -> List<Burst> 
 
 // Returns the incoming attachments whose pair shows nothing of who is who, since one of the two
 // could as well be another person's attachment.
-pub fn contested(pairing: Pairing, shifts: [Int], nicknames: Nicknames) -> Set<Size> {
+pub fn contested(pairing: Pairing, shifts: [Int], from_runs: Nicknames) -> Set<Size> {
   var found = Set<Size>()
   has_strangers = attachments_in(pairing.incoming)
-    .any(i => pairing.base_of[i] is some(b) and not is_matched(pairing, i, b, nicknames))
+    .any(i => pairing.base_of[i] is some(b) and not is_matched(pairing, i, b, from_runs))
   if not has_strangers { return found }  // This only saves time.
   for burst in find(pairing, shifts) {
     incoming = unmatched(burst.incoming, pairing.incoming, i => {
-      pairing.base_of[i] is some(b) and is_matched(pairing, i, b, nicknames)
+      pairing.base_of[i] is some(b) and is_matched(pairing, i, b, from_runs)
     })
 
     base = unmatched(burst.base, pairing.base, b => {
-      pairing.incoming_of[b] is some(i) and is_matched(pairing, i, b, nicknames)
+      pairing.incoming_of[b] is some(i) and is_matched(pairing, i, b, from_runs)
     })
 
     for name, positions in incoming {
@@ -106,11 +106,11 @@ pub fn contested(pairing: Pairing, shifts: [Int], nicknames: Nicknames) -> Set<S
         b = pairing.base_of[i] else continue
         has_rival = base.any((other_name, others) => {
           other_name != pairing.base[b].sender
-            and others.any(other => could_pair(pairing, i, other, shifts, nicknames))
+            and others.any(other => could_pair(pairing, i, other, shifts, from_runs))
         })
           or incoming.any((other_name, others) => {
             other_name != name
-              and others.any(other => could_pair(pairing, other, b, shifts, nicknames))
+              and others.any(other => could_pair(pairing, other, b, shifts, from_runs))
           })
 
         if has_rival { found.add(i) }
@@ -130,13 +130,13 @@ fn unmatched(
   positions.filter(at => not is_matched_at(at)).group_by(at => copy messages[at].sender)
 }
 
-fn is_matched(pairing: Pairing, i: Size, b: Size, nicknames: Nicknames) -> Bool {
-  nicknames.are_matched(pairing.incoming[i].sender, pairing.base[b].sender)
+fn is_matched(pairing: Pairing, i: Size, b: Size, from_runs: Nicknames) -> Bool {
+  from_runs.are_matched(pairing.incoming[i].sender, pairing.base[b].sender)
 }
 
-fn could_pair(pairing: Pairing, i: Size, b: Size, shifts: [Int], nicknames: Nicknames) -> Bool {
+fn could_pair(pairing: Pairing, i: Size, b: Size, shifts: [Int], from_runs: Nicknames) -> Bool {
   (ours, theirs) = (pairing.incoming[i], pairing.base[b])
   (ours.time + shifts[i] - theirs.time).abs() <= tolerance
     and theirs.says_the_same_as(ours)
-    and nicknames.may_be_same(ours.sender, theirs.sender)
+    and from_runs.may_be_same(ours.sender, theirs.sender)
 }

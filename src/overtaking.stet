@@ -4,11 +4,63 @@ import ./coverage { period_of }
 import ./evidence { is_match }
 import ./messages { Message }
 import ./minutes { day }
+import ./nicknames { Nicknames }
 import ./pairings { Pairing }
 import ./runs { Anchor }
+import ./senders { may_pair, senders_may_match }
+
+// Returns the incoming messages that it paired.
+pub fn pair(
+  edit pairing: Pairing,
+  shifts: [Int],
+  doubtful: Set<Text>,
+  from_runs: Nicknames,
+  edit from_pairs: Nicknames,
+) -> Set<Size> {
+  proved require shifts.size == pairing.incoming.size, senders_may_match(pairing, from_runs)
+  claim pairing.base == old pairing.base and pairing.incoming == old pairing.incoming
+  claim senders_may_match(pairing, from_runs)
+  claim are_overtaken(pairing, shifts, result)
+
+  var paired = Set<Size>()
+  if not has_words_left_over(pairing, shifts) { return paired }  // This only saves time.
+  for found in find(pairing.base, moved(pairing.incoming, shifts), doubtful) {
+    (i, b) = (found.incoming, found.base)
+    (name, base_name) = (pairing.incoming[i].sender, pairing.base[b].sender)
+    if not may_pair(pairing, i, b, from_runs) or from_pairs.are_different(name, base_name) {
+      continue
+    }
+
+    if are_outside_overlap(pairing, i, b) { continue }
+
+    // allow(slow-guard): The check reads the two messages' texts once more.
+    pairing.pair(i, b)
+    paired.add(i)
+
+    // Two people may have said the same by chance, so this never gives a known name to another.
+    if from_pairs.knows_neither(name, base_name) { from_pairs.learn(name, base_name) }
+  }
+
+  paired
+}
+
+// Whether the base lacks some incoming words from the period that it covers.
+fn has_words_left_over(pairing: Pairing, shifts: [Int]) -> Bool {
+  period = period_of(pairing.base)
+  for i, message in pairing.incoming {
+    if message.kind is not :words or pairing.base_of[i] is not none { continue }
+    if period.start <= message.time + shifts[i] <= period.end { return true }
+  }
+
+  false
+}
+
+fn moved(messages: [Message], shifts: [Int]) -> List<Message> {
+  List.filled_by(messages.size, i => Message { ..messages[i], time: messages[i].time + shifts[i] })
+}
 
 // Both lists have to be on one clock. This also returns the distinctive messages that were on time.
-pub fn find(base: [Message], incoming: [Message], doubtful: Set<Text>) -> List<Anchor> {
+fn find(base: [Message], incoming: [Message], doubtful: Set<Text>) -> List<Anchor> {
   claim every found in result { may_be_one(base, found.base, incoming, found.incoming) }
 
   (theirs, ours) = (period_of(base), period_of(incoming))
@@ -20,9 +72,16 @@ pub fn find(base: [Message], incoming: [Message], doubtful: Set<Text>) -> List<A
   })
 }
 
+pub spec fn are_overtaken(pairing: Pairing, shifts: [Int], positions: Set<Size>) -> Bool {
+  every i in positions {
+    pairing.base_of.get(i) is some(some(b))
+      and may_be_one(pairing.base, b, moved(pairing.incoming, shifts), i)
+  }
+}
+
 // The same words are distinctive in both lists, at most 24 hours apart, and at times that both
 // cover.
-pub spec fn may_be_one(base: [Message], b: Int, incoming: [Message], i: Int) -> Bool {
+spec fn may_be_one(base: [Message], b: Int, incoming: [Message], i: Int) -> Bool {
   (any delay in -24 * 60..=24 * 60 { is_match(base, b, incoming, i, delay) })
     and every period in [period_of(base), period_of(incoming)] {
       period.start <= base[b].time <= period.end and period.start <= incoming[i].time <= period.end
@@ -31,7 +90,7 @@ pub spec fn may_be_one(base: [Message], b: Int, incoming: [Message], i: Int) -> 
 
 // In the overlap's first and last minutes, only the order shows what both lists cover. If one copy
 // comes before the overlap and the other after it, the words were said twice.
-pub fn are_outside_overlap(pairing: Pairing, i: Int, b: Int) -> Bool {
+fn are_outside_overlap(pairing: Pairing, i: Int, b: Int) -> Bool {
   Pairing { base, incoming, base_of, incoming_of } = pairing
   (begins_after(incoming, base_of, b) and ends_before(base, incoming_of, i))
     or (begins_after(base, incoming_of, i) and ends_before(incoming, base_of, b))
