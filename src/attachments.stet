@@ -6,8 +6,8 @@ import ./messages { Message, file_name }
 // A file from the drop folder that the history has a copy of.
 pub data Attachment { path: Text, sha256: Text }
 
-// The files for one message. It's uncertain if the name fits several files or several messages.
-pub data Found { files: List<Attachment>, is_certain: Bool }
+// The files for one message. They're ambiguous if the name fits several files or several messages.
+pub data Found { files: List<Attachment>, is_ambiguous: Bool }
 
 pub type Index {
   by_name: Map<Text, List<Attachment>> = Map(),
@@ -79,7 +79,7 @@ pub fn Index.new(history: History, attachments: [Attachment]) -> Index {
 // Whether any message could be waiting for the file at this path.
 pub fn Index.is_mentioned(self, path: Str) -> Bool { @name_mentions.has(file_name(path)) }
 
-// Prefers the files of an export that has the whole album.
+// Prefers the message's sure files, which are from an export that has the whole album.
 pub fn Index.find(self, message: Message) -> Found? {
   // A file that's beside the message's export is never left waiting.
   claim every file: Attachment {
@@ -135,7 +135,7 @@ fn Index.find_among(self, paths: [Text]) -> Found? {
   awaited = paths.filter(path => not @has_beside_export(paths, file_name(path)))
   options =
     paths.filter_map(path => @beside_export(path)) + awaited.filter_map(path => @elsewhere(path))
-  options.first_where(found => found.is_certain) else options.first()
+  options.first_where(found => not found.is_ambiguous) else options.first()
 }
 
 fn Index.has_beside_export(self, paths: [Text], name: Str) -> Bool {
@@ -181,6 +181,6 @@ fn found(take files: List<Attachment>, has_one_message: Bool) -> Found? {
   if files.is_empty() { return none }
   files.sort_by(file => file.sha256[..])
   files.dedup_by(file => file.sha256[..])
-  is_certain = has_one_message and files.size == 1
-  Found { files, is_certain }
+  is_ambiguous = not has_one_message or files.size > 1
+  Found { files, is_ambiguous }
 }

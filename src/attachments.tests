@@ -15,7 +15,7 @@ fn shown(exports: [Str], files: Str) -> Text {
 
 fn describe(result: Found?) -> Text {
   its = result else return "waiting"
-  its.files.map(file => file.sha256).join("+") + if its.is_certain { "" } else { "?" }
+  its.files.map(file => file.sha256).join("+") + if its.is_ambiguous { "?" } else { "" }
 }
 
 test "a file is found by its name, in any folder" {

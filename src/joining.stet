@@ -1,6 +1,5 @@
 // Joins two stretches into one. Either may have several readings of its dates, so each pair of
 // readings is tried.
-import ./albums
 import ./alignments { Alignment, Prior, align }
 import ./casts { Cast }
 import ./evidence
@@ -10,6 +9,7 @@ import ./keeping { extends, has_all_of, keeps_through }
 import ./messages { Message, Messages }
 import ./minutes
 import ./phone_numbers { Owner }
+import ./reordering { reordered_base }
 import ./splicing { splice }
 
 // Each export that only overlaps on a day such as 3/3 could double a stretch's readings.
@@ -128,7 +128,7 @@ fn Best.try_readings(
   }
 
   alignment = align(base, incoming, prior) else return
-  reordered = albums.reordered_base(alignment.albums, alignment.pairing)
+  reordered = reordered_base(alignment.albums, alignment.pairing)
     else return @consider(alignment, older, newer)
   @consider(align(reordered, incoming, prior) else alignment, older, newer)
   prove every own in @readings {
@@ -210,7 +210,7 @@ spec fn is_splice_of(
 ) -> Bool {
   align(base, incoming, prior) is some(first)
     and (own == splice(first, export)
-      or (albums.reordered_base(first.albums, first.pairing) is some(reordered)
+      or (reordered_base(first.albums, first.pairing) is some(reordered)
         and align(reordered, incoming, prior) is some(second)
         and own == splice(second, export)))
 }

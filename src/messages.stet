@@ -13,7 +13,7 @@ pub data Message {
   // Where the attachment would be in the drop folder. Each phone has its own name for the file, and
   // an export that was made without media has none.
   files: List<Text> = [],
-  // Those of `files` whose export lacks a part of the album, so that they may be a neighbor's.
+  // Those of `files` that may be a neighbor's, as unsure_files.stet explains.
   unsure_files: List<Text> = [],
   event: Event? = none,  // What a notice reports, if it's of a known kind.
 }

@@ -189,13 +189,13 @@ fn Writer.line(edit self, message: Message) -> Html {
 fn Writer.attached(self, message: Message) -> Html {
   path = message.files.first() else return "<i>(attachment left out of the export)</i> "
   found = @index.find(message) else return "<i>(waiting for {file_name(path)})</i> "
-  doubt: Html = if found.is_certain {
-    ""
-  } else {
+  warning: Html = if found.is_ambiguous {
     "<i>(uncertain: several files or messages have this name)</i> "
+  } else {
+    ""
   }
 
-  "{doubt}{found.files.map(file => link(file))}"
+  "{warning}{found.files.map(file => link(file))}"
 }
 
 fn link(file: Attachment) -> Html {

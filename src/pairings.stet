@@ -2,6 +2,9 @@
 // refuses any that would let a message vanish.
 import ./messages { Message, says, times_said }
 
+// One message's positions in the two lists.
+pub data Pair { incoming: Size, base: Size }
+
 pub type Pairing {
   pub readonly base: [Message],
   pub readonly incoming: [Message],

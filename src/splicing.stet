@@ -1,9 +1,9 @@
 // Joins two aligned lists of messages into one.
-import ./albums { Partial }
 import ./alignments { Alignment }
 import ./keeping { Places, extends_at, has_all_at, has_all_of, keeps }
 import ./messages { Message, times_said }
 import ./pairings { Pairing, paired_or_not, times_unpaired }
+import ./unsure_files { Unsure, with_files_of_both }
 
 // Adds the new messages to the base's, on its clock and with its nicknames. A new message stays
 // between its neighbors. `export` names the incoming side.
@@ -35,7 +35,7 @@ pub fn splice(alignment: Alignment, export: Str) -> List<Message> {
   }
 
   pairing = alignment.pairing
-  partial = albums.partial(alignment.albums, pairing)
+  unsure = Unsure(alignment.albums, pairing)
   var joined = List<Message>(), next = 0
 
   // Where each message has gone so far. An incoming one that has a partner is listed as -1.
@@ -64,12 +64,12 @@ pub fn splice(alignment: Alignment, export: Str) -> List<Message> {
       }
 
       spec base_at = base_at + [joined.size]
-      joined.push(completed(alignment, partial, next))
+      joined.push(completed(alignment, unsure, next))
       next += 1
     }
 
     spec new_at = new_at + [if partner is none { joined.size } else { -1 }]
-    if partner is none { joined.push(translated(alignment, partial, i, export)) }
+    if partner is none { joined.push(translated(alignment, unsure, i, export)) }
   }
 
   for b in next..pairing.base.size {
@@ -83,7 +83,7 @@ pub fn splice(alignment: Alignment, export: Str) -> List<Message> {
     }
 
     spec base_at = base_at + [joined.size]
-    joined.push(completed(alignment, partial, b))
+    joined.push(completed(alignment, unsure, b))
   }
 
   // Each paired incoming message is there as its partner.
@@ -181,7 +181,7 @@ fn goes_first(alignment: Alignment, b: Size, i: Size) -> Bool {
 }
 
 // An attachment's other copy may have a caption or a file name that this one lacks.
-fn completed(alignment: Alignment, partial: Partial, b: Size) -> Message {
+fn completed(alignment: Alignment, unsure: Unsure, b: Size) -> Message {
   claim is_completion(result, alignment.pairing, b)
 
   // A file only comes from the message itself or its partner.
@@ -193,29 +193,17 @@ fn completed(alignment: Alignment, partial: Partial, b: Size) -> Message {
 
   pairing = alignment.pairing
   if pairing.base[b].kind is not :attachment { return pairing.base[b] }
-  message = marked(pairing.base[b], partial.base.has(b))
+  var message = unsure.base_message(pairing, b)
   i = pairing.incoming_of[b] else return message
-  other = marked(pairing.incoming[i], partial.incoming.has(i))
-  files = message.files + other.files.filter(file => not message.files.has(file))
-  unsure_files = files.filter(file => not message.is_sure_of(file) and not other.is_sure_of(file))
-  Message {
-    ..message,
-    text: if message.text.is_empty() { other.text } else { message.text },
-    // The sure ones come first, so that they're still preferred if a later export puts all in
-    // doubt.
-    files: files.sorted_by(file => unsure_files.has(file)),
-    unsure_files,
-  }
+  other = unsure.incoming_message(pairing, i)
+  if message.text.is_empty() { message.text = other.text }
+  with_files_of_both(message, other)
 }
 
-fn marked(message: Message, is_partial: Bool) -> Message {
-  if is_partial { Message { ..message, unsure_files: message.files } } else { message }
-}
-
-fn translated(alignment: Alignment, partial: Partial, i: Size, export: Str) -> Message {
+fn translated(alignment: Alignment, unsure: Unsure, i: Size, export: Str) -> Message {
   claim is_translation(result, alignment, i, export)
 
-  message = marked(alignment.pairing.incoming[i], partial.incoming.has(i))
+  message = unsure.incoming_message(alignment.pairing, i)
   sender = alignment.nicknames.in_base(message.sender, export)
   Message { ..message, time: message.time + alignment.shifts[i], sender }
 }
