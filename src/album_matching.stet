@@ -142,7 +142,7 @@ fn Matcher.fits(self, i: Size, b: Size) -> Bool {
   ((ours.time - theirs.time).abs() <= tolerance or @have_one_caption(i, b))
     and not is_across
     and theirs.message.says_the_same_as(ours.message)
-    and @from_runs.may_be_same(ours.message.sender, theirs.message.sender)
+    and @from_runs.relation(ours.message.sender, theirs.message.sender).may_be_same
 }
 
 fn Matcher.have_one_caption(self, i: Size, b: Size) -> Bool {

@@ -83,8 +83,8 @@ fn Aligner.fits(self, i: Int, b: Int, strictness: Strictness) -> Bool {
   if not @pairing.can_pair(i, b) { return false }
   (name, base_name) = (@pairing.incoming[i].sender, @pairing.base[b].sender)
   match strictness {
-    :same_sender => @from_runs.are_same(name, base_name)
-    :possible_sender => @from_runs.may_be_same(name, base_name)
+    :same_sender => @from_runs.relation(name, base_name).is_same
+    :possible_sender => @from_runs.relation(name, base_name).may_be_same
   }
 }
 

@@ -69,7 +69,8 @@ fn is_free_or_among(partner: Size?, positions: [Size]) -> Bool {
 pub fn Burst.by_sender(self, pairing: Pairing, from_pairs: Nicknames) -> List<Burst> {
   names = Set.of(@incoming.map(i => copy pairing.incoming[i].sender)).keys()
   base_names = Set.of(@base.map(b => copy pairing.base[b].sender)).keys()
-  people = names.map(name => base_names.find_where(other => from_pairs.are_same(name, other)))
+  people =
+    names.map(name => base_names.find_where(other => from_pairs.relation(name, other).is_same))
   var parts = Map<Int?, Burst>()
   for i in @incoming {
     person = people[names.find(pairing.incoming[i].sender) else panic("it's one of them")]
@@ -77,7 +78,7 @@ pub fn Burst.by_sender(self, pairing: Pairing, from_pairs: Nicknames) -> List<Bu
   }
 
   for b in @base {
-    at = names.find_where(name => from_pairs.are_same(name, pairing.base[b].sender))
+    at = names.find_where(name => from_pairs.relation(name, pairing.base[b].sender).is_same)
     person: Int? = if at is some(found) { people[found] } else { none }
     parts.get_or_insert(person, Burst {}).base.push(b)
   }
@@ -131,12 +132,12 @@ fn unmatched(
 }
 
 fn is_matched(pairing: Pairing, i: Size, b: Size, from_runs: Nicknames) -> Bool {
-  from_runs.are_matched(pairing.incoming[i].sender, pairing.base[b].sender)
+  from_runs.relation(pairing.incoming[i].sender, pairing.base[b].sender) is :matched
 }
 
 fn could_pair(pairing: Pairing, i: Size, b: Size, shifts: [Int], from_runs: Nicknames) -> Bool {
   (ours, theirs) = (pairing.incoming[i], pairing.base[b])
   (ours.time + shifts[i] - theirs.time).abs() <= tolerance
     and theirs.says_the_same_as(ours)
-    and from_runs.may_be_same(ours.sender, theirs.sender)
+    and from_runs.relation(ours.sender, theirs.sender).may_be_same
 }

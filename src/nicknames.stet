@@ -1,7 +1,7 @@
 // Works out who is who, from the names that two exports put on the same messages. Spelling says
 // little, since "Mum" is somebody else on each generation's phone.
 import ./casts { Cast }
-import ./phone_numbers { digits_of }
+import ./phone_numbers
 
 pub type Nicknames {
   base_names: Set<Text>,  // Including those of people who are silent in the overlap.
@@ -49,46 +49,37 @@ fn is_clearly(best: read Match?, name: Str) -> Bool {
   best is some(its) and its.name == name and not its.is_tied
 }
 
+// What's known of an incoming name and a base name. A name is known if a shared message or a phone
+// number ties it to some name on the other side.
+pub table Relation | is_same: Bool | may_be_same: Bool {
+  matched          | true          | true  // More than their spelling shows that they're one person.
+  namesakes        | true          | true  // Neither is known, and they're spelled alike.
+  strangers        | false         | true  // Neither is known, and they're spelled differently.
+  one_known        | false         | true  // One is somebody else's match, who may have two names.
+  different        | false         | false  // Each is somebody else's match.
+}
+
 // One name can match several, as when only one phone knows both of somebody's numbers.
-pub fn Nicknames.are_same(self, incoming: Str, base: Str) -> Bool {
-  if @by_number.get(incoming) == base { return true }
-  match (@best_for_incoming.get(incoming), @best_for_base.get(base)) {
-    (none, none) => incoming == base
-    (for_incoming, for_base) => is_clearly(for_incoming, base) or is_clearly(for_base, incoming)
+pub fn Nicknames.relation(self, incoming: Str, base: Str) -> Relation {
+  by_number = @by_number.get(incoming)
+  if by_number == base { return :matched }
+  (for_incoming, for_base) = (@best_for_incoming.get(incoming), @best_for_base.get(base))
+  if is_clearly(for_incoming, base) or is_clearly(for_base, incoming) { return :matched }
+
+  knows_incoming = for_incoming is not none or by_number is not none
+  knows_base = for_base is not none or @found_by_number.has(base)
+  if not knows_incoming and not knows_base {
+    return if incoming == base { :namesakes } else { :strangers }
   }
-}
 
-// Whether more than their spelling shows that they're one person.
-pub fn Nicknames.are_matched(self, incoming: Str, base: Str) -> Bool {
-  @are_same(incoming, base) and not @knows_neither(incoming, base)
-}
-
-fn Nicknames.knows_incoming(self, name: Str) -> Bool {
-  @best_for_incoming.has(name) or @by_number.has(name)
-}
-
-fn Nicknames.knows_base(self, name: Str) -> Bool {
-  @best_for_base.has(name) or @found_by_number.has(name)
-}
-
-// False only if both are known, and as different people.
-pub fn Nicknames.may_be_same(self, incoming: Str, base: Str) -> Bool {
-  @are_same(incoming, base) or not @knows_incoming(incoming) or not @knows_base(base)
-}
-
-// Two numbers count as two people too, until shared messages show that they're one.
-pub fn Nicknames.are_different(self, incoming: Str, base: Str) -> Bool {
-  are_numbers = digits_of(incoming) is not none and digits_of(base) is not none
-  not @may_be_same(incoming, base) or (are_numbers and not @are_same(incoming, base))
-}
-
-pub fn Nicknames.knows_neither(self, incoming: Str, base: Str) -> Bool {
-  not @knows_incoming(incoming) and not @knows_base(base)
+  // Where only a number is known of either, their spelling still counts.
+  if for_incoming is none and for_base is none and incoming == base { return :matched }
+  if knows_incoming and knows_base { :different } else { :one_known }
 }
 
 // A number that both sides show is certain. A nickname that an earlier overlap matched with it is
 // less so than this overlap's messages.
-fn Nicknames.matched(self, incoming: Str) -> Text? {
+fn Nicknames.best_in_base(self, incoming: Str) -> Text? {
   by_number = @by_number.get(incoming)
   if by_number is some(name) and phone_numbers.are_same(incoming, name) { return name }
   if @for_several_people.has(incoming) { return by_number }
@@ -99,7 +90,7 @@ fn Nicknames.matched(self, incoming: Str) -> Text? {
 // the base uses it too, that may be for another person, so the export's name is added to tell them
 // apart.
 pub fn Nicknames.in_base(self, incoming: Str, export: Str) -> Text {
-  if @matched(incoming) is some(name) { return name }
+  if @best_in_base(incoming) is some(name) { return name }
 
   // Several exports may have had one name, since a file can be overwritten.
   var name = copy incoming
@@ -117,6 +108,6 @@ pub fn Nicknames.all_in_base(self, incoming: Str, export: Str) -> List<Text> {
 // Lists each incoming name that the base spells differently, with that spelling.
 pub fn Nicknames.differences(self) -> List<(Text, Text)> {
   @best_for_incoming
-    .filter_map((name, _) => (name, try @matched(name)))
+    .filter_map((name, _) => (name, try @best_in_base(name)))
     .filter(((name, in_base)) => name != in_base and not @for_several_people.has(name))
 }

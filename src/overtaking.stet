@@ -4,8 +4,9 @@ import ./coverage { period_of }
 import ./evidence { is_match }
 import ./messages { Message }
 import ./minutes { day }
-import ./nicknames { Nicknames }
+import ./nicknames { Nicknames, Relation }
 import ./pairings { Pairing }
+import ./phone_numbers { digits_of }
 import ./runs { Anchor }
 import ./senders { may_pair, senders_may_match }
 
@@ -27,21 +28,25 @@ pub fn pair(
   for found in find(pairing.base, moved(pairing.incoming, shifts), doubtful) {
     (i, b) = (found.incoming, found.base)
     (name, base_name) = (pairing.incoming[i].sender, pairing.base[b].sender)
-    if not may_pair(pairing, i, b, from_runs) or from_pairs.are_different(name, base_name) {
-      continue
-    }
-
-    if are_outside_overlap(pairing, i, b) { continue }
+    if not may_pair(pairing, i, b, from_runs) { continue }
+    relation = from_pairs.relation(name, base_name)
+    if are_two_people(name, base_name, relation) or are_outside_overlap(pairing, i, b) { continue }
 
     // allow(slow-guard): The check reads the two messages' texts once more.
     pairing.pair(i, b)
     paired.add(i)
 
     // Two people may have said the same by chance, so this never gives a known name to another.
-    if from_pairs.knows_neither(name, base_name) { from_pairs.learn(name, base_name) }
+    if relation is :namesakes | :strangers { from_pairs.learn(name, base_name) }
   }
 
   paired
+}
+
+// Here two numbers count as two people too, until shared messages show that they're one.
+fn are_two_people(name: Str, base_name: Str, relation: Relation) -> Bool {
+  are_numbers = digits_of(name) is not none and digits_of(base_name) is not none
+  not relation.may_be_same or (are_numbers and not relation.is_same)
 }
 
 // Whether the base lacks some incoming words from the period that it covers.

@@ -69,13 +69,13 @@ pub fn is_in_chorus(messages: [Message], at: Int) -> Bool {
 
 pub fn may_pair(pairing: Pairing, i: Int, b: Int, from_runs: Nicknames) -> Bool {
   pairing.can_pair(i, b)
-    and from_runs.may_be_same(pairing.incoming[i].sender, pairing.base[b].sender)
+    and from_runs.relation(pairing.incoming[i].sender, pairing.base[b].sender).may_be_same
 }
 
 pub spec fn senders_may_match(pairing: Pairing, nicknames: Nicknames) -> Bool {
   every i, partner in pairing.base_of {
     if partner is some(b) {
-      nicknames.may_be_same(pairing.incoming[i].sender, pairing.base[b].sender)
+      nicknames.relation(pairing.incoming[i].sender, pairing.base[b].sender).may_be_same
     }
   }
 }
