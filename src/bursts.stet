@@ -67,77 +67,34 @@ fn is_free_or_among(partner: Size?, positions: [Size]) -> Bool {
 
 // Gives each person whom both lists have here a part of their own. Everybody else shares one.
 pub fn Burst.by_sender(self, pairing: Pairing, from_pairs: Nicknames) -> List<Burst> {
-  names = Set.of(@incoming.map(i => copy pairing.incoming[i].sender)).keys()
-  base_names = Set.of(@base.map(b => copy pairing.base[b].sender)).keys()
-  people =
-    names.map(name => base_names.find_where(other => from_pairs.relation(name, other).is_same))
+  people = @people_in_both(pairing, from_pairs)
   var parts = Map<Int?, Burst>()
   for i in @incoming {
-    person = people[names.find(pairing.incoming[i].sender) else panic("it's one of them")]
-    parts.get_or_insert(person, Burst {}).incoming.push(i)
+    sender = pairing.incoming[i].sender
+    person = people.first_where(one => one.incoming_name == sender)
+    parts.get_or_insert(person?.id, Burst {}).incoming.push(i)
   }
 
   for b in @base {
-    at = names.find_where(name => from_pairs.relation(name, pairing.base[b].sender).is_same)
-    person: Int? = if at is some(found) { people[found] } else { none }
-    parts.get_or_insert(person, Burst {}).base.push(b)
+    sender = pairing.base[b].sender
+    person = people.first_where(one => from_pairs.relation(one.incoming_name, sender).is_same)
+    parts.get_or_insert(person?.id, Burst {}).base.push(b)
   }
 
   parts.values()
 }
 
-// Returns the incoming attachments whose pair shows nothing of who is who, since one of the two
-// could as well be another person's attachment.
-pub fn contested(pairing: Pairing, shifts: [Int], from_runs: Nicknames) -> Set<Size> {
-  var found = Set<Size>()
-  has_strangers = attachments_in(pairing.incoming)
-    .any(i => pairing.base_of[i] is some(b) and not is_matched(pairing, i, b, from_runs))
-  if not has_strangers { return found }  // This only saves time.
-  for burst in find(pairing, shifts) {
-    incoming = unmatched(burst.incoming, pairing.incoming, i => {
-      pairing.base_of[i] is some(b) and is_matched(pairing, i, b, from_runs)
-    })
+// Two incoming names have one id if they're the same person in the base.
+data Person { incoming_name: Text, id: Int }
 
-    base = unmatched(burst.base, pairing.base, b => {
-      pairing.incoming_of[b] is some(i) and is_matched(pairing, i, b, from_runs)
-    })
-
-    for name, positions in incoming {
-      for i in positions {
-        b = pairing.base_of[i] else continue
-        has_rival = base.any((other_name, others) => {
-          other_name != pairing.base[b].sender
-            and others.any(other => could_pair(pairing, i, other, shifts, from_runs))
-        })
-          or incoming.any((other_name, others) => {
-            other_name != name
-              and others.any(other => could_pair(pairing, other, b, shifts, from_runs))
-          })
-
-        if has_rival { found.add(i) }
-      }
-    }
-  }
-
-  found
+fn Burst.people_in_both(self, pairing: Pairing, from_pairs: Nicknames) -> List<Person> {
+  base_names = senders_at(@base, pairing.base)
+  senders_at(@incoming, pairing.incoming).filter_map(name => {
+    id = try base_names.find_where(base_name => from_pairs.relation(name, base_name).is_same)
+    Person { incoming_name: name, id }
+  })
 }
 
-// Groups the positions by sender, without those that are already paired by who sent them.
-fn unmatched(
-  positions: [Size],
-  messages: [Message],
-  is_matched_at: fn(Size) -> Bool,
-) -> Map<Text, List<Size>> {
-  positions.filter(at => not is_matched_at(at)).group_by(at => copy messages[at].sender)
-}
-
-fn is_matched(pairing: Pairing, i: Size, b: Size, from_runs: Nicknames) -> Bool {
-  from_runs.relation(pairing.incoming[i].sender, pairing.base[b].sender) is :matched
-}
-
-fn could_pair(pairing: Pairing, i: Size, b: Size, shifts: [Int], from_runs: Nicknames) -> Bool {
-  (ours, theirs) = (pairing.incoming[i], pairing.base[b])
-  (ours.time + shifts[i] - theirs.time).abs() <= tolerance
-    and theirs.says_the_same_as(ours)
-    and from_runs.relation(ours.sender, theirs.sender).may_be_same
+fn senders_at(positions: [Size], messages: [Message]) -> List<Text> {
+  Set.of(positions.map(at => copy messages[at].sender)).keys()
 }

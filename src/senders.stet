@@ -4,11 +4,11 @@
 //                   against it.
 //     from_pairs    that, and what the other pairs show too. It says whose an album is, and what a
 //                   new message's sender is called.
-import ./bursts
 import ./casts { Cast }
 import ./messages { Message }
 import ./nicknames { Nicknames }
 import ./pairings { Pairing }
+import ./rivals
 import ./runs { Anchor, Run, tolerance }
 
 pub fn learn_from_runs(
@@ -46,7 +46,7 @@ pub fn learn_from_pairs(
     nicknames.learn_distinctive(pairing.incoming[incoming].sender, pairing.base[base].sender, casts)
   }
 
-  contested = bursts.contested(pairing, shifts, from_runs)
+  contested = rivals.contested(pairing, shifts, from_runs)
   for i, message in pairing.incoming {
     b = pairing.base_of[i] else continue
     if message.kind is :notice or contested.has(i) or is_in_chorus(pairing.incoming, i) { continue }
