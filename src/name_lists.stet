@@ -1,6 +1,7 @@
 // Reads the family's own list of what people are called, which has lines such as "Hubby = Tom".
 import unicode
 import ./phone_numbers
+import ./suffixes { split_suffix }
 
 // Where the list is in the drop folder.
 pub const path = "names.txt"
@@ -26,9 +27,12 @@ pub type Person = number(digits: Text) | named(Text)
 
 pub fn person(name: Str) -> Person {
   bare = unicode.trim(name)
-  if bare.cut_text(" (in ") is (before, some(export)) {
+
+  // With a suffix, even a number only stands for somebody in one export's stretch, so it isn't a
+  // `number`. It's still compared by its digits.
+  if split_suffix(bare) is some((before, suffix)) {
     who = unicode.trim(before)
-    return :named("{phone_numbers.digits_of(who).map(digits => "+{digits}") else who} (in {export}")
+    return :named("{phone_numbers.digits_of(who).map(digits => "+{digits}") else who}{suffix}")
   }
 
   if phone_numbers.digits_of(bare) is some(digits) { :number(digits) } else { :named(bare) }

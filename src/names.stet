@@ -3,7 +3,7 @@
 import ./histories { Stretch }
 import ./messages { Message }
 import ./name_lists { Person, Renaming, person }
-import ./nicknames { suffix_for }
+import ./suffixes { suffix_for }
 
 pub type Names {
   pub readonly renamings: [Renaming],

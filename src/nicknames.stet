@@ -2,6 +2,7 @@
 // little, since "Mum" is somebody else on each generation's phone.
 import ./casts { Cast }
 import ./phone_numbers
+import ./suffixes { suffix_for }
 
 pub type Nicknames {
   base_names: Set<Text>,  // Including those of people who are silent in the overlap.
@@ -97,8 +98,6 @@ pub fn Nicknames.in_base(self, incoming: Str, export: Str) -> Text {
   while @base_names.has(name) { name.add(suffix_for(export)) }
   name
 }
-
-pub fn suffix_for(export: Str) -> Text { " (in {export})" }
 
 // Every name that the joined list has on that sender's distinctive or new messages.
 pub fn Nicknames.all_in_base(self, incoming: Str, export: Str) -> List<Text> {
