@@ -4,7 +4,8 @@
 part album_matching
 
 import ./bursts
-import ./messages { Message, file_name }
+import ./drop_paths { file_name }
+import ./messages { Message }
 import ./minutes { Minute }
 import ./nicknames { Nicknames }
 import ./pairings { Pair, Pairing }

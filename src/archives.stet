@@ -15,10 +15,10 @@ import json { Json }
 import sha256
 import system
 import ./attachments { Attachment }
+import ./drop_paths { file_name, folder_of }
 import ./exports
 import ./histories { History }
 import ./joining { Join }
-import ./messages { file_name }
 import ./name_lists { Renaming }
 import ./page
 import ./sources { Source }
@@ -297,12 +297,12 @@ pub fn Archive.add_attachment(edit self, file: Source, repeats: Repeats = Map())
 
 // Whether the file is new at this path, and beside a copy of an export that has brought it before.
 fn Catalog.is_repeat(self, path: Str, sha256: Str, repeats: Repeats) -> Bool {
-  folder = copy exports.folder_of(path)
+  folder = copy folder_of(path)
   not @has_attachment(path, sha256) and @exports.any(kept => {
     others = repeats.get(kept.name) else return false
     if not others.has(folder) { return false }
     names = [copy kept.name] + kept.continues.map(earlier => copy earlier.name)
-    own = names.map(name => copy exports.folder_of(name))
+    own = names.map(name => copy folder_of(name))
     not own.has(folder)
       and (own + others.keys()).any(other => @has_attachment("{other}{file_name(path)}", sha256))
   })

@@ -1,7 +1,8 @@
 // Connects photos and other files to the messages that name them. Each phone numbers its own files,
 // so two phones can give one name to different photos.
+import ./drop_paths { file_name }
 import ./histories { History }
-import ./messages { Message, file_name }
+import ./messages { Message }
 
 // A file from the drop folder that the history has a copy of.
 pub data Attachment { path: Text, sha256: Text }

@@ -1,4 +1,4 @@
-import ./messages { file_name }
+import ./drop_paths { file_name }
 
 fn describe(body: Str) -> Text {
   message = read(0, body, ["trip/"]) else return "nothing"

@@ -1,9 +1,9 @@
 // Generated chats, from which each phone deleted different messages.
 import random
 import time
-import ./minutes
 import ./helpers/phones { Phone, Said, expected_line, page_of, true_chat }
 import ./helpers/reading { message_lines }
+import ./minutes
 
 const pauses: List<Int> = [0, 0, 0, 1, 2, 3, 60, 1440]
 

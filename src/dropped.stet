@@ -1,25 +1,10 @@
 // Reads the drop folder. Other people fill it, so no link is followed, and any file may change or
 // vanish while it's read.
 import io
+import ./drop_paths { file_name, is_ignored }
 
 // This is a problem with one dropped file. Any other failure is a problem with the history.
 pub data Unreadable { cause: io.Error }
-
-// Sync tools and browsers write under such names, and rename the file when it's complete.
-const temporary_endings: List<Text> = [".part", ".partial", ".crdownload", ".tmp", "~"]
-
-pub fn is_ignored(name: Str) -> Bool {
-  name.starts_with(".") or temporary_endings.any(ending => name.ends_with(ending))
-}
-
-// Where a zip's files are. Many zips come under one name, so each has a folder below that name.
-// It's a hidden one, which no listed path can have.
-pub fn folder_of_zip(path: Str, sha256: Str) -> Text { "{path}/.{sha256}" }
-
-// A path as the page and the log give it, without a zip's hidden folder.
-pub fn shown(path: Str) -> Text {
-  path.split('/').filter(part => not part.starts_with(".")).join("/")
-}
 
 // The failures are by path.
 pub data Listing { files: List<io.Entry> = [], failures: Map<Text, io.Error> = Map() }
@@ -34,7 +19,7 @@ pub fn Listing.lacks(self, path: Str) -> Bool {
 pub fn list(drop: io.Folder) -> Listing {
   var listing = Listing {}, paths = drop.list_names()
   while paths.pop() is some(path) {
-    if is_ignored(path.cut_last('/').1 else path) { continue }
+    if is_ignored(file_name(path)) { continue }
     {
       stat = drop.stat(path) else continue
       if stat.kind is :file { listing.files.push(io.Entry { name: path, stat }) }

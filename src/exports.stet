@@ -1,6 +1,6 @@
 // Reads a whole export. It has no message numbers, so a message runs from one stamp to the next.
 import ./bodies
-import ./dropped
+import ./drop_paths { folder_of }
 import ./messages { Message, Messages }
 import ./minutes
 import ./phone_numbers
@@ -57,11 +57,7 @@ pub fn parse(name: Str, text: Str, earlier: [Earlier] = []) -> Export? {
   headings = find_headings(text, first.style)
   orders = likely_orders(headings, first)
   readings = orders.filter_map(order => read_messages(text, headings, order, name, earlier))
-  Export { name: dropped.shown(name), readings: try Readings.of(readings) }
-}
-
-pub fn folder_of(name: Str) -> Str {
-  if name.find_last('/') is some(slash) { name[..slash + 1] } else { "" }
+  Export { name: drop_paths.shown(name), readings: try Readings.of(readings) }
 }
 
 fn find_headings(text: Str, style: stamps.Style) -> List<Heading> {

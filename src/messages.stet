@@ -21,8 +21,6 @@ pub data Message {
 // A list in which somebody says something.
 pub type Messages = List<Message> where it.any(message => message.kind is not :notice)
 
-pub fn file_name(path: Str) -> Str { path.cut_last('/').1 else path }
-
 pub fn Message.is_sure_of(self, file: Str) -> Bool {
   @files.any(path => path == file) and not @unsure_files.any(path => path == file)
 }

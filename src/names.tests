@@ -1,9 +1,9 @@
 // These tests go from a list's text to the page.
-import ./histories { History }
-import ./page
 import ./helpers/arrivals { history_after, parsed }
 import ./helpers/reading { colored_senders, senders, visible_lines }
 import ./helpers/scripts { export_of, history_of }
+import ./histories { History }
+import ./page
 
 fn page_with(list: Str, history: History) -> Text {
   page.render(history, [], name_lists.parse(list).renamings).into_text()

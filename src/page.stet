@@ -4,8 +4,9 @@ part showing
 import markup
 import ./attachments { Attachment }
 import ./coverage { Period, is_uncovered, marks }
+import ./drop_paths { file_name }
 import ./histories { History, Stretch }
-import ./messages { Message, file_name }
+import ./messages { Message }
 import ./minutes { Minute, clock_text, date_text }
 import ./name_lists { Renaming }
 import ./names { Names, as_called }

@@ -1,11 +1,11 @@
 // Generated chats whose dates can often be read with either the day or the month first.
 import random
 import time
-import ./messages { Message }
-import ./minutes { day }
 import ./helpers/arrivals { history_after }
 import ./helpers/phones { Phone, Said, expected_line, page_of, true_chat }
 import ./helpers/reading { message_lines }
+import ./messages { Message }
+import ./minutes { day }
 
 // A daily chat has closer dates when it's read rightly, and a monthly one when it's read wrongly.
 fn early_in_months(edit rng: random.Rng, size: Int) -> List<Said> {

@@ -5,8 +5,8 @@ import io
 import system
 import tasks
 import ./archives { Archive, Outcome }
+import ./drop_paths
 import ./dropped { Unreadable }
-import ./exports { folder_of }
 import ./name_lists
 import ./settling { Tracker }
 import ./sources { Source }
@@ -110,7 +110,7 @@ fn Watcher.take_in(edit self, drop: io.Folder, entry: io.Entry, role: Role) {
 
     file = dropped.File.open(drop, entry)
     match role {
-      :export if zips.is_zip(entry.name) => @take_zip(file, role)
+      :export if drop_paths.is_zip(entry.name) => @take_zip(file, role)
       :export if entry.name == name_lists.path => @take_list(Source.whole(file))
       :export => @try_as_export(Source.whole(file))
       :attachment => @archive.add_attachment(Source.whole(file), @repeats)
@@ -159,7 +159,7 @@ fn Watcher.add_exports(edit self, zip: Zip) -> List<(Text, Outcome)> {
 fn Watcher.add_export(edit self, source: Source) -> Outcome {
   outcome = @archive.add_export(source.path, source.read())
   if outcome is :part_of(export) {
-    @repeats.get_or_insert(export, Set()).add(folder_of(source.path))
+    @repeats.get_or_insert(export, Set()).add(drop_paths.folder_of(source.path))
   }
 
   outcome
@@ -189,16 +189,18 @@ fn Watcher.try_as_export(edit self, source: Source) {
 
 // A text file that isn't an export was probably meant to be one.
 fn say_if_text(path: Str) {
-  if path.lower_ascii().ends_with(".txt") { say("{dropped.shown(path)}: not a chat export") }
+  if path.lower_ascii().ends_with(".txt") { say("{drop_paths.shown(path)}: not a chat export") }
 }
 
 fn Watcher.say_outcome(edit self, path: Str, outcome: Outcome) {
-  name = dropped.shown(path)
+  name = drop_paths.shown(path)
   match outcome {
     :added([]) => say("{name}: kept as a stretch of its own")
     :added(joins) => for join in joins { say(join.description()) }
-    :continues(export) => say("{name}: continues {dropped.shown(export)}, and takes its place")
-    :part_of(export) => if export != path { say("{name}: adds nothing to {dropped.shown(export)}") }
+    :continues(export) => say("{name}: continues {drop_paths.shown(export)}, and takes its place")
+    :part_of(export) => if export != path {
+      say("{name}: adds nothing to {drop_paths.shown(export)}")
+    }
     :no_messages => say("{name}: has no messages")
     :not_utf8 => @report("{name}: left out, since it isn't UTF-8")
   }

@@ -1,6 +1,6 @@
 // Decides from a zip's directory alone whether it may be unpacked, and which files it then has.
 import system
-import ./dropped
+import ./drop_paths
 import ./zip_records { Entry, Refusal }
 
 const always_allowed_size = 100_000_000
@@ -75,5 +75,5 @@ pub fn files(entries: [Entry]) -> List<(Text, Entry)> {
     .filter_map(entry => if entry.is_link { none } else { (try file_path(entry), copy entry) })
     .sorted_by(((path, _)) => path[..])
     .map(((path, entry)) => (system.decode_file_name(path), copy entry))
-    .filter(((path, _)) => not path.split('/').any(part => dropped.is_ignored(part)))
+    .filter(((path, _)) => not path.split('/').any(part => drop_paths.is_ignored(part)))
 }

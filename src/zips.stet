@@ -4,13 +4,12 @@ import codec
 import io
 import sha256
 import system
+import ./drop_paths
 import ./dropped
 import ./sources { Source }
 import ./zip_listings
 import ./zip_reading
 import ./zip_records { Entry }
-
-pub fn is_zip(path: Str) -> Bool { path.lower_ascii().ends_with(".zip") }
 
 // Only `Zip.open` makes one, so nothing can be read out of a zip that's refused.
 pub type Zip {
@@ -64,7 +63,7 @@ pub fn Zip.open(file: dropped.File, earlier: Receipt?) -> Zip {
     Source.whole(file).sha256()
   }
 
-  folder = dropped.folder_of_zip(file.path, hash)
+  folder = drop_paths.folder_of_zip(file.path, hash)
   var zip = Zip {
     file,
     entries: Map.of(zip_listings.files(entries), ((path, entry)) => ("{folder}/{path}", entry)),
@@ -107,7 +106,7 @@ fn check_contents(file: dropped.File, entry: Entry) {
 fn Zip.find_exports(self) -> Set<Text> {
   var paths = Set<Text>()
   for listed in @list() {
-    if not is_zip(listed.name) and Source.inside(self, listed).is_export() {
+    if not drop_paths.is_zip(listed.name) and Source.inside(self, listed).is_export() {
       paths.add(listed.name)
     }
   }
