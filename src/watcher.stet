@@ -72,7 +72,7 @@ fn Watcher.look(edit self) {
 
   @tracker.observe(listing.files, Clock.monotonic())
   due = @tracker.take_due(Clock.monotonic())
-  for entry in due { @take_in(drop, entry, :export) }
+  for entry in due { @take_in(drop, entry, first_role(entry.name)) }
 
   if not due.is_empty() { @connect_attachments(drop) }
   @archive.publish()
@@ -98,7 +98,14 @@ fn Watcher.say_connected(self, wanted: [io.Entry]) {
   }
 }
 
-type Role = export | attachment | zip_of_attachments
+// What a dropped file is read as. Each that settles has one of the first three roles, and it may be
+// read again in one of the last two, once a message is waiting for it.
+type Role = zip | list_of_names | possible_export | attachment | zip_of_attachments
+
+fn first_role(path: Str) -> Role {
+  if drop_paths.is_zip(path) { return :zip }
+  if path == name_lists.path { :list_of_names } else { :possible_export }
+}
 
 // Trouble with one dropped file doesn't stop the others. Trouble with the history does.
 fn Watcher.take_in(edit self, drop: io.Folder, entry: io.Entry, role: Role) {
@@ -109,38 +116,53 @@ fn Watcher.take_in(edit self, drop: io.Folder, entry: io.Entry, role: Role) {
     }
 
     file = dropped.File.open(drop, entry)
-    match role {
-      :export if drop_paths.is_zip(entry.name) => @take_zip(file, role)
-      :export if entry.name == name_lists.path => @take_list(Source.whole(file))
-      :export => @try_as_export(Source.whole(file))
-      :attachment => @archive.add_attachment(Source.whole(file), @repeats)
-      :zip_of_attachments => @take_zip(file, role)
-    }
+    @take_as(file, role) catch Refusal(refusal) { @refuse_zip(file, refusal) }
   } catch Unreadable(failure) {
     if failure.cause.reason is not :changed | :missing { @report(failure.cause.unquoted()) }
     @tracker.retry(entry, Clock.monotonic() + poll_interval)
   }
 }
 
-// A refused zip stays settled, so it can be an attachment, and isn't tried again until it changes.
-fn Watcher.take_zip(edit self, file: dropped.File, role: Role) {
-  {
-    zip = Zip.open(file, @archive.receipt(file.path))
-    @archive.set_receipt(file.path, zip.receipt)
-    outcomes = if role is :export { @add_exports(zip) } else { [] }
-    wanted = @archive.wanted(zip.list())
-    if outcomes.is_empty() and wanted.is_empty() { return }
-    for listed in wanted { @archive.add_attachment(Source.inside(zip, listed)) }
-
-    // The page has waited for the photos, since whoever sees the messages may overwrite the zip.
-    @archive.publish()
-    for (path, outcome) in outcomes { @say_outcome(path, outcome) }
-    @say_connected(wanted)
-  } catch Refusal(refusal) {
-    file.check_unchanged()  // One that's overwritten while it's read only seems damaged.
-    @archive.set_receipt(file.path, none)
-    @report("{file.path}: refused, since {refusal.reason}", file.stat)
+fn Watcher.take_as(edit self, file: dropped.File, role: Role) {
+  match role {
+    :zip => @take_zip(file)
+    :list_of_names => @take_list(Source.whole(file))
+    :possible_export => @try_as_export(Source.whole(file))
+    :attachment => @archive.add_attachment(Source.whole(file), @repeats)
+    :zip_of_attachments => @finish_zip(@open_zip(file), outcomes: [])
   }
+}
+
+fn Watcher.take_zip(edit self, file: dropped.File) {
+  zip = @open_zip(file)
+  outcomes = @add_exports(zip)
+  @finish_zip(zip, outcomes)
+}
+
+fn Watcher.open_zip(edit self, file: dropped.File) -> Zip {
+  from file
+
+  zip = Zip.open(file, @archive.receipt(file.path))
+  @archive.set_receipt(file.path, zip.receipt)
+  zip
+}
+
+// Copies the files that messages name. Only then does it show the exports that were just added, and
+// log their outcomes, since whoever sees the messages may overwrite the zip.
+fn Watcher.finish_zip(edit self, zip: Zip, outcomes: [(Text, Outcome)]) {
+  wanted = @archive.wanted(zip.list())
+  if outcomes.is_empty() and wanted.is_empty() { return }
+  for listed in wanted { @archive.add_attachment(Source.inside(zip, listed)) }
+  @archive.publish()
+  for (path, outcome) in outcomes { @say_outcome(path, outcome) }
+  @say_connected(wanted)
+}
+
+// A refused zip stays settled, so it can be an attachment, and isn't tried again until it changes.
+fn Watcher.refuse_zip(edit self, file: dropped.File, refusal: Refusal) {
+  file.check_unchanged()  // One that's overwritten while it's read only seems damaged.
+  @archive.set_receipt(file.path, none)
+  @report("{file.path}: refused, since {refusal.reason}", file.stat)
 }
 
 fn Watcher.add_exports(edit self, zip: Zip) -> List<(Text, Outcome)> {

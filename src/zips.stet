@@ -35,6 +35,7 @@ pub fn Receipt.fits(self, stat: io.Stat) -> Bool {
 
 // Fails with a Refusal unless the whole zip is sound. `earlier` is from the last zip at its path.
 pub fn Zip.open(file: dropped.File, earlier: Receipt?) -> Zip {
+  from file
   claim if succeeds {
     any zip_reading.read_entries(_) returned listed {
       zip_listings.is_acceptable(listed, file.stat.size)
