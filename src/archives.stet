@@ -19,6 +19,7 @@ import ./joining { Join }
 import ./media
 import ./name_lists { Renaming }
 import ./page
+import ./repeats { Repeats, files_that_count }
 import ./sources { Source }
 import ./zips { Receipt }
 
@@ -35,9 +36,6 @@ pub type Archive {
       if (old @catalog).has_taken(hash) { @catalog.has_taken(hash) }
     }
   }
-
-// The folders in which each kept export has been met again, by its name.
-pub type Repeats = Map<Text, Set<Text>>
 
 pub type Outcome =
   | added(List<Join>)
@@ -205,9 +203,9 @@ pub fn Archive.has_copy(self, file: io.Entry) -> Bool {
   versions.any(kept => kept.size == file.stat.size and kept.modified == file.stat.modified)
 }
 
-pub fn Archive.add_attachment(edit self, file: Source, repeats: Repeats = Map()) {
+pub fn Archive.add_attachment(edit self, file: Source, repeats: Repeats) {
   var (kept, others) = media.save_copy(@folder, file, @catalog.media.get(file.path) else [])
-  kept.is_repeat = @catalog.is_repeat(file.path, kept.sha256, repeats)
+  kept.is_repeat = repeats.came_with_one(file, kept.sha256, @catalog)
   @catalog.media[file.path] = others + [kept]
   @is_page_stale = true
 }
@@ -216,7 +214,7 @@ pub fn Archive.add_attachment(edit self, file: Source, repeats: Repeats = Map())
 pub fn Archive.publish(edit self) {
   claim if succeeds and old @is_page_stale {
     any io.save(_, saved, _) returned _ {
-      saved == page.render(@history, @catalog.attachments(), @catalog.renamings).text().bytes
+      saved == page.render(@history, files_that_count(@catalog), @catalog.renamings).text().bytes
     }
   }
 
@@ -224,7 +222,7 @@ pub fn Archive.publish(edit self) {
   @catalog.save(@folder)
   io.save(
     "{@folder}/index.html",
-    page.render(@history, @catalog.attachments(), @catalog.renamings).text(),
+    page.render(@history, files_that_count(@catalog), @catalog.renamings).text(),
   )
   @is_page_stale = false
 }

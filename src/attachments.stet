@@ -166,11 +166,14 @@ fn Index.elsewhere(self, path: Str) -> Found? {
   }
 
   named = try @by_name.get(file_name(path))
+  found(@without_copies(named), @name_mentions.get(file_name(path)) == 1)
+}
+
+// Of these files of one name, leaves out those that are just where some message expects them, and
+// any with the same bytes. That covers most photos that come with a repeat (repeats.stet).
+fn Index.without_copies(self, named: [Attachment]) -> List<Attachment> {
   expected = named.filter(file => @path_mentions.has(file.path))
-  found(
-    named.filter(file => not expected.any(other => other.sha256 == file.sha256)),
-    @name_mentions.get(file_name(path)) == 1,
-  )
+  named.filter(file => not expected.any(other => other.sha256 == file.sha256))
 }
 
 fn found(take files: List<Attachment>, has_one_message: Bool) -> Found? {

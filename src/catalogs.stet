@@ -2,9 +2,6 @@
 import io
 import json { Json }
 import system
-import ./archives { Repeats }
-import ./attachments { Attachment }
-import ./drop_paths { file_name, folder_of }
 import ./exports { Earlier }
 import ./name_lists { Renaming }
 import ./zips { Receipt }
@@ -42,8 +39,8 @@ pub spec fn Catalog.has_taken(self, hash: Text) -> Bool {
   any kept in @exports { kept.sha256 == hash or kept.stands_for.has(hash) }
 }
 
-// The size and time are the dropped file's, and tell a later run that it needn't read it again. A
-// repeat only came here with a copy of its export, so it's nothing to the exports that are here.
+// The size and time are the dropped file's, and tell a later run that it needn't read it again.
+// Only repeats.stet decides `is_repeat`, and reads it.
 pub data KeptFile { sha256: Text, size: Int, modified: system.FileTime, is_repeat: Bool = false }
 
 Catalog is Json { is_saved = true }
@@ -68,32 +65,3 @@ pub fn read(folder: Path) -> Catalog {
 }
 
 pub fn Catalog.save(self, folder: Path) { io.save("{folder}/catalog.json", json.encode(self)) }
-
-// Whether the file is new at this path, and beside a copy of an export that has brought it before.
-pub fn Catalog.is_repeat(self, path: Str, sha256: Str, repeats: Repeats) -> Bool {
-  folder = copy folder_of(path)
-  not @has_attachment(path, sha256) and @exports.any(kept => {
-    others = repeats.get(kept.name) else return false
-    if not others.has(folder) { return false }
-    names = [copy kept.name] + kept.continues.map(earlier => copy earlier.name)
-    own = names.map(name => copy folder_of(name))
-    not own.has(folder)
-      and (own + others.keys()).any(other => @has_attachment("{other}{file_name(path)}", sha256))
-  })
-}
-
-fn Catalog.has_attachment(self, path: Str, sha256: Str) -> Bool {
-  @media.get(path) is some(versions)
-    and versions.any(kept => kept.sha256 == sha256 and not kept.is_repeat)
-}
-
-pub fn Catalog.attachments(self) -> List<Attachment> {
-  var all = List<Attachment>()
-  for path, versions in @media {
-    for kept in versions {
-      if not kept.is_repeat { all.push(Attachment { path, sha256: kept.sha256 }) }
-    }
-  }
-
-  all
-}

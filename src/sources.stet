@@ -28,6 +28,8 @@ pub fn Source.inside(zip: Zip, listed: io.Entry) -> Source {
   Source { path: listed.name, stat: listed.stat, file: zip.file, zipped: zip.entries[listed.name] }
 }
 
+pub fn Source.is_in_zip(self) -> Bool { @zipped is not none }
+
 // Passes on the first `size` bytes, or all of a shorter file.
 pub fn Source.each_piece<E>(self, size: Int, handle: fn([u8]) fails E) {
   entry = @zipped else return @file.each_piece(size, handle)

@@ -8,6 +8,7 @@ import ./archives { Archive, Outcome }
 import ./drop_paths
 import ./dropped { Unreadable }
 import ./name_lists
+import ./repeats { Repeats }
 import ./settling { Tracker }
 import ./sources { Source }
 import ./zip_records { Refusal }
@@ -28,7 +29,7 @@ pub type Watcher {
   // Each is only logged once, though its file is tried again. A zip's is logged once for each
   // version, since many zips come under one name, and so is a bad line of the list.
   problems: Set<(Text, io.Stat?)> = Set(),
-  repeats: archives.Repeats = Map(),
+  repeats: Repeats = Repeats.new(),
 }
 
 pub fn Watcher.new(drop_path: Path, take archive: Archive, settle: Duration) -> Watcher {
@@ -152,7 +153,10 @@ fn Watcher.open_zip(edit self, file: dropped.File) -> Zip {
 fn Watcher.finish_zip(edit self, zip: Zip, outcomes: [(Text, Outcome)]) {
   wanted = @archive.wanted(zip.list())
   if outcomes.is_empty() and wanted.is_empty() { return }
-  for listed in wanted { @archive.add_attachment(Source.inside(zip, listed)) }
+  for listed in wanted {
+    @archive.add_attachment(Source.inside(zip, listed), @repeats)
+  }
+
   @archive.publish()
   for (path, outcome) in outcomes { @say_outcome(path, outcome) }
   @say_connected(wanted)
@@ -180,10 +184,7 @@ fn Watcher.add_exports(edit self, zip: Zip) -> List<(Text, Outcome)> {
 
 fn Watcher.add_export(edit self, source: Source) -> Outcome {
   outcome = @archive.add_export(source.path, source.read())
-  if outcome is :part_of(export) {
-    @repeats.get_or_insert(export, Set()).add(drop_paths.folder_of(source.path))
-  }
-
+  if outcome is :part_of(export) { @repeats.record(export, source.path) }
   outcome
 }
 
