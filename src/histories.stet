@@ -41,7 +41,8 @@ pub spec fn Stretch.has_all_of(self, readings: [Messages]) -> Bool {
   }
 }
 
-// It also has the earlier stretch's name, and its messages' order, times and senders.
+// It also has the earlier stretch's name, and its messages' order, times and senders. Each caption
+// and file is still its own sender's.
 pub spec fn Stretch.extends(self, earlier: Stretch) -> Bool {
   @name == earlier.name and @arrival == earlier.arrival and every own in @readings {
     any reading in earlier.readings { keeping.extends(own, reading) }

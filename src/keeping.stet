@@ -29,10 +29,16 @@ pub spec fn has_all_at(whole: [Message], part: [Message], places: [Int]) -> Bool
     }
 }
 
-// Whether `whole` has each message's time and sender, in the same order. Only an attachment's
-// caption and files may have moved, as they do when an album is put in order.
+// Whether `whole` has each message's time and sender, in the same order. An attachment's caption
+// and files may have moved, as they do when an album is put in order, but only to another message
+// from the same sender.
 pub spec fn extends(whole: [Message], part: [Message]) -> Bool {
-  any places: Places { extends_at(whole, part, places.list) }
+  (any places: Places { extends_at(whole, part, places.list) })
+    and any places: Places { stays_with_sender_at(whole, part, places.list) }
+}
+
+pub spec fn stays_with_sender_at(whole: [Message], part: [Message], places: [Int]) -> Bool {
+  has_all_at(whole, part, places) and every i, at in places { whole[at].sender == part[i].sender }
 }
 
 pub spec fn extends_at(whole: [Message], part: [Message], places: [Int]) -> Bool {
@@ -53,7 +59,8 @@ pub proof fn keeps_itself(messages: [Message]) {
   claim has_all_of(messages, messages) and extends(messages, messages)
 
   spec places = Places { list: range_list(0, messages.size) }
-  prove has_all_at(messages, messages, places.list) and extends_at(messages, messages, places.list)
+  prove stays_with_sender_at(messages, messages, places.list)
+  prove extends_at(messages, messages, places.list)
 }
 
 // What one join kept is still there after the next.
@@ -62,17 +69,30 @@ pub proof fn keeps_through(last: [Message], middle: [Message], first: [Message])
   claim if extends(last, middle) and extends(middle, first) { extends(last, first) }
 
   prove every outer: Places {
-    every inner: Places {
-      (if has_all_at(last, middle, outer.list) and has_all_at(middle, first, inner.list) {
-        has_all_of(last, first)
-      })
-        and if extends_at(last, middle, outer.list) and extends_at(middle, first, inner.list) {
-          extends(last, first)
-        }
-    }
+    every inner: Places { composes(last, middle, first, outer.list, inner.list) }
   } by {
     compose(last, middle, first, outer, inner)
   }
+}
+
+// Whatever holds of both steps holds of the whole way, for some places.
+spec fn composes(
+  last: [Message],
+  middle: [Message],
+  first: [Message],
+  outer: [Int],
+  inner: [Int],
+) -> Bool {
+  (if has_all_at(last, middle, outer) and has_all_at(middle, first, inner) {
+    has_all_of(last, first)
+  })
+    and (if extends_at(last, middle, outer) and extends_at(middle, first, inner) {
+      any places: Places { extends_at(last, first, places.list) }
+    })
+    and if stays_with_sender_at(last, middle, outer)
+        and stays_with_sender_at(middle, first, inner) {
+          any places: Places { stays_with_sender_at(last, first, places.list) }
+        }
 }
 
 proof fn compose(
@@ -82,13 +102,7 @@ proof fn compose(
   outer: Places,
   inner: Places,
 ) {
-  claim if has_all_at(last, middle, outer.list) and has_all_at(middle, first, inner.list) {
-    has_all_of(last, first)
-  }
-
-  claim if extends_at(last, middle, outer.list) and extends_at(middle, first, inner.list) {
-    extends(last, first)
-  }
+  claim composes(last, middle, first, outer.list, inner.list)
 
   spec places = Places { list: inner.list.map(at => outer.list.get(at) else 0) }
   prove if has_all_at(last, middle, outer.list) and has_all_at(middle, first, inner.list) {
@@ -97,5 +111,10 @@ proof fn compose(
 
   prove if extends_at(last, middle, outer.list) and extends_at(middle, first, inner.list) {
     extends_at(last, first, places.list)
+  }
+
+  prove if stays_with_sender_at(last, middle, outer.list)
+      and stays_with_sender_at(middle, first, inner.list) {
+    stays_with_sender_at(last, first, places.list)
   }
 }

@@ -2,13 +2,17 @@
 // the order of a whole one that comes later.
 import ./albums { Album }
 import ./keeping {
-  Places, extends, extends_at, has_all_at, has_all_of, keeps_itself, keeps_through,
+  Places, extends, extends_at, has_all_of, keeps_itself, keeps_through, stays_with_sender_at,
 }
 import ./messages { Message }
 import ./pairings { Pairing }
 
 // Two positions in the base, whose captions and files are to change places.
 data Swap { one: Size, other: Size }
+
+spec fn have_one_sender(messages: [Message], one: Size, other: Size) -> Bool {
+  messages.get(one)?.sender == messages.get(other)?.sender
+}
 
 // Returns none if every album's order stands.
 pub fn reordered_base(albums: [Album], pairing: Pairing) -> List<Message>? {
@@ -21,6 +25,8 @@ pub fn reordered_base(albums: [Album], pairing: Pairing) -> List<Message>? {
 }
 
 fn swaps_for(albums: [Album], pairing: Pairing) -> List<Swap> {
+  claim every swap in result { have_one_sender(pairing.base, swap.one, swap.other) }
+
   var found = List<Swap>()
   for album in albums {
     if not has_better_order(album, pairing) { continue }
@@ -38,7 +44,8 @@ fn swaps_for(albums: [Album], pairing: Pairing) -> List<Swap> {
   found
 }
 
-// Where both copies are whole, the base's order stands.
+// Where both copies are whole, the base's order stands. So it does if its copy has several senders,
+// who weren't matched with anybody, since a swap would then give one's photo to another.
 fn has_better_order(album: Album, pairing: Pairing) -> Bool {
   is_base_whole =
     album.base.size == album.incoming.size and album.base.all(b => pairing.base[b].has_sure_file())
@@ -50,11 +57,15 @@ fn has_better_order(album: Album, pairing: Pairing) -> Bool {
 
 // The captions and files change places, and the times stay.
 fn swapped(messages: [Message], swaps: [Swap]) -> List<Message> {
+  proved require every swap in swaps { have_one_sender(messages, swap.one, swap.other) }
   claim has_all_of(result, messages) and extends(result, messages)
 
   var reordered = messages.list()
   proof keeps_itself(messages)
   for Swap { one, other } in swaps {
+    invariant reordered.size == messages.size
+      and every at, message in reordered { message.sender == messages[at].sender }
+
     spec before = reordered
     swap_contents(edit reordered, one, other)
     proof keeps_through(reordered, before, messages)
@@ -66,6 +77,7 @@ fn swapped(messages: [Message], swaps: [Swap]) -> List<Message> {
 fn swap_contents(edit messages: [Message], one: Size, other: Size) {
   require one < messages.size and messages[one].kind is :attachment
   require other < messages.size and messages[other].kind is :attachment
+  proved require have_one_sender(messages, one, other)
   claim has_all_of(messages, old messages) and extends(messages, old messages)
 
   (first, second) = (messages[one], messages[other])
@@ -78,5 +90,5 @@ fn swap_contents(edit messages: [Message], one: Size, other: Size) {
   }
 
   prove extends_at(messages, old messages, same.list)
-  prove has_all_at(messages, old messages, moved.list)
+  prove stays_with_sender_at(messages, old messages, moved.list)
 }

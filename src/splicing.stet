@@ -1,6 +1,6 @@
 // Joins two aligned lists of messages into one.
 import ./alignments { Alignment }
-import ./keeping { Places, extends_at, has_all_at, has_all_of, keeps }
+import ./keeping { Places, extends_at, has_all_at, has_all_of, keeps, stays_with_sender_at }
 import ./messages { Message, times_said }
 import ./pairings { Pairing, paired_or_not, times_unpaired }
 import ./unsure_files { Unsure, with_files_of_both }
@@ -21,7 +21,7 @@ pub fn splice(alignment: Alignment, export: Str) -> List<Message> {
   // The base's messages stay in order, with their times, senders, captions and files.
   claim any places: Places {
     extends_at(result, alignment.pairing.base, places.list)
-      and has_all_at(result, alignment.pairing.base, places.list)
+      and stays_with_sender_at(result, alignment.pairing.base, places.list)
   }
 
   // Each incoming message has a place of its own, with its words or its caption and files.
@@ -98,7 +98,7 @@ pub fn splice(alignment: Alignment, export: Str) -> List<Message> {
     .map(i => if pairing.base_of[i] is some(b) { base_at[b] } else { new_at[i] })
   spec (base_places, incoming_places) = (Places { list: base_at }, Places { list: incoming_at })
   prove extends_at(joined, pairing.base, base_places.list)
-  prove has_all_at(joined, pairing.base, base_places.list)
+  prove stays_with_sender_at(joined, pairing.base, base_places.list)
   prove has_all_at(joined, pairing.incoming, incoming_places.list)
   prove are_translated(joined, alignment, export, incoming_places.list)
   joined
