@@ -133,6 +133,12 @@ spec fn is_surely_named(file: Attachment, message: Message) -> Bool {
 // Prefers a file that's beside the message's own export. Otherwise any with the right name will do,
 // unless it's beside another export that names it, or is a copy of one that is.
 fn Index.find_among(self, paths: [Text]) -> Found? {
+  claim if result is some(its) {
+    every file in its.files {
+      any path in paths { file_name(path) == file_name(file.path) }
+    }
+  }
+
   awaited = paths.filter(path => not @has_beside_export(paths, file_name(path)))
   options =
     paths.filter_map(path => @beside_export(path)) + awaited.filter_map(path => @elsewhere(path))
