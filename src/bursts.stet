@@ -85,7 +85,7 @@ pub fn Burst.by_sender(self, pairing: Pairing, from_pairs: Nicknames) -> List<Bu
 }
 
 // Two incoming names have one id if they're the same person in the base.
-data Person { incoming_name: Text, id: Int }
+data Person { incoming_name: Str, id: Int }
 
 fn Burst.people_in_both(self, pairing: Pairing, from_pairs: Nicknames) -> List<Person> {
   base_names = senders_at(@base, pairing.base)
@@ -95,6 +95,8 @@ fn Burst.people_in_both(self, pairing: Pairing, from_pairs: Nicknames) -> List<P
   })
 }
 
-fn senders_at(positions: [Size], messages: [Message]) -> List<Text> {
-  Set.of(positions.map(at => copy messages[at].sender)).keys()
+fn senders_at(positions: [Size], messages: [Message]) -> List<Str> {
+  var senders = List<Str>()
+  for at in positions { senders.push_unique(messages[at].sender) }
+  senders
 }

@@ -45,7 +45,7 @@ fn swaps_for(albums: [Album], pairing: Pairing) -> List<Swap> {
 }
 
 // Where both copies are whole, the base's order stands. So it does if its copy has several senders,
-// who weren't matched with anybody, since a swap would then give one's photo to another.
+// since a swap would then give one's photo to another.
 fn has_better_order(album: Album, pairing: Pairing) -> Bool {
   is_base_whole =
     album.base.size == album.incoming.size and album.base.all(b => pairing.base[b].has_sure_file())
