@@ -189,3 +189,13 @@ test "a repeated zip that brought photos changes nothing when it's unzipped besi
     expect shown()[0] == "13 09:00 Ann: [the sea]"
   })
 }
+
+test "a photo counts for a new export that's zipped with it, though a repeat is there too"
+    with scenarios {
+  with_drop_folder(() => {
+    save_and_run("bob.zip", zip_of(his_files()))
+    anns = export_text([copy waiting] + opening)
+    save_and_run("both.zip", zip_of(his_files() + [file("ann.txt", anns)]))
+    expect shown()[0] == "13 09:00 Ann: [dog]" and shown().last() == "13 19:00 Bob: [dog]"
+  })
+}
