@@ -89,6 +89,7 @@ fn swap_contents(edit messages: [Message], one: Size, other: Size) {
     list: same.list.map(at => if at == one { other } else if at == other { one } else { at }),
   }
 
+  // Each time and sender is where it was, and each caption and file is where it was moved to.
   prove extends_at(messages, old messages, same.list)
   prove stays_with_sender_at(messages, old messages, moved.list)
 }
