@@ -117,7 +117,14 @@ fn people_in(stretch: Stretch) -> Set<Person> {
   claim every who: Person { result.has(who) == has_sent(who, stretch) }
 
   var people = Set<Person>()
-  for message in stretch.messages() {
+  for at, message in stretch.messages() {
+    // This spares the prover a long search.
+    invariant every who: Person {
+      people.has(who) == any earlier in stretch.readings[0][..at] {
+        earlier.kind is not :notice and person(earlier.sender) == who
+      }
+    }
+
     if message.kind is not :notice { people.add(person(message.sender)) }
   }
 
