@@ -1,9 +1,7 @@
 # Notes
 
 ## Open questions
-- Should a new export get a photo that's packed with both it and a repeat? Say that bob.zip has been taken, and then
-  the same export and photo come again beside Ann's new export, which names that file too. In a zip her message gets the
-  photo, and in a folder it waits. Rule 9 says that the two should agree, but not on which answer.
+None.
 
 ## Rules that must always hold
 1. Nothing that anyone said is lost. Words that one export has twice are there twice.
@@ -15,13 +13,16 @@
 6. A photo ends up with its message, whichever arrives first.
 7. The files that we drop in are never changed, and a crash or a half-copied file can't spoil the history.
 8. No notice gives way to one of another kind.
-9. A zip gives the same history as its files would in a folder of their own, apart from zips inside it.
+9. A zip gives the same history as its files would in a folder of their own, apart from zips inside it and one
+   exception. A photo that's packed in a zip with a new export that names it counts for that export, even if the zip
+   also has a repeat. In a folder, a photo that came again with a repeat doesn't count, and the new message waits.
 10. No export or photo is taken out of a refused zip.
 11. No zip causes a write outside the history folder.
 12. The list of names changes only what senders are called. Every message keeps its words, time, place and photos.
 13. Once the list is removed, the page is byte for byte as if it had never been there.
 14. An album that one phone kept whole is whole on the page.
 15. A plain line for a nickname never renames people in two stretches.
+16. Words that a stretch with unclear dates repeats never get it joined to another, whichever of the two arrives first.
 
 README.md's limits list the cases where the owner has accepted less than these.
 

@@ -89,6 +89,8 @@ The names last only while the list is in the drop folder, so back it up too.
   whole one, a caption or a blank may be left over.
 - **A waiting message takes any folder's file of that name,** perhaps with no warning, and a wrong photo can't be
   taken back. Put photos beside the export that the page names, and don't unzip a copy beside another phone's export.
+- **A photo that comes again with a repeated export** doesn't count in a folder, so a new export there that names it too
+  waits for it. In a zip, the new export gets it. Give each export a folder of its own, with its photos.
 - **A half-copied photo** can hide another phone's whole one. Save it again in the same place.
 - **A file isn't found** if its name has an invisible direction mark, or accents that are stored apart from their
   letters, as on a Mac. Keep the zip of any message that's still waiting.
