@@ -1,5 +1,5 @@
 // An export that's dropped in again changes nothing, and nor do the photos that come with it.
-import server/scenarios { remove_file, write_file }
+import server/scenarios { remove_file, wait, write_file }
 import ./helpers/machine { page, pictures, run_once, save_and_run, shown, with_drop_folder }
 import ./helpers/march { export_text, opening }
 import ./helpers/sunday { ann, said, with_ann, with_photo }
@@ -197,5 +197,55 @@ test "a photo counts for a new export that's zipped with it, though a repeat is 
     anns = export_text([copy waiting] + opening)
     save_and_run("both.zip", zip_of(his_files() + [file("ann.txt", anns)]))
     expect shown()[0] == "13 09:00 Ann: [dog]" and shown().last() == "13 19:00 Bob: [dog]"
+  })
+}
+
+// Bob's zip is taken first. His export and photo then come again, with a new export that names it.
+const hello = export_text(["13 18:00 Bob: Hello", "13 18:01 Bob: P.jpg (file attached)"])
+const morning = "20/06/2021, 09:00 - Ann: Morning\n20/06/2021, 09:01 - Ann: P.jpg (file attached)\n"
+
+fn after_bobs_zip(scene: fn()) {
+  with_drop_folder(() => {
+    save_and_run("bob.zip", zip_of([file("bob.txt", hello), file("P.jpg", "dog")]))
+    scene()
+  })
+}
+
+fn shown_if_ann_has(photo: Str) -> List<Text> {
+  [
+    "13 18:00 Bob: Hello",
+    "13 18:01 Bob: [dog]",
+    "20 June 2021 09:00 Ann: Morning",
+    "20 June 2021 09:01 Ann: {photo}",
+  ]
+}
+
+test "in a zip, a repeat's photo also counts for a separate stretch's new export" with scenarios {
+  after_bobs_zip(() => {
+    both = [file("ann.txt", morning), file("bob.txt", hello), file("P.jpg", "dog")]
+    save_and_run("both.zip", zip_of(both))
+    expect shown() == shown_if_ann_has("[dog]")
+  })
+}
+
+test "in a folder, a repeat's photo leaves a new export's message waiting" with scenarios {
+  after_bobs_zip(() => {
+    for one in [file("ann.txt", morning), file("bob.txt", hello), file("P.jpg", "dog")] {
+      unzip([one], "both/")
+      wait(1m)
+    }
+
+    run_once()
+    expect shown() == shown_if_ann_has("(waiting for P.jpg)")
+  })
+}
+
+test "a new export in a folder of its own gets its photo, though a repeat has it too"
+    with scenarios {
+  after_bobs_zip(() => {
+    unzip([file("bob.txt", hello), file("P.jpg", "dog")], "bob/")
+    unzip([file("ann.txt", morning), file("P.jpg", "dog")], "ann/")
+    run_once()
+    expect shown() == shown_if_ann_has("[dog]")
   })
 }
