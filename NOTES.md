@@ -46,7 +46,8 @@ These are the rules that neither SPEC.md nor README.md gives.
 - Times are shown to the minute. A line with a year outside 1970 to 2999 doesn't begin a message.
 - If dates make sense with either the day or the month first, the reading that shares the most messages with another
   export wins. Until then the one with closer dates is shown, the page says that it's unclear, and words that the
-  stretch repeats at all aren't distinctive. A stretch keeps at most eight readings.
+  stretch repeats at all, as it's shown, aren't distinctive on either side of a join. A stretch keeps at most eight
+  readings.
 - An export covers all the time from its first message to its last, however quiet, not counting notices. If its times
   go back, it covers up to the end of its longest sequence that's in order of time.
 

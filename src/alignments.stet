@@ -3,7 +3,7 @@
 import ./albums { Album }
 import ./aligners
 import ./casts { Cast }
-import ./evidence { is_founded, is_measured, overlap }
+import ./evidence { is_founded, is_measured, overlap, overlap_without }
 import ./messages { Message }
 import ./nicknames { Nicknames }
 import ./overtaking { are_overtaken }
@@ -40,6 +40,9 @@ pub fn align(base: [Message], incoming: [Message], prior: Prior = Prior {}) -> A
     alignment.pairing.base == base and alignment.pairing.incoming == incoming
   }
 
+  // They'd still share a run if the doubtful wordings didn't count.
+  claim result is none or overlap_without(base, incoming, prior.doubtful)
+
   // No message is paired with one from somebody whom the runs show to be another person.
   claim if result is some(alignment) {
     senders_may_match(
@@ -61,8 +64,10 @@ pub fn align(base: [Message], incoming: [Message], prior: Prior = Prior {}) -> A
   anchors = runs.find_anchors(base, incoming, prior.doubtful)
   found = runs.find(anchors)
   if found.is_empty() { return none }
-  prove every run in found { is_measured(base, incoming, run.shift) } by {
-    runs.run_is_measured(run, anchors, base, incoming)
+  prove every run in found {
+    is_measured(base, incoming, run.shift) and overlap_without(base, incoming, prior.doubtful)
+  } by {
+    runs.run_is_measured(run, anchors, base, incoming, prior.doubtful)
   }
 
   from_runs = learn_from_runs(found, base, incoming, prior.by_number)

@@ -1,6 +1,6 @@
 // What the claims mean by "enough overlap" and "no guessed shift". None of this runs. Its limits
 // are written out from NOTES.md, so that a slip in the code's constants can't move them.
-import ./messages { Message, says }
+import ./messages { Message, Messages, says, times_said }
 
 // It's text, and its list doesn't repeat it within 52 hours.
 pub spec fn is_distinctive(messages: [Message], at: Int) -> Bool {
@@ -11,6 +11,11 @@ pub spec fn is_distinctive(messages: [Message], at: Int) -> Bool {
         or not says(other, message.wording())
         or (other.time - message.time).abs() > 52 * 60
     }
+}
+
+// The stretch's dates are unclear, and the reading that's shown has these words more than once.
+pub spec fn is_doubtful(readings: [Messages], wording: Text) -> Bool {
+  readings.size > 1 and times_said(readings[0], wording) > 1
 }
 
 // Whether the same words are distinctive at both positions, and `shift` minutes later in the base.
@@ -28,8 +33,9 @@ pub spec fn matches_near(base: [Message], incoming: [Message], i: Int, shift: In
   }
 }
 
-// Whether three different messages match at this shift, give or take two minutes.
-pub spec fn has_run(base: [Message], incoming: [Message], shift: Int) -> Bool {
+// Whether three different messages match at this shift, give or take two minutes, without counting
+// any that has one of these wordings.
+pub spec fn has_run(base: [Message], incoming: [Message], shift: Int, without: Set<Text>) -> Bool {
   any first in 0..incoming.size {
     any second in 0..incoming.size {
       any third in 0..incoming.size {
@@ -37,6 +43,9 @@ pub spec fn has_run(base: [Message], incoming: [Message], shift: Int) -> Bool {
           and matches_near(base, incoming, first, shift)
           and matches_near(base, incoming, second, shift)
           and matches_near(base, incoming, third, shift)
+          and not without.has(incoming[first].wording())
+          and not without.has(incoming[second].wording())
+          and not without.has(incoming[third].wording())
       }
     }
   }
@@ -47,11 +56,16 @@ pub spec fn is_measured(base: [Message], incoming: [Message], shift: Int) -> Boo
   opaque
   (any b in 0..base.size {
     any i in 0..incoming.size { is_match(base, b, incoming, i, shift) }
-  }) and any near in shift - 2..=shift + 2 { has_run(base, incoming, near) }
+  }) and any near in shift - 2..=shift + 2 { has_run(base, incoming, near, Set()) }
 }
 
 pub spec fn overlap(base: [Message], incoming: [Message]) -> Bool {
   any shift: Int { is_measured(base, incoming, shift) }
+}
+
+pub spec fn overlap_without(base: [Message], incoming: [Message], wordings: Set<Text>) -> Bool {
+  opaque
+  any shift: Int { has_run(base, incoming, shift, wordings) }
 }
 
 pub spec fn is_hours_from_measured(base: [Message], incoming: [Message], shift: Int) -> Bool {

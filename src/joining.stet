@@ -2,11 +2,11 @@
 // readings is tried.
 import ./alignments { Alignment, Prior, align }
 import ./casts { Cast }
-import ./evidence
+import ./evidence { is_doubtful, overlap, overlap_without }
 import ./exports { Readings }
 import ./histories { Stretch }
 import ./keeping { extends, has_all_of, keeps_through }
-import ./messages { Message, Messages }
+import ./messages { Message, Messages, times_said }
 import ./minutes
 import ./phone_numbers { Owner }
 import ./reordering { reordered_base }
@@ -36,9 +36,20 @@ pub fn Join.description(self) -> Text {
   "{@export} shares {@shared.with_noun("message", "messages")} with {@onto}, and adds {@added.with_commas()}. {clock}{names}"
 }
 
+// Two of their readings share a run, even without the words that are doubtful in either stretch.
 pub spec fn may_join(older: [Messages], newer: [Messages]) -> Bool {
-  any base in older {
-    any incoming in newer { evidence.overlap(base, incoming) }
+  any doubtful: Set<Text> {
+    are_doubtful(doubtful, older, newer) and any base in older {
+      any incoming in newer {
+        overlap(base, incoming) and overlap_without(base, incoming, doubtful)
+      }
+    }
+  }
+}
+
+spec fn are_doubtful(wordings: Set<Text>, older: [Messages], newer: [Messages]) -> Bool {
+  every wording: Text {
+    wordings.has(wording) == (is_doubtful(older, wording) or is_doubtful(newer, wording))
   }
 }
 
@@ -79,6 +90,11 @@ pub fn join(older: Stretch, newer: Stretch) -> Stretch? {
 }
 
 fn prior_for(older: Stretch, newer: Stretch) -> Prior {
+  // The claim on `join` calls this too, so only these can show a slip here.
+  claim are_doubtful(result.doubtful, older.readings, newer.readings)
+  claim result.by_number == phone_numbers.in_common(older.numbers, newer.numbers)
+  claim result.casts == older.casts
+
   Prior {
     doubtful: doubtful_wordings(older).union(doubtful_wordings(newer)),
     by_number: phone_numbers.in_common(older.numbers, newer.numbers),
@@ -89,9 +105,17 @@ fn prior_for(older: Stretch, newer: Stretch) -> Prior {
 // A wrong reading can put months between one day's "ok" and the next's, so that they look
 // distinctive. It would then line up where the true one doesn't, and win.
 fn doubtful_wordings(stretch: Stretch) -> Set<Text> {
+  claim every wording: Text {
+    result.has(wording) == is_doubtful(stretch.readings, wording)
+  }
+
   if stretch.readings.size == 1 { return Set() }
   var uses = Map<Text, Int>()
-  for message in stretch.messages() {
+  for at, message in stretch.messages() {
+    invariant every wording: Text {
+      (uses.get(wording) else 0) == times_said(stretch.messages()[..at], wording)
+    }
+
     if message.kind is :words { uses.increment(message.wording()) }
   }
 
@@ -124,7 +148,8 @@ fn Best.try_readings(
         and extends(own, base)
         and has_all_of(own, base)
         and has_all_of(own, incoming)
-        and evidence.overlap(base, incoming))
+        and overlap(base, incoming)
+        and overlap_without(base, incoming, prior.doubtful))
   }
 
   alignment = align(base, incoming, prior) else return

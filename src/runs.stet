@@ -2,7 +2,7 @@
 // have, with the same clock shift throughout.
 import diff
 import ./coverage { is_pasted }
-import ./evidence { has_run, is_distinctive, is_match, is_measured, matches_near }
+import ./evidence { has_run, is_distinctive, is_match, is_measured, matches_near, overlap_without }
 import ./messages { Message, says }
 import ./minutes { day, hour }
 
@@ -49,13 +49,28 @@ pub spec fn are_matches(anchors: [Anchor], base: [Message], incoming: [Message])
   }
 }
 
-pub proof fn run_is_measured(run: Run, anchors: [Anchor], base: [Message], incoming: [Message]) {
+spec fn avoid(anchors: [Anchor], incoming: [Message], wordings: Set<Text>) -> Bool {
+  every anchor in anchors {
+    incoming.get(anchor.incoming) is some(message) and not wordings.has(message.wording())
+  }
+}
+
+pub proof fn run_is_measured(
+  run: Run,
+  anchors: [Anchor],
+  base: [Message],
+  incoming: [Message],
+  doubtful: Set<Text>,
+) {
   require run.is_among(anchors), are_matches(anchors, base, incoming)
-  claim is_measured(base, incoming, run.shift)
+  require avoid(anchors, incoming, doubtful)
+  claim is_measured(base, incoming, run.shift) and overlap_without(base, incoming, doubtful)
 
   prove every near: Int {
     if are_near(run.anchors, near) {
-      has_run(base, incoming, near) and (run.shift - near).abs() <= 2
+      has_run(base, incoming, near, Set())
+        and has_run(base, incoming, near, doubtful)
+        and (run.shift - near).abs() <= 2
     }
   } by {
     prove run.anchors[0].incoming < run.anchors[1].incoming < run.anchors[2].incoming
@@ -151,6 +166,7 @@ fn is_same_clock(shift: Int, other: Int) -> Bool {
 // Returns the distinctive messages that both lists have, in the incoming order.
 pub fn find_anchors(base: [Message], incoming: [Message], doubtful: Set<Text>) -> List<Anchor> {
   claim are_matches(result, base, incoming)
+  claim avoid(result, incoming, doubtful)
 
   in_base = distinctive(base)
   var anchors = List<Anchor?>.filled(incoming.size, none)
@@ -160,7 +176,9 @@ pub fn find_anchors(base: [Message], incoming: [Message], doubtful: Set<Text>) -
     for position in positions {
       invariant every i, slot in anchors {
         if slot is some(anchor) {
-          anchor.incoming == i and is_match(base, anchor.base, incoming, i, anchor.shift)
+          anchor.incoming == i
+            and is_match(base, anchor.base, incoming, i, anchor.shift)
+            and not doubtful.has(incoming[i].wording())
         }
       }
 
