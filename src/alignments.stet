@@ -58,7 +58,7 @@ pub fn align(base: [Message], incoming: [Message], prior: Prior = Prior {}) -> A
 
   // Words alone only make two messages one by the rule for overtaken ones.
   claim if result is some(alignment) {
-    are_overtaken(alignment.pairing, alignment.shifts, alignment.overtaken)
+    are_overtaken(alignment.pairing, alignment.shifts, prior.doubtful, alignment.overtaken)
   }
 
   anchors = runs.find_anchors(base, incoming, prior.doubtful)

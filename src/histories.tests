@@ -239,3 +239,14 @@ test "a wrong reading can't win by making two months' words look like an overtak
   [stretch] = history_of([other, "{right} or {wrong}"]).stretches else panic("they're joined")
   expect script(stretch.messages()) == "{other}, 40000 B hi"
 }
+
+test "words that a stretch with unclear dates repeats aren't taken to have been overtaken" {
+  first = "{early}, 50 B hi, 60 A d, 3000 A e"
+  second = "{early}, 60 A d, 70 B hi, 3000 A e"
+  expect stretches([first, "{second}, 9000 B hi"]) == ["{first}, 9000 B hi"]
+
+  // With a second reading, on either side, the two are kept apart.
+  both = "{early}, 50 B hi, 60 A d, 70 B hi, 3000 A e, 9000 B hi"
+  expect stretches([first, "{second}, 9000 B hi or {second}, 90000 B hi"]) == [both]
+  expect stretches(["{first}, 9000 B hi or {first}, 90000 B hi", second]) == [both]
+}

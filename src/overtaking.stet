@@ -21,7 +21,7 @@ pub fn pair(
   proved require shifts.size == pairing.incoming.size, senders_may_match(pairing, from_runs)
   claim pairing.base == old pairing.base and pairing.incoming == old pairing.incoming
   claim senders_may_match(pairing, from_runs)
-  claim are_overtaken(pairing, shifts, result)
+  claim are_overtaken(pairing, shifts, doubtful, result)
 
   var paired = Set<Size>()
   if not has_words_left_over(pairing, shifts) { return paired }  // This only saves time.
@@ -66,7 +66,9 @@ fn moved(messages: [Message], shifts: [Int]) -> List<Message> {
 
 // Both lists have to be on one clock. This also returns the distinctive messages that were on time.
 fn find(base: [Message], incoming: [Message], doubtful: Set<Text>) -> List<Anchor> {
-  claim every found in result { may_be_one(base, found.base, incoming, found.incoming) }
+  claim every found in result {
+    may_be_one(base, found.base, incoming, found.incoming, doubtful)
+  }
 
   (theirs, ours) = (period_of(base), period_of(incoming))
   (start, end) = (max(theirs.start, ours.start), min(theirs.end, ours.end))
@@ -77,17 +79,29 @@ fn find(base: [Message], incoming: [Message], doubtful: Set<Text>) -> List<Ancho
   })
 }
 
-pub spec fn are_overtaken(pairing: Pairing, shifts: [Int], positions: Set<Size>) -> Bool {
+pub spec fn are_overtaken(
+  pairing: Pairing,
+  shifts: [Int],
+  doubtful: Set<Text>,
+  positions: Set<Size>,
+) -> Bool {
   every i in positions {
     pairing.base_of.get(i) is some(some(b))
-      and may_be_one(pairing.base, b, moved(pairing.incoming, shifts), i)
+      and may_be_one(pairing.base, b, moved(pairing.incoming, shifts), i, doubtful)
   }
 }
 
-// The same words are distinctive in both lists, at most 24 hours apart, and at times that both
-// cover.
-spec fn may_be_one(base: [Message], b: Int, incoming: [Message], i: Int) -> Bool {
+// The same words are distinctive in both lists and aren't doubtful. They're at most 24 hours apart,
+// and at times that both cover.
+spec fn may_be_one(
+  base: [Message],
+  b: Int,
+  incoming: [Message],
+  i: Int,
+  doubtful: Set<Text>,
+) -> Bool {
   (any delay in -24 * 60..=24 * 60 { is_match(base, b, incoming, i, delay) })
+    and not doubtful.has(incoming[i].wording())
     and every period in [period_of(base), period_of(incoming)] {
       period.start <= base[b].time <= period.end and period.start <= incoming[i].time <= period.end
     }
