@@ -1,5 +1,6 @@
 // Words that a stretch repeats can't get it joined to another while its dates are unclear.
 import server/scenarios { run_command, wait, write_file }
+import ./helpers/arrivals { history_after, parsed }
 import ./helpers/machine { once, page, with_drop_folder }
 import ./helpers/reading { message_lines }
 
@@ -74,4 +75,45 @@ test "a monthly greeting joins two exports whose dates are clear" with scenarios
     ]
     expect message_lines(page()) == anns_lines(mornings)
   })
+}
+
+// Both phones have each of these words on the first of a month, in 2021. Ann's may also have them a
+// year earlier, and Bob's a year later.
+type Shared { ann_repeats: Bool, bob_repeats: Bool }
+type Overlap = List<Shared> where 3 <= it.size <= 6
+
+fn lines_in(year: Int, time_and_sender: Str, overlap: [Shared], has: fn(Shared) -> Bool) -> Text {
+  var text = ""
+  for at, shared in overlap {
+    if has(shared) {
+      text.add("01/0{at + 1}/{year}, {time_and_sender}: Words {at}\n")
+    }
+  }
+
+  text
+}
+
+test "joining takes three messages whose words no export with unclear dates repeats" (
+  overlap: Overlap,
+) {
+  (is_ann_clear, is_bob_clear) = (each(false, true), each(false, true))
+  var anns = lines_in(2020, "08:00 - Ann", overlap, shared => shared.ann_repeats)
+    + lines_in(2021, "08:00 - Ann", overlap, _ => true)
+  var bobs = lines_in(2021, "09:00 - Bob", overlap, _ => true)
+    + lines_in(2022, "09:00 - Bob", overlap, shared => shared.bob_repeats)
+  if is_ann_clear { anns.add("20/12/2021, 08:00 - Ann: Home again\n") }
+  if is_bob_clear { bobs.add("20/12/2022, 09:00 - Bob: Off again\n") }
+
+  var arrivals = [parsed("ann.txt", anns), parsed("bob.txt", bobs)]
+  if each(false, true) { arrivals.reverse() }
+  stretches = history_after(arrivals).stretches
+  telling = overlap.count(shared => {
+    (is_ann_clear or not shared.ann_repeats) and (is_bob_clear or not shared.bob_repeats)
+  })
+
+  if telling >= 3 {
+    expect stretches.size == 1
+  } else {
+    expect stretches.map(its => copy its.readings) == arrivals.map(its => copy its.readings)
+  }
 }
