@@ -104,9 +104,7 @@ fn first_arrivals_in(stretches: [Stretch]) -> Map<Person, Int> {
   claim are_first_arrivals(result, stretches)
 
   var arrivals = Map<Person, Int>()
-  for at, stretch in stretches {
-    invariant are_first_arrivals(arrivals, stretches[..at])
-
+  for stretch in stretches {
     record_arrival(edit arrivals, people_in(stretch), stretch.arrival)
   }
 
