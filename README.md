@@ -122,8 +122,8 @@ These hold for every input, once an export has been read into messages.
   whose times differ by one amount, give or take two minutes. Each shift is measured from a shared message, or is whole
   hours from such a shift, for summer time. An export that isn't joined keeps its own times.
 - **Repeated words never join a stretch whose dates are unclear,** whichever stretch came first. Words that it shows
-  more than once, however far apart, don't count toward those three messages. Noticing that dates are unclear is only
-  tested.
+  as more than one text message, however far apart, don't count toward those three. Noticing that dates are unclear is
+  only tested.
 - **A join keeps the first stretch's order, times and senders, and leaves each of its captions and files with its
   sender.** This is proved of one join at a time. When a longer export takes an earlier one's place, the joins are made
   afresh, and may come out differently.
